@@ -1,0 +1,33 @@
+# Notes
+
+## Open questions
+The brief is silent on these. Each says what the app does until the owner decides.
+
+- **May an order be sent in parts?** No. It's sent whole, and until it fits it holds up the orders behind it, even smaller ones. Its collector can take fewer, or the grower can decline it.
+- **How many is "a few bulbs"?** A collector can wait for up to 10 bulbs of one variety at a time.
+- **Do bulbs multiply in a summer when nobody counted them?** The estimates assume not, so that a collector isn't told too early a year.
+- **What if the real count is below the number to keep?** It's accepted, since it's a fact. Nothing is handed over until the bed has recovered.
+
+## Rules that always hold
+
+### The bulbs
+1. No handover takes a variety below the number to keep.
+2. Bulbs are only handed over from this year's real count, and never from an estimate.
+3. Every bulb that's handed over is taken off the variety's count, once.
+4. An estimate rounds the bulbs down every year, and takes out the orders that it fills before the rest multiply.
+
+### The line
+5. Orders are served in sequence. Nobody gets bulbs while an earlier order for that variety is waiting.
+6. A new order joins the back of the line.
+7. An order never grows. A collector who asks for more keeps their place for what they had, and joins the back of the line for the extra bulbs.
+8. An order never passes to another collector or another variety, and is never erased.
+9. An order that has been posted, canceled or declined stays that way.
+
+### Who may see and do what
+10. A **visitor** can only join, sign in or reset a password.
+11. A **collector** sees every variety, its forecast, and the size of each order in its line. They never see who else has ordered, or anyone else's address.
+12. Only a collector themselves can place, reduce or cancel their order, or change their address.
+13. Only a **grower** lists varieties, enters counts, confirms or declines orders, posts parcels and manages people. She sees who placed each order, and sees an address only while she has a parcel to send there.
+
+## Other rules
+- The year is the one in the Netherlands.
