@@ -12,16 +12,16 @@ fn is_allowed(user_id: Str, role: Int = 0, make_edit: fn(edit State)) -> Bool {
   tx.broken_rule is none  // It's an Error, whose text() is the rule's message, or else its name.
 }
 
-test "only staff can set someone else's name" {
+test "only a grower can set someone else's name" {
   expect is_allowed("ann", current => current.names.put("ann", "Ann"))
   expect not is_allowed("bo", current => current.names.put("ann", "Ann"))
-  expect is_allowed("bo", Role.staff.rank(), current => current.names.put("ann", "Ann"))
+  expect is_allowed("bo", Role.grower.rank(), current => current.names.put("ann", "Ann"))
 }
 
 test "only a grower changes a variety" {
   renamed = Variety { profile: Profile { name: "Viceroy" } }
   id = each("absalon", "new")
-  expect is_allowed("marijke", Role.staff.rank(), current => current.varieties.put(id, renamed))
+  expect is_allowed("marijke", Role.grower.rank(), current => current.varieties.put(id, renamed))
   expect not is_allowed("ann", current => current.varieties.put(id, renamed))
   expect not is_allowed("ann", current => current.varieties.remove("absalon"))
 }

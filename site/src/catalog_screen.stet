@@ -1,14 +1,11 @@
 // The first screen, with every variety.
 import ../../src/varieties
-import ./layout { Layout }
+import ./layout { Shell }
 
-view CatalogScreen() at "/" in Layout {
+view CatalogScreen() at "/" in Shell {
   live listings = await Server.varieties.list()
 
-  <header>
-    <h1>"The tulips"</h1>
-    <button on.click={Server.sign_out("/")}>"Sign out"</button>
-  </header>
+  <h1>"The tulips"</h1>
   <ul class="list">
     for listing in @listings { <li>{listing.profile.name}</li> }
   </ul>
