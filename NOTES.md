@@ -33,3 +33,4 @@ The brief is silent on these. Each says what the app does until the owner decide
 - The year is the one in the Netherlands.
 - Estimates look 30 summers ahead. An order that isn't filled by then has "no year in sight".
 - A bed that hasn't been counted by 1 October is next expected in the following summer.
+- Two varieties can't have the same name, whatever its capitals.

@@ -4,14 +4,12 @@ import unicode
 import server/members
 import server/saved_state
 import server/store
-import ../share/tulip { Profile }
 import ./roles { Role }
+import ./variety { Variety }
 
 // A form shows the message that follows each `where`.
 pub type UserName = Text
   where not it.is_blank() and it.char_count() <= 100, "Enter a name of up to 100 characters."
-
-pub data Variety { profile: Profile }
 
 pub data VarietyIndexes { name: store.Index<Text> }
 

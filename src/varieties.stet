@@ -1,11 +1,79 @@
-// The varieties that the grower lists.
-import server/backend { User }
+// How the grower lists a variety, and keeps its listing up to date.
+import calls { Edit, Seen }
+import unicode
+import server/backend { Now, Staff, Tx }
+import ../share/bed { Bed, Bulbs, Growth, coming_summer }
 import ../share/tulip { Profile }
 import ./access
+import ./calendar { today }
 import ./state { State }
+import ./variety { Harvest, Variety }
 
-pub data Listing { key id: Text, profile: Profile }
+pub data Details {
+  profile: Profile,
+  bulbs: Bulbs,
+  keep: Bulbs,
+  growth: Growth,
+  is_open: Bool = true,
+}
 
-export query list(user: User, db: State) -> List<Listing> {
-  access.varieties(db, user).map(((id, variety)) => Listing { id, profile: variety.profile })
+fn Details.new(variety: Variety) -> Details {
+  Bed { bulbs, keep, growth, .. } = variety.bed
+  Details { profile: variety.profile, bulbs, keep, growth, is_open: variety.is_open }
+}
+
+export query details(grower: Staff, db: State, id: Text) -> Details {
+  Details(access.tended_variety(db, grower, id))
+}
+
+// `is_lifted` says that the bulbs are this summer's count, and so have done this year's growing.
+export mutation add(
+  _: Staff,
+  edit db: State,
+  edit tx: Tx,
+  listed: Details,
+  is_lifted: Bool,
+) -> Text {
+  Details { profile, bulbs, keep, growth, is_open } = listed
+  (id, date) = (tx.new_id(), today(tx.now))
+  check_name_is_free(db, id, profile.name)
+
+  summer = if is_lifted { date.year } else { coming_summer(date) }
+  var variety = Variety { profile, bed: Bed { bulbs, keep, growth, summer, is_lifted }, is_open }
+  if is_lifted {
+    variety.harvests.push(Harvest { year: summer, planted: none, counted: bulbs })
+  }
+
+  db.varieties.insert(id, variety)
+  id
+}
+
+export mutation update(
+  grower: Staff,
+  edit db: State,
+  now: Now,
+  id: Text,
+  change: Edit<Details>,
+) -> Details {
+  variety = access.tended_variety(db, grower, id)
+  edited = change.over(Details(variety))
+  Details { profile, bulbs, keep, growth, is_open } = edited
+  check_name_is_free(db, id, profile.name)
+  if bulbs != variety.bed.bulbs and variety.bed.as_of(today(now)).is_lifted {
+    fail calls.invalid("These bulbs have been counted. Correct the count under Digging.")
+  }
+
+  bed = Bed { ..variety.bed, bulbs, keep, growth }
+  db.varieties.put(id, Variety { ..variety, profile, bed, is_open })
+  edited
+}
+
+export mutation remove(grower: Staff, edit db: State, id: Text, seen: Seen<Details>) {
+  seen.check_unchanged(Details(access.tended_variety(db, grower, id)))
+  db.varieties.remove(id)
+}
+
+fn check_name_is_free(db: State, id: Str, name: Str) {
+  (other_id, other) = db.varieties.find(it => it.name, unicode.name_key(name)) else return
+  if other_id != id { fail calls.invalid("You already list {other.profile.name}.") }
 }

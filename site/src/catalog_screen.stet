@@ -1,9 +1,9 @@
 // The first screen, with every variety.
-import ../../src/varieties
+import ../../src/catalog
 import ./layout { Shell }
 
 view CatalogScreen() at "/" in Shell {
-  live listings = await Server.varieties.list()
+  live listings = await Server.catalog.list()
 
   <h1>"The tulips"</h1>
   <ul class="list">
