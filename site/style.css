@@ -1,8 +1,34 @@
 @import "stet/look";
 
-/* The build works out the page's colors from this one. `stet doc PAGE-PARTS.look` has the other settings, and the classes. */
-@palette { color: #0f766e }
+/* The crimson of a broken tulip, on the warm paper of an old tulip book. */
+@palette { color: #9c1f3f; gray: warm }
 
+:root {
+  --font-heading: "Iowan Old Style", "Palatino Linotype", Palatino, Georgia, serif;
+  --font-size: 15px;
+  --background: light-dark(#fdfbf6, #191514);
+  --paper: light-dark(#efe6d2, #4a4038);
+  --leaf: light-dark(#8fab7c, #64805a);
+}
+
+h1 { font-size: 2.1rem }
+h2 { font-size: 1.3rem }
+.brand { font-family: var(--font-heading) }
+.year { font-family: var(--font-heading); font-variant-numeric: lining-nums; color: var(--primary-text) }
+
+.fields { display: grid; gap: 1rem; grid-template-columns: repeat(auto-fit, minmax(9rem, 1fr)); align-items: start }
+
+/* A variety's picture. */
+.plate { position: relative; aspect-ratio: 4 / 5; overflow: hidden; border-radius: var(--radius); background: var(--paper) }
+.beside-plate { display: grid; gap: 2.5rem; grid-template-columns: minmax(0, 19rem) minmax(0, 1fr); align-items: start }
+
+@media (width < 48rem) {
+  h1 { font-size: 1.7rem }
+  .beside-plate { gap: 1.25rem; grid-template-columns: minmax(0, 1fr) }
+  .beside-plate .plate { aspect-ratio: 3 / 2 }
+}
+
+/* Signing in. */
 .sign-in { width: 100%; max-width: 24rem; margin-inline: auto }
 .signed-out { visibility: hidden }
 .sign-in-again { width: 26rem; border: 0; background: none; box-shadow: none }
@@ -10,4 +36,3 @@
 .sign-in-again > .row { order: -1 }
 .sign-in-again::backdrop { background: var(--background) }
 fieldset[name=code] { display: contents }
-.fields { display: grid; gap: 1rem; grid-template-columns: repeat(auto-fit, minmax(10rem, 1fr)); align-items: start }

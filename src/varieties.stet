@@ -26,6 +26,8 @@ export query details(grower: Staff, db: State, id: Text) -> Details {
   Details(access.tended_variety(db, grower, id))
 }
 
+export query next_digging(_: Staff, now: Now) -> Int { coming_summer(today(now)) }
+
 // `is_lifted` says that the bulbs are this summer's count, and so have done this year's growing.
 export mutation add(
   _: Staff,

@@ -1,3 +1,4 @@
+import test_tabs { css }
 import server/scenarios { anonymous }
 import ./account { joined }
 import ./catalog
@@ -48,5 +49,58 @@ test "a collector can't list, edit or remove a variety" {
     expect plant(ann, "Viceroy") fails e and e.kind is :forbidden
     expect ann.send(editing) fails e and e.kind is :forbidden
     expect ann.send(Server.varieties.remove(id, Seen.of(saved))) fails e and e.kind is :forbidden
+  })
+}
+
+// ## Through the page
+
+test "the grower lists a variety, and is told what's wrong with a number" with test_tabs {
+  play(() => {
+    tab = the_grower().open_tab("/")
+    expect tab.is_visible("No varieties have been listed yet.")
+    tab.click("List a variety")
+    tab.type("Name", "Absalon")
+    tab.type("Year introduced", "1780")
+    tab.type("Petals", "yellow")
+    tab.type("Flame", "mahogany")
+    tab.type("Bulbs you have", "10")
+    tab.type("Number to keep", "13")
+    tab.type("Multiplies by", "35")
+    tab.click("List it")
+    expect tab.is_visible("Enter a number from 0.5 to 5, such as 1.4.")
+
+    tab.type("Multiplies by", "1.35")
+    tab.click("List it")
+    tab.click("Tulips")
+    expect tab.texts(css(".catalog p")) == ["Broken, 1780", "New orders from 2028"]
+    expect tab.count(css(".petal[fill='#f2c53d']")) == 5
+    expect tab.count(css(".flame[fill='#5e2420']")) == 5
+  })
+}
+
+test "the grower closes a variety, and then removes it" with test_tabs {
+  play(() => {
+    grower = the_grower()
+    editor = "/tulips/{plant(grower)}/edit"
+    tab = grower.open_tab(editor)
+    tab.click("Open to new orders")
+    tab.click("Save")
+    expect tab.is_visible("Closed to new orders")
+    tab.visit(editor)
+    tab.click("Remove")
+    tab.click("Remove it")
+    expect tab.is_visible("No varieties have been listed yet.")
+  })
+}
+
+test "a collector searches the varieties, and isn't offered the grower's tools" with test_tabs {
+  play(() => {
+    grower = the_grower()
+    _ = (plant(grower), plant(grower, "Insulinde", bulbs: 2, keep: 2))
+    tab = joined("ann").open_tab("/")
+    expect tab.texts(css(".outlook")) == ["New orders from 2027", "No year in sight"]
+    expect not tab.is_visible("List a variety") and not tab.is_visible("People")
+    tab.type("Search", "insu")
+    expect tab.texts(css(".catalog h2")) == ["Insulinde"]
   })
 }

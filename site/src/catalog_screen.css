@@ -1,0 +1,12 @@
+.catalog-search { width: 13rem }
+.catalog { display: grid; gap: 1.25rem; grid-template-columns: repeat(auto-fill, minmax(min(14rem, 42vw), 1fr)); padding: 0; list-style: none }
+.card { position: relative; display: flex; flex-direction: column; gap: 0.6rem; padding: 0.6rem 0.6rem 0.8rem; overflow-wrap: anywhere }
+.card > :not(.plate) { margin-inline: 0.4rem }
+.plate { aspect-ratio: 8 / 7 }
+.outlook { margin-top: auto; color: var(--muted-foreground); line-height: 1.75rem }
+.year { font-size: 1.25rem }
+
+@media (width < 48rem) {
+  .catalog { gap: 0.75rem }
+  h2 { font-size: 1.05rem }
+}

@@ -1,0 +1,141 @@
+// The screens where the grower lists a variety, and edits its listing.
+import calls
+import editing { Draft }
+import router
+import widgets/dialog
+import ../../share/tulip { Color, Group, Profile }
+import ../../src/varieties { Details }
+import ./layout { Field, Shell }
+import ./portrait { Portrait }
+
+view NewVariety() at "/tulips/new" in Shell {
+  live summer = await Server.varieties.next_digging()
+  var draft = Draft<Details>.blank()
+
+  <title>"List a variety"</title>
+  <h1>"List a variety"</h1>
+  <form
+    edits={edit @draft}
+    key={1}
+    on.submit={
+      _ = await Server.varieties.add(form)
+      router.push("/")
+    }
+  >
+    <VarietyFields draft={edit @draft}>
+      <label>
+        "Where are the bulbs now?"
+        <select name="is_lifted">
+          <option value="false">"In the ground, to be dug in summer {@summer}"</option>
+          <option value="true">"Already dug and counted this year"</option>
+        </select>
+      </label>
+      <footer>
+        <button type="button" on.click={router.push("/")}>"Cancel"</button>
+        <button class="primary">"List it"</button>
+      </footer>
+    </VarietyFields>
+  </form>
+}
+
+view EditVariety(id: Text) at "/tulips/{id}/edit" in Shell {
+  live details = await Server.varieties.details(id)
+  live decision = calls.deciding_on(@details)
+  var draft = Draft.of(@details)
+
+  action remove() {
+    skip if running
+
+    question = "Remove {@details.profile.name} and its counts?"
+    if await dialog.confirm(question, accept: "Remove it", is_destructive: true) {
+      await Server.varieties.remove(id, @decision.seen)
+      router.replace("/")
+    }
+  }
+
+  <title>"Edit {@details.profile.name}"</title>
+  <header>
+    <h1>"Edit {@details.profile.name}"</h1>
+    <button class="ghost danger" on.click={remove()}>"Remove"</button>
+  </header>
+  <form
+    edits={edit @draft}
+    key={id}
+    on.submit={
+      await Server.varieties.update(id, form)
+      router.push("/")
+    }
+  >
+    <VarietyFields draft={edit @draft}>
+      <footer>
+        <button type="button" on.click={router.push("/")}>"Cancel"</button>
+        <button class="primary">"Save"</button>
+      </footer>
+    </VarietyFields>
+  </form>
+}
+
+view VarietyFields(edit draft: Draft<Details>, children: view()) {
+  live preview = Profile {
+    name: "Preview",
+    group: @draft.profile.group.value() else :other,
+    petal: @draft.profile.petal.value() else :ivory,
+    flame: Color.from_name(@draft.profile.flame.text()),
+  }
+
+  <div class="beside-plate">
+    <div class="plate"><Portrait profile={@preview}/></div>
+    <div class="stack">
+      <h2>"The flower"</h2>
+      <ProfileFields profile={edit @draft.profile}/>
+      <h2>"The bulbs"</h2>
+      <BedFields draft={edit @draft}/>
+      <label>
+        <input type="checkbox" role="switch" checked={edit @draft.is_open}/>
+        "Open to new orders"
+      </label>
+      children()
+    </div>
+  </div>
+}
+
+view ProfileFields(edit profile: Draft<Profile>) {
+  <div class="fields">
+    <Field label="Name" value={edit @profile.name} required/>
+    <Field
+      label="Year introduced"
+      inputmode="numeric"
+      placeholder="If known"
+      value={edit @profile.introduced}
+    />
+  </div>
+  <div class="fields">
+    <label>
+      "Group"
+      <select value={edit @profile.group}>
+        for group in Group.all { <option value={group.name}>{group.label}</option> }
+      </select>
+    </label>
+    <label>"Petals" <select value={edit @profile.petal}><ColorOptions/></select></label>
+    <label>
+      "Flame"
+      <select value={edit @profile.flame}><option value="">"None"</option><ColorOptions/></select>
+    </label>
+  </div>
+  <div><label>"Its story" <textarea value={edit @profile.story}></textarea></label></div>
+}
+
+view ColorOptions() {
+  for color in Color.all { <option value={color.name}>{color.label}</option> }
+}
+
+view BedFields(edit draft: Draft<Details>) {
+  <div class="fields">
+    <Field label="Bulbs you have" inputmode="numeric" value={edit @draft.bulbs} required/>
+    <Field label="Number to keep" inputmode="numeric" value={edit @draft.keep} required/>
+    <Field label="Multiplies by" type="number" step="0.01" value={edit @draft.growth} required/>
+  </div>
+  <small class="muted">
+    "If 10 bulbs usually become 14 in a year, they multiply by 1.4. No handover ever leaves you with fewer than the number to keep."
+  </small>
+}
