@@ -34,3 +34,6 @@ The brief is silent on these. Each says what the app does until the owner decide
 - Estimates look 30 summers ahead. An order that isn't filled by then has "no year in sight".
 - A bed that hasn't been counted by 1 October is next expected in the following summer.
 - Two varieties can't have the same name, whatever its capitals.
+- A collector who takes fewer keeps their place. One who cancels and orders again starts from the back.
+- A grower can't order.
+- A variety that's closed to new orders keeps its line. One that has ever been ordered can't be removed.

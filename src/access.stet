@@ -1,16 +1,19 @@
 // Who may see and do what. Queries and mutations get their rows from these functions, and don't
 // test the user themselves.
 import calls
-import server/backend { Staff, User }
+import server/backend { Staff, Tx, User }
+import ./order { Order }
 import ./roles
 import ./state { State }
 import ./variety { Variety }
 
 pub fn is_grower(user: User) -> Bool { roles.with_rank(user.role) is :grower }
 
+// ## Varieties
+
 // Everyone who has signed in may see every variety. They come in the order of their names.
 pub fn varieties(db: State, _user: User) -> List<(Text, Variety)> {
-  db.varieties.all_by(it => it.name).map(row => (row.key(), row.value()))
+  db.varieties.all_by(it => it.name).to_list()
 }
 
 pub fn variety(db: State, _user: User, id: Str) -> Variety {
@@ -20,4 +23,36 @@ pub fn variety(db: State, _user: User, id: Str) -> Variety {
 // A variety to change. Only a grower's call has a `Staff`.
 pub fn tended_variety(db: State, grower: Staff, id: Str) -> Variety {
   variety(db, User.of_staff(grower), id)
+}
+
+pub fn variety_to_order(db: State, user: User, id: Str) -> Variety {
+  if is_grower(user) {
+    fail calls.forbidden("A grower doesn't wait in her own line.")
+  }
+
+  wanted = variety(db, user, id)
+  if not wanted.is_open {
+    fail calls.invalid("{wanted.profile.name} is closed to new orders.")
+  }
+
+  wanted
+}
+
+// ## Orders
+
+pub fn own_orders(db: State, user: User) -> List<(Int, Order)> {
+  db.orders.all_with_key(it => it.collector, user.id).to_list()
+}
+
+// Someone else's order is refused just as one that doesn't exist is.
+pub fn own_order(db: State, tx: Tx, number: Int) -> Order {
+  if db.orders.get(number) is some(order) and order.collector_id == tx.user_id { return order }
+  fail calls.not_found("You have no such order.")
+}
+
+// How many bulbs of a variety the user is waiting for.
+pub fn bulbs_awaited(db: State, user: User, variety_id: Str) -> Int {
+  own_orders(db, user)
+    .filter(((_, order)) => order.variety_id == variety_id and order.status is :waiting)
+    .sum(((_, order)) => Int(order.quantity))
 }

@@ -1,8 +1,11 @@
+import calls { Seen }
 import server/access_test { Customer }
 import server/scenarios { anonymous }
 import server/two_worlds
 import ./account { joined, signed_in }
+import ./garden { ask, plant }
 import ./main { play }
+import ./orders
 import ./people { invited }
 
 // This fails if a collector can see or change what's another's, or use what's only for a grower. It
@@ -13,6 +16,7 @@ test "each route keeps users apart" with scenarios {
     :shared("/_calls/account/join"),
     :shared("/_calls/reset/*"),
     :shared("/_calls/catalog/*"),
+    :shared_input("POST /_calls/orders/place", "variety_id"),
   ])
 }
 
@@ -22,6 +26,7 @@ test "only a grower can tell what a member's email address is" with scenarios {
   set_time_limit(5m)
   two_worlds.run(play, worlds => {
     (grower, (bo, _)) = (signed_in("grower"), invited("bo"))
+    bo.send(Server.orders.take_fewer(Seen.of(ask(bo, plant(grower), 2)), 1))
     _ = worlds.secretly_either(
       owner: grower,
       outsiders: [bo, anonymous()],
@@ -37,6 +42,12 @@ fn set_up_users(name: Str) -> Customer {
   (user, signed_out, grower) = (joined(name), joined("old-{name}"), signed_in("grower"))
   expect signed_out.post("/_calls/sign_out", "").status() == 204
   (leaver, leaver_id) = invited("left-{name}", :grower)
+  variety_id = plant(grower, "Tulip {name.size}", bulbs: 20, is_lifted: true)
+  (first, second, _) =
+    (ask(user, variety_id, 2), ask(user, variety_id, 2), ask(user, variety_id, 2))
+  user.send(Server.orders.take_fewer(Seen.of(first), 1))
+  user.send(Server.orders.cancel(Seen.of(second)))
+
   Customer {
     people: [user],
     staff: [copy grower],  // They may see every user's data.

@@ -4,6 +4,7 @@ import ../share/forecast
 import ../share/tulip { Profile }
 import ./access
 import ./calendar { today }
+import ./line
 import ./state { State }
 
 // `soonest_year` is when a new order for one bulb would be filled.
@@ -15,6 +16,6 @@ export query list(user: User, db: State, now: Now) -> List<Listing> {
     id,
     profile: variety.profile,
     is_open: variety.is_open,
-    soonest_year: forecast.year_if_ordered(variety.bed.as_of(date), [], 1),
+    soonest_year: forecast.year_if_ordered(variety.bed.as_of(date), line.quantities(db, id), 1),
   })
 }

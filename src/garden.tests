@@ -1,8 +1,11 @@
 // What the scenes share: a grower, her varieties and the passing of the years.
+import calls { Seen }
 import server/scenarios { TestClient }
 import ../share/bed { Bulbs, Growth }
+import ../share/forecast { Quantity }
 import ../share/tulip { Profile }
 import ./account { signed_in }
+import ./orders { Ticket }
 import ./varieties { Details }
 
 pub fn the_grower() -> TestClient { signed_in("grower") }
@@ -18,4 +21,21 @@ pub fn plant(
 ) -> Text {
   listed = Details { profile: Profile { name }, bulbs, keep, growth }
   grower.send(Server.varieties.add(listed, is_lifted))
+}
+
+// Places an order from a screen that's up to date.
+pub fn ask(collector: TestClient, variety_id: Str, quantity: Quantity) -> Ticket {
+  waiting = collector.send(Server.orders.mine())
+    .filter(own => own.variety_id == variety_id and own.status is :waiting)
+    .sum(own => Int(own.ticket.quantity))
+  collector.send(Server.orders.place(variety_id, Seen.of(waiting), quantity)).ticket
+}
+
+// Each of a collector's orders in a few words, as in "3 at 1 in 2028" or "3 canceled".
+pub fn outlook(collector: TestClient) -> List<Text> {
+  collector.send(Server.orders.mine()).map(own => {
+    quantity = own.ticket.quantity
+    standing = own.standing else return Text("{quantity} {own.status.name}")
+    "{quantity} at {standing.place} in {standing.likely_year.map(year => Text("{year}")) else "no year"}"
+  })
 }

@@ -4,8 +4,10 @@ import unicode
 import server/members
 import server/saved_state
 import server/store
+import ./order { Order }
 import ./roles { Role }
 import ./variety { Variety }
+import ./rules
 
 // A form shows the message that follows each `where`.
 pub type UserName = Text
@@ -19,11 +21,28 @@ pub VarietyIndexes is store.Indexes<Text, Variety> {
   }
 }
 
+// `line` has just the waiting orders, by their variety.
+pub data OrderIndexes {
+  line: store.Index<Text>,
+  variety: store.Index<Text>,
+  collector: store.Index<Text>,
+}
+
+pub OrderIndexes is store.Indexes<Int, Order> {
+  fn add_keys(edit self, _number: Int, order: Order) {
+    if order.status is :waiting { @line.add(order.variety_id) }
+    @variety.add(order.variety_id)
+    @collector.add(order.collector_id)
+  }
+}
+
 pub type State {
   // By user id. Show these to others, and not email addresses.
   pub names: store.Table<Text, UserName> = store.Table(),
   // by id
   pub varieties: store.Table<Text, Variety, store.InMemory, VarietyIndexes> = store.Table(),
+  pub orders: store.Table<Int, Order, store.InMemory, OrderIndexes> = store.Table(),  // by number
+  pub last_order_number: Int = 0,
 }
 
 pub State is store.Tables
@@ -45,22 +64,31 @@ pub State is saved_state.Stored {
   keeps_jobs = true
   staff_role = Role.grower.rank()  // The lowest rank for an export that takes `Staff`.
 
-  // This runs after every change, whichever mutation, job or sign-up made it. If a rule is broken,
-  // nothing is saved. To add a rule, copy one of these, and test it in state.tests.
+  // This runs after every change. If a rule is broken, nothing is saved.
   fn rules(before: State, after: State, edit tx: saved_state.Tx) {
-    // A new table won't compile until it's listed here. Give it a rule, or write `name: _`.
-    State { names, varieties } = after
+    // A new table won't compile until it's listed here, which is a reminder to give it a rule.
+    State { names: _, varieties: _, orders: _, last_order_number: _ } = after
 
-    only_own_name = names.all_changes(before.names, (member_id, _, _) => member_id == tx.user_id)
-    tx.guard_rule(
-      "only a grower can set someone else's name",
-      only_own_name or tx.role >= Role.grower.rank(),
-    )
+    joins_the_back = rules.new_orders_join_the_back(before, after)
+    kept_joining = tx.keeps_rule("a new order joins the back of the line", joins_the_back)
+    proved require kept_joining
 
-    varieties_unchanged = varieties.all_changes(before.varieties, (_, _, _) => false)
-    tx.guard_rule(
-      "only a grower changes a variety",
-      varieties_unchanged or tx.role >= Role.grower.rank(),
-    )
+    never_grows = rules.orders_never_grow(before, after)
+    kept_sizes = tx.keeps_rule("an order never grows or changes hands", never_grows)
+    proved require kept_sizes
+
+    stays_closed = rules.closed_orders_stay_closed(before, after)
+    kept_closed = tx.keeps_rule("a closed order stays closed", stays_closed)
+    proved require kept_closed
+
+    is_permitted = rules.is_permitted(before, after, tx)
+    kept_roles = tx.keeps_rule("nobody decides for someone else", is_permitted)
+    proved require kept_roles
+  }
+
+  fn invariants(before: State, after: State, edit checks: saved_state.Checks) {
+    has_variety = rules.orders_have_varieties(before, after)
+    kept_varieties = checks.keeps_rule("an order's variety is listed", has_variety)
+    proved require kept_varieties
   }
 }

@@ -1,31 +1,113 @@
-// These tests break each rule in `State.rules` on purpose. The mutations never do, so nothing else
-// would notice if a rule were weakened or removed.
+// These tests break each rule on purpose. The mutations never do, so nothing else would notice if a
+// rule were weakened or removed.
+import time
 import ../share/bed { Bed }
+import ../share/forecast { Quantity }
 import ../share/tulip { Profile }
+import ./order { Status }
+import ./variety { Harvest }
 
-const lifted = Bed { bulbs: 15, keep: 10, growth: 1.5, summer: 1970, is_lifted: true }
+const july = time.parse("2027-07-01T12:00:00Z") else panic("that's a time")
 
-// Returns whether the rules let `user_id` make this edit, starting from a State that has one
-// variety.
-fn is_allowed(user_id: Str, role: Int = 0, make_edit: fn(edit State)) -> Bool {
-  var before = State {}
-  before.varieties.insert("absalon", Variety { profile: Profile { name: "Absalon" }, bed: lifted })
-  var after = copy before, tx = saved_state.fake_tx(user_id, Moment.epoch(), role)
-  make_edit(edit after)
-  saved_state.run_rules(before, after, edit tx)
-  tx.broken_rule is none  // It's an Error, whose text() is the rule's message, or else its name.
+fn new_order(collector_id: Str, quantity: Quantity) -> Order {
+  Order {
+    variety_id: "absalon",
+    collector_id,
+    quantity,
+    placed_on: time.date(july),
+    first_estimate: none,
+  }
 }
 
+// Absalon has five bulbs to spare. Ann is waiting for three, and Bo for two and then one more.
+fn sample_state() -> State {
+  var sample = State { last_order_number: 4 }
+  sample.varieties.insert("absalon", Variety {
+    profile: Profile { name: "Absalon" },
+    bed: Bed { bulbs: 15, keep: 10, growth: 1.5, summer: 2027, is_lifted: true },
+    harvests: [Harvest { year: 2027, planted: 10, counted: 15 }],
+  })
+
+  sample.orders.insert(1, new_order("ann", 3))
+  sample.orders.insert(2, new_order("bo", 2))
+  sample.orders.insert(3, new_order("bo", 1))
+  sample.orders.insert(4, Order { ..new_order("ann", 1), status: :canceled })
+  sample
+}
+
+// Returns the name of the first rule that the edit breaks, or "" if it's allowed.
+fn broken_by(
+  user_id: Str,
+  before: State = sample_state(),
+  now: Moment = july,
+  make_edit: fn(edit State),
+) -> Text {
+  role: Role = if user_id == "grower" { :grower } else { :collector }
+  var after = copy before, tx = saved_state.fake_tx(user_id, now, role.rank())
+  make_edit(edit after)
+  saved_state.run_rules(before, after, edit tx)
+  broken = tx.broken_rule else return ""
+  "{broken.text()}"
+}
+
+fn set_status(edit db: State, number: Int, status: Status) {
+  _ = db.orders.update(number, order => { order.status = status })
+}
+
+fn add_order(edit db: State, number: Int, collector_id: Str) {
+  db.orders.insert(number, new_order(collector_id, 1))
+  db.last_order_number = max(db.last_order_number, number)
+}
+
+test "a new order joins the back of the line" {
+  expect broken_by("cy", db => add_order(edit db, 5, "cy")) == ""
+  expect broken_by("cy", db => add_order(edit db, 0, "cy")).contains("joins the back")
+  expect broken_by("cy", db => db.orders.insert(9, new_order("cy", 1))).contains("joins the back")
+  expect broken_by("grower", db => { db.last_order_number = 0 }).contains("joins the back")
+}
+
+test "an order never grows or changes hands" {
+  expect broken_by("ann", db => db.orders.put(1, new_order("ann", 2))) == ""
+  changed = each(new_order("ann", 4), new_order("bo", 3), Order {
+    ..new_order("ann", 3),
+    variety_id: "other",
+  })
+
+  expect broken_by("ann", db => db.orders.put(1, changed)).contains("never grows")
+  expect broken_by("grower", db => db.orders.remove(1)).contains("never grows")
+}
+
+test "a canceled order can't take its old place back" {
+  expect broken_by("ann", db => set_status(edit db, 4, :waiting)).contains("stays closed")
+}
+
+test "an order's variety is listed" {
+  expect broken_by("grower", db => db.varieties.remove("absalon")).contains("is listed")
+}
+
+const not_theirs = "nobody decides for someone else"
+
 test "only a grower can set someone else's name" {
-  expect is_allowed("ann", current => current.names.put("ann", "Ann"))
-  expect not is_allowed("bo", current => current.names.put("ann", "Ann"))
-  expect is_allowed("bo", Role.grower.rank(), current => current.names.put("ann", "Ann"))
+  expect broken_by(each("ann", "grower"), db => db.names.put("ann", "Ann")) == ""
+  expect broken_by("bo", db => db.names.put("ann", "Ann")) == not_theirs
 }
 
 test "only a grower changes a variety" {
-  renamed = Variety { profile: Profile { name: "Viceroy" }, bed: lifted }
-  id = each("absalon", "new")
-  expect is_allowed("marijke", Role.grower.rank(), current => current.varieties.put(id, renamed))
-  expect not is_allowed("ann", current => current.varieties.put(id, renamed))
-  expect not is_allowed("ann", current => current.varieties.remove("absalon"))
+  user_id = each("grower", "ann")
+  broken = broken_by(user_id, db => {
+    _ = db.varieties.update("absalon", it => { it.bed.keep = 0 })
+  })
+
+  expect broken == (if user_id == "grower" { "" } else { not_theirs })
+  expect broken_by("ann", db => db.varieties.remove("absalon")) == not_theirs
+}
+
+test "only its collector places, reduces or cancels an order, and only a grower declines it" {
+  other = each("bo", "grower")
+  expect broken_by(other, db => add_order(edit db, 5, "ann")) == not_theirs
+  expect broken_by(other, db => db.orders.put(1, new_order("ann", 2))) == not_theirs
+  expect broken_by(other, db => set_status(edit db, 1, :canceled)) == not_theirs
+  expect broken_by("ann", db => set_status(edit db, 1, :canceled)) == ""
+  expect broken_by("bo", db => set_status(edit db, 1, :declined("No."))) == not_theirs
+  expect broken_by("grower", db => set_status(edit db, 1, :declined("No."))) == ""
 }

@@ -1,0 +1,120 @@
+// How a collector places, reduces and cancels their orders, and follows them.
+import calls { Seen }
+import time
+import server/backend { Now, Tx, User }
+import ../share/forecast { Quantity, max_quantity }
+import ../share/tulip { Profile }
+import ./access
+import ./calendar { today }
+import ./line
+import ./order { Order, Status }
+import ./state { State }
+
+// An order as someone saw it when they decided about it.
+pub data Ticket { key number: Int, quantity: Quantity }
+
+// Where a waiting order stands. The front of the line is place 1.
+pub data Standing { place: Int, bulbs_ahead: Int, likely_year: Int? }
+
+// `standing` is none once the order has left the line.
+pub data OwnOrder {
+  ticket: Ticket,
+  variety_id: Text,
+  profile: Profile,
+  placed_on: time.Date,
+  first_estimate: Int?,
+  status: Status,
+  standing: Standing?,
+}
+
+// The oldest comes first.
+export query mine(user: User, db: State, now: Now) -> List<OwnOrder> {
+  date = today(now)
+  access.own_orders(db, user).map(((number, order)) => describe(db, user, date, number, order))
+}
+
+fn describe(db: State, user: User, date: time.Date, number: Int, order: Order) -> OwnOrder {
+  Order { variety_id, quantity, placed_on, first_estimate, status, .. } = order
+  variety = access.variety(db, user, variety_id)
+  standing = line.numbers(db, variety_id).find(number).map(position => {
+    wanted = line.quantities(db, variety_id)
+    Standing {
+      place: position + 1,
+      bulbs_ahead: forecast.total(wanted[..position]),
+      likely_year: forecast.likely_years(variety.bed.as_of(date), wanted)[position],
+    }
+  })
+
+  ticket = Ticket { number, quantity }
+  OwnOrder {
+    ticket,
+    variety_id,
+    profile: variety.profile,
+    placed_on,
+    first_estimate,
+    status,
+    standing,
+  }
+}
+
+// Asking for more is placing another order, so the extra bulbs always go to the back of the line.
+// `seen_waiting` keeps a screen that's out of date from making a first order into a second.
+export mutation place(
+  user: User,
+  edit db: State,
+  edit tx: Tx,
+  variety_id: Text,
+  seen_waiting: Seen<Int>,
+  quantity: Quantity,
+) -> OwnOrder {
+  variety = access.variety_to_order(db, user, variety_id)
+  waiting = access.bulbs_awaited(db, user, variety_id)
+  seen_waiting.check_unchanged(
+    waiting,
+    message: "Your orders have changed. Check them, and try again.",
+  )
+  if waiting + quantity > max_quantity {
+    problem =
+      "You can wait for {max_quantity} bulbs of a variety, and are already waiting for {waiting}."
+    fail calls.invalid(problem, field: "quantity")
+  }
+
+  date = today(tx.now)
+  wanted = line.quantities(db, variety_id)
+  first_estimate = forecast.year_if_ordered(variety.bed.as_of(date), wanted, quantity)
+  order = Order { variety_id, collector_id: tx.user_id, quantity, placed_on: date, first_estimate }
+  db.last_order_number += 1
+  db.orders.insert(db.last_order_number, order)
+  describe(db, user, date, db.last_order_number, order)
+}
+
+// The order keeps its place.
+export mutation take_fewer(edit db: State, edit tx: Tx, seen: Seen<Ticket>, quantity: Quantity) {
+  number = seen.value.number
+  order = access.own_order(db, tx, number)
+  check_still_waiting(order, seen)
+  if quantity > order.quantity {
+    fail calls.invalid("An order can't grow. Ask for the extra bulbs at the back of the line.")
+  }
+
+  db.orders.put(number, Order { ..order, quantity })
+}
+
+export mutation cancel(edit db: State, edit tx: Tx, seen: Seen<Ticket>) {
+  number = seen.value.number
+  order = access.own_order(db, tx, number)
+  check_still_waiting(order, seen)
+  db.orders.put(number, Order { ..order, status: :canceled })
+}
+
+fn check_still_waiting(order: Order, seen: Seen<Ticket>) {
+  if order.status is not :waiting { fail calls.invalid(what_became_of(order.status)) }
+  seen.check_unchanged(Ticket { number: seen.value.number, quantity: order.quantity })
+}
+
+// Tells someone why an order is no longer as their screen showed it.
+pub table what_became_of(status: Status) -> Str {
+  :waiting     => "That order is waiting in the line."
+  :canceled    => "That order has been canceled."
+  :declined(_) => "That order has been declined."
+}

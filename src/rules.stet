@@ -1,0 +1,66 @@
+// The rules that every change has to follow, whichever mutation makes it. Each is tested before a
+// change is saved, and `stet prove` shows that no mutation can break it.
+import server/saved_state { Tx }
+import ./roles { Role }
+import ./state { State }
+
+// ## The line
+
+pub fn new_orders_join_the_back(before: State, after: State) -> Bool {
+  after.last_order_number >= before.last_order_number
+    and after.orders.all_changes(before.orders, (number, old_order, _) => {
+      old_order is not none or before.last_order_number < number <= after.last_order_number
+    })
+}
+
+// An order isn't erased either, or moved to another collector or variety.
+pub fn orders_never_grow(before: State, after: State) -> Bool {
+  after.orders.all_changes(before.orders, (_, old_order, new_order) => {
+    was = old_order else return true
+    now = new_order else return false
+    now.quantity <= was.quantity
+      and now.collector_id == was.collector_id
+      and now.variety_id == was.variety_id
+  })
+}
+
+pub fn closed_orders_stay_closed(before: State, after: State) -> Bool {
+  after.orders.all_old_rows(before.orders, order => not order.is_closed())
+}
+
+pub fn orders_have_varieties(before: State, after: State) -> Bool {
+  State { varieties, orders, .. } = after
+  orders.all_new_values(before.orders, order => order.variety_id, id => varieties.has(id))
+    and varieties.all_changes(before.varieties, (id, _, _) => {
+      varieties.has(id) or orders.count_by(it => it.variety, id) == 0
+    })
+}
+
+// ## Who may do what
+
+pub fn is_permitted(before: State, after: State, tx: Tx) -> Bool {
+  may_change_names(before, after, tx)
+    and may_change_varieties(before, after, tx)
+    and may_change_orders(before, after, tx)
+}
+
+fn is_by_grower(tx: Tx) -> Bool { tx.role >= Role.grower.rank() }
+
+fn may_change_names(before: State, after: State, tx: Tx) -> Bool {
+  is_by_grower(tx) or after.names.all_changes(before.names, (id, _, _) => id == tx.user_id)
+}
+
+fn may_change_varieties(before: State, after: State, tx: Tx) -> Bool {
+  after.varieties.all_changes(before.varieties, (_, _, _) => is_by_grower(tx))
+}
+
+// Its collector places, reduces or cancels an order, and every other decision is the grower's.
+fn may_change_orders(before: State, after: State, tx: Tx) -> Bool {
+  after.orders.all_changes(before.orders, (_, old_order, new_order) => {
+    now = new_order else return false
+    is_own = now.collector_id == tx.user_id
+    was = old_order else return is_own and now.status is :waiting
+    if was.status is :waiting and now.status is :waiting | :canceled { return is_own }
+    is_by_grower(tx) and now.quantity == was.quantity and now.status is not :canceled
+  })
+}
