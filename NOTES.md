@@ -25,7 +25,7 @@ The brief is silent on these. Each says what the app does until the owner decide
 
 ### Who may see and do what
 10. A **visitor** can only join, sign in or reset a password.
-11. A **collector** sees every variety, its forecast, and the size of each order in its line. They never see who else has ordered, or anyone else's address.
+11. A **collector** sees every variety, its forecast, and the size and date of each order in its line. They never see who else has ordered, or anyone else's address.
 12. Only a collector themselves can place, reduce or cancel their order, or change their address.
 13. Only a **grower** lists varieties, enters counts, confirms or declines orders, posts parcels and manages people. She sees who placed each order, and sees an address only while she has a parcel to send there.
 

@@ -28,6 +28,8 @@ h2 { font-size: 1.3rem }
   .beside-plate .plate { aspect-ratio: 3 / 2 }
 }
 
+tr:has(.own-place) { --row-background: color-mix(in srgb, var(--primary) 8%, var(--card)) }
+
 /* Signing in. */
 .sign-in { width: 100%; max-width: 24rem; margin-inline: auto }
 .signed-out { visibility: hidden }

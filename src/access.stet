@@ -1,7 +1,9 @@
 // Who may see and do what. Queries and mutations get their rows from these functions, and don't
 // test the user themselves.
 import calls
+import time
 import server/backend { Staff, Tx, User }
+import ../share/forecast { Quantity }
 import ./order { Order }
 import ./roles
 import ./state { State }
@@ -55,4 +57,30 @@ pub fn bulbs_awaited(db: State, user: User, variety_id: Str) -> Int {
   own_orders(db, user)
     .filter(((_, order)) => order.variety_id == variety_id and order.status is :waiting)
     .sum(((_, order)) => Int(order.quantity))
+}
+
+// What a user may know of any order.
+pub data VisibleOrder {
+  number: Int,
+  quantity: Quantity,
+  placed_on: time.Date,
+  collector: Text?,
+  is_own: Bool,
+}
+
+fn visible(db: State, user: User, number: Int, order: Order) -> VisibleOrder {
+  claim if user.role < roles.Role.grower.rank() { result.collector is none }
+
+  VisibleOrder {
+    number,
+    quantity: order.quantity,
+    placed_on: order.placed_on,
+    collector: if is_grower(user) { db.names.get(order.collector_id) } else { none },
+    is_own: order.collector_id == user.id,
+  }
+}
+
+pub fn visible_line(db: State, user: User, variety_id: Str) -> List<VisibleOrder> {
+  waiting = db.orders.all_with_key(it => it.line, variety_id)
+  waiting.map(row => visible(db, user, row.key(), row.value()))
 }

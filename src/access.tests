@@ -36,6 +36,23 @@ test "only a grower can tell what a member's email address is" with scenarios {
   })
 }
 
+test "a collector can't tell who else is in the line" with scenarios {
+  set_time_limit(5m)
+  two_worlds.run(play, worlds => {
+    (grower, ann, bo, cy) = (signed_in("grower"), joined("ann"), joined("bo"), invited("cy").0)
+    id = plant(grower)
+    ordering = Server.orders.place(id, Seen.of(0), 3)
+    _ = worlds.secretly_either(
+      owner: grower,
+      outsiders: [cy, anonymous()],
+      () => ann.post_call(ordering),
+      () => bo.post_call(ordering),
+    )
+
+    cy.send(Server.orders.take_fewer(Seen.of(ask(cy, id, 2)), 1))
+  })
+}
+
 // This is called for each of two users, on one server. If the test can't make an export work, it
 // prints a line to add here, and a release waits for that.
 fn set_up_users(name: Str) -> Customer {

@@ -50,7 +50,7 @@ view ListingCard(listing: Listing) {
   <li class="card">
     <div class="plate"><Portrait profile={listing.profile}/></div>
     <hgroup>
-      <h2>{listing.profile.name}</h2>
+      <h2><a href="/tulips/{listing.id}">{listing.profile.name}</a></h2>
       <p>{words.lineage(listing.profile)}</p>
     </hgroup>
     <p class="outlook">

@@ -18,8 +18,8 @@ view NewVariety() at "/tulips/new" in Shell {
     edits={edit @draft}
     key={1}
     on.submit={
-      _ = await Server.varieties.add(form)
-      router.push("/")
+      id = await Server.varieties.add(form)
+      router.push("/tulips/{id}")
     }
   >
     <VarietyFields draft={edit @draft}>
@@ -63,12 +63,12 @@ view EditVariety(id: Text) at "/tulips/{id}/edit" in Shell {
     key={id}
     on.submit={
       await Server.varieties.update(id, form)
-      router.push("/")
+      router.push("/tulips/{id}")
     }
   >
     <VarietyFields draft={edit @draft}>
       <footer>
-        <button type="button" on.click={router.push("/")}>"Cancel"</button>
+        <button type="button" on.click={router.push("/tulips/{id}")}>"Cancel"</button>
         <button class="primary">"Save"</button>
       </footer>
     </VarietyFields>

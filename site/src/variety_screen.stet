@@ -1,0 +1,69 @@
+// One variety, with its forecast and its line.
+import icons { Icon }
+import ../../share/bed { Bed }
+import ../../src/account
+import ../../src/catalog { Overview }
+import ./forecast_chart { ForecastChart }
+import ./layout { Shell }
+import ./line_table { LineTable }
+import ./portrait { Portrait }
+import ./words
+
+view VarietyScreen(id: Text) at "/tulips/{id}" in Shell {
+  live variety = await Server.catalog.overview(id)
+  live is_grower = await Server.account.is_grower()
+  live profile = @variety.profile
+
+  <title>{@profile.name}</title>
+  <div class="beside-plate">
+    <div class="plate"><Portrait profile={@profile}/></div>
+    <div class="stack">
+      <div class="row">
+        <hgroup><h1>{@profile.name}</h1><p>{words.lineage(@profile)}</p></hgroup>
+        if @is_grower {
+          <a class="button end" href="/tulips/{id}/edit"><Icon name={icons.pencil}/>"Edit"</a>
+        }
+      </div>
+      if not @profile.story.is_blank() { <p class="story">{@profile.story}</p> }
+      <BedFigures bed={@variety.bed}/>
+      if not @variety.is_open { <p class="alert">"Closed to new orders"</p> }
+    </div>
+  </div>
+  <div class="columns">
+    <Forecast variety={@variety}/>
+    <section>
+      <hgroup>
+        <h2>"The line"</h2>
+        <p>"Each order is sent whole, and only after every order ahead of it."</p>
+      </hgroup>
+      <LineTable line={@variety.line}/>
+    </section>
+  </div>
+}
+
+view BedFigures(bed: Bed) {
+  <dl class="stats">
+    <div>
+      <dt>
+        if bed.is_lifted { "In the shed" } else { "In the ground" }
+      </dt>
+      <dd>"{bed.bulbs}"</dd>
+    </div>
+    <div><dt>"To keep"</dt><dd>"{bed.keep}"</dd></div>
+    <div><dt>"Each year"</dt><dd>"×{bed.growth}"</dd></div>
+  </dl>
+}
+
+view Forecast(variety: Overview) {
+  <section>
+    <hgroup>
+      <h2>"Summer by summer"</h2>
+      <p>"An estimate, rounded down every year. Each real count corrects it."</p>
+    </hgroup>
+    <ForecastChart
+      bed={variety.bed}
+      line={variety.line.map(place => place.ticket.quantity)}
+      own_years={variety.line.filter(place => place.is_own).filter_map(place => place.likely_year)}
+    />
+  </section>
+}

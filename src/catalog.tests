@@ -1,0 +1,55 @@
+import test_tabs { css }
+import server/scenarios
+import ./account { joined }
+import ./garden { ask, plant, the_grower }
+import ./main { play }
+
+with scenarios
+
+test "a variety's screen has its figures, and a bar for each summer" with test_tabs {
+  play(() => {
+    (id, ann, bo) = (plant(the_grower()), joined("ann"), joined("bo"))
+    _ = (ask(ann, id, 3), ask(ann, id, 2), ask(bo, id, 4), ask(joined("cy"), id, 8))
+    tab = bo.open_tab("/")
+    tab.click("Absalon")
+    expect tab.texts(css(".stats dd")) == ["10", "12", "×1.35"]
+    expect tab.texts(css(".summers .sr-only")) == [
+      "2027: 13 dug, 0 sent, 13 replanted",
+      "2028: 17 dug, 5 sent, 12 replanted",
+      "2029: 16 dug, 4 sent, 12 replanted",
+      "2030: 16 dug, 0 sent, 16 replanted",
+      "2031: 21 dug, 8 sent, 13 replanted",
+    ]
+    expect tab.texts(css(".bar .dug")) == ["13", "17", "16", "16", "21"]
+    expect tab.texts(css(".bar .sent")) == ["5", "4", "8"]
+    expect tab.texts(css(".summers .own .label")) == ["2029"]
+
+    // The last bar is the tallest, so its parts are 8, 13 and 12 out of 21.
+    for (part, size) in [("sent", "38"), ("replanted", "61.9%"), ("keep", "57.1%")] {
+      expect tab.attribute(css(".summers li:last-child .{part}"), "style")?.contains(size) == true
+    }
+  })
+}
+
+test "the line has names for the grower, and none for a collector" with test_tabs {
+  play(() => {
+    (grower, ann, bo) = (the_grower(), joined("ann"), joined("bo"))
+    id = plant(grower)
+    _ = (ask(ann, id, 1), ask(bo, plant(grower, "Insulinde"), 9), ask(bo, id, 5))
+    (bos, growers) = (bo.open_tab("/tulips/{id}"), grower.open_tab("/tulips/{id}"))
+    expect bos.texts(css(".line tbody tr > *"))
+      == ["1. A collector", "Mar 1, 2027", "1", "2027", "2. You", "Mar 1, 2027", "5", "2029"]
+    expect growers.texts(css(".line tbody tr > :first-child")) == ["1. ann", "2. bo"]
+    expect growers.is_visible("Edit") and not bos.is_visible("Edit")
+  })
+}
+
+test "a variety with no bulbs and no line still has a screen" with test_tabs {
+  play(() => {
+    tab = joined("ann").open_tab("/tulips/{plant(the_grower(), bulbs: 0, keep: 0)}")
+    expect tab.texts(css(".bar .dug")) == ["0", "0", "0", "0"]
+    expect tab.is_visible("Nobody is waiting.")
+    tab.visit("/tulips/unknown")
+    expect tab.is_visible("That variety isn't listed.")
+  })
+}
