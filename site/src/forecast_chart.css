@@ -9,7 +9,7 @@ li { display: flex; flex: 1 0 3rem; flex-direction: column; align-items: center;
 .bar { position: relative; display: flex; flex-direction: column; align-items: center; justify-content: flex-end; width: 100%; height: 12rem; border-bottom: 1px solid var(--border) }
 .bar > * { flex: none; width: min(70%, 4rem); text-align: center }
 .dug { color: var(--muted-foreground); font-size: 0.8rem }
-.sent { display: grid; place-content: center; background: light-dark(#a82648, #c43d60); color: white; font-size: 0.75rem; font-weight: 600; line-height: 1 }
+.sent { display: grid; place-content: center; background: var(--bloom); color: white; font-size: 0.75rem; font-weight: 600; line-height: 1 }
 .replanted { background: var(--leaf) }
 .dug + div { border-radius: 5px 5px 0 0 }
 .dashed { border-top: 1.5px dashed color-mix(in srgb, var(--foreground) 60%, transparent) }

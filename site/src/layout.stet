@@ -52,6 +52,10 @@ view Sections(is_grower: Bool) {
       <a href="/people" aria-current={if @section == "people" { "page" }}>
         <Icon name={icons.users}/>"People"
       </a>
+    } else {
+      <a href="/orders" aria-current={if @section == "orders" { "page" }}>
+        <Icon name={icons.hourglass}/>"My orders"
+      </a>
     }
   </nav>
 }

@@ -6,6 +6,7 @@ import ../../src/catalog { Overview }
 import ./forecast_chart { ForecastChart }
 import ./layout { Shell }
 import ./line_table { LineTable }
+import ./order_form { OrderForm }
 import ./portrait { Portrait }
 import ./words
 
@@ -26,7 +27,11 @@ view VarietyScreen(id: Text) at "/tulips/{id}" in Shell {
       </div>
       if not @profile.story.is_blank() { <p class="story">{@profile.story}</p> }
       <BedFigures bed={@variety.bed}/>
-      if not @variety.is_open { <p class="alert">"Closed to new orders"</p> }
+      if not @variety.is_open {
+        <p class="alert">"Closed to new orders"</p>
+      } else if not @is_grower {
+        <OrderForm variety_id={id} variety={@variety}/>
+      }
     </div>
   </div>
   <div class="columns">
