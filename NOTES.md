@@ -37,3 +37,5 @@ The brief is silent on these. Each says what the app does until the owner decide
 - A collector who takes fewer keeps their place. One who cancels and orders again starts from the back.
 - A grower can't order.
 - A variety that's closed to new orders keeps its line. One that has ever been ordered can't be removed.
+- A count is always for the current year, and can be entered in any month. Counting again in that year corrects it, and includes the bulbs that have gone since. A count can be undone until bulbs are handed over from it.
+- Counted bulbs can be handed over until the grower marks them as planted, or the year ends. Correcting the count lifts them again.

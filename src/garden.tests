@@ -1,10 +1,12 @@
 // What the scenes share: a grower, her varieties and the passing of the years.
 import calls { Seen }
-import server/scenarios { TestClient }
+import time
+import server/scenarios { TestClient, move_clock }
 import ../share/bed { Bulbs, Growth }
 import ../share/forecast { Quantity }
 import ../share/tulip { Profile }
 import ./account { signed_in }
+import ./digging { Tally }
 import ./orders { Ticket }
 import ./varieties { Details }
 
@@ -38,4 +40,18 @@ pub fn outlook(collector: TestClient) -> List<Text> {
     standing = own.standing else return Text("{quantity} {own.status.name}")
     "{quantity} at {standing.place} in {standing.likely_year.map(year => Text("{year}")) else "no year"}"
   })
+}
+
+pub fn tally(grower: TestClient, variety_id: Str) -> Tally {
+  tallies = grower.send(Server.digging.season()).plots.map(plot => plot.tally)
+  tallies.first_where(it => it.variety_id == variety_id) else panic("that isn't listed")
+}
+
+pub fn dig(grower: TestClient, variety_id: Str, counted: Bulbs) {
+  grower.send(Server.digging.count(Seen.of(tally(grower, variety_id)), counted))
+}
+
+// After more than a month, everyone has to sign in again.
+pub fn skip_to(moment: Str) {
+  move_clock((time.parse(moment) else panic("that isn't a time")) - Clock.now())
 }

@@ -7,3 +7,13 @@ pub data Harvest { key year: Int, planted: Bulbs?, counted: Bulbs, sent: Bulbs =
 
 // `is_open` says whether it takes new orders. The latest harvest comes last.
 pub data Variety { profile: Profile, bed: Bed, is_open: Bool = true, harvests: List<Harvest> = [] }
+
+// This year's harvest, once the variety has been counted.
+pub fn Variety.current_harvest(self, year: Int) -> Harvest? {
+  latest = try @harvests.last()
+  if latest.year == year { latest } else { none }
+}
+
+pub fn Variety.is_lifted_in(self, year: Int) -> Bool {
+  @bed.is_lifted and @current_harvest(year) is not none
+}

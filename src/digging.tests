@@ -1,0 +1,82 @@
+import server/scenarios
+import ./account { joined, signed_in }
+import ./garden { ask, dig, outlook, plant, skip_to, tally, the_grower }
+import ./main { play }
+
+with scenarios
+
+test "the real count replaces the estimate, for better or worse" {
+  play(() => {
+    (grower, ann) = (the_grower(), joined("ann"))
+    id = plant(grower)
+    _ = ask(ann, id, 3)
+    dig(grower, id, 15)
+    expect outlook(ann) == ["3 at 1 in 2027"]
+
+    // Eight bulbs become 10, 13 and then 17.
+    dig(grower, id, 8)
+    expect outlook(ann) == ["3 at 1 in 2030"]
+    expect tally(grower, id).harvest == Harvest { year: 2027, planted: 10, counted: 8 }
+  })
+}
+
+test "undoing a count puts the bed back as it was" {
+  play(() => {
+    grower = the_grower()
+    id = plant(grower)
+    before = tally(grower, id)
+    dig(grower, id, 40)
+    grower.send(Server.digging.undo_count(Seen.of(tally(grower, id))))
+    expect tally(grower, id) == before
+    expect grower.send(Server.digging.undo_count(Seen.of(before))) fails e
+      and e.message == "There's no count for this year."
+    expect grower.send(Server.digging.replant(Seen.of(before))) fails e
+      and e.message == "These bulbs are already in the ground."
+  })
+}
+
+test "an order that wasn't sent moves to next summer once the bed is planted again" {
+  play(() => {
+    (grower, ann) = (the_grower(), joined("ann"))
+    id = plant(grower, bulbs: 15, is_lifted: true)
+    _ = ask(ann, id, 3)
+    expect outlook(ann) == ["3 at 1 in 2027"]
+    grower.send(Server.digging.replant(Seen.of(tally(grower, id))))
+    expect outlook(ann) == ["3 at 1 in 2028"]
+  })
+}
+
+test "nobody is shown a year that has passed, however long the grower stays away" {
+  play(() => {
+    _ = ask(joined("ann"), plant(the_grower()), 3)
+    skip_to("2031-03-01T12:00:00Z")
+    expect outlook(signed_in("ann")) == ["3 at 1 in 2032"]
+  })
+}
+
+test "the year turns at midnight in the Netherlands, and last year's screen can't count" {
+  play(() => {
+    id = plant(the_grower(), is_lifted: true)
+    skip_to("2027-12-31T22:30:00Z")
+    grower = the_grower()
+    last_year = tally(grower, id)
+    expect last_year.year == 2027 and last_year.bed.is_lifted
+
+    skip_to("2027-12-31T23:30:00Z")
+    expect "{grower.send(Server.digging.season()).today}" == "2028-01-01"
+    expect not tally(grower, id).bed.is_lifted
+    expect grower.send(Server.digging.count(Seen.of(last_year), 11)) fails e
+      and e.code == "changed_elsewhere"
+  })
+}
+
+test "a collector can't see the digging, or do any of it" {
+  play(() => {
+    (grower, ann) = (the_grower(), joined("ann"))
+    seen = Seen.of(tally(grower, plant(grower, is_lifted: true)))
+    expect ann.send(Server.digging.season()) fails e and e.kind is :forbidden
+    expect ann.send(Server.digging.count(seen, 99)) fails e and e.kind is :forbidden
+    expect ann.send(Server.digging.undo_count(seen)) fails e and e.kind is :forbidden
+    expect ann.send(Server.digging.replant(seen)) fails e and e.kind is :forbidden
+  })
+}
