@@ -6,14 +6,13 @@
 :root {
   --font-heading: "Iowan Old Style", "Palatino Linotype", Palatino, Georgia, serif;
   --font-size: 15px;
-  --background: #fdfbf6;
   --paper: #efe6d2;
   --leaf: #a3bb90;
   --bloom: #a82648;
 }
 
 @media screen and (prefers-color-scheme: dark) {
-  :root { --background: #191514; --paper: #574b41; --leaf: #64805a; --bloom: #c43d60 }
+  :root { --paper: #574b41; --leaf: #64805a; --bloom: #c43d60 }
 }
 
 h1 { font-size: 2.1rem }

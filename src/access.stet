@@ -52,6 +52,10 @@ pub fn own_order(db: State, tx: Tx, number: Int) -> Order {
   fail calls.not_found("You have no such order.")
 }
 
+pub fn any_order(db: State, _grower: Staff, number: Int) -> Order {
+  db.orders.get(number) else fail calls.not_found("There's no such order.")
+}
+
 // How many bulbs of a variety the user is waiting for.
 pub fn bulbs_awaited(db: State, user: User, variety_id: Str) -> Int {
   own_orders(db, user)

@@ -1,12 +1,13 @@
 import calls { Seen }
 import server/access_test { Customer }
-import server/scenarios { anonymous }
+import server/scenarios { TestClient, anonymous }
 import server/two_worlds
 import ./account { joined, signed_in }
 import ./garden { ask, plant }
 import ./main { play }
 import ./orders
 import ./people { invited }
+import ./handovers
 
 // This fails if a collector can see or change what's another's, or use what's only for a grower. It
 // finds each export by itself, and the list is of what's meant to be shared.
@@ -26,7 +27,7 @@ test "only a grower can tell what a member's email address is" with scenarios {
   set_time_limit(5m)
   two_worlds.run(play, worlds => {
     (grower, (bo, _)) = (signed_in("grower"), invited("bo"))
-    bo.send(Server.orders.take_fewer(Seen.of(ask(bo, plant(grower), 2)), 1))
+    try_with_a_ticket(bo, plant(grower))
     _ = worlds.secretly_either(
       owner: grower,
       outsiders: [bo, anonymous()],
@@ -49,8 +50,16 @@ test "a collector can't tell who else is in the line" with scenarios {
       () => bo.post_call(ordering),
     )
 
-    cy.send(Server.orders.take_fewer(Seen.of(ask(cy, id, 2)), 1))
+    try_with_a_ticket(cy, id)
   })
+}
+
+// These are the calls that two_worlds can't make up by itself.
+fn try_with_a_ticket(outsider: TestClient, variety_id: Str) {
+  seen = Seen.of(ask(outsider, variety_id, 2))
+  _ = outsider.post_call(Server.handovers.confirm(seen))
+  _ = outsider.post_call(Server.handovers.take_back(seen))
+  outsider.send(Server.orders.take_fewer(seen, 1))
 }
 
 // This is called for each of two users, on one server. If the test can't make an export work, it
@@ -68,7 +77,9 @@ fn set_up_users(name: Str) -> Customer {
   Customer {
     people: [user],
     staff: [copy grower],  // They may see every user's data.
-    staff_only: ["/_calls/digging/*", "/_calls/people/*", "/_calls/varieties/*"],
+    staff_only: [
+      "/_calls/digging/*", "/_calls/handovers/*", "/_calls/people/*", "/_calls/varieties/*",
+    ],
     refused: [(signed_out, "/_calls/account/my_name")],
     leavers: [(leaver, grower.new_call(Server.people.set_disabled(leaver_id, true)))],
   }

@@ -7,6 +7,7 @@ import ../share/forecast { Quantity }
 import ../share/tulip { Profile }
 import ./account { signed_in }
 import ./digging { Tally }
+import ./handovers
 import ./orders { Ticket }
 import ./varieties { Details }
 
@@ -49,6 +50,10 @@ pub fn tally(grower: TestClient, variety_id: Str) -> Tally {
 
 pub fn dig(grower: TestClient, variety_id: Str, counted: Bulbs) {
   grower.send(Server.digging.count(Seen.of(tally(grower, variety_id)), counted))
+}
+
+pub fn serve(grower: TestClient, tickets: List<Ticket>) {
+  for ticket in tickets { grower.send(Server.handovers.confirm(Seen.of(ticket))) }
 }
 
 // After more than a month, everyone has to sign in again.

@@ -6,7 +6,13 @@ import ../share/forecast { Quantity }
 pub type Reason = Text
   where not it.is_blank() and it.char_count() <= 300, "Say why, in up to 300 characters."
 
-pub type Status = waiting | canceled | declined(reason: Reason)
+// `year` is that of the harvest that the bulbs came from.
+pub type Status =
+  | waiting
+  | confirmed(year: Int)
+  | posted(year: Int)
+  | canceled
+  | declined(reason: Reason)
 
 // `first_estimate` is the likely year on the day that it was placed.
 pub data Order {
@@ -18,4 +24,6 @@ pub data Order {
   status: Status = :waiting,
 }
 
-pub fn Order.is_closed(self) -> Bool { @status is :canceled | :declined(_) }
+pub fn Order.is_closed(self) -> Bool { @status is :posted(_) | :canceled | :declined(_) }
+
+pub fn Order.is_served(self) -> Bool { @status is :confirmed(_) | :posted(_) }

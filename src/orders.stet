@@ -114,7 +114,9 @@ fn check_still_waiting(order: Order, seen: Seen<Ticket>) {
 
 // Tells someone why an order is no longer as their screen showed it.
 pub table what_became_of(status: Status) -> Str {
-  :waiting     => "That order is waiting in the line."
-  :canceled    => "That order has been canceled."
-  :declined(_) => "That order has been declined."
+  :waiting      => "That order is waiting in the line."
+  :confirmed(_) => "That order has been confirmed, and its bulbs are set aside."
+  :posted(_)    => "That order has been posted."
+  :canceled     => "That order has been canceled."
+  :declined(_)  => "That order has been declined."
 }

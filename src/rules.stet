@@ -1,10 +1,44 @@
 // The rules that every change has to follow, whichever mutation makes it. Each is tested before a
 // change is saved, and `stet prove` shows that no mutation can break it.
 import server/saved_state { Tx }
+import ./line
 import ./roles { Role }
 import ./state { State }
 
+// ## The bulbs
+
+pub fn handovers_leave_enough(before: State, after: State) -> Bool {
+  after.varieties.all_changes(before.varieties, (_, old_variety, new_variety) => {
+    now = new_variety else return true
+    was = old_variety else return now.total_sent == 0
+    now.total_sent <= was.total_sent or now.bed.bulbs >= max(was.bed.keep, now.bed.keep)
+  })
+}
+
+// The bulbs that are handed over come off this year's real count, and go back on if they're
+// returned.
+pub fn handovers_come_from_the_count(before: State, after: State, year: Int) -> Bool {
+  after.varieties.all_changes(before.varieties, (_, old_variety, new_variety) => {
+    (some(was), some(now)) = (old_variety, new_variety) else return true
+    sent = now.total_sent - was.total_sent
+    sent == 0 or (was.is_lifted_in(year) and now.bed.bulbs == was.bed.bulbs - sent)
+  })
+}
+
 // ## The line
+
+pub fn orders_are_served_in_sequence(before: State, after: State) -> Bool {
+  after.orders.all_changes(before.orders, (number, old_order, new_order) => {
+    now = new_order else return true
+    was_served = old_order?.is_served() == true
+    if now.is_served() and not was_served {
+      return not line.has_earlier_waiting(after, now.variety_id, number)
+    }
+
+    is_taken_back = was_served and now.status is :waiting
+    not (is_taken_back and line.has_later_served(after, now.variety_id, number))
+  })
+}
 
 pub fn new_orders_join_the_back(before: State, after: State) -> Bool {
   after.last_order_number >= before.last_order_number

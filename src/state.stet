@@ -4,6 +4,7 @@ import unicode
 import server/members
 import server/saved_state
 import server/store
+import ./calendar { today }
 import ./order { Order }
 import ./roles { Role }
 import ./variety { Variety }
@@ -69,6 +70,18 @@ pub State is saved_state.Stored {
     // A new table won't compile until it's listed here, which is a reminder to give it a rule.
     State { names: _, varieties: _, orders: _, last_order_number: _ } = after
 
+    leaves_enough = rules.handovers_leave_enough(before, after)
+    kept_bulbs = tx.keeps_rule("no handover goes below the number to keep", leaves_enough)
+    proved require kept_bulbs
+
+    is_counted = rules.handovers_come_from_the_count(before, after, today(tx.now).year)
+    kept_count = tx.keeps_rule("a handover comes off this year's count", is_counted)
+    proved require kept_count
+
+    in_sequence = rules.orders_are_served_in_sequence(before, after)
+    kept_sequence = tx.keeps_rule("orders are served in sequence", in_sequence)
+    proved require kept_sequence
+
     joins_the_back = rules.new_orders_join_the_back(before, after)
     kept_joining = tx.keeps_rule("a new order joins the back of the line", joins_the_back)
     proved require kept_joining
@@ -87,6 +100,18 @@ pub State is saved_state.Stored {
   }
 
   fn invariants(before: State, after: State, edit checks: saved_state.Checks) {
+    // This ties the rules about bulbs to the orders, so that none is served without its bulbs.
+    adds_up = after.orders.totals_match(
+      before.orders,
+      key: order => order.variety_id,
+      amount: order => if order.is_served() { order.quantity } else { 0 },
+      totals: after.varieties,
+      totals_before: before.varieties,
+      total: variety => variety.total_sent,
+    )
+    kept_totals = checks.keeps_rule("the bulbs that were sent match the orders", adds_up)
+    proved require kept_totals
+
     has_variety = rules.orders_have_varieties(before, after)
     kept_varieties = checks.keeps_rule("an order's variety is listed", has_variety)
     proved require kept_varieties

@@ -59,6 +59,71 @@ fn add_order(edit db: State, number: Int, collector_id: Str) {
   db.last_order_number = max(db.last_order_number, number)
 }
 
+// Serves an order without any of the mutation's checks.
+fn force_handover(edit db: State, number: Int) {
+  quantity = db.orders.get(number)?.quantity else panic("there's no such order")
+  set_status(edit db, number, :confirmed(2027))
+  edit_variety(edit db, variety => {
+    variety.bed.bulbs -= quantity
+    variety.harvests[0].sent += quantity
+    variety.total_sent += quantity
+  })
+}
+
+fn edit_variety(edit db: State, make_edit: fn(edit Variety)) {
+  _ = db.varieties.update("absalon", variety => make_edit(edit variety))
+}
+
+fn with_two_served() -> State {
+  var db = sample_state()
+  for number in [1, 2] { force_handover(edit db, number) }
+  db
+}
+
+test "no handover goes below the number to keep" {
+  expect broken_by("grower", db => {
+    for number in [1, 2] { force_handover(edit db, number) }
+  }) == ""
+
+  keep = each(10, 9)
+  broken = broken_by("grower", before: with_two_served(), db => {
+    edit_variety(edit db, variety => { variety.bed.keep = keep })
+    force_handover(edit db, 3)
+  })
+
+  expect broken.contains("number to keep")
+}
+
+test "a handover comes off this year's count" {
+  expect broken_by("grower", now: july + 24h * 365, db => force_handover(edit db, 1))
+    .contains("this year's count")
+
+  var planted = sample_state()
+  edit_variety(edit planted, variety => { variety.bed.is_lifted = false })
+  expect broken_by("grower", before: planted, db => force_handover(edit db, 1))
+    .contains("this year's count")
+
+  not_taken_off = broken_by("grower", db => {
+    force_handover(edit db, 1)
+    edit_variety(edit db, variety => { variety.bed.bulbs = 15 })
+  })
+
+  expect not_taken_off.contains("this year's count")
+  expect broken_by("grower", db => set_status(edit db, 1, each(:confirmed(2027), :posted(2027))))
+    .contains("match the orders")
+}
+
+test "orders are served in sequence" {
+  expect broken_by("grower", db => force_handover(edit db, 2)).contains("in sequence")
+  number = each(1, 2)
+  broken = broken_by("grower", before: with_two_served(), db => {
+    set_status(edit db, number, :waiting)
+    edit_variety(edit db, variety => variety.put_back(if number == 1 { 3 } else { 2 }))
+  })
+
+  expect broken == (if number == 1 { "orders are served in sequence" } else { "" })
+}
+
 test "a new order joins the back of the line" {
   expect broken_by("cy", db => add_order(edit db, 5, "cy")) == ""
   expect broken_by("cy", db => add_order(edit db, 0, "cy")).contains("joins the back")

@@ -71,8 +71,9 @@ export mutation update(
 }
 
 export mutation remove(grower: Staff, edit db: State, id: Text, seen: Seen<Details>) {
-  seen.check_unchanged(Details(access.tended_variety(db, grower, id)))
-  if db.orders.count_by(it => it.variety, id) > 0 {
+  variety = access.tended_variety(db, grower, id)
+  seen.check_unchanged(Details(variety))
+  if db.orders.count_by(it => it.variety, id) > 0 or variety.total_sent != 0 {
     fail calls.invalid("Collectors have ordered this variety. Close it to new orders instead.")
   }
 

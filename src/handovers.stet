@@ -1,0 +1,69 @@
+// The grower's decisions about orders. Confirming one takes its bulbs off the count, and she can
+// still change her mind until they've been posted.
+import calls { Seen }
+import server/backend { Staff, Tx }
+import ./access
+import ./calendar { today }
+import ./line
+import ./order { Order, Reason }
+import ./orders { Ticket, what_became_of }
+import ./state { State }
+
+export mutation confirm(grower: Staff, edit db: State, edit tx: Tx, seen: Seen<Ticket>) {
+  (number, year) = (seen.value.number, today(tx.now).year)
+  order = as_seen(db, grower, seen)
+  if order.status is not :waiting { fail calls.invalid(what_became_of(order.status)) }
+  if line.has_earlier_waiting(db, order.variety_id, number) {
+    fail calls.invalid("An earlier order is still waiting, and has to be served first.")
+  }
+
+  var variety = access.tended_variety(db, grower, order.variety_id)
+  variety.take_out(order.quantity, year)
+  db.varieties.put(order.variety_id, variety)
+  db.orders.put(number, Order { ..order, status: :confirmed(year) })
+}
+
+// Puts a confirmed order back at the front of the line, as when the count turns out to be wrong.
+export mutation take_back(grower: Staff, edit db: State, edit tx: Tx, seen: Seen<Ticket>) {
+  number = seen.value.number
+  order = as_seen(db, grower, seen)
+  if line.has_later_served(db, order.variety_id, number) {
+    fail calls.invalid("A later order has been served, so this one can't go back in the line.")
+  }
+
+  return_bulbs(edit db, grower, today(tx.now).year, order)
+  db.orders.put(number, Order { ..order, status: :waiting })
+}
+
+// This is the only way past an order, and its collector is told why.
+export mutation decline(
+  grower: Staff,
+  edit db: State,
+  edit tx: Tx,
+  seen: Seen<Ticket>,
+  reason: Reason,
+) {
+  order = as_seen(db, grower, seen)
+  if order.status is not :waiting { return_bulbs(edit db, grower, today(tx.now).year, order) }
+  db.orders.put(seen.value.number, Order { ..order, status: :declined(reason) })
+}
+
+fn return_bulbs(edit db: State, grower: Staff, year: Int, order: Order) {
+  :confirmed(confirmed_in) = order.status else fail calls.invalid(what_became_of(order.status))
+  var variety = access.tended_variety(db, grower, order.variety_id)
+  if confirmed_in != year or not variety.is_lifted_in(year) {
+    fail calls.invalid(
+      "{variety.profile.name} has been planted again, so these bulbs can't go back."
+    )
+  }
+
+  variety.put_back(order.quantity)
+  db.varieties.put(order.variety_id, variety)
+}
+
+pub fn as_seen(db: State, grower: Staff, seen: Seen<Ticket>) -> Order {
+  order = access.any_order(db, grower, seen.value.number)
+  current = Ticket { number: seen.value.number, quantity: order.quantity }
+  seen.check_unchanged(current, message: "Its collector has just changed that order.")
+  order
+}
