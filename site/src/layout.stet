@@ -49,6 +49,9 @@ view Sections(is_grower: Bool) {
       <Icon name={icons.flower_2}/>"Tulips"
     </a>
     if is_grower {
+      <a href="/digging" aria-current={if @section == "digging" { "page" }}>
+        <Icon name={icons.shovel}/>"Digging"
+      </a>
       <a href="/people" aria-current={if @section == "people" { "page" }}>
         <Icon name={icons.users}/>"People"
       </a>

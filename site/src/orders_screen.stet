@@ -3,6 +3,7 @@ import calls
 import locale
 import widgets/dialog
 import ../../share/forecast { Quantity, horizon }
+import ../../src/order { Status }
 import ../../src/orders { OwnOrder, Standing }
 import ./layout { Shell }
 import ./portrait { Portrait }
@@ -144,9 +145,14 @@ view PastOrder(order: OwnOrder) {
       <small>"Ordered {locale.date(order.placed_on)}"</small>
       if order.status is :declined(reason) { <small>"The grower says: “{reason}”"</small> }
     </div>
-    match order.status {
-      :declined(_) => <span class="badge warning">"Declined"</span>
-      else => <span class="badge">"Canceled"</span>
-    }
+    <span class="badge {badge(order.status).1}">{badge(order.status).0}</span>
   </li>
+}
+
+table badge(status: Status) -> (Literal, Literal) {
+  :waiting      => ("Waiting", "")
+  :confirmed(_) => ("Being packed", "success")
+  :posted(_)    => ("Posted", "success")
+  :canceled     => ("Canceled", "")
+  :declined(_)  => ("Declined", "warning")
 }

@@ -41,7 +41,7 @@ view VarietyScreen(id: Text) at "/tulips/{id}" in Shell {
         <h2>"The line"</h2>
         <p>"Each order is sent whole, and only after every order ahead of it."</p>
       </hgroup>
-      <LineTable line={@variety.line}/>
+      <LineTable line={@variety.line} is_grower={@is_grower}/>
     </section>
   </div>
 }

@@ -1,0 +1,96 @@
+// What the grower can send from a variety that she has counted.
+import calls { Seen }
+import widgets/dialog
+import widgets/toasts
+import ../../share/bed { Bed }
+import ../../share/forecast
+import ../../src/catalog { Place }
+import ../../src/digging { Plot }
+import ../../src/handovers
+import ./words
+
+pub fn sendable(plot: Plot) -> List<Place> {
+  bed = plot.tally.bed
+  if not bed.is_lifted { return [] }
+  plot.line[..forecast.fillable(plot.line.map(place => place.ticket.quantity), bed.spare())]
+}
+
+pub view SharingOut(plot: Plot) {
+  live name = plot.profile.name
+  live ready = sendable(plot)
+  live decision = calls.deciding_on(plot.tally)
+
+  // Each order is confirmed by itself, so a refusal leaves the ones before it confirmed.
+  action confirm(places: List<Place>) {
+    skip if running
+
+    for place in places { await Server.handovers.confirm(Seen.of(place.ticket)) }
+    toasts.show("{words.orders(places.size)} confirmed, and ready to pack.", kind: :success)
+  }
+
+  action replant() {
+    skip if running
+
+    detail = "{words.orders(@ready.size)} that you could send would wait another year."
+    if @ready.is_empty()
+        or await dialog.confirm("Plant {@name}?", detail: detail, accept: "Plant anyway") {
+      await Server.digging.replant(@decision.seen)
+    }
+  }
+
+  <div class="stack sharing">
+    <p><strong>{spare_bulbs(plot.tally.bed)}</strong></p>
+    if not @ready.is_empty() {
+      <ol class="list">
+        for place in @ready key place.ticket.number {
+          <li>
+            <div>"{place.place}. {wish(place)}"</div>
+            if place.place == 1 {
+              <button
+                class="small"
+                aria-label="Confirm {wish(place)} of {@name}"
+                on.click={confirm([place])}
+              >
+                "Confirm"
+              </button>
+            }
+          </li>
+        }
+      </ol>
+    }
+    if plot.line.get(@ready.size) is some(next) {
+      <p class="muted">"Has to wait: {wish(next)}. {outlook(next)}"</p>
+    } else if @ready.is_empty() {
+      <p class="muted">"Nobody is waiting."</p>
+    }
+    <div class="row">
+      if @ready.size > 1 {
+        <button
+          class="primary"
+          aria-label="Confirm all {@ready.size} for {@name}"
+          on.click={confirm(@ready)}
+        >
+          "Confirm all {@ready.size}"
+        </button>
+      }
+      <button aria-label="Mark as planted: {@name}" on.click={replant()}>"Mark as planted"</button>
+    </div>
+  </div>
+}
+
+fn spare_bulbs(bed: Bed) -> Text {
+  if bed.bulbs < bed.keep {
+    return "{words.bulbs(bed.keep - bed.bulbs)} short of the number to keep"
+  }
+
+  if bed.spare() == 0 { "No bulbs to spare" } else { "{words.bulbs(bed.spare())} to spare" }
+}
+
+fn wish(place: Place) -> Text {
+  "{place.collector else "A collector"}, {words.bulbs(place.ticket.quantity)}"
+}
+
+fn outlook(place: Place) -> Text {
+  year = place.likely_year else return "No year is in sight."
+  "Likely in {year}."
+}
