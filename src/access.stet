@@ -3,10 +3,11 @@
 import calls
 import time
 import server/backend { Staff, Tx, User }
+import server/private_rows
 import ../share/forecast { Quantity }
 import ./order { Order }
 import ./roles
-import ./state { State }
+import ./state { Address, State }
 import ./variety { Variety }
 
 pub fn is_grower(user: User) -> Bool { roles.with_rank(user.role) is :grower }
@@ -87,4 +88,15 @@ fn visible(db: State, user: User, number: Int, order: Order) -> VisibleOrder {
 pub fn visible_line(db: State, user: User, variety_id: Str) -> List<VisibleOrder> {
   waiting = db.orders.all_with_key(it => it.line, variety_id)
   waiting.map(row => visible(db, user, row.key(), row.value()))
+}
+
+// ## Addresses
+
+// Returns none if there's no address, or the user may not see it.
+pub fn address(db: State, user: User, owner_id: Str) -> Address? {
+  claim if result is not none { owner_id == user.id }
+
+  if owner_id != user.id { return none }
+  stored = try db.addresses.get(owner_id)
+  try stored.read(private_rows.read_as(owner_id))
 }

@@ -3,7 +3,7 @@ import server/access_test { Customer }
 import server/scenarios { TestClient, anonymous }
 import server/two_worlds
 import ./account { joined, signed_in }
-import ./garden { ask, plant }
+import ./garden { ask, give_address, plant }
 import ./main { play }
 import ./orders
 import ./people { invited }
@@ -68,6 +68,7 @@ fn set_up_users(name: Str) -> Customer {
   (user, signed_out, grower) = (joined(name), joined("old-{name}"), signed_in("grower"))
   expect signed_out.post("/_calls/sign_out", "").status() == 204
   (leaver, leaver_id) = invited("left-{name}", :grower)
+  give_address(user, "1 {name} Street")
   variety_id = plant(grower, "Tulip {name.size}", bulbs: 20, is_lifted: true)
   (first, second, _) =
     (ask(user, variety_id, 2), ask(user, variety_id, 2), ask(user, variety_id, 2))

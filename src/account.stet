@@ -1,10 +1,11 @@
 // Joining, signing in, and a user's own account.
-import calls
-import server/backend { Password, Session, User }
+import calls { Edit }
+import server/backend { Password, Session, Tx, User }
+import server/private_rows { Private }
 import ../share/joining { anyone_may_join }
 import ./access
 import ./account_mail
-import ./state { database, State }
+import ./state { Address, database, State }
 
 pub type UserName = state.UserName
 
@@ -13,6 +14,31 @@ pub fn name_of(db: State, user_id: Str) -> Text { db.names.get(user_id) else "" 
 export query my_name(user: User, db: State) -> Text { name_of(db, user.id) }
 
 export query is_grower(user: User) -> Bool { access.is_grower(user) }
+
+// The address is empty until they've given one.
+pub data Contact { name: UserName, address: Address }
+
+export query contact(user: User, db: State) -> Contact {
+  name = db.names.get(user.id) else panic("every account is saved with a name")
+  Contact { name, address: access.address(db, user, user.id) else "" }
+}
+
+export mutation update_contact(
+  user: User,
+  edit db: State,
+  edit tx: Tx,
+  change: Edit<Contact>,
+) -> Contact {
+  Contact { name, address } = change.over(contact(user, db))
+  db.names.put(tx.user_id, name)
+  if address.is_blank() {
+    db.addresses.remove(tx.user_id)
+  } else {
+    db.addresses.put(tx.user_id, Private(tx.user_id, address))
+  }
+
+  contact(user, db)
+}
 
 // The page calls this twice: the first call mails a code, and the second brings it. Without that, a
 // stranger could take someone's address, and be given their records by a grower who goes by it. The

@@ -80,3 +80,19 @@ test "nobody joins without the code that was mailed to their address" with scena
     expect anonymous().send(Server.account.sign_in("bo@example.com", "a-password")) fails _
   })
 }
+
+test "a collector changes their name, gives an address and erases it" with scenarios, test_tabs {
+  play(() => {
+    (ann, bo) = (joined("ann"), joined("bo"))
+    tab = ann.open_tab("/account")
+    tab.type("Name", "Ann de Vries")
+    tab.type("Postal address", "Heereweg 1, Lisse")
+    tab.click("Save")
+    expect ann.send(Server.account.contact())
+      == Contact { name: "Ann de Vries", address: "Heereweg 1, Lisse" }
+    expect bo.send(Server.account.contact()) == Contact { name: "bo", address: "" }
+    tab.type("Postal address", " ")
+    tab.click("Save")
+    expect ann.send(Server.account.contact()).address == ""
+  })
+}

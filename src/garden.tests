@@ -1,11 +1,11 @@
 // What the scenes share: a grower, her varieties and the passing of the years.
-import calls { Seen }
+import calls { Edit, Seen }
 import time
 import server/scenarios { TestClient, move_clock }
 import ../share/bed { Bulbs, Growth }
 import ../share/forecast { Quantity }
 import ../share/tulip { Profile }
-import ./account { signed_in }
+import ./account { Contact, signed_in }
 import ./digging { Tally }
 import ./handovers
 import ./orders { Ticket }
@@ -54,6 +54,11 @@ pub fn dig(grower: TestClient, variety_id: Str, counted: Bulbs) {
 
 pub fn serve(grower: TestClient, tickets: List<Ticket>) {
   for ticket in tickets { grower.send(Server.handovers.confirm(Seen.of(ticket))) }
+}
+
+pub fn give_address(collector: TestClient, address: Str) {
+  saved = collector.send(Server.account.contact())
+  _ = collector.send(Server.account.update_contact(Edit.of(saved, Contact { ..saved, address })))
 }
 
 // After more than a month, everyone has to sign in again.

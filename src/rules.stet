@@ -74,6 +74,7 @@ pub fn orders_have_varieties(before: State, after: State) -> Bool {
 
 pub fn is_permitted(before: State, after: State, tx: Tx) -> Bool {
   may_change_names(before, after, tx)
+    and after.addresses.all_changes(before.addresses, (id, _, _) => id == tx.user_id)
     and may_change_varieties(before, after, tx)
     and may_change_orders(before, after, tx)
 }

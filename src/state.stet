@@ -2,6 +2,7 @@
 // synced to a log on disk before the reply is sent.
 import unicode
 import server/members
+import server/private_rows { Private }
 import server/saved_state
 import server/store
 import ./calendar { today }
@@ -13,6 +14,8 @@ import ./rules
 // A form shows the message that follows each `where`.
 pub type UserName = Text
   where not it.is_blank() and it.char_count() <= 100, "Enter a name of up to 100 characters."
+
+pub type Address = Text where it.char_count() <= 300, "Keep the address to 300 characters."
 
 pub data VarietyIndexes { name: store.Index<Text> }
 
@@ -41,6 +44,7 @@ pub type State {
   // By user id. Show these to others, and not email addresses.
   pub names: store.Table<Text, UserName> = store.Table(),
   // by id
+  pub addresses: store.Table<Text, Private<Address>> = store.Table(),  // by user id
   pub varieties: store.Table<Text, Variety, store.InMemory, VarietyIndexes> = store.Table(),
   pub orders: store.Table<Int, Order, store.InMemory, OrderIndexes> = store.Table(),  // by number
   pub last_order_number: Int = 0,
@@ -68,7 +72,7 @@ pub State is saved_state.Stored {
   // This runs after every change. If a rule is broken, nothing is saved.
   fn rules(before: State, after: State, edit tx: saved_state.Tx) {
     // A new table won't compile until it's listed here, which is a reminder to give it a rule.
-    State { names: _, varieties: _, orders: _, last_order_number: _ } = after
+    State { names: _, addresses: _, varieties: _, orders: _, last_order_number: _ } = after
 
     leaves_enough = rules.handovers_leave_enough(before, after)
     kept_bulbs = tx.keeps_rule("no handover goes below the number to keep", leaves_enough)

@@ -1,19 +1,53 @@
 // A user's own account.
-import ../../src/account
+import editing { Draft }
+import widgets/toasts
+import ../../src/account { Contact }
 import ./layout { Field, Shell }
 
 view AccountScreen() at "/account" in Shell {
-  var is_changed = false
+  live contact = await Server.account.contact()
+  live is_grower = await Server.account.is_grower()
 
   <title>"Your account"</title>
   <h1>"Your account"</h1>
+  <div class="columns">
+    <section>
+      <h2>"Your details"</h2><ContactForm contact={@contact} is_grower={@is_grower}/>
+    </section>
+    <section><h2>"Your password"</h2><PasswordForm/></section>
+  </div>
+}
+
+view ContactForm(contact: Contact, is_grower: Bool) {
+  var draft = Draft.of(contact)
+
   <form
-    class="card"
+    edits={edit @draft}
+    key={1}
     on.submit={
-      @is_changed = false
+      await Server.account.update_contact(form)
+      toasts.show("Your details have been saved.", kind: :success)
+    }
+  >
+    <Field label="Name" value={edit @draft.name} required autocomplete="name"/>
+    if not is_grower {
+      <div>
+        <label>"Postal address" <textarea rows="4" value={edit @draft.address}></textarea></label>
+      </div>
+      <small class="muted">
+        "Include your country. The grower only sees this while she has bulbs to post to you."
+      </small>
+    }
+    <footer><button class="primary">"Save"</button></footer>
+  </form>
+}
+
+view PasswordForm() {
+  <form
+    on.submit={
       await Server.account.change_password(form)
       form.reset()
-      @is_changed = true
+      toasts.show("Your password has been changed.", kind: :success)
     }
   >
     <Field
@@ -30,9 +64,6 @@ view AccountScreen() at "/account" in Shell {
       required
       autocomplete="new-password"
     />
-    <button class="primary">"Change password"</button>
-    <p role="status">
-      if @is_changed { "Your password has been changed." }
-    </p>
+    <footer><button>"Change password"</button></footer>
   </form>
 }
