@@ -57,6 +57,10 @@ pub fn any_order(db: State, _grower: Staff, number: Int) -> Order {
   db.orders.get(number) else fail calls.not_found("There's no such order.")
 }
 
+pub fn confirmed_orders(db: State, _grower: Staff) -> List<(Int, Order)> {
+  db.orders.all().to_list().filter(((_, order)) => order.status is :confirmed(_))
+}
+
 // How many bulbs of a variety the user is waiting for.
 pub fn bulbs_awaited(db: State, user: User, variety_id: Str) -> Int {
   own_orders(db, user)
@@ -94,9 +98,20 @@ pub fn visible_line(db: State, user: User, variety_id: Str) -> List<VisibleOrder
 
 // Returns none if there's no address, or the user may not see it.
 pub fn address(db: State, user: User, owner_id: Str) -> Address? {
-  claim if result is not none { owner_id == user.id }
+  claim if result is not none and owner_id != user.id {
+    user.role >= roles.Role.grower.rank() and any number: Int {
+      db.orders.row(number) is some(order)
+        and order.collector_id == owner_id
+        and order.status is :confirmed(_)
+    }
+  }
 
-  if owner_id != user.id { return none }
+  if owner_id != user.id and not (is_grower(user) and has_parcel(db, owner_id)) { return none }
   stored = try db.addresses.get(owner_id)
   try stored.read(private_rows.read_as(owner_id))
+}
+
+fn has_parcel(db: State, collector_id: Str) -> Bool {
+  theirs = db.orders.all_with_key(it => it.collector, collector_id).values()
+  theirs.any(order => order.status is :confirmed(_))
 }

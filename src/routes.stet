@@ -7,6 +7,7 @@ import ./catalog
 import ./digging
 import ./handovers
 import ./orders
+import ./parcels
 import ./people
 import ./reset
 import ./state { database }
@@ -26,6 +27,7 @@ pub fn add(edit router: backend.Router) {
   digging.add_routes(edit router)
   handovers.add_routes(edit router)
   orders.add_routes(edit router)
+  parcels.add_routes(edit router)
   people.add_routes(edit router)
   reset.add_routes(edit router)
   varieties.add_routes(edit router)

@@ -25,6 +25,16 @@ pub fn handovers_come_from_the_count(before: State, after: State, year: Int) -> 
   })
 }
 
+// The bulbs only really leave when they're posted, and the count may be corrected before then.
+pub fn parcels_leave_enough(before: State, after: State, year: Int) -> Bool {
+  after.orders.all_changes(before.orders, (_, _, new_order) => {
+    now = new_order else return true
+    now.status != :posted(year)
+      or (after.varieties.get(now.variety_id) is some(variety)
+        and variety.bed.bulbs >= variety.bed.keep)
+  })
+}
+
 // ## The line
 
 pub fn orders_are_served_in_sequence(before: State, after: State) -> Bool {

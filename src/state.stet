@@ -74,11 +74,13 @@ pub State is saved_state.Stored {
     // A new table won't compile until it's listed here, which is a reminder to give it a rule.
     State { names: _, addresses: _, varieties: _, orders: _, last_order_number: _ } = after
 
+    year = today(tx.now).year
     leaves_enough = rules.handovers_leave_enough(before, after)
+      and rules.parcels_leave_enough(before, after, year)
     kept_bulbs = tx.keeps_rule("no handover goes below the number to keep", leaves_enough)
     proved require kept_bulbs
 
-    is_counted = rules.handovers_come_from_the_count(before, after, today(tx.now).year)
+    is_counted = rules.handovers_come_from_the_count(before, after, year)
     kept_count = tx.keeps_rule("a handover comes off this year's count", is_counted)
     proved require kept_count
 

@@ -94,6 +94,14 @@ test "no handover goes below the number to keep" {
   expect broken.contains("number to keep")
 }
 
+test "nothing is posted while a corrected count is below the number to keep" {
+  var before = with_two_served()
+  expect broken_by("grower", before: before, db => set_status(edit db, 1, :posted(2027))) == ""
+  edit_variety(edit before, variety => { variety.bed.bulbs -= 1 })
+  expect broken_by("grower", before: before, db => set_status(edit db, 1, :posted(2027)))
+    .contains("number to keep")
+}
+
 test "a handover comes off this year's count" {
   expect broken_by("grower", now: july + 24h * 365, db => force_handover(edit db, 1))
     .contains("this year's count")
@@ -142,8 +150,11 @@ test "an order never grows or changes hands" {
   expect broken_by("grower", db => db.orders.remove(1)).contains("never grows")
 }
 
-test "a canceled order can't take its old place back" {
-  expect broken_by("ann", db => set_status(edit db, 4, :waiting)).contains("stays closed")
+test "a closed order can't take its old place back" {
+  var before = sample_state()
+  set_status(edit before, 4, each(:canceled, :declined("No."), :posted(2026)))
+  expect broken_by("grower", before: before, db => set_status(edit db, 4, :waiting))
+    .contains("stays closed")
 }
 
 test "an order's variety is listed" {

@@ -7,6 +7,7 @@ import ./account_screen
 import ./catalog_screen
 import ./digging_screen
 import ./orders_screen
+import ./parcels_screen
 import ./people_screen
 import ./reset_screens
 import ./sign_in { SignInForm }

@@ -52,6 +52,9 @@ view Sections(is_grower: Bool) {
       <a href="/digging" aria-current={if @section == "digging" { "page" }}>
         <Icon name={icons.shovel}/>"Digging"
       </a>
+      <a href="/parcels" aria-current={if @section == "parcels" { "page" }}>
+        <Icon name={icons.package}/>"Parcels"
+      </a>
       <a href="/people" aria-current={if @section == "people" { "page" }}>
         <Icon name={icons.users}/>"People"
       </a>

@@ -3,7 +3,7 @@ import calls
 import locale
 import widgets/dialog
 import ../../share/forecast { Quantity, horizon }
-import ../../src/order { Status }
+import ../../src/account
 import ../../src/orders { OwnOrder, Standing }
 import ./layout { Shell }
 import ./portrait { Portrait }
@@ -11,23 +11,35 @@ import ./words
 
 view OrdersScreen() at "/orders" in Shell {
   live mine = await Server.orders.mine()
+  live contact = await Server.account.contact()
   live waiting = @mine
     .filter(order => order.status is :waiting)
     .sorted_by(order => order.standing?.likely_year else Int.max_value())
-  live past = @mine.filter(order => order.status is not :waiting).reversed()
+  live ready = @mine.filter(order => order.status is :confirmed(_))
+  live past =
+    @mine.filter(order => order.status is :posted(_) | :canceled | :declined(_)).reversed()
+  live is_expecting = not (@waiting.is_empty() and @ready.is_empty())
 
   <title>"My orders"</title>
   <hgroup>
     <h1>"My orders"</h1>
     <p>"The years are estimates, and can move after each summer's count."</p>
   </hgroup>
-  if @waiting.is_empty() {
+  if @is_expecting and @contact.address.is_empty() {
+    <p class="alert warning">
+      <span>
+        <a href="/account">"Add your postal address"</a>", so that your bulbs can find you."
+      </span>
+    </p>
+  }
+  if not @is_expecting {
     <div class="empty">
       <p>"You aren't waiting for any bulbs."</p>
       <a class="button" href="/">"See the tulips"</a>
     </div>
   } else {
-    <ul class="orders waiting">
+    <ul class="orders">
+      for order in @ready key order.ticket.number { <ReadyOrder order={order}/> }
       for order in @waiting key order.ticket.number {
         if order.standing is some(standing) { <WaitingOrder order={order} standing={standing}/> }
       }
@@ -48,8 +60,20 @@ view Heading(order: OwnOrder) {
   <span class="muted">", {words.bulbs(order.ticket.quantity)}"</span>
 }
 
+view ReadyOrder(order: OwnOrder) {
+  <li class="card ready">
+    <div class="plate"><Portrait profile={order.profile}/></div>
+    <div class="stack">
+      <h2><Heading order={order}/></h2>
+      <p>"The wait is over. Your bulbs have been dug, and set aside for you."</p>
+      <small class="muted">"Ordered {locale.date(order.placed_on)}"</small>
+    </div>
+    <p class="estimate"><span class="badge success">"Being packed"</span></p>
+  </li>
+}
+
 view WaitingOrder(order: OwnOrder, standing: Standing) {
-  <li class="card">
+  <li class="card waiting">
     <div class="plate"><Portrait profile={order.profile}/></div>
     <div class="stack">
       <h2><Heading order={order}/></h2>
@@ -145,14 +169,10 @@ view PastOrder(order: OwnOrder) {
       <small>"Ordered {locale.date(order.placed_on)}"</small>
       if order.status is :declined(reason) { <small>"The grower says: “{reason}”"</small> }
     </div>
-    <span class="badge {badge(order.status).1}">{badge(order.status).0}</span>
+    match order.status {
+      :posted(year) => <span class="badge success">"Posted in {year}"</span>
+      :declined(_) => <span class="badge warning">"Declined"</span>
+      else => <span class="badge">"Canceled"</span>
+    }
   </li>
-}
-
-table badge(status: Status) -> (Literal, Literal) {
-  :waiting      => ("Waiting", "")
-  :confirmed(_) => ("Being packed", "success")
-  :posted(_)    => ("Posted", "success")
-  :canceled     => ("Canceled", "")
-  :declined(_)  => ("Declined", "warning")
 }

@@ -1,0 +1,91 @@
+// The grower's packing list, which she can print and take to the shed.
+import calls
+import icons { Icon }
+import widgets/dialog
+import widgets/toasts
+import ../../src/handovers
+import ../../src/parcels { Packet, Parcel }
+import ./decline_button { DeclineButton }
+import ./layout { Shell }
+import ./words
+
+view ParcelsScreen() at "/parcels" in Shell {
+  live to_post = await Server.parcels.list()
+
+  <title>"Parcels"</title>
+  <header>
+    <hgroup>
+      <h1>"Parcels"</h1>
+      <p>"The orders that you've confirmed, with one parcel for each collector."</p>
+    </hgroup>
+    if not @to_post.is_empty() {
+      <button on.click={Window.print()}><Icon name={icons.printer}/>"Print"</button>
+    }
+  </header>
+  if @to_post.is_empty() { <p class="empty">"There's nothing to post."</p> }
+  <ul class="parcels">
+    for parcel in @to_post { <ParcelCard parcel={parcel}/> }
+  </ul>
+}
+
+view ParcelCard(parcel: Parcel) {
+  live decision = calls.deciding_on(parcel.packets.map(packet => packet.ticket))
+  live total = parcel.packets.sum(packet => Int(packet.ticket.quantity))
+
+  action mark_posted() {
+    skip if running
+
+    question = "Has {parcel.collector}'s parcel gone?"
+    if await dialog.confirm(question, detail: "This can't be undone.", accept: "It's posted") {
+      await Server.parcels.mark_posted(@decision.seen)
+    }
+  }
+
+  <li class="card stack">
+    <div>
+      <h2>{parcel.collector}</h2>
+      if parcel.address is some(address) {
+        <address>{address}</address>
+      } else {
+        <p class="status warning">"No address yet"</p>
+      }
+    </div>
+    <ul class="list">
+      for packet in parcel.packets key packet.ticket.number {
+        <PacketRow packet={packet} collector={parcel.collector}/>
+      }
+    </ul>
+    <div class="row total">
+      <strong>"{words.bulbs(@total)} in all"</strong>
+      <button
+        class="end"
+        aria-label="Mark as posted to {parcel.collector}"
+        on.click={mark_posted()}
+      >
+        "Mark as posted"
+      </button>
+    </div>
+  </li>
+}
+
+view PacketRow(packet: Packet, collector: Str) {
+  live decision = calls.deciding_on(packet.ticket)
+  live what = "{collector}'s {packet.ticket.quantity} {packet.variety}"
+
+  <li>
+    <div>"{packet.ticket.quantity} × {packet.variety}"</div>
+    if packet.can_take_back {
+      <button
+        class="ghost small"
+        aria-label="Take back {@what}"
+        on.click={
+          await Server.handovers.take_back(@decision.seen)
+          toasts.show("That order is back at the front of its line.")
+        }
+      >
+        "Take back"
+      </button>
+    }
+    if packet.can_decline { <DeclineButton ticket={packet.ticket} what={@what}/> }
+  </li>
+}

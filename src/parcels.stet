@@ -1,0 +1,70 @@
+// The confirmed orders that are still to be posted, with a parcel for each collector.
+import calls { Seen }
+import server/backend { Now, Staff, Tx, User }
+import ./access
+import ./account
+import ./calendar { today }
+import ./line
+import ./order { Order }
+import ./orders { Ticket, what_became_of }
+import ./state { State }
+
+pub data Packet { ticket: Ticket, variety: Text, can_decline: Bool, can_take_back: Bool }
+pub data Parcel { key collector_id: Text, collector: Text, address: Text?, packets: List<Packet> }
+
+export query list(grower: Staff, db: State, now: Now) -> List<Parcel> {
+  year = today(now).year
+  var packets = Map<Text, List<Packet>>()
+  for (number, order) in access.confirmed_orders(db, grower) {
+    packets.get_or_insert(order.collector_id, []).push(packet(db, grower, year, number, order))
+  }
+
+  packets.map((collector_id, theirs) => Parcel {
+    collector_id,
+    collector: account.name_of(db, collector_id),
+    address: access.address(db, User.of_staff(grower), collector_id),
+    packets: theirs,
+  })
+}
+
+fn packet(db: State, grower: Staff, year: Int, number: Int, order: Order) -> Packet {
+  variety = access.tended_variety(db, grower, order.variety_id)
+  can_return = order.status == :confirmed(year) and variety.is_lifted_in(year)
+  Packet {
+    ticket: Ticket { number, quantity: order.quantity },
+    variety: variety.profile.name,
+    can_decline: can_return,
+    can_take_back: can_return and not line.has_later_served(db, order.variety_id, number),
+  }
+}
+
+// Only the orders that she saw are marked, and not one that has been confirmed since.
+export mutation mark_posted(grower: Staff, edit db: State, edit tx: Tx, seen: Seen<List<Ticket>>) {
+  this_year = today(tx.now).year
+  for ticket in seen.value {
+    invariant every number: Int {
+      is_at_most_posted((old db).orders.row(number), db.orders.row(number))
+    }
+
+    order = access.any_order(db, grower, ticket.number)
+    :confirmed(year) = order.status else fail calls.invalid(what_became_of(order.status))
+    if order.quantity != ticket.quantity { fail calls.invalid("That parcel has changed.") }
+
+    // The count may have been corrected since the order was confirmed.
+    variety = access.tended_variety(db, grower, order.variety_id)
+    if year == this_year and variety.bed.bulbs < variety.bed.keep {
+      fail calls.invalid(
+        "{variety.profile.name} is now below the number to keep. Take back an order, or keep fewer."
+      )
+    }
+
+    db.orders.put(ticket.number, Order { ..order, status: :posted(year) })
+  }
+}
+
+spec fn is_at_most_posted(before: Order?, after: Order?) -> Bool {
+  after == before
+    or (before is some(order)
+      and order.status is :confirmed(year)
+      and after == Order { ..order, status: :posted(year) })
+}

@@ -1,0 +1,103 @@
+import test_tabs { css }
+import server/scenarios
+import ./account { joined }
+import ./garden { ask, dig, give_address, outlook, plant, serve, skip_to, the_grower }
+import ./handovers
+import ./main { play }
+
+with scenarios
+
+fn posting(tickets: List<Ticket>) -> calls.ExportCall<()> {
+  Server.parcels.mark_posted(Seen.of(tickets))
+}
+
+test "each collector's confirmed orders make one parcel, which goes once it's posted"
+    with test_tabs {
+  play(() => {
+    (grower, ann, bo) = (the_grower(), joined("ann"), joined("bo"))
+    absalon = plant(grower, bulbs: 30, is_lifted: true)
+    insulinde = plant(grower, "Insulinde", bulbs: 30, is_lifted: true)
+    serve(grower, [ask(ann, absalon, 3), ask(bo, absalon, 1), ask(ann, insulinde, 2)])
+    _ = ask(ann, absalon, 4)
+    give_address(ann, "Heereweg 1, Lisse")
+
+    tab = grower.open_tab("/parcels")
+    expect tab.texts(css(".parcels h2")) == ["ann", "bo"]
+    expect tab.texts(css("address, .parcels .status")) == ["Heereweg 1, Lisse", "No address yet"]
+    expect tab.texts(css(".parcels .list li > div"))
+      == ["3 × Absalon", "2 × Insulinde", "1 × Absalon"]
+    expect tab.texts(css(".total strong")) == ["5 bulbs in all", "1 bulb in all"]
+    expect not tab.is_visible("Take back ann's 3 Absalon")
+
+    tab.click("Mark as posted to ann")
+    tab.click("It's posted")
+    tab.click("Take back bo's 1 Absalon")
+    expect tab.is_visible("There's nothing to post.")
+    expect outlook(ann) == ["3 posted", "2 posted", "4 at 2 in 2027"]
+    expect outlook(bo) == ["1 at 1 in 2027"]
+  })
+}
+
+test "a collector sees that their bulbs are ready, and is asked for an address" with test_tabs {
+  play(() => {
+    (grower, ann) = (the_grower(), joined("ann"))
+    ticket = ask(ann, plant(grower, bulbs: 30, is_lifted: true), 3)
+    serve(grower, [ticket])
+    tab = ann.open_tab("/orders")
+    expect tab.texts(css(".ready h2")) == ["Absalon, 3 bulbs"]
+    expect tab.is_visible("Add your postal address")
+
+    give_address(ann, "Heereweg 1, Lisse")
+    grower.send(posting([ticket]))
+    tab.reload()
+    expect tab.texts(css(".past .badge")) == ["Posted in 2027"]
+    expect tab.count(css(".ready")) == 0 and not tab.is_visible("Add your postal address")
+  })
+}
+
+test "a parcel isn't posted if a corrected count leaves too few to keep" {
+  play(() => {
+    grower = the_grower()
+    id = plant(grower, bulbs: 51, is_lifted: true)
+    ticket = ask(joined("ann"), id, 4)
+    serve(grower, [ticket])
+    dig(grower, id, 15)
+    expect grower.send(posting([ticket])) fails e and e.message.contains("below the number to keep")
+    dig(grower, id, 16)
+    grower.send(posting([ticket]))
+  })
+}
+
+test "a poor summer doesn't stop last year's parcel from being ticked off" {
+  play(() => {
+    id = plant(the_grower(), bulbs: 30, is_lifted: true)
+    ticket = ask(joined("ann"), id, 4)
+    serve(the_grower(), [ticket])
+    skip_to("2028-07-01T12:00:00Z")
+    grower = the_grower()
+    dig(grower, id, 5)
+    expect not grower.send(Server.parcels.list())[0].packets[0].can_decline
+    grower.send(posting([ticket]))
+  })
+}
+
+test "only a grower posts an order, only once it's confirmed, and that's final" {
+  play(() => {
+    (grower, ann) = (the_grower(), joined("ann"))
+    ticket = ask(ann, plant(grower, bulbs: 30, is_lifted: true), 3)
+    expect grower.send(posting([ticket])) fails e and e.message.contains("is waiting")
+    serve(grower, [ticket])
+    expect ann.send(Server.parcels.list()) fails e and e.kind is :forbidden
+    expect ann.send(posting([ticket])) fails e and e.kind is :forbidden
+
+    grower.send(posting([ticket]))
+    seen = Seen.of(ticket)
+    for call in [
+      posting([ticket]),
+      Server.handovers.take_back(seen),
+      Server.handovers.decline(seen, "No."),
+    ] {
+      expect grower.send(call) fails e and e.message == "That order has been posted."
+    }
+  })
+}
