@@ -35,6 +35,8 @@ test "if the counts are as expected, each order is sent in the year that it was 
     expect tab.texts(css(".sharing li > div")) == ["1. ann, 3 bulbs", "2. bo, 2 bulbs"]
     expect tab.texts(css(".season dd")) == ["1 of 2", "3", "2", "0"]
     tab.click("Confirm all 2 for Absalon")
+    expect tab.is_visible("ann, 3 bulbs; bo, 2 bulbs. That leaves you 12 bulbs.")
+    tab.click("Set them aside")
     expect tab.texts(css(".season dd")) == ["1 of 2", "1", "0", "5"]
     expect tab.is_visible("17 counted, 5 handed over, 12 to keep")
     expect tab.texts(css(".sharing p"))
@@ -68,6 +70,7 @@ test "the grower confirms one order, and is warned before she plants what the ne
     tab = the_grower().open_tab("/digging")
     tab.set_network(:lost_reply(1), only: "/_calls/handovers/confirm")
     tab.click("Confirm ann, 3 bulbs of Absalon")
+    tab.click("Set them aside")
     expect becomes_true(30s, () => tab.is_visible("1 order confirmed, and ready to pack."))
     tab.click("Mark as planted: Absalon")
     expect tab.is_visible("1 order that you could send would wait another year.")
@@ -84,6 +87,7 @@ test "the grower is told if an order was canceled as she confirmed it" {
     tab = the_grower().open_tab("/digging")
     tab.set_network(:late_request(2s))
     tab.click("Confirm ann, 3 bulbs of Absalon")
+    tab.click("Set them aside")
     ann.send(Server.orders.cancel(Seen.of(ticket)))
     expect becomes_true(10s, () => tab.has_text(css("body"), "That order has been canceled."))
   })

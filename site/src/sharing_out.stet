@@ -24,6 +24,13 @@ pub view SharingOut(plot: Plot) {
   action confirm(places: List<Place>) {
     skip if running
 
+    left = plot.tally.bed.bulbs - places.sum(place => Int(place.ticket.quantity))
+    detail = "{places.map(wish).join("; ")}. That leaves you {words.bulbs(left)}."
+    if not await dialog.confirm("Send {@name}?", detail: detail, accept: "Set them aside") {
+      return
+    }
+
+    // allow(unchecked-edit): The question has just listed these very orders.
     for place in places { await Server.handovers.confirm(Seen.of(place.ticket)) }
     toasts.show("{words.orders(places.size)} confirmed, and ready to pack.", kind: :success)
   }
