@@ -42,3 +42,4 @@ The brief is silent on these. Each says what the app does until the owner decide
 - A confirmed order can't be changed by its collector. Until it's posted or the bed is planted again, the grower can decline it, or take it back into the line if no later order has been served. Either returns its bulbs to the count.
 - The grower has to give a reason to decline an order, which its collector sees.
 - If a corrected count or a higher number to keep leaves a variety short, the orders that were confirmed from it this year can't be posted until that's put right.
+- A collector is mailed when the grower confirms, takes back or declines their order. A change in the likely year isn't mailed.

@@ -6,6 +6,7 @@ import ./access
 import ./calendar { today }
 import ./line
 import ./order { Order, Reason }
+import ./order_mail { tell_collector }
 import ./orders { Ticket, what_became_of }
 import ./state { State }
 
@@ -21,6 +22,7 @@ export mutation confirm(grower: Staff, edit db: State, edit tx: Tx, seen: Seen<T
   variety.take_out(order.quantity, year)
   db.varieties.put(order.variety_id, variety)
   db.orders.put(number, Order { ..order, status: :confirmed(year) })
+  tell_collector(edit tx, number, order)
 }
 
 // Puts a confirmed order back at the front of the line, as when the count turns out to be wrong.
@@ -33,6 +35,7 @@ export mutation take_back(grower: Staff, edit db: State, edit tx: Tx, seen: Seen
 
   return_bulbs(edit db, grower, today(tx.now).year, order)
   db.orders.put(number, Order { ..order, status: :waiting })
+  tell_collector(edit tx, number, order)
 }
 
 // This is the only way past an order, and its collector is told why.
@@ -46,6 +49,7 @@ export mutation decline(
   order = as_seen(db, grower, seen)
   if order.status is not :waiting { return_bulbs(edit db, grower, today(tx.now).year, order) }
   db.orders.put(seen.value.number, Order { ..order, status: :declined(reason) })
+  tell_collector(edit tx, seen.value.number, order)
 }
 
 fn return_bulbs(edit db: State, grower: Staff, year: Int, order: Order) {
