@@ -10,6 +10,7 @@ import ./calendar { today }
 import ./line
 import ./orders { Ticket }
 import ./state { State }
+import ./variety { Harvest }
 
 // `soonest_year` is when a new order for one bulb would be filled.
 pub data Listing { key id: Text, profile: Profile, is_open: Bool, soonest_year: Int? }
@@ -36,7 +37,13 @@ pub data Place {
 
 pub Place is fields.Fields
 
-pub data Overview { profile: Profile, is_open: Bool, bed: Bed, line: List<Place> }
+pub data Overview {
+  profile: Profile,
+  is_open: Bool,
+  bed: Bed,
+  line: List<Place>,
+  harvests: List<Harvest>,
+}
 
 export query overview(user: User, db: State, now: Now, id: Text) -> Overview {
   variety = access.variety(db, user, id)
@@ -46,6 +53,7 @@ export query overview(user: User, db: State, now: Now, id: Text) -> Overview {
     is_open: variety.is_open,
     bed,
     line: places(db, user, id, bed),
+    harvests: variety.harvests,
   }
 }
 

@@ -1,7 +1,7 @@
 import test_tabs { css }
 import server/scenarios
 import ./account { joined }
-import ./garden { ask, plant, the_grower }
+import ./garden { ask, dig, plant, serve, skip_to, the_grower }
 import ./main { play }
 
 with scenarios
@@ -51,5 +51,23 @@ test "a variety with no bulbs and no line still has a screen" with test_tabs {
     expect tab.is_visible("Nobody is waiting.")
     tab.visit("/tulips/unknown")
     expect tab.is_visible("That variety isn't listed.")
+  })
+}
+
+test "the real counts show how much a variety has multiplied" with test_tabs {
+  play(() => {
+    id = plant(the_grower(), bulbs: 15, is_lifted: true)
+    serve(the_grower(), [ask(joined("ann"), id, 3)])
+    for (year, counted) in [(2028, 20), (2029, 21)] {
+      skip_to("{year}-07-01T12:00:00Z")
+      dig(the_grower(), id, counted)
+    }
+
+    tab = the_grower().open_tab("/tulips/{id}")
+    expect tab.texts(css(".harvests tbody tr > *")).join("|")
+      == "2029|20|21|×1.05|0|2028|12|20|×1.66|0|2027||15||3"
+
+    // That's 41 bulbs from 32. The first count had no planting to compare with.
+    expect tab.is_visible("So far it has multiplied ×1.28 a year.")
   })
 }

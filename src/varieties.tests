@@ -2,7 +2,7 @@ import test_tabs { css }
 import server/scenarios { anonymous }
 import ./account { joined }
 import ./catalog
-import ./garden { plant, the_grower }
+import ./garden { ask, plant, the_grower }
 import ./main { play }
 
 with scenarios
@@ -102,5 +102,19 @@ test "a collector searches the varieties, and isn't offered the grower's tools" 
     expect not tab.is_visible("List a variety") and not tab.is_visible("People")
     tab.type("Search", "insu")
     expect tab.texts(css(".catalog h2")) == ["Insulinde"]
+  })
+}
+
+test "the grower sees what new numbers would do to the line before she saves them" with test_tabs {
+  play(() => {
+    (id, ann) = (plant(the_grower()), joined("ann"))
+    _ = (ask(ann, id, 1), ask(ann, id, 2), ask(ann, id, 1))
+    tab = the_grower().open_tab("/tulips/{id}/edit")
+    expect tab.is_visible("Nobody's year changes.")
+    tab.type("Number to keep", "9")
+    expect tab.is_visible("2 orders would be filled sooner, and 0 later.")
+    expect tab.texts(css(".bar .dug")) == ["13", "12", "16", "21"]
+    tab.type("Number to keep", "13")
+    expect tab.is_visible("0 orders would be filled sooner, and 1 later.")
   })
 }

@@ -3,10 +3,15 @@ import calls
 import editing { Draft }
 import router
 import widgets/dialog
+import ../../share/bed { Bed }
+import ../../share/forecast
 import ../../share/tulip { Color, Group, Profile }
+import ../../src/catalog { Overview }
 import ../../src/varieties { Details }
+import ./forecast_chart { ForecastChart }
 import ./layout { Field, Shell }
 import ./portrait { Portrait }
+import ./words
 
 view NewVariety() at "/tulips/new" in Shell {
   live summer = await Server.varieties.next_digging()
@@ -40,6 +45,7 @@ view NewVariety() at "/tulips/new" in Shell {
 
 view EditVariety(id: Text) at "/tulips/{id}/edit" in Shell {
   live details = await Server.varieties.details(id)
+  live saved = await Server.catalog.overview(id)
   live decision = calls.deciding_on(@details)
   var draft = Draft.of(@details)
 
@@ -67,12 +73,40 @@ view EditVariety(id: Text) at "/tulips/{id}/edit" in Shell {
     }
   >
     <VarietyFields draft={edit @draft}>
+      if @draft.value() is some(edited) { <WhatIf saved={@saved} edited={edited}/> }
       <footer>
         <button type="button" on.click={router.push("/tulips/{id}")}>"Cancel"</button>
         <button class="primary">"Save"</button>
       </footer>
     </VarietyFields>
   </form>
+}
+
+// What the numbers that she has typed would do to the line, before she saves them.
+view WhatIf(saved: Overview, edited: Details) {
+  live bed = Bed { ..saved.bed, bulbs: edited.bulbs, keep: edited.keep, growth: edited.growth }
+  live line = saved.line.map(place => place.ticket.quantity)
+
+  <hgroup class="what-if">
+    <h2>"With these numbers"</h2>
+    if not @line.is_empty() {
+      <p>{effect_on_line(saved, forecast.likely_years(@bed, @line))}</p>
+    }
+  </hgroup>
+  <ForecastChart bed={@bed} line={@line}/>
+}
+
+fn effect_on_line(saved: Overview, years: [Int?]) -> Text {
+  var sooner = 0, later = 0
+  for position, place in saved.line {
+    was = place.likely_year else Int.max_value()
+    now = years[position] else Int.max_value()
+    if now < was { sooner += 1 }
+    if now > was { later += 1 }
+  }
+
+  if sooner + later == 0 { return "Nobody's year changes." }
+  "{words.orders(sooner)} would be filled sooner, and {later} later."
 }
 
 view VarietyFields(edit draft: Draft<Details>, children: view()) {

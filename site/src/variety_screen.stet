@@ -4,6 +4,7 @@ import ../../share/bed { Bed }
 import ../../src/account
 import ../../src/catalog { Overview }
 import ./forecast_chart { ForecastChart }
+import ./harvest_table { Harvests }
 import ./layout { Shell }
 import ./line_table { LineTable }
 import ./order_form { OrderForm }
@@ -44,6 +45,7 @@ view VarietyScreen(id: Text) at "/tulips/{id}" in Shell {
       <LineTable line={@variety.line} is_grower={@is_grower}/>
     </section>
   </div>
+  if not @variety.harvests.is_empty() { <Harvests harvests={@variety.harvests}/> }
 }
 
 view BedFigures(bed: Bed) {
