@@ -16,10 +16,11 @@
 }
 
 h1 { font-size: 2.1rem }
-h2 { font-size: 1.3rem }
+h2 { font-family: var(--font-heading); font-size: 1.35rem; letter-spacing: 0 }
 .brand { font-family: var(--font-heading) }
 .year { font-family: var(--font-heading); font-variant-numeric: lining-nums; color: var(--primary-text) }
 
+form:has(.beside-plate) { max-width: 62rem }
 .fields { display: grid; gap: 1rem; grid-template-columns: repeat(auto-fit, minmax(9rem, 1fr)); align-items: start }
 
 /* A variety's picture. */

@@ -49,6 +49,7 @@ test "a variety with no bulbs and no line still has a screen" with test_tabs {
     tab = joined("ann").open_tab("/tulips/{plant(the_grower(), bulbs: 0, keep: 0)}")
     expect tab.texts(css(".bar .dug")) == ["0", "0", "0", "0"]
     expect tab.is_visible("Nobody is waiting.")
+    expect tab.has_text(css(".alert"), "doesn't gain a whole bulb in a year")
     tab.visit("/tulips/unknown")
     expect tab.is_visible("That variety isn't listed.")
   })

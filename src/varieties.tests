@@ -72,7 +72,7 @@ test "the grower lists a variety, and is told what's wrong with a number" with t
     tab.type("Multiplies by", "1.35")
     tab.click("List it")
     tab.click("Tulips")
-    expect tab.texts(css(".catalog p")) == ["Broken, 1780", "New orders from 2028"]
+    expect tab.texts(css(".catalog p")) == ["Broken, 1780", "Order now for 2028"]
     expect tab.count(css(".petal[fill='#f2c53d']")) == 5
     expect tab.count(css(".flame[fill='#5e2420']")) == 5
   })
@@ -98,7 +98,7 @@ test "a collector searches the varieties, and isn't offered the grower's tools" 
     grower = the_grower()
     _ = (plant(grower), plant(grower, "Insulinde", bulbs: 2, keep: 2))
     tab = joined("ann").open_tab("/")
-    expect tab.texts(css(".outlook")) == ["New orders from 2027", "No year in sight"]
+    expect tab.texts(css(".outlook")) == ["Order now for 2027", "No year in sight"]
     expect not tab.is_visible("List a variety") and not tab.is_visible("People")
     tab.type("Search", "insu")
     expect tab.texts(css(".catalog h2")) == ["Insulinde"]

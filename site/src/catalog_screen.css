@@ -1,4 +1,6 @@
-.catalog-search { width: 13rem }
+.tools { flex-wrap: nowrap }
+.tools input { width: 13rem; min-width: 0 }
+.tools a { flex: none }
 .catalog { display: grid; gap: 1.25rem; grid-template-columns: repeat(auto-fill, minmax(min(14rem, 42vw), 1fr)); padding: 0; list-style: none }
 .card { position: relative; display: flex; flex-direction: column; gap: 0.6rem; padding: 0.6rem 0.6rem 0.8rem; overflow-wrap: anywhere }
 .card > :not(.plate) { margin-inline: 0.4rem }

@@ -17,18 +17,19 @@ view CatalogScreen(edit search: Text = "") at "/" in Shell {
       <h1>"The tulips"</h1>
       <p>"Each one multiplies at its own pace. Order a few bulbs, and see which year is yours."</p>
     </hgroup>
-    if not @listings.is_empty() {
-      <input
-        type="search"
-        class="catalog-search"
-        aria-label="Search"
-        placeholder="Name, group or color"
-        value={edit @search}
-      />
-    }
-    if @is_grower {
-      <a class="button primary" href="/tulips/new"><Icon name={icons.plus}/>"List a variety"</a>
-    }
+    <div class="row tools">
+      if not @listings.is_empty() {
+        <input
+          type="search"
+          aria-label="Search"
+          placeholder="Name, group or color"
+          value={edit @search}
+        />
+      }
+      if @is_grower {
+        <a class="button primary" href="/tulips/new"><Icon name={icons.plus}/>"List a variety"</a>
+      }
+    </div>
   </header>
   if @listings.is_empty() {
     <p class="empty">"No varieties have been listed yet."</p>
@@ -57,7 +58,7 @@ view ListingCard(listing: Listing) {
       if not listing.is_open {
         "Closed to new orders"
       } else if listing.soonest_year is some(year) {
-        "New orders from " <strong class="year">"{year}"</strong>
+        "Order now for " <strong class="year">"{year}"</strong>
       } else {
         "No year in sight"
       }

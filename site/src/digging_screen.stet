@@ -4,7 +4,7 @@ import icons { Icon }
 import widgets/menus
 import ../../share/bed { grown }
 import ../../src/digging { Plot, Tally }
-import ./layout { Field, Shell }
+import ./layout { Shell }
 import ./portrait { Portrait }
 import ./sharing_out { SharingOut, sendable }
 
@@ -54,7 +54,7 @@ view PlotCard(plot: Plot) {
       <div class="plate"><Portrait profile={plot.profile}/></div>
       <hgroup>
         <h2><a href="/tulips/{@tally.variety_id}">{plot.profile.name}</a></h2>
-        <p>{summary(@tally)}</p>
+        <Figures tally={@tally}/>
       </hgroup>
       if @is_due {
         <span class="badge">"To dig"</span>
@@ -72,13 +72,18 @@ view PlotCard(plot: Plot) {
   </li>
 }
 
-fn summary(tally: Tally) -> Text {
-  bed = tally.bed
-  if tally.harvest is some(harvest) {
-    return "{harvest.counted} counted, {harvest.sent} handed over, {bed.keep} to keep"
-  }
+view Figures(tally: Tally) {
+  live bed = tally.bed
 
-  "{bed.bulbs} planted, {grown(bed.bulbs, bed.growth)} expected, {bed.keep} to keep"
+  <p class="figures">
+    if tally.harvest is some(harvest) {
+      <span>"{harvest.counted} counted,"</span>" "<span>"{harvest.sent} handed over,"</span>
+    } else {
+      <span>"{@bed.bulbs} planted,"</span>" "
+      <span>"{grown(@bed.bulbs, @bed.growth)} expected,"</span>
+    }
+    " "<span>"{@bed.keep} to keep"</span>
+  </p>
 }
 
 view PlotMenu(plot: Plot, on.count) {
@@ -102,20 +107,22 @@ view CountForm(plot: Plot, can_close: Bool, on.close) {
   live name = plot.profile.name
 
   <form
-    class="row count"
+    class="row"
     on.submit={
       await Server.digging.count(@decision.seen, form)
       on.close()
     }
   >
-    <Field
-      label="Bulbs dug"
-      aria-label="Bulbs dug of {@name}"
-      name="counted"
-      inputmode="numeric"
-      autocomplete="off"
-      required
-    />
+    <div>
+      <input
+        aria-label="Bulbs dug of {@name}"
+        placeholder="Bulbs dug"
+        name="counted"
+        inputmode="numeric"
+        autocomplete="off"
+        required
+      />
+    </div>
     <button aria-label="Save count of {@name}">"Save count"</button>
     if can_close {
       <button type="button" class="ghost" on.click={on.close()}>"Cancel"</button>

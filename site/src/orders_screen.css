@@ -7,6 +7,7 @@ h2 .muted { font-weight: 400 }
 .estimate { display: grid; justify-items: center; text-align: center }
 .estimate small { color: var(--muted-foreground) }
 .year { font-size: 2.6rem; line-height: 1.15 }
+.past small { white-space: normal; overflow-wrap: anywhere }
 
 @media (width < 48rem) {
   .card { grid-template-columns: 5rem minmax(0, 1fr); gap: 0.75rem; align-items: start }

@@ -35,7 +35,7 @@ view NewVariety() at "/tulips/new" in Shell {
           <option value="true">"Already dug and counted this year"</option>
         </select>
       </label>
-      <footer>
+      <footer class="row">
         <button type="button" on.click={router.push("/")}>"Cancel"</button>
         <button class="primary">"List it"</button>
       </footer>
@@ -74,7 +74,7 @@ view EditVariety(id: Text) at "/tulips/{id}/edit" in Shell {
   >
     <VarietyFields draft={edit @draft}>
       if @draft.value() is some(edited) { <WhatIf saved={@saved} edited={edited}/> }
-      <footer>
+      <footer class="row">
         <button type="button" on.click={router.push("/tulips/{id}")}>"Cancel"</button>
         <button class="primary">"Save"</button>
       </footer>

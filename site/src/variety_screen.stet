@@ -1,6 +1,6 @@
 // One variety, with its forecast and its line.
 import icons { Icon }
-import ../../share/bed { Bed }
+import ../../share/bed { Bed, grown }
 import ../../src/account
 import ../../src/catalog { Overview }
 import ./forecast_chart { ForecastChart }
@@ -72,5 +72,10 @@ view Forecast(variety: Overview) {
       line={variety.line.map(place => place.ticket.quantity)}
       own_years={variety.line.filter(place => place.is_own).filter_map(place => place.likely_year)}
     />
+    if grown(variety.bed.bulbs, variety.bed.growth) <= variety.bed.bulbs {
+      <p class="alert">
+        "At this pace the bed doesn't gain a whole bulb in a year. It will take a good summer to get it going."
+      </p>
+    }
   </section>
 }

@@ -1,6 +1,6 @@
 .welcome { display: grid; grid-template-columns: minmax(0, 7fr) minmax(0, 5fr); min-height: 100dvh }
 .introduction { display: flex; flex-direction: column; gap: 1rem; overflow: hidden; padding: 14vh 8% 0; background: var(--paper) }
-h1 { font-size: clamp(2rem, 4.5vw, 3.75rem); line-height: 1.05 }
+h1 { margin: 0; font-size: clamp(2rem, 4.5vw, 3.75rem); line-height: 1.05 }
 p { max-width: 32rem; font-size: 1.15rem }
 .border { display: flex; align-items: end; justify-content: center; margin-top: auto; padding-top: 1rem }
 .border > div { flex: 0 0 34%; margin-inline: -7% }
