@@ -57,8 +57,8 @@ pub fn any_order(db: State, _grower: Staff, number: Int) -> Order {
   db.orders.get(number) else fail calls.not_found("There's no such order.")
 }
 
-pub fn confirmed_orders(db: State, _grower: Staff) -> List<(Int, Order)> {
-  db.orders.all().to_list().filter(((_, order)) => order.status is :confirmed(_))
+pub fn served_orders(db: State, _grower: Staff) -> List<(Int, Order)> {
+  db.orders.all().to_list().filter(((_, order)) => order.is_served())
 }
 
 // How many bulbs of a variety the user is waiting for.

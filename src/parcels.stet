@@ -1,5 +1,6 @@
-// The confirmed orders that are still to be posted, with a parcel for each collector.
+// The confirmed orders, with a parcel for each collector, and the record of what has been posted.
 import calls { Seen }
+import fields
 import server/backend { Now, Staff, Tx, User }
 import ./access
 import ./account
@@ -15,7 +16,8 @@ pub data Parcel { key collector_id: Text, collector: Text, address: Text?, packe
 export query list(grower: Staff, db: State, now: Now) -> List<Parcel> {
   year = today(now).year
   var packets = Map<Text, List<Packet>>()
-  for (number, order) in access.confirmed_orders(db, grower) {
+  for (number, order) in access.served_orders(db, grower) {
+    if order.status is not :confirmed(_) { continue }
     packets.get_or_insert(order.collector_id, []).push(packet(db, grower, year, number, order))
   }
 
@@ -36,6 +38,25 @@ fn packet(db: State, grower: Staff, year: Int, number: Int, order: Order) -> Pac
     can_decline: can_return,
     can_take_back: can_return and not line.has_later_served(db, order.variety_id, number),
   }
+}
+
+pub data Posted { number: Int, collector: Text, variety: Text, quantity: Int, year: Int }
+
+pub Posted is fields.Fields
+
+export query posted(grower: Staff, db: State) -> List<Posted> {
+  access.served_orders(db, grower).filter_map(((number, order)) => {
+    :posted(year) = order.status else return none
+    collector = account.name_of(db, order.collector_id)
+    variety = access.tended_variety(db, grower, order.variety_id)
+    some(Posted {
+      number,
+      collector,
+      variety: variety.profile.name,
+      quantity: order.quantity,
+      year,
+    })
+  })
 }
 
 // Only the orders that she saw are marked, and not one that has been confirmed since.

@@ -31,6 +31,8 @@ test "each collector's confirmed orders make one parcel, which goes once it's po
 
     tab.click("Mark as posted to ann")
     tab.click("It's posted")
+    expect tab.texts(css(".posted tbody tr > *")).join("|")
+      == "ann|Absalon|3|2027|ann|Insulinde|2|2027"
     tab.click("Take back bo's 1 Absalon")
     expect tab.is_visible("There's nothing to post.")
     expect outlook(ann) == ["3 posted", "2 posted", "4 at 2 in 2027"]

@@ -1,16 +1,18 @@
 // The grower's packing list, which she can print and take to the shed.
 import calls
 import icons { Icon }
+import extra/data_table { DataTable }
 import widgets/dialog
 import widgets/toasts
 import ../../src/handovers
-import ../../src/parcels { Packet, Parcel }
+import ../../src/parcels { Packet, Parcel, Posted }
 import ./decline_button { DeclineButton }
 import ./layout { Shell }
 import ./words
 
 view ParcelsScreen() at "/parcels" in Shell {
   live to_post = await Server.parcels.list()
+  live posted = await Server.parcels.posted()
 
   <title>"Parcels"</title>
   <header>
@@ -26,6 +28,7 @@ view ParcelsScreen() at "/parcels" in Shell {
   <ul class="parcels">
     for parcel in @to_post { <ParcelCard parcel={parcel}/> }
   </ul>
+  if not @posted.is_empty() { <PostedOrders posted={@posted}/> }
 }
 
 view ParcelCard(parcel: Parcel) {
@@ -88,4 +91,24 @@ view PacketRow(packet: Packet, collector: Str) {
     }
     if packet.can_decline { <DeclineButton ticket={packet.ticket} what={@what}/> }
   </li>
+}
+
+// If she ever loses a variety, this tells her who may still have it.
+view PostedOrders(posted: List<Posted>) {
+  live columns = [
+    data_table.column("collector", "Collector"),
+    data_table.column("variety", "Variety", filter: true),
+    data_table.column("quantity", "Bulbs"),
+    data_table.column("year", "Summer"),
+  ]
+  live table = data_table.table(posted, order => "{order.number}", @columns, default_sort: "-year")
+
+  <section class="posted">
+    <h2>"Where your bulbs have gone"</h2>
+    <DataTable table={@table} label="Posted orders">
+      view cell(order, field) {
+        if field == "year" { "{order.year}" } else { "{@table.cell_text(order, field)}" }
+      }
+    </DataTable>
+  </section>
 }
