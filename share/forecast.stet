@@ -29,7 +29,12 @@ pub fn fillable(line: [Quantity], spare: Bulbs) -> Size {
   line.size
 }
 
-pub fn total(line: [Quantity]) -> Int { line.sum(quantity => Int(quantity)) }
+pub fn total(line: [Quantity]) -> Int {
+  // The code and its claims both call this, so only this claim would notice a mistake in it.
+  claim result == line.sum()
+
+  line.sum(quantity => Int(quantity))
+}
 
 pub fn project(bed: Bed, line: [Quantity]) -> List<Summer> {
   claim result.size == horizon
@@ -82,6 +87,14 @@ spec fn is_fair(summer: Summer, keep: Bulbs, line: [Quantity], served_before: In
 
 // The year in which the order at this position is filled, or none if that's beyond the forecast.
 pub fn likely_year(summers: [Summer], position: Int) -> Int? {
+  claim (result is none) == (every summer in summers { summer.served <= position })
+  claim every i, summer in summers {
+    if position < summer.served
+        and (every earlier in 0..i { summers[earlier].served <= position }) {
+      result == summer.year
+    }
+  }
+
   summers.first_where(summer => summer.served > position)?.year
 }
 

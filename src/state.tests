@@ -168,6 +168,12 @@ test "only a grower can set someone else's name" {
   expect broken_by("bo", db => db.names.put("ann", "Ann")) == not_theirs
 }
 
+test "nobody sets someone else's address" {
+  address = Private<Address>("ann", "Heereweg 1")
+  expect broken_by("ann", db => db.addresses.put("ann", address)) == ""
+  expect broken_by(each("bo", "grower"), db => db.addresses.put("ann", address)) == not_theirs
+}
+
 test "only a grower changes a variety" {
   user_id = each("grower", "ann")
   broken = broken_by(user_id, db => {
