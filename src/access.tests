@@ -4,9 +4,11 @@ import server/request_search
 import server/scenarios { TestClient, anonymous }
 import server/two_worlds
 import ./account { joined, signed_in }
-import ./garden { ask, give_address, plant }
+import ./digging
+import ./garden { ask, dig, give_address, plant, serve, tally }
 import ./main { play }
-import ./orders
+import ./orders { Ticket }
+import ./parcels
 import ./people { invited }
 import ./handovers
 
@@ -75,12 +77,7 @@ fn set_up_users(name: Str) -> Customer {
   expect signed_out.post("/_calls/sign_out", "").status() == 204
   (leaver, leaver_id) = invited("left-{name}", :grower)
   give_address(user, "1 {name} Street")
-  variety_id = plant(grower, "Tulip {name.size}", bulbs: 20, is_lifted: true)
-  (first, second, _) =
-    (ask(user, variety_id, 2), ask(user, variety_id, 2), ask(user, variety_id, 2))
-  user.send(Server.orders.take_fewer(Seen.of(first), 1))
-  user.send(Server.orders.cancel(Seen.of(second)))
-
+  play_a_summer(grower, user, "Tulip {name.size}")
   Customer {
     people: [user],
     staff: [copy grower],  // They may see every user's data.
@@ -91,4 +88,19 @@ fn set_up_users(name: Str) -> Customer {
     refused: [(signed_out, "/_calls/account/my_name")],
     leavers: [(leaver, grower.new_call(Server.people.set_disabled(leaver_id, true)))],
   }
+}
+
+// This takes orders through every status, and leaves one confirmed and three waiting.
+fn play_a_summer(grower: TestClient, collector: TestClient, variety_name: Str) {
+  id = plant(grower, variety_name, bulbs: 20, is_lifted: true)
+  grower.send(Server.digging.replant(Seen.of(tally(grower, id))))
+  dig(grower, id, 18)
+
+  tickets = List.filled_by(6, _ => ask(collector, id, 1))
+  collector.send(Server.orders.cancel(Seen.of(tickets[0])))
+  grower.send(Server.handovers.decline(Seen.of(tickets[1]), "Sorry."))
+  serve(grower, tickets[2..5])
+  grower.send(Server.parcels.mark_posted(Seen<List<Ticket>>.of([tickets[2]])))
+  grower.send(Server.handovers.take_back(Seen.of(tickets[4])))
+  collector.send(Server.orders.take_fewer(Seen.of(ask(collector, id, 2)), 1))
 }
