@@ -33,9 +33,11 @@ The brief is silent on these. Each says what the app does until the owner decide
 - The year is the one in the Netherlands.
 - Estimates look 30 summers ahead. An order that isn't filled by then has "no year in sight".
 - A bed that hasn't been counted by 1 October is next expected in the following summer.
+- A variety has up to 100,000 bulbs, which multiply by 0.5 to 5 in a year. While they're in the ground, the grower can edit their number.
 - Two varieties can't have the same name, whatever its capitals.
 - A collector who takes fewer keeps their place. One who cancels and orders again starts from the back.
 - A grower can't order.
+- A disabled collector's orders stay in the line until the grower declines them.
 - A variety that's closed to new orders keeps its line. One that has ever been ordered can't be removed.
 - A count is always for the current year, and can be entered in any month. Counting again in that year corrects it, and includes the bulbs that have gone since. A count can be undone until bulbs are handed over from it.
 - Counted bulbs can be handed over until the grower marks them as planted, or the year ends. Correcting the count lifts them again.
