@@ -77,6 +77,8 @@ fn set_up_users(name: Str) -> Customer {
   expect signed_out.post("/_calls/sign_out", "").status() == 204
   (leaver, leaver_id) = invited("left-{name}", :grower)
   give_address(user, "1 {name} Street")
+
+  // Everyone sees a variety, so one that had the user's name would look like a leak.
   play_a_summer(grower, user, "Tulip {name.size}")
   Customer {
     people: [user],
@@ -94,6 +96,7 @@ fn set_up_users(name: Str) -> Customer {
 fn play_a_summer(grower: TestClient, collector: TestClient, variety_name: Str) {
   id = plant(grower, variety_name, bulbs: 20, is_lifted: true)
   grower.send(Server.digging.replant(Seen.of(tally(grower, id))))
+  grower.send(Server.digging.undo_count(Seen.of(tally(grower, id))))
   dig(grower, id, 18)
 
   tickets = List.filled_by(6, _ => ask(collector, id, 1))

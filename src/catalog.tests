@@ -72,3 +72,14 @@ test "the real counts show how much a variety has multiplied" with test_tabs {
     expect tab.is_visible("So far it has multiplied ×1.28 a year.")
   })
 }
+
+test "once a summer has passed, the catalog and the chart start from the next" with test_tabs {
+  play(() => {
+    _ = plant(the_grower())
+    skip_to("2027-10-01T12:00:00Z")
+    tab = the_grower().open_tab("/")
+    expect tab.texts(css(".outlook")) == ["Order now for 2028"]
+    tab.click("Absalon")
+    expect tab.texts(css(".summers .sr-only"))[0] == "2028: 13 dug, 0 sent, 13 replanted"
+  })
+}

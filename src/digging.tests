@@ -70,6 +70,17 @@ test "the year turns at midnight in the Netherlands, and last year's screen can'
   })
 }
 
+test "a variety that's listed in the autumn has done its growing for that year" {
+  play(() => {
+    skip_to("2027-10-15T12:00:00Z")
+    grower = the_grower()
+    (planted, lifted) = (plant(grower), plant(grower, "Insulinde", is_lifted: true))
+    expect tally(grower, planted).bed.summer == 2028 and tally(grower, lifted).bed.summer == 2027
+    dig(grower, planted, 10)
+    expect tally(grower, planted).harvest == Harvest { year: 2027, planted: none, counted: 10 }
+  })
+}
+
 test "a collector can't see the digging, or do any of it" {
   play(() => {
     (grower, ann) = (the_grower(), joined("ann"))

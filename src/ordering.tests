@@ -86,6 +86,7 @@ test "a collector who is overtaken on a slow connection is told their real year"
     tab.click("Join the line")
     _ = ask(bo, id, 5)
     expect becomes_true(10s, () => tab.is_visible("You're in line for 1 bulb, likely in 2029."))
+    expect tab.has_text(css("form"), "You keep your place for 1 bulb.")
   })
 }
 
