@@ -4,5 +4,5 @@
 address { font-style: normal; white-space: pre-line }
 
 @media print {
-  button, .parcels :global(button) { display: none }
+  button, .parcels :global(button), .posted { display: none }
 }
