@@ -8,8 +8,8 @@ import server/store
 import ./calendar { today }
 import ./order { Order }
 import ./roles { Role }
-import ./variety { Variety }
 import ./rules
+import ./variety { Variety }
 
 // A form shows the message that follows each `where`.
 pub type UserName = Text
@@ -41,9 +41,7 @@ pub OrderIndexes is store.Indexes<Int, Order> {
 }
 
 pub type State {
-  // By user id. Show these to others, and not email addresses.
-  pub names: store.Table<Text, UserName> = store.Table(),
-  // by id
+  pub names: store.Table<Text, UserName> = store.Table(),              // by user id
   pub addresses: store.Table<Text, Private<Address>> = store.Table(),  // by user id
   pub varieties: store.Table<Text, Variety, store.InMemory, VarietyIndexes> = store.Table(),
   pub orders: store.Table<Int, Order, store.InMemory, OrderIndexes> = store.Table(),  // by number
