@@ -17,6 +17,8 @@ const planting_month = 10
 
 // The first summer in which bulbs that are in the ground can still be expected to come up.
 pub fn coming_summer(today: time.Date) -> Int {
+  claim result == today.year + (if today.month is 10..=12 { 1 } else { 0 })
+
   if today.month < planting_month { today.year } else { today.year + 1 }
 }
 
@@ -25,13 +27,25 @@ pub fn coming_summer(today: time.Date) -> Int {
 pub fn Bed.as_of(self, today: time.Date) -> Bed {
   claim result.summer >= today.year
   claim (result.bulbs, result.keep, result.growth) == (@bulbs, @keep, @growth)
+  claim result.is_lifted == (@is_lifted and @summer >= today.year)
+
+  // Its summer only moves once that has gone by, and then no further than to the next.
+  claim if result.is_lifted or @summer >= coming_summer(today) {
+    result.summer == @summer
+  } else {
+    result.summer == coming_summer(today)
+  }
 
   if @is_lifted and @summer >= today.year { return self }
   Bed { ..self, summer: max(@summer, coming_summer(today)), is_lifted: false }
 }
 
 // How many bulbs could go without taking the variety below the number to keep.
-pub fn Bed.spare(self) -> Bulbs { max(0, @bulbs - @keep) }
+pub fn Bed.spare(self) -> Bulbs {
+  claim if @bulbs < @keep { result == 0 } else { @bulbs - result == @keep }
+
+  max(0, @bulbs - @keep)
+}
 
 // How many bulbs are expected a year after these are planted.
 pub fn grown(planted: Bulbs, growth: Growth) -> Bulbs {

@@ -100,6 +100,16 @@ pub fn likely_year(summers: [Summer], position: Int) -> Int? {
 
 pub fn likely_years(bed: Bed, line: [Quantity]) -> List<Int?> {
   claim result.size == line.size
+  claim every position in 0..line.size {
+    result[position] == likely_year(project(bed, line), position)
+  }
+
+  // An order that fits in the bulbs that are spare now is given this summer, and no other is.
+  claim if bed.is_lifted {
+    every position in 0..line.size {
+      (result[position] == bed.summer) == (bed.bulbs - total(line[..position + 1]) >= bed.keep)
+    }
+  }
 
   // Nobody is told an earlier year than someone who is ahead of them.
   claim every behind in 0..line.size {
@@ -114,5 +124,55 @@ pub fn likely_years(bed: Bed, line: [Quantity]) -> List<Int?> {
 
 // The likely year of an order that joined the back of the line now.
 pub fn year_if_ordered(bed: Bed, line: [Quantity], quantity: Quantity) -> Int? {
+  claim every joined: List<Quantity> {
+    if joined == line + [quantity] { result == likely_years(bed, joined)[line.size] }
+  }
+
   likely_year(project(bed, line + [quantity]), line.size)
+}
+
+// Whatever is ordered behind someone, their year stays the same.
+pub proof fn later_orders_delay_nobody(bed: Bed, line: [Quantity], ahead: Size) {
+  require ahead <= line.size
+  claim every position in 0..ahead {
+    likely_years(bed, line)[position] == likely_years(bed, line[..ahead])[position]
+  }
+
+  prove every i in 0..horizon {
+    are_in_step(project(bed, line)[i], project(bed, line[..ahead])[i], ahead)
+  } by {
+    forecasts_keep_in_step(bed, line, ahead, i)
+  }
+}
+
+// The forecasts for a line and for its front agree until all of that front has been served.
+spec fn are_in_step(whole: Summer, front: Summer, ahead: Int) -> Bool {
+  front.served == min(whole.served, ahead)
+    and (front.served == ahead or front.replanted == whole.replanted)
+}
+
+proof fn forecasts_keep_in_step(bed: Bed, line: [Quantity], ahead: Size, i: Int) {
+  require ahead <= line.size and 0 <= i < horizon
+  claim are_in_step(project(bed, line)[i], project(bed, line[..ahead])[i], ahead)
+
+  whole = project(bed, line)
+  front = project(bed, line[..ahead])
+  if i > 0 { forecasts_keep_in_step(bed, line, ahead, i - 1) }
+  served = if i > 0 { whole[i - 1].served } else { 0 }
+  if served < ahead {
+    summer_keeps_in_step(whole[i], front[i], bed.keep, line, ahead, served)
+  }
+}
+
+proof fn summer_keeps_in_step(
+  whole: Summer,
+  front: Summer,
+  keep: Bulbs,
+  line: [Quantity],
+  ahead: Size,
+  served: Int,
+) {
+  require ahead <= line.size and whole.dug == front.dug
+  require is_fair(whole, keep, line, served) and is_fair(front, keep, line[..ahead], served)
+  claim are_in_step(whole, front, ahead)
 }
