@@ -31,37 +31,16 @@ export query season(grower: Staff, db: State, now: Now) -> Season {
   Season { today: date, plots }
 }
 
-// A second count in a year corrects the first. It's of all the bulbs that came up, including any
-// that have been handed over since.
 export mutation count(grower: Staff, edit db: State, now: Now, seen: Seen<Tally>, counted: Bulbs) {
   var variety = as_seen(db, grower, now, seen)
-  year = today(now).year
-  if variety.current_harvest(year) is none {
-    planted = if variety.bed.summer <= year { some(variety.bed.bulbs) } else { none }
-    variety.harvests.push(Harvest { year, planted, counted })
-  }
-
-  edit harvest = variety.harvests[variety.harvests.size - 1]
-  bulbs = Bulbs.of(counted - harvest.sent)
-    else fail calls.invalid("Include the {harvest.sent} that you've handed over.", field: "counted")
-
-  harvest.counted = counted
-  variety.bed = Bed { ..variety.bed, bulbs, summer: year, is_lifted: true }
+  variety.count(counted, today(now).year)
   db.varieties.put(seen.value.variety_id, variety)
 }
 
 // For a count that was entered for the wrong variety.
 export mutation undo_count(grower: Staff, edit db: State, now: Now, seen: Seen<Tally>) {
   var variety = as_seen(db, grower, now, seen)
-  year = today(now).year
-  harvest = variety.current_harvest(year) else fail calls.invalid("There's no count for this year.")
-  if harvest.sent > 0 {
-    fail calls.invalid("Bulbs have been handed over from this count.")
-  }
-
-  _ = variety.harvests.pop()
-  bulbs = harvest.planted else harvest.counted
-  variety.bed = Bed { ..variety.bed, bulbs, summer: year, is_lifted: false }
+  variety.undo_count(today(now).year)
   db.varieties.put(seen.value.variety_id, variety)
 }
 

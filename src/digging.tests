@@ -1,6 +1,6 @@
-import server/scenarios
+import server/scenarios { TestClient }
 import ./account { joined, signed_in }
-import ./garden { ask, dig, outlook, plant, skip_to, tally, the_grower }
+import ./garden { ask, dig, outlook, plant, serve, skip_to, tally, the_grower }
 import ./main { play }
 
 with scenarios
@@ -32,6 +32,52 @@ test "undoing a count puts the bed back as it was" {
       and e.message == "There's no count for this year."
     expect grower.send(Server.digging.replant(Seen.of(before))) fails e
       and e.message == "These bulbs are already in the ground."
+  })
+}
+
+fn undo(grower: TestClient, id: Str) {
+  grower.send(Server.digging.undo_count(Seen.of(tally(grower, id))))
+}
+
+test "undoing a count of a variety that was planted in the autumn brings back its own number" {
+  play(() => {
+    skip_to("2027-10-15T12:00:00Z")
+    grower = the_grower()
+    id = plant(grower)
+    before = tally(grower, id)
+    dig(grower, id, 40)
+    undo(grower, id)
+    expect tally(grower, id) == before
+
+    // It still wasn't in the ground this summer, so a count says nothing of how it multiplies.
+    dig(grower, id, 11)
+    expect tally(grower, id).harvest == Harvest { year: 2027, planted: none, counted: 11 }
+  })
+}
+
+test "undoing the count that a variety was listed with is like listing it in the ground" {
+  play(() => {
+    skip_to(each("2027-07-15T12:00:00Z", "2027-10-15T12:00:00Z"))
+    grower = the_grower()
+    (lifted, planted) = (plant(grower, is_lifted: true), plant(grower, "Insulinde"))
+    if each(false, true) { dig(grower, lifted, 40) }
+    undo(grower, lifted)
+    expect tally(grower, lifted) == Tally { ..tally(grower, planted), variety_id: lifted }
+  })
+}
+
+test "a later year's count is undone too, even once it's been corrected and planted" {
+  play(() => {
+    id = plant(the_grower(), bulbs: 20, is_lifted: true)
+    serve(the_grower(), [ask(joined("ann"), id, 3)])
+    skip_to(each("2028-07-15T12:00:00Z", "2030-11-15T12:00:00Z"))
+    grower = the_grower()
+    before = grower.send(Server.catalog.overview(id))
+    dig(grower, id, 40)
+    dig(grower, id, 41)
+    grower.send(Server.digging.replant(Seen.of(tally(grower, id))))
+    undo(grower, id)
+    expect grower.send(Server.catalog.overview(id)) == before
   })
 }
 

@@ -7,7 +7,7 @@ import ../share/tulip { Profile }
 import ./access
 import ./calendar { today }
 import ./state { State }
-import ./variety { Harvest, Variety }
+import ./variety { Harvest, Planting, Variety }
 
 pub data Details {
   profile: Profile,
@@ -44,6 +44,7 @@ export mutation add(
   var variety = Variety { profile, bed: Bed { bulbs, keep, growth, summer, is_lifted }, is_open }
   if is_lifted {
     variety.harvests.push(Harvest { year: summer, planted: none, counted: bulbs })
+    variety.before_count = Planting { bulbs, summer: coming_summer(date) }
   }
 
   db.varieties.insert(id, variety)

@@ -1,5 +1,6 @@
 // A variety as it's saved.
 import calls
+import time
 import ../share/bed { Bed, Bulbs }
 import ../share/forecast { Quantity }
 import ../share/tulip { Profile }
@@ -7,14 +8,19 @@ import ../share/tulip { Profile }
 // One summer's real count. `planted` is none if the variety was listed after that summer's digging.
 pub data Harvest { key year: Int, planted: Bulbs?, counted: Bulbs, sent: Bulbs = 0 }
 
+// The bulbs that were in the ground, and the summer in which they were due.
+pub data Planting { bulbs: Bulbs, summer: Int }
+
 // `is_open` says whether it takes new orders. The latest harvest comes last, and `total_sent` is
-// how many bulbs have been handed over in all the years.
+// how many bulbs have been handed over in all the years. `before_count` is what undoing the latest
+// count goes back to.
 pub data Variety {
   profile: Profile,
   bed: Bed,
   is_open: Bool = true,
   harvests: List<Harvest> = [],
   total_sent: Int = 0,
+  before_count: Planting? = none,
 }
 
 // This year's harvest, once the variety has been counted.
@@ -25,6 +31,62 @@ pub fn Variety.current_harvest(self, year: Int) -> Harvest? {
 
 pub fn Variety.is_lifted_in(self, year: Int) -> Bool {
   @bed.is_lifted and @current_harvest(year) is not none
+}
+
+// A second count in a year corrects the first. It's of all the bulbs that came up, including any
+// that have been handed over since.
+pub fn Variety.count(edit self, counted: Bulbs, year: Int) {
+  if @current_harvest(year) is none {
+    planted = if @bed.summer <= year { some(@bed.bulbs) } else { none }
+    @harvests.push(Harvest { year, planted, counted })
+    @before_count = Planting { bulbs: @bed.bulbs, summer: @bed.summer }
+  }
+
+  edit harvest = @harvests[@harvests.size - 1]
+  bulbs = Bulbs.of(counted - harvest.sent)
+    else fail calls.invalid("Include the {harvest.sent} that you've handed over.", field: "counted")
+
+  harvest.counted = counted
+  @bed = Bed { ..@bed, bulbs, summer: year, is_lifted: true }
+}
+
+pub fn Variety.undo_count(edit self, year: Int) {
+  harvest = @current_harvest(year) else fail calls.invalid("There's no count for this year.")
+  if harvest.sent > 0 {
+    fail calls.invalid("Bulbs have been handed over from this count.")
+  }
+
+  // The first release didn't save `before_count`.
+  best_guess = Planting { bulbs: harvest.planted else harvest.counted, summer: year }
+  Planting { bulbs, summer } = (@before_count.take() else best_guess)
+  _ = @harvests.pop()
+  @bed = Bed { ..@bed, bulbs, summer, is_lifted: false }
+}
+
+// Nothing calls this. It proves that any bed in the ground can be counted, corrected and undone,
+// and that it's then just as it would have been, on any day.
+pub fn undoing_restores_the_bed(
+  original: Variety,
+  year: Int,
+  counted: Bulbs,
+  corrected: Bulbs?,
+  day: time.Date,
+) -> Bool fails nothing {
+  claim result
+
+  is_in_the_ground = not original.bed.as_of(day).is_lifted
+  if not is_in_the_ground or original.harvests.any(harvest => harvest.year >= year) { return true }
+
+  var variety = copy original
+  {
+    variety.count(counted, year)
+    if corrected is some(correction) { variety.count(correction, year) }
+    variety.undo_count(year)
+  } catch _ {
+    return false
+  }
+
+  variety.bed.as_of(day) == original.bed.as_of(day) and variety.harvests == original.harvests
 }
 
 // Takes an order's bulbs off this year's count. The rules would hold if every handover were
