@@ -22,12 +22,13 @@ The brief is silent on these. Each says what the app does until the owner decide
 7. An order never grows. A collector who asks for more keeps their place for what they had, and joins the back of the line for the extra bulbs.
 8. An order never passes to another collector or another variety, and is never erased.
 9. An order that has been posted, canceled or declined stays that way.
+10. An order is confirmed before it's posted. It carries the year in which it was confirmed, and its bulbs can only go back in that year.
 
 ### Who may see and do what
-10. A **visitor** can only join, sign in or reset a password.
-11. A **collector** sees every variety, its forecast, and the size and date of each order in its line. They never see who else has ordered, or anyone else's address.
-12. Only a collector themselves can place, reduce or cancel their order, or change their address.
-13. Only a **grower** lists varieties, enters counts, confirms or declines orders, posts parcels and manages people. She sees who placed each order, and sees an address only while she has a parcel to send there.
+11. A **visitor** can only join, sign in or reset a password.
+12. A **collector** sees every variety, its forecast, and the size and date of each order in its line. They never see who else has ordered, or anyone else's address.
+13. Only a collector themselves can place, reduce or cancel their order, or change their address.
+14. Only a **grower** lists varieties, enters counts, confirms or declines orders, posts parcels and manages people. She sees who placed each order, and sees an address only while she has a parcel to send there.
 
 ## Other rules
 - The year is the one in the Netherlands.

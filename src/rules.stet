@@ -25,6 +25,18 @@ pub fn handovers_come_from_the_count(before: State, after: State, year: Int) -> 
   })
 }
 
+// The two rules above go by a variety's total, which wouldn't move if one order were confirmed as
+// another was declined. This one goes by the orders.
+pub fn confirmed_orders_leave_enough(before: State, after: State, year: Int) -> Bool {
+  after.orders.all_changes(before.orders, (_, old_order, new_order) => {
+    now = new_order else return true
+    if old_order?.is_served() == true or not now.is_served() { return true }
+    after.varieties.get(now.variety_id) is some(variety)
+      and variety.is_lifted_in(year)
+      and variety.bed.bulbs >= variety.bed.keep
+  })
+}
+
 // The bulbs only really leave when they're posted, and the count may be corrected before then.
 pub fn parcels_leave_enough(before: State, after: State, year: Int) -> Bool {
   after.orders.all_changes(before.orders, (_, _, new_order) => {
@@ -70,6 +82,22 @@ pub fn orders_never_grow(before: State, after: State) -> Bool {
 
 pub fn closed_orders_stay_closed(before: State, after: State) -> Bool {
   after.orders.all_old_rows(before.orders, order => not order.is_closed())
+}
+
+// An order is confirmed with this year on it, and is then posted with that same year, which is what
+// `parcels_leave_enough` goes by. Its bulbs can only go back in the year that they came out.
+pub fn orders_go_step_by_step(before: State, after: State, year: Int) -> Bool {
+  after.orders.all_changes(before.orders, (_, old_order, new_order) => {
+    now = new_order else return true
+    was = old_order else return now.status is :waiting
+    if now.status == was.status { return true }
+    match now.status {
+      :confirmed(confirmed_in) => was.status is :waiting and confirmed_in == year
+      :posted(confirmed_in) => was.status == :confirmed(confirmed_in)
+      :canceled => was.status is :waiting
+      :waiting | :declined(_) => was.status is :waiting or was.status == :confirmed(year)
+    }
+  })
 }
 
 pub fn orders_have_varieties(before: State, after: State) -> Bool {

@@ -98,6 +98,14 @@ pub State is saved_state.Stored {
     kept_closed = tx.keeps_rule("a closed order stays closed", stays_closed)
     proved require kept_closed
 
+    step_by_step = rules.orders_go_step_by_step(before, after, year)
+    kept_steps = tx.keeps_rule("an order goes step by step, and keeps its year", step_by_step)
+    proved require kept_steps
+
+    can_be_spared = rules.confirmed_orders_leave_enough(before, after, year)
+    kept_spare = tx.keeps_rule("an order is only confirmed from spare bulbs", can_be_spared)
+    proved require kept_spare
+
     is_permitted = rules.is_permitted(before, after, tx)
     kept_roles = tx.keeps_rule("nobody decides for someone else", is_permitted)
     proved require kept_roles

@@ -117,8 +117,9 @@ test "a handover comes off this year's count" {
   })
 
   expect not_taken_off.contains("this year's count")
-  expect broken_by("grower", db => set_status(edit db, 1, each(:confirmed(2027), :posted(2027))))
+  expect broken_by("grower", db => set_status(edit db, 1, :confirmed(2027)))
     .contains("match the orders")
+  expect broken_by("grower", db => set_status(edit db, 1, :posted(2027))) == out_of_step
 }
 
 test "orders are served in sequence" {
@@ -155,6 +156,66 @@ test "a closed order can't take its old place back" {
   set_status(edit before, 4, each(:canceled, :declined("No."), :posted(2026)))
   expect broken_by("grower", before: before, db => set_status(edit db, 4, :waiting))
     .contains("stays closed")
+}
+
+const out_of_step = "an order goes step by step, and keeps its year"
+
+// Moves an order on, and returns its bulbs to the count.
+fn force_return(edit db: State, number: Int, status: Status) {
+  quantity = db.orders.get(number)?.quantity else panic("there's no such order")
+  set_status(edit db, number, status)
+  edit_variety(edit db, variety => variety.put_back(quantity))
+}
+
+test "an order is confirmed with this year on it, and before it's posted" {
+  status: Status = each(:confirmed(2026), :confirmed(2028), :posted(2027), :posted(2026))
+  broken = broken_by("grower", db => {
+    force_handover(edit db, 1)
+    set_status(edit db, 1, status)
+  })
+
+  expect broken == out_of_step
+}
+
+test "a confirmed order keeps its year" {
+  status: Status = each(:confirmed(2026), :posted(2026), :posted(2028))
+  expect broken_by("grower", before: with_two_served(), db => set_status(edit db, 1, status))
+    == out_of_step
+}
+
+test "last year's order can be posted, but not taken back or declined" {
+  var before = with_two_served()
+  status: Status = each(:waiting, :declined("No."))
+  expect broken_by("grower", before: before, db => force_return(edit db, 2, status)) == ""
+  set_status(edit before, 2, :confirmed(2026))
+  expect broken_by("grower", before: before, db => force_return(edit db, 2, status)) == out_of_step
+  expect broken_by("grower", before: before, db => set_status(edit db, 2, :posted(2026))) == ""
+}
+
+test "an order starts by waiting, and can only be canceled while it waits" {
+  expect broken_by("bo", before: with_two_served(), db => force_return(edit db, 2, :canceled))
+    == out_of_step
+  broken = broken_by("cy", db => {
+    add_order(edit db, 5, "cy")
+    set_status(edit db, 5, :canceled)
+  })
+
+  expect broken == out_of_step
+}
+
+test "a declined order's bulbs don't go to the next if they can't be spared" {
+  var before = sample_state()
+  before.orders.put(2, new_order("bo", 3))
+  force_handover(edit before, 1)
+  (keep, is_lifted) = each((12, true), (13, true), (12, false))
+  edit_variety(edit before, variety => { variety.bed = Bed { ..variety.bed, keep, is_lifted } })
+  broken = broken_by("grower", before: before, db => {
+    set_status(edit db, 1, :declined("No."))
+    set_status(edit db, 2, :confirmed(2027))
+  })
+
+  expect broken
+    == (if keep == 12 and is_lifted { "" } else { "an order is only confirmed from spare bulbs" })
 }
 
 test "an order's variety is listed" {

@@ -30,6 +30,9 @@ pub fn Variety.current_harvest(self, year: Int) -> Harvest? {
 }
 
 pub fn Variety.is_lifted_in(self, year: Int) -> Bool {
+  // The rules call this too, so only this claim would notice a mistake in it.
+  claim result == (@bed.is_lifted and @harvests.last()?.year == year)
+
   @bed.is_lifted and @current_harvest(year) is not none
 }
 
