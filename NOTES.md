@@ -13,22 +13,23 @@ The brief is silent on these. Each says what the app does until the owner decide
 ### The bulbs
 1. No handover takes a variety below the number to keep.
 2. Bulbs are only handed over from this year's real count, and never from an estimate.
-3. Every bulb that's handed over is taken off the variety's count, once.
-4. An estimate rounds the bulbs down every year, and takes out the orders that it fills before the rest multiply.
+3. Every bulb that's handed over is taken off the variety's count, once. Neither correcting the count nor replanting brings it back.
+4. A variety has at most one harvest a year, whose handovers are just that year's orders. Only this year's harvest can change.
+5. An estimate rounds the bulbs down every year, and takes out the orders that it fills before the rest multiply.
 
 ### The line
-5. Orders are served in sequence. Nobody gets bulbs while an earlier order for that variety is waiting.
-6. A new order joins the back of the line.
-7. An order never grows. A collector who asks for more keeps their place for what they had, and joins the back of the line for the extra bulbs.
-8. An order never passes to another collector or another variety, and is never erased.
-9. An order that has been posted, canceled or declined stays that way.
-10. An order is confirmed before it's posted. It carries the year in which it was confirmed, and its bulbs can only go back in that year.
+6. Orders are served in sequence. Nobody gets bulbs while an earlier order for that variety is waiting.
+7. A new order joins the back of the line.
+8. An order never grows. A collector who asks for more keeps their place for what they had, and joins the back of the line for the extra bulbs.
+9. An order never passes to another collector or another variety, and is never erased.
+10. An order that has been posted, canceled or declined stays that way.
+11. An order is confirmed before it's posted. It carries the year in which it was confirmed, and its bulbs can only go back in that year.
 
 ### Who may see and do what
-11. A **visitor** can only join, sign in or reset a password.
-12. A **collector** sees every variety, its forecast, and the size and date of each order in its line. They never see who else has ordered, or anyone else's address.
-13. Only a collector themselves can place, reduce or cancel their order, or change their address.
-14. Only a **grower** lists varieties, enters counts, confirms or declines orders, posts parcels and manages people. She sees who placed each order, and sees an address only while she has a parcel to send there.
+12. A **visitor** can only join, sign in or reset a password.
+13. A **collector** sees every variety, its forecast, and the size and date of each order in its line. They never see who else has ordered, or anyone else's address.
+14. Only a collector themselves can place, reduce or cancel their order, or change their address.
+15. Only a **grower** lists varieties, enters counts, confirms or declines orders, posts parcels and manages people. She sees who placed each order, and sees an address only while she has a parcel to send there.
 
 ## Other rules
 - The year is the one in the Netherlands.
@@ -40,7 +41,7 @@ The brief is silent on these. Each says what the app does until the owner decide
 - A grower can't order.
 - A disabled collector's orders stay in the line until the grower declines them.
 - A variety that's closed to new orders keeps its line. One that has ever been ordered can't be removed.
-- A count is always for the current year, and can be entered in any month. Counting again in that year corrects it, and includes the bulbs that have gone since. A count can be undone until bulbs are handed over from it, which puts the bed back as it was before that year's first count. Undoing the count that a variety was listed with leaves it as if it had been listed in the ground.
+- A count is always for the current year, and can be entered in any month. It's refused if the clock has been set back to before the year of the latest count. Counting again in that year corrects it, and includes the bulbs that have gone since. A count can be undone until bulbs are handed over from it, which puts the bed back as it was before that year's first count. Undoing the count that a variety was listed with leaves it as if it had been listed in the ground.
 - Counted bulbs can be handed over until the grower marks them as planted, or the year ends. Correcting the count lifts them again.
 - A confirmed order can't be changed by its collector. Until it's posted or the bed is planted again, the grower can decline it, or take it back into the line if no later order has been served. Either returns its bulbs to the count.
 - The grower has to give a reason to decline an order, which its collector sees.

@@ -81,6 +81,17 @@ test "a later year's count is undone too, even once it's been corrected and plan
   })
 }
 
+test "a clock that's set back a year can't start a second harvest for that year" {
+  play(() => {
+    id = plant(the_grower(), bulbs: 20, is_lifted: true)
+    skip_to("2027-12-31T23:01:00Z")
+    grower = the_grower()
+    dig(grower, id, 25)
+    skip_to("2027-12-31T22:59:00Z")
+    expect dig(grower, id, 20) fails e and e.message == "Absalon has already been counted in 2028."
+  })
+}
+
 test "an order that wasn't sent moves to next summer once the bed is planted again" {
   play(() => {
     (grower, ann) = (the_grower(), joined("ann"))

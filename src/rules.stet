@@ -4,6 +4,7 @@ import server/saved_state { Tx }
 import ./line
 import ./roles { Role }
 import ./state { State }
+import ./variety { Harvest, Variety }
 
 // ## The bulbs
 
@@ -45,6 +46,76 @@ pub fn parcels_leave_enough(before: State, after: State, year: Int) -> Bool {
       or (after.varieties.get(now.variety_id) is some(variety)
         and variety.bed.bulbs >= variety.bed.keep)
   })
+}
+
+// A count, a correction, a handover and replanting each leave just the bulbs that were counted and
+// haven't gone. Only a bed that stays in the ground is free of its count.
+pub fn beds_match_their_counts(before: State, after: State, year: Int) -> Bool {
+  after.varieties.all_changes(before.varieties, (_, old_variety, new_variety) => {
+    now = new_variety else return true
+    was = old_variety else return not now.bed.is_lifted or matches_its_count(now)
+
+    // The first release could leave last year's bed like this, by editing its bulbs.
+    if was.bed.is_lifted and not matches_its_count(was) { return true }
+
+    stays_planted = not was.bed.is_lifted and now.harvests == was.harvests
+    matches_its_count(now)
+      or (not now.bed.is_lifted and (stays_planted or now.current_harvest(year) is none))
+  })
+}
+
+fn matches_its_count(variety: Variety) -> Bool {
+  harvest = variety.harvests.last() else return false
+  variety.bed.bulbs == harvest.counted - harvest.sent
+    and variety.bed.summer == (if variety.bed.is_lifted { harvest.year } else { harvest.year + 1 })
+}
+
+// Only this year's harvest is ever added, changed or removed.
+pub fn past_harvests_are_fixed(before: State, after: State, year: Int) -> Bool {
+  after.varieties.all_changes(before.varieties, (_, old_variety, new_variety) => {
+    now = new_variety else return true
+    was = old_variety else return other_harvests(now, year).is_empty()
+    other_harvests(now, year) == other_harvests(was, year)
+  })
+}
+
+fn other_harvests(variety: Variety, year: Int) -> List<Harvest> {
+  variety.harvests.filter(harvest => harvest.year != year)
+}
+
+pub fn harvests_stay_in_order(before: State, after: State) -> Bool {
+  after.varieties.all_changes(before.varieties, (_, old_variety, new_variety) => {
+    now = new_variety else return true
+    are_in_order(now.harvests) or (old_variety is some(was) and not are_in_order(was.harvests))
+  })
+}
+
+fn are_in_order(harvests: [Harvest]) -> Bool {
+  claim result == every i in 0..harvests.size {
+    every earlier in 0..i { harvests[earlier].year < harvests[i].year }
+  }
+
+  for i in 1..harvests.size {
+    if harvests[i - 1].year >= harvests[i].year { return false }
+  }
+
+  true
+}
+
+// Once the year is over, neither its harvest nor the bulbs in its orders can change.
+pub fn harvests_match_their_orders(before: State, after: State, year: Int) -> Bool {
+  after.orders.totals_match(
+    before.orders,
+    key: order => order.variety_id,
+    amount: order => if order.status == :confirmed(year) or order.status == :posted(year) {
+      order.quantity
+    } else {
+      0
+    },
+    totals: after.varieties,
+    totals_before: before.varieties,
+    total: variety => variety.current_harvest(year)?.sent else 0,
+  )
 }
 
 // ## The line

@@ -109,6 +109,23 @@ pub State is saved_state.Stored {
     is_permitted = rules.is_permitted(before, after, tx)
     kept_roles = tx.keeps_rule("nobody decides for someone else", is_permitted)
     proved require kept_roles
+
+    beds_match = rules.beds_match_their_counts(before, after, year)
+    kept_beds = tx.keeps_rule("a bed has what was counted and hasn't gone", beds_match)
+    proved require kept_beds
+
+    past_is_fixed = rules.past_harvests_are_fixed(before, after, year)
+    kept_past = tx.keeps_rule("only this year's harvest changes", past_is_fixed)
+    proved require kept_past
+
+    in_order = rules.harvests_stay_in_order(before, after)
+    kept_order = tx.keeps_rule("each harvest is later than the last", in_order)
+    proved require kept_order
+
+    harvests_match = rules.harvests_match_their_orders(before, after, year)
+    kept_harvests =
+      tx.keeps_rule("a harvest's handovers match the orders of its year", harvests_match)
+    proved require kept_harvests
   }
 
   fn invariants(before: State, after: State, edit checks: saved_state.Checks) {

@@ -122,6 +122,76 @@ test "a handover comes off this year's count" {
   expect broken_by("grower", db => set_status(edit db, 1, :posted(2027))) == out_of_step
 }
 
+// Absalon's count was 15, and five of those have gone.
+fn broken_by_editing(make_edit: fn(edit Variety)) -> Text {
+  broken_by("grower", before: with_two_served(), db => edit_variety(edit db, make_edit))
+}
+
+const miscounted = "a bed has what was counted and hasn't gone"
+
+test "a corrected count can't bring back the bulbs that have gone" {
+  (bulbs, (summer, is_lifted)) = (each(11, 16, 10), each((2027, true), (2028, false)))
+  var before = with_two_served()
+  edit_variety(edit before, variety => { variety.bed = Bed { ..variety.bed, summer, is_lifted } })
+  broken = broken_by("grower", before: before, db => edit_variety(edit db, variety => {
+    variety.harvests[0].counted = 16
+    variety.bed.bulbs = bulbs
+  }))
+
+  expect broken == (if bulbs == 11 { "" } else { miscounted })
+}
+
+test "what's replanted is what was left, and is due next summer" {
+  (bulbs, summer) = (each(10, 15), each(2027, 2028, 2029))
+  broken = broken_by_editing(it => { it.bed = Bed { ..it.bed, bulbs, summer, is_lifted: false } })
+  expect broken == (if bulbs == 10 and summer == 2028 { "" } else { miscounted })
+}
+
+test "a lifted bed can't gain bulbs, or be listed without a count" {
+  expect broken_by_editing(variety => { variety.bed.bulbs += 1 }) == miscounted
+  bed = Bed { bulbs: 15, keep: 10, growth: 1.5, summer: 2027, is_lifted: true }
+  uncounted = Variety { profile: Profile { name: "Viceroy" }, bed }
+  expect broken_by("grower", db => db.varieties.insert("viceroy", uncounted)) == miscounted
+}
+
+test "a harvest's handovers match the orders of its year, and so does the total" {
+  forgotten = broken_by_editing(variety => {
+    variety.harvests[0].sent = 0
+    variety.bed.bulbs = 15
+  })
+
+  undone = broken_by_editing(variety => {
+    variety.harvests.clear()
+    variety.bed.is_lifted = false
+  })
+
+  expect each(forgotten, undone) == "a harvest's handovers match the orders of its year"
+  not_added = broken_by("grower", db => {
+    force_handover(edit db, 1)
+    edit_variety(edit db, variety => { variety.total_sent = 0 })
+  })
+
+  expect not_added == "the bulbs that were sent match the orders"
+}
+
+test "only this year's harvest changes" {
+  var before = with_two_served()
+  edit_variety(edit before, variety => { variety.bed.is_lifted = false })
+  saved = Harvest { year: 2027, planted: 10, counted: 15, sent: 5 }
+  harvests: List<Harvest> =
+    each([], [Harvest { ..saved, sent: 0 }], [saved, Harvest { ..saved, year: 2029 }])
+  broken = broken_by("grower", before: before, now: july + 24h * 365, db => {
+    edit_variety(edit db, variety => { variety.harvests = harvests })
+  })
+
+  expect broken == "only this year's harvest changes"
+}
+
+test "a year has just one harvest" {
+  expect broken_by_editing(variety => variety.harvests.push(variety.harvests[0]))
+    == "each harvest is later than the last"
+}
+
 test "orders are served in sequence" {
   expect broken_by("grower", db => force_handover(edit db, 2)).contains("in sequence")
   number = each(1, 2)

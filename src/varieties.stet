@@ -62,11 +62,17 @@ export mutation update(
   edited = change.over(Details(variety))
   Details { profile, bulbs, keep, growth, is_open } = edited
   check_name_is_free(db, id, profile.name)
-  if bulbs != variety.bed.bulbs and variety.bed.as_of(today(now)).is_lifted {
-    fail calls.invalid("These bulbs have been counted. Correct the count under Digging.")
+
+  var bed = Bed { ..variety.bed, bulbs, keep, growth }
+  if bulbs != variety.bed.bulbs and bed.is_lifted {
+    if bed.as_of(today(now)).is_lifted {
+      fail calls.invalid("These bulbs have been counted. Correct the count under Digging.")
+    }
+
+    // They were lifted in an earlier year, and nobody marked them as planted.
+    bed = Bed { ..bed, summer: bed.summer + 1, is_lifted: false }
   }
 
-  bed = Bed { ..variety.bed, bulbs, keep, growth }
   db.varieties.put(id, Variety { ..variety, profile, bed, is_open })
   edited
 }
@@ -74,7 +80,8 @@ export mutation update(
 export mutation remove(grower: Staff, edit db: State, id: Text, seen: Seen<Details>) {
   variety = access.tended_variety(db, grower, id)
   seen.check_unchanged(Details(variety))
-  if db.orders.count_by(it => it.variety, id) > 0 or variety.total_sent != 0 {
+  has_sent = variety.total_sent != 0 or variety.harvests.any(harvest => harvest.sent > 0)
+  if db.orders.count_by(it => it.variety, id) > 0 or has_sent {
     fail calls.invalid("Collectors have ordered this variety. Close it to new orders instead.")
   }
 

@@ -2,7 +2,7 @@ import test_tabs { css }
 import server/scenarios { anonymous }
 import ./account { joined }
 import ./catalog
-import ./garden { ask, plant, the_grower }
+import ./garden { ask, dig, plant, skip_to, tally, the_grower }
 import ./main { play }
 
 with scenarios
@@ -37,6 +37,19 @@ test "a listing's number of bulbs can be edited until they've been counted" {
     editing = Server.varieties.update(id, Edit.of(saved, Details { ..saved, bulbs: 11 }))
     expect (grower.send(editing) fails _) == is_lifted
     expect grower.send(Server.varieties.details(id)).bulbs == (if is_lifted { 10 } else { 11 })
+  })
+}
+
+test "last year's lifted bulbs are in the ground by now, so their number can be edited" {
+  play(() => {
+    id = plant(the_grower(), is_lifted: true)
+    skip_to("2028-03-01T12:00:00Z")
+    grower = the_grower()
+    saved = grower.send(Server.varieties.details(id))
+    _ = grower.send(Server.varieties.update(id, Edit.of(saved, Details { ..saved, bulbs: 8 })))
+    expect tally(grower, id).bed == Bed { bulbs: 8, keep: 12, growth: 1.35, summer: 2028 }
+    dig(grower, id, 11)
+    expect tally(grower, id).harvest == Harvest { year: 2028, planted: 8, counted: 11 }
   })
 }
 

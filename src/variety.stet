@@ -25,6 +25,8 @@ pub data Variety {
 
 // This year's harvest, once the variety has been counted.
 pub fn Variety.current_harvest(self, year: Int) -> Harvest? {
+  claim result == (if @harvests.last()?.year == year { @harvests.last() } else { none })
+
   latest = try @harvests.last()
   if latest.year == year { latest } else { none }
 }
@@ -39,6 +41,11 @@ pub fn Variety.is_lifted_in(self, year: Int) -> Bool {
 // A second count in a year corrects the first. It's of all the bulbs that came up, including any
 // that have been handed over since.
 pub fn Variety.count(edit self, counted: Bulbs, year: Int) {
+  // This happens if the clock is set back into last year.
+  if @harvests.last() is some(latest) and latest.year > year {
+    fail calls.invalid("{@profile.name} has already been counted in {latest.year}.")
+  }
+
   if @current_harvest(year) is none {
     planted = if @bed.summer <= year { some(@bed.bulbs) } else { none }
     @harvests.push(Harvest { year, planted, counted })
@@ -62,7 +69,7 @@ pub fn Variety.undo_count(edit self, year: Int) {
   // The first release didn't save `before_count`.
   best_guess = Planting { bulbs: harvest.planted else harvest.counted, summer: year }
   Planting { bulbs, summer } = (@before_count.take() else best_guess)
-  _ = @harvests.pop()
+  @harvests.retain(other => other.year != year)
   @bed = Bed { ..@bed, bulbs, summer, is_lifted: false }
 }
 
