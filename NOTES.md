@@ -5,6 +5,7 @@ The brief is silent on these. Each says what the app does until the owner decide
 
 - **May an order be sent in parts?** No. It's sent whole, and until it fits it holds up the orders behind it, even smaller ones. Its collector can take fewer, or the grower can decline it.
 - **How many is "a few bulbs"?** A collector can wait for up to 10 bulbs of one variety at a time.
+- **What if taking an order back would leave its collector waiting for more than 10?** That happens if they've ordered again since it was confirmed. It's refused until their later order is declined, reduced or canceled.
 - **Do bulbs multiply in a summer when nobody counted them?** The estimates assume not, so that a collector isn't told too early a year.
 - **What if the real count is below the number to keep?** It's accepted, since it's a fact. Nothing is handed over until the bed has recovered.
 
@@ -19,17 +20,18 @@ The brief is silent on these. Each says what the app does until the owner decide
 
 ### The line
 6. Orders are served in sequence. Nobody gets bulbs while an earlier order for that variety is waiting.
-7. A new order joins the back of the line.
-8. An order never grows. A collector who asks for more keeps their place for what they had, and joins the back of the line for the extra bulbs.
-9. An order never passes to another collector or another variety, and is never erased.
-10. An order that has been posted, canceled or declined stays that way.
-11. An order is confirmed before it's posted. It carries the year in which it was confirmed, and its bulbs can only go back in that year.
+7. A new order joins the back of the line, and only while its variety is open to new orders.
+8. Nobody is waiting for more than 10 bulbs of one variety.
+9. An order never grows. A collector who asks for more keeps their place for what they had, and joins the back of the line for the extra bulbs.
+10. An order never passes to another collector or another variety, and is never erased.
+11. An order that has been posted, canceled or declined stays that way.
+12. An order is confirmed before it's posted. It carries the year in which it was confirmed, and its bulbs can only go back in that year.
 
 ### Who may see and do what
-12. A **visitor** can only join, sign in or reset a password.
-13. A **collector** sees every variety, its forecast, and the size and date of each order in its line. They never see who else has ordered, or anyone else's address.
-14. Only a collector themselves can place, reduce or cancel their order, or change their address.
-15. Only a **grower** lists varieties, enters counts, confirms or declines orders, posts parcels and manages people. She sees who placed each order, and sees an address only while she has a parcel to send there.
+13. A **visitor** can only join, sign in or reset a password.
+14. A **collector** sees every variety, its forecast, and the size and date of each order in its line. They never see who else has ordered, or anyone else's address.
+15. Only a collector themselves can place, reduce or cancel their order, or change their address.
+16. Only a **grower** lists varieties, enters counts, confirms or declines orders, posts parcels and manages people. She sees who placed each order, and sees an address only while she has a parcel to send there.
 
 ## Other rules
 - The year is the one in the Netherlands.

@@ -5,6 +5,7 @@ import time
 import server/backend { Staff, Tx, User }
 import server/private_rows
 import ../share/forecast { Quantity }
+import ./line
 import ./order { Order }
 import ./roles
 import ./state { Address, State }
@@ -62,10 +63,8 @@ pub fn served_orders(db: State, _grower: Staff) -> List<(Int, Order)> {
 }
 
 // How many bulbs of a variety the user is waiting for.
-pub fn bulbs_awaited(db: State, user: User, variety_id: Str) -> Int {
-  own_orders(db, user)
-    .filter(((_, order)) => order.variety_id == variety_id and order.status is :waiting)
-    .sum(((_, order)) => Int(order.quantity))
+pub fn bulbs_awaited(db: State, tx: Tx, variety_id: Str) -> Int {
+  line.bulbs_awaited(db, variety_id, tx.user_id)
 }
 
 // What a user may know of any order.

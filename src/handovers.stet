@@ -2,6 +2,7 @@
 // still change her mind until they've been posted.
 import calls { Seen }
 import server/backend { Staff, Tx }
+import ../share/forecast { max_quantity }
 import ./access
 import ./calendar { today }
 import ./line
@@ -34,6 +35,12 @@ export mutation take_back(grower: Staff, edit db: State, edit tx: Tx, seen: Seen
   }
 
   return_bulbs(edit db, grower, today(tx.now).year, order)
+  if line.bulbs_awaited(db, order.variety_id, order.collector_id) + order.quantity > max_quantity {
+    fail calls.invalid(
+      "Its collector would be waiting for more than {max_quantity} bulbs. Decline their later order first."
+    )
+  }
+
   db.orders.put(number, Order { ..order, status: :waiting })
   tell_collector(edit tx, number, order)
 }

@@ -101,6 +101,22 @@ test "confirmed orders are taken back from the last, or declined, and their bulb
   })
 }
 
+test "taking an order back can't leave its collector waiting for more than ten" {
+  play(() => {
+    (grower, ann) = (the_grower(), joined("ann"))
+    id = plant(grower, bulbs: 30, is_lifted: true)
+    first = ask(ann, id, 6)
+    serve(grower, [first])
+    (_, second) = (ask(joined("bo"), id, 10), ask(ann, id, 5))
+    expect grower.send(Server.handovers.take_back(Seen.of(first))) fails e
+      and e.message.contains("would be waiting for more than 10")
+
+    ann.send(Server.orders.take_fewer(Seen.of(second), 4))
+    grower.send(Server.handovers.take_back(Seen.of(first)))
+    expect outlook(ann) == ["6 at 1 in 2027", "4 at 3 in 2028"]
+  })
+}
+
 test "last year's bulbs can't be returned to this year's count" {
   play(() => {
     id = plant(the_grower(), bulbs: 17, is_lifted: true)

@@ -68,7 +68,7 @@ export mutation place(
   quantity: Quantity,
 ) -> OwnOrder {
   variety = access.variety_to_order(db, user, variety_id)
-  waiting = access.bulbs_awaited(db, user, variety_id)
+  waiting = access.bulbs_awaited(db, tx, variety_id)
   seen_waiting.check_unchanged(
     waiting,
     message: "Your orders have changed. Check them, and try again.",

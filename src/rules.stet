@@ -140,6 +140,22 @@ pub fn new_orders_join_the_back(before: State, after: State) -> Bool {
     })
 }
 
+pub fn closed_varieties_take_no_orders(before: State, after: State) -> Bool {
+  after.orders.all_changes(before.orders, (_, old_order, new_order) => {
+    (none, some(placed)) = (old_order, new_order) else return true
+    before.varieties.get(placed.variety_id)?.is_open == true
+  })
+}
+
+// An order never grows, so the limit only needs testing when one joins the line or goes back in it.
+pub fn nobody_waits_for_too_many(before: State, after: State) -> Bool {
+  after.orders.all_changes(before.orders, (_, old_order, new_order) => {
+    now = new_order else return true
+    if now.status is not :waiting or old_order?.status == :waiting { return true }
+    line.bulbs_awaited(after, now.variety_id, now.collector_id) <= 10
+  })
+}
+
 // An order isn't erased either, or moved to another collector or variety.
 pub fn orders_never_grow(before: State, after: State) -> Bool {
   after.orders.all_changes(before.orders, (_, old_order, new_order) => {

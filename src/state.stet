@@ -90,6 +90,14 @@ pub State is saved_state.Stored {
     kept_joining = tx.keeps_rule("a new order joins the back of the line", joins_the_back)
     proved require kept_joining
 
+    is_open = rules.closed_varieties_take_no_orders(before, after)
+    kept_open = tx.keeps_rule("a closed variety takes no new order", is_open)
+    proved require kept_open
+
+    within_limit = rules.nobody_waits_for_too_many(before, after)
+    kept_limit = tx.keeps_rule("nobody waits for more than ten of a variety", within_limit)
+    proved require kept_limit
+
     never_grows = rules.orders_never_grow(before, after)
     kept_sizes = tx.keeps_rule("an order never grows or changes hands", never_grows)
     proved require kept_sizes

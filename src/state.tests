@@ -54,8 +54,8 @@ fn set_status(edit db: State, number: Int, status: Status) {
   _ = db.orders.update(number, order => { order.status = status })
 }
 
-fn add_order(edit db: State, number: Int, collector_id: Str) {
-  db.orders.insert(number, new_order(collector_id, 1))
+fn add_order(edit db: State, number: Int, collector_id: Str, quantity: Quantity = 1) {
+  db.orders.insert(number, new_order(collector_id, quantity))
   db.last_order_number = max(db.last_order_number, number)
 }
 
@@ -208,6 +208,24 @@ test "a new order joins the back of the line" {
   expect broken_by("cy", db => add_order(edit db, 0, "cy")).contains("joins the back")
   expect broken_by("cy", db => db.orders.insert(9, new_order("cy", 1))).contains("joins the back")
   expect broken_by("grower", db => { db.last_order_number = 0 }).contains("joins the back")
+}
+
+test "a closed variety takes no new order, and keeps its line" {
+  var closed = sample_state()
+  edit_variety(edit closed, variety => { variety.is_open = false })
+  expect broken_by("cy", before: closed, db => add_order(edit db, 5, "cy"))
+    .contains("closed variety")
+  expect broken_by("grower", before: closed, db => force_handover(edit db, 1)) == ""
+}
+
+test "nobody waits for more than ten of a variety" {
+  (quantity, broken) = each((7, ""), (8, "nobody waits for more than ten of a variety"))
+  var before = sample_state()
+  expect broken_by("ann", db => add_order(edit db, 5, "ann", quantity)) == broken
+
+  force_handover(edit before, 1)
+  add_order(edit before, 5, "ann", quantity)
+  expect broken_by("grower", before: before, db => force_return(edit db, 1, :waiting)) == broken
 }
 
 test "an order never grows or changes hands" {
