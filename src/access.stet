@@ -89,8 +89,7 @@ fn visible(db: State, user: User, number: Int, order: Order) -> VisibleOrder {
 }
 
 pub fn visible_line(db: State, user: User, variety_id: Str) -> List<VisibleOrder> {
-  waiting = db.orders.all_with_key(it => it.line, variety_id)
-  waiting.map(row => visible(db, user, row.key(), row.value()))
+  line.waiting(db, variety_id).map(((number, order)) => visible(db, user, number, order))
 }
 
 // ## Addresses

@@ -16,6 +16,10 @@ import ./variety { Harvest }
 pub data Listing { key id: Text, profile: Profile, is_open: Bool, soonest_year: Int? }
 
 export query list(user: User, db: State, now: Now) -> List<Listing> {
+  claim succeeds and every listing in result {
+    listing.soonest_year == line.year_at_back(db, listing.id, today(now), 1)
+  }
+
   date = today(now)
   access.varieties(db, user).map(((id, variety)) => Listing {
     id,
@@ -46,6 +50,11 @@ pub data Overview {
 }
 
 export query overview(user: User, db: State, now: Now, id: Text) -> Overview {
+  claim if succeeds {
+    result.bed == db.varieties.row(id)?.bed.as_of(today(now))
+      and shows_line(result.line, db, id, result.bed)
+  }
+
   variety = access.variety(db, user, id)
   bed = variety.bed.as_of(today(now))
   Overview {
@@ -58,8 +67,12 @@ export query overview(user: User, db: State, now: Now, id: Text) -> Overview {
 }
 
 pub fn places(db: State, user: User, variety_id: Str, bed: Bed) -> List<Place> {
+  claim shows_line(result, db, variety_id, bed)
+
   waiting = access.visible_line(db, user, variety_id)
-  years = forecast.likely_years(bed, waiting.map(order => order.quantity))
+  wanted = waiting.map(order => order.quantity)
+  prove identical(wanted, line.quantities(db, variety_id))
+  years = forecast.likely_years(bed, wanted)
   List.filled_by(waiting.size, position => {
     access.VisibleOrder { number, quantity, placed_on, collector, is_own } = waiting[position]
     ticket = Ticket { number, quantity }
@@ -72,4 +85,17 @@ pub fn places(db: State, user: User, variety_id: Str, bed: Bed) -> List<Place> {
       likely_year: years[position],
     }
   })
+}
+
+// Each waiting order is in its place, with the year that this bed gives it.
+pub spec fn shows_line(shown: [Place], db: State, variety_id: Str, bed: Bed) -> Bool {
+  opaque
+
+  waiting = line.waiting(db, variety_id)
+  years = forecast.likely_years(bed, line.quantities(db, variety_id))
+  shown.size == waiting.size and every i in 0..shown.size {
+    shown[i].place == i + 1
+      and shown[i].ticket == Ticket { number: waiting[i].0, quantity: waiting[i].1.quantity }
+      and shown[i].likely_year == years[i]
+  }
 }

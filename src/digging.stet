@@ -21,13 +21,18 @@ fn Tally.new(variety_id: Str, variety: Variety, date: time.Date) -> Tally {
 pub data Plot { tally: Tally, profile: Profile, line: List<Place> }
 pub data Season { today: time.Date, plots: List<Plot> }
 
+fn Plot.new(db: State, user: User, date: time.Date, id: Str, variety: Variety) -> Plot {
+  proved require db.varieties.row(id) == variety
+  claim result.tally.variety_id == id and result.tally.bed == variety.bed.as_of(date)
+  claim catalog.shows_line(result.line, db, id, result.tally.bed)
+
+  tally = Tally(id, variety, date)
+  Plot { tally, profile: variety.profile, line: catalog.places(db, user, id, tally.bed) }
+}
+
 export query season(grower: Staff, db: State, now: Now) -> Season {
   (user, date) = (User.of_staff(grower), today(now))
-  plots = access.varieties(db, user).map(((id, variety)) => {
-    tally = Tally(id, variety, date)
-    Plot { tally, profile: variety.profile, line: catalog.places(db, user, id, tally.bed) }
-  })
-
+  plots = access.varieties(db, user).map(((id, variety)) => Plot(db, user, date, id, variety))
   Season { today: date, plots }
 }
 

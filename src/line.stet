@@ -1,15 +1,46 @@
 // A variety's line of waiting orders.
+import time
 import ../share/forecast { Quantity }
 import ./order { Order }
 import ./state { State }
 
-// The waiting orders' numbers, from the front of the line to the back.
-pub fn numbers(db: State, variety_id: Str) -> List<Int> {
-  db.orders.all_with_key(it => it.line, variety_id).keys()
+// The waiting orders and their numbers, from the front of the line to the back.
+pub fn waiting(db: State, variety_id: Str) -> List<(Int, Order)> {
+  claim every i in 0..result.size {
+    every ahead in 0..i { result[ahead].0 < result[i].0 }
+  }
+
+  claim every (number, order) in result {
+    db.orders.row(number) == order and order.variety_id == variety_id and order.status is :waiting
+  }
+
+  claim every number: Int {
+    if db.orders.row(number) is some(order)
+        and order.variety_id == variety_id
+        and order.status is :waiting {
+      result.any(row => row.0 == number)
+    }
+  }
+
+  db.orders.all_with_key(it => it.line, variety_id).to_list()
 }
 
 pub fn quantities(db: State, variety_id: Str) -> List<Quantity> {
-  db.orders.all_with_key(it => it.line, variety_id).map(row => row.value().quantity)
+  claim result == waiting(db, variety_id).map(row => row.1.quantity)
+
+  waiting(db, variety_id).map(((_, order)) => order.quantity)
+}
+
+// The year that every screen has to give the order at this position in the line.
+pub spec fn year_at(db: State, variety_id: Str, date: time.Date, position: Int) -> Int? {
+  variety = try db.varieties.row(variety_id)
+  try forecast.likely_years(variety.bed.as_of(date), quantities(db, variety_id)).get(position)
+}
+
+// And this is the year for an order that's placed now.
+pub spec fn year_at_back(db: State, variety_id: Str, date: time.Date, quantity: Quantity) -> Int? {
+  variety = try db.varieties.row(variety_id)
+  forecast.year_if_ordered(variety.bed.as_of(date), quantities(db, variety_id), quantity)
 }
 
 // How many bulbs of a variety one collector is waiting for.
@@ -19,7 +50,11 @@ pub fn bulbs_awaited(db: State, variety_id: Str, collector_id: Str) -> Int {
   theirs = db.orders.all_with_key(it => it.collector, collector_id).to_list()
   proof other_orders_add_nothing(db.orders.contents(), theirs, variety_id, collector_id)
   theirs.sum(((_, order)) => {
-    if order.variety_id == variety_id and order.status is :waiting { Int(order.quantity) } else { 0 }
+    if order.variety_id == variety_id and order.status is :waiting {
+      Int(order.quantity)
+    } else {
+      0
+    }
   })
 }
 
@@ -31,14 +66,23 @@ spec fn awaited_in(order: Order, variety_id: Str, collector_id: Str) -> Int {
 }
 
 // A sum over some of the orders is the sum over all of them, if those left out aren't awaited.
-proof fn other_orders_add_nothing(all: SpecMap<Int, Order>, found: [(Int, Order)], variety_id: Str, collector_id: Str) {
-  require every i in 0..found.size { every earlier in 0..i { found[earlier].0 < found[i].0 } }
+proof fn other_orders_add_nothing(
+  all: SpecMap<Int, Order>,
+  found: [(Int, Order)],
+  variety_id: Str,
+  collector_id: Str,
+) {
+  require every i in 0..found.size {
+    every earlier in 0..i { found[earlier].0 < found[i].0 }
+  }
+
   require every (number, order) in found { all.get(number) == order }
   require every number: Int {
     if all.get(number) is some(order) and awaited_in(order, variety_id, collector_id) > 0 {
       found.any(row => row.0 == number)
     }
   }
+
   claim found.sum(row => awaited_in(row.1, variety_id, collector_id))
     == all.entry_list().sum(entry => awaited_in(entry.value, variety_id, collector_id))
 
@@ -55,7 +99,7 @@ pub fn has_earlier_waiting(db: State, variety_id: Str, number: Int) -> Bool {
       and order.status is :waiting
   }
 
-  numbers(db, variety_id).any(other => other < number)
+  db.orders.all_with_key(it => it.line, variety_id).keys().any(other => other < number)
 }
 
 pub fn has_later_served(db: State, variety_id: Str, number: Int) -> Bool {

@@ -29,14 +29,20 @@ pub data OwnOrder {
 
 // The oldest comes first.
 export query mine(user: User, db: State, now: Now) -> List<OwnOrder> {
+  claim if succeeds {
+    every own in result { has_right_standing(own, db, today(now)) }
+  }
+
   date = today(now)
   access.own_orders(db, user).map(((number, order)) => describe(db, user, date, number, order))
 }
 
 fn describe(db: State, user: User, date: time.Date, number: Int, order: Order) -> OwnOrder {
+  claim if succeeds { has_right_standing(result, db, date) }
+
   Order { variety_id, quantity, placed_on, first_estimate, status, .. } = order
   variety = access.variety(db, user, variety_id)
-  standing = line.numbers(db, variety_id).find(number).map(position => {
+  standing = line.waiting(db, variety_id).find_where(row => row.0 == number).map(position => {
     wanted = line.quantities(db, variety_id)
     Standing {
       place: position + 1,
@@ -55,6 +61,16 @@ fn describe(db: State, user: User, date: time.Date, number: Int, order: Order) -
     status,
     standing,
   }
+}
+
+spec fn has_right_standing(own: OwnOrder, db: State, date: time.Date) -> Bool {
+  waiting = line.waiting(db, own.variety_id)
+  standing = own.standing else return waiting.all(row => row.0 != own.ticket.number)
+  position = standing.place - 1
+  0 <= position < waiting.size
+    and waiting[position].0 == own.ticket.number
+    and standing.bulbs_ahead == line.quantities(db, own.variety_id)[..position].sum()
+    and standing.likely_year == line.year_at(db, own.variety_id, date, position)
 }
 
 // Asking for more is placing another order, so the extra bulbs always go to the back of the line.
