@@ -12,6 +12,12 @@ import ./orders { Ticket, what_became_of }
 import ./state { State }
 
 export mutation confirm(grower: Staff, edit db: State, edit tx: Tx, seen: Seen<Ticket>) {
+  // The rules would hold if every order were refused, or another were confirmed in its place.
+  claim succeeds == can_be_served(old db, seen.value, today(old tx.now).year)
+  claim if succeeds {
+    db.orders.row(seen.value.number)?.status == :confirmed(today(old tx.now).year)
+  }
+
   (number, year) = (seen.value.number, today(tx.now).year)
   order = as_seen(db, grower, seen)
   if order.status is not :waiting { fail calls.invalid(what_became_of(order.status)) }
@@ -24,6 +30,16 @@ export mutation confirm(grower: Staff, edit db: State, edit tx: Tx, seen: Seen<T
   db.varieties.put(order.variety_id, variety)
   db.orders.put(number, Order { ..order, status: :confirmed(year) })
   tell_collector(edit tx, number, order)
+}
+
+spec fn can_be_served(db: State, ticket: Ticket, year: Int) -> Bool {
+  order = db.orders.row(ticket.number) else return false
+  variety = db.varieties.row(order.variety_id) else return false
+  order.status is :waiting
+    and order.quantity == ticket.quantity
+    and not line.has_earlier_waiting(db, order.variety_id, ticket.number)
+    and variety.is_lifted_in(year)
+    and variety.bed.bulbs - order.quantity >= variety.bed.keep
 }
 
 // Puts a confirmed order back at the front of the line, as when the count turns out to be wrong.

@@ -83,6 +83,20 @@ export mutation place(
   seen_waiting: Seen<Int>,
   quantity: Quantity,
 ) -> OwnOrder {
+  // The rules would hold if every order were refused, or were saved with another size or year.
+  spec awaited = line.bulbs_awaited(old db, variety_id, old tx.user_id)
+  claim succeeds
+    == (not access.is_grower(user)
+      and (old db).varieties.row(variety_id)?.is_open == true
+      and seen_waiting.value == awaited
+      and awaited + quantity <= 10)
+
+  claim if succeeds {
+    db.orders.row(result.ticket.number) is some(saved)
+      and (saved.variety_id, saved.quantity) == (variety_id, quantity)
+      and saved.first_estimate == line.year_at_back(old db, variety_id, today(tx.now), quantity)
+  }
+
   variety = access.variety_to_order(db, user, variety_id)
   waiting = access.bulbs_awaited(db, tx, variety_id)
   seen_waiting.check_unchanged(

@@ -41,6 +41,15 @@ pub fn Variety.is_lifted_in(self, year: Int) -> Bool {
 // A second count in a year corrects the first. It's of all the bulbs that came up, including any
 // that have been handed over since.
 pub fn Variety.count(edit self, counted: Bulbs, year: Int) {
+  // The rules would hold if a count were refused, or another number were saved in its place.
+  spec sent = old @current_harvest(year)?.sent else 0
+  claim succeeds == (counted >= sent and (old @harvests.last()?.year else year) <= year)
+  claim if succeeds {
+    @is_lifted_in(year)
+      and @current_harvest(year)?.counted == counted
+      and @bed.bulbs == counted - sent
+  }
+
   // This happens if the clock is set back into last year.
   if @harvests.last() is some(latest) and latest.year > year {
     fail calls.invalid("{@profile.name} has already been counted in {latest.year}.")
