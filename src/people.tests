@@ -1,6 +1,6 @@
 import test_tabs { open_tab }
 import server/scenarios { TestClient, anonymous, checkpoint }
-import ./account { mailed_code, signed_in }
+import ./account { joined, mailed_code, signed_in }
 import ./main { play }
 import ./people
 import ./reset
@@ -14,7 +14,7 @@ pub fn invited(name: Str, role: Role = :collector) -> (TestClient, Text) {
   (signed_in(name), id_of(grower, name))
 }
 
-fn id_of(grower: TestClient, name: Str) -> Text {
+pub fn id_of(grower: TestClient, name: Str) -> Text {
   everyone = grower.send(Server.people.list())
   copy (everyone.first_where(it => it.email == "{name}@example.com") else panic("not listed")).id
 }
@@ -38,6 +38,35 @@ test "a grower invites another, demotes them, and disables them" with scenarios,
     office.click("Manage ann@example.com")
     office.click("Disable")
     expect ann.send(Server.people.list()) fails e and e.kind is :signed_out
+  })
+}
+
+test "withdrawing an invitation ends its link, and frees its address" with scenarios, test_tabs {
+  play(() => {
+    (grower, since) = (signed_in("grower"), checkpoint())
+    grower.send(Server.people.invite("Annie", "ann@example.com", :grower))
+    (office, code) = (grower.open_tab("/people"), mailed_code("ann", since))
+    office.click("Manage ann@example.com")
+    office.click("Withdraw invitation")
+    expect not office.is_visible("ann@example.com")
+    expect anonymous().send(Server.reset.set_password(code, "a-password")) fails e
+      and e.kind is :invalid
+
+    // Whoever joins with that address gets neither the invitation's name nor its role.
+    ann = joined("ann")
+    expect ann.send(Server.account.my_name()) == "ann" and not ann.send(Server.account.is_grower())
+  })
+}
+
+test "only a grower withdraws an invitation, and only until it's accepted" with scenarios {
+  play(() => {
+    (grower, (ann, ann_id)) = (signed_in("grower"), invited("ann"))
+    grower.send(Server.people.invite("bo", "bo@example.com", :collector))
+    before = grower.send(Server.people.list())
+    expect ann.send(Server.people.withdraw(id_of(grower, "bo"))) fails e and e.kind is :forbidden
+    expect grower.send(Server.people.withdraw(ann_id)) fails e and e.kind is :invalid
+    expect grower.send(Server.people.list()) == before
+    expect ann.send(Server.account.my_name()) == "ann"
   })
 }
 
