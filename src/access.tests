@@ -1,16 +1,18 @@
-import calls { Seen }
+import calls { Edit, Seen }
 import server/access_test { Customer }
 import server/request_search
-import server/scenarios { TestClient, anonymous }
+import server/scenarios { TestClient, anonymous, checkpoint }
 import server/two_worlds
-import ./account { joined, signed_in }
+import ./account { joined, mailed_code, signed_in }
 import ./digging
 import ./garden { ask, dig, give_address, plant, serve, tally }
 import ./main { play }
 import ./orders { Ticket }
 import ./parcels
-import ./people { invited }
+import ./people { id_of, invited }
 import ./handovers
+import ./varieties { Details }
+import ./reset
 
 // This fails if a collector can see or change what's another's, or use what's only for a grower. It
 // finds each export by itself, and the list is of what's meant to be shared.
@@ -24,9 +26,31 @@ test "each route keeps users apart" with scenarios {
   ])
 }
 
+// Each of these two searches lists the routes that only the other gets to save a change.
 test "no request makes the server panic" (seed: request_search.Seed) with scenarios {
   set_time_limit(5m)
-  request_search.run(play, seed, set_up_users)
+  request_search.run(play, seed, set_up_users, except: [
+    "POST /_calls/digging/count", "POST /_calls/digging/undo_count", "POST /_calls/people/withdraw",
+    "POST /_calls/reset/set_password", "POST /_calls/varieties/remove",
+  ])
+}
+
+test "no request about a bed or an invitation makes the server panic" (seed: request_search.Seed)
+    with scenarios {
+  set_time_limit(5m)
+  elsewhere: [Str] = [
+    "POST /_calls/handovers/confirm",
+    "POST /_calls/handovers/decline",
+    "POST /_calls/handovers/take_back",
+    "POST /_calls/orders/cancel",
+    "POST /_calls/orders/place",
+    "POST /_calls/orders/take_fewer",
+    "POST /_calls/parcels/mark_posted",
+    "POST /_calls/people/set_disabled",
+    "POST /_calls/people/set_role",
+  ]
+
+  request_search.run(play, seed, set_up_one_bed, except: elsewhere, requests: 150)
 }
 
 // The first test lets a `:shared` route send anything. This one plays a scene twice, changing only
@@ -106,4 +130,43 @@ fn play_a_summer(grower: TestClient, collector: TestClient, variety_name: Str) {
   grower.send(Server.parcels.mark_posted(Seen<List<Ticket>>.of([tickets[2]])))
   grower.send(Server.handovers.take_back(Seen.of(tickets[4])))
   collector.send(Server.orders.take_fewer(Seen.of(ask(collector, id, 2)), 1))
+}
+
+// A request about a bed has to describe it exactly, and the search replays these once they've all
+// been sent. So this leaves the bed as it began, the removed variety's name free, and an invitation
+// open.
+fn set_up_one_bed(name: Str) -> Customer {
+  grower = signed_in("grower")
+  mistake = plant(grower, "Not {name}")
+  seen = Seen.of(grower.send(Server.varieties.details(mistake)))
+  grower.send(Server.varieties.remove(mistake, seen))
+
+  id = plant(grower, name)
+  details = grower.send(Server.varieties.details(id))
+  _ = grower.send(Server.varieties.update(id, Edit.of(details, Details { ..details, bulbs: 11 })))
+  _ = grower.send(Server.varieties.update(id, Edit.of(Details { ..details, bulbs: 11 }, details)))
+  for is_replanted in [true, false] {
+    dig(grower, id, 13)
+    if is_replanted {
+      grower.send(Server.digging.replant(Seen.of(tally(grower, id))))
+    }
+
+    grower.send(Server.digging.undo_count(Seen.of(tally(grower, id))))
+  }
+
+  inviting = Server.people.invite(name, "{name}@example.com", :collector)
+  grower.send(inviting)
+  grower.send(Server.people.withdraw(id_of(grower, name)))
+  grower.send(Server.reset.set_password(invite_with_known_code(grower, "new-{name}"), "a-password"))
+  _ = invite_with_known_code(grower, name)
+  Customer { people: [grower] }
+}
+
+// The search doesn't read mail. So this saves the code as the grower's address, where it can find
+// it.
+fn invite_with_known_code(grower: TestClient, name: Str) -> Text {
+  since = checkpoint()
+  grower.send(Server.people.invite(name, "{name}@example.com", :collector))
+  give_address(grower, mailed_code(name, since))
+  grower.send(Server.account.contact()).address
 }
