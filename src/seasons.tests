@@ -1,0 +1,194 @@
+// Runs one variety through generated years, on the server and on a plain model of NOTES.md. They
+// have to accept the same steps, and show the same bed, harvests and orders after each.
+import calls { Edit, Seen }
+import server/scenarios { TestClient }
+import ../share/forecast { Quantity }
+import ./account { joined, signed_in }
+import ./catalog
+import ./digging
+import ./garden { ask, dig, plant, skip_to, tally, the_grower }
+import ./handovers
+import ./main { play }
+import ./order { Status }
+import ./orders { Ticket }
+import ./parcels
+import ./varieties { Details }
+
+type Few = Int where 0 <= it <= 30
+type Pick = Int where 0 <= it <= 5
+type Decision = take_fewer | cancel | confirm | take_back | decline | post
+
+type Step =
+  | order(Quantity)
+  | decide(Decision, Pick)
+  | count(Few)
+  | undo_count
+  | replant
+  | set_bulbs(Few)
+  | set_keep(Few)
+  | next_year
+
+type Steps = List<Step> where it.size <= 25
+
+data Wish { quantity: Quantity, status: Status = :waiting }
+data Count { year: Int, counted: Int, planted: Int }
+
+// This saves no totals. What has gone is always added up from the orders.
+data Model {
+  year: Int = 2027,
+  keep: Int = 12,
+  planted: Int = 10,
+  is_lifted: Bool = false,
+  counts: List<Count> = [],
+  wishes: List<Wish> = [],
+}
+
+fn Model.sent_in(self, year: Int) -> Int {
+  served = @wishes.filter(it => it.status == :confirmed(year) or it.status == :posted(year))
+  served.sum(it => Int(it.quantity))
+}
+
+fn Model.awaited(self) -> Int {
+  @wishes.filter(it => it.status is :waiting).sum(it => Int(it.quantity))
+}
+
+fn Model.latest(self) -> Count? { @counts.first_where(it => it.year == @year) }
+
+fn Model.bulbs(self) -> Int {
+  if @is_lifted and @latest() is some(count) { count.counted - @sent_in(@year) } else { @planted }
+}
+
+fn Model.put_in_ground(edit self, bulbs: Int) {
+  @planted = bulbs
+  @is_lifted = false
+}
+
+// Returns whether the step is allowed.
+fn Model.apply(edit self, step: Step) -> Bool {
+  year = @year
+  match step {
+    :order(quantity) => {
+      if @awaited() + quantity > 10 { return false }
+      @wishes.push(Wish { quantity })
+    }
+    :decide(decision, pick) => return @decide(decision, pick % @wishes.size)
+    :count(counted) => {
+      if counted < @sent_in(year) { return false }
+      planted = @latest()?.planted else @planted
+      @counts.retain(it => it.year < year)
+      @counts.push(Count { year, counted, planted })
+      @is_lifted = true
+    }
+    :undo_count => {
+      planted = @latest()?.planted else return false
+      if @sent_in(year) > 0 { return false }
+      @counts.retain(it => it.year < year)
+      @put_in_ground(planted)
+    }
+    :replant => {
+      if not @is_lifted { return false }
+      @put_in_ground(@bulbs())
+    }
+    :set_bulbs(bulbs) => {
+      if @is_lifted { return bulbs == @bulbs() }
+      @planted = bulbs
+    }
+    :set_keep(keep) => @keep = keep
+    :next_year => {
+      @put_in_ground(@bulbs())
+      @year += 1
+    }
+  }
+
+  true
+}
+
+fn Model.decide(edit self, decision: Decision, at: Int) -> Bool {
+  Wish { quantity, status } = copy @wishes[at]
+  is_waiting = status is :waiting
+  can_return = status == :confirmed(@year) and @is_lifted
+  is_first = @wishes[..at].all(it => it.status is not :waiting)
+  is_last_served = @wishes[at + 1..].all(it => it.status is not :confirmed(_) | :posted(_))
+  is_spare = @is_lifted and @bulbs() - quantity >= @keep
+  match decision {
+    :take_fewer if is_waiting => @wishes[at].quantity = 1
+    :cancel if is_waiting => @wishes[at].status = :canceled
+    :confirm if is_waiting and is_first and is_spare => @wishes[at].status = :confirmed(@year)
+    :take_back if can_return and is_last_served and @awaited() + quantity <= 10 =>
+      @wishes[at].status = :waiting
+    :decline if is_waiting or can_return => @wishes[at].status = :declined("No.")
+    :post if status is :confirmed(year) and (year < @year or @bulbs() >= @keep) =>
+      @wishes[at].status = :posted(year)
+    else => return false
+  }
+
+  true
+}
+
+data Garden { id: Text, grower: TestClient, ann: TestClient }
+
+// Fails if the server refuses the step.
+fn Garden.apply(edit self, step: Step) {
+  seen = tally(@grower, @id)
+  saved = @grower.send(Server.varieties.details(@id))
+  match step {
+    :order(quantity) => _ = ask(@ann, @id, quantity)
+    :decide(decision, pick) => {
+      own = @ann.send(Server.orders.mine())
+      @decide(decision, own[pick % own.size].ticket)
+    }
+    :count(counted) => dig(@grower, @id, counted)
+    :undo_count => @grower.send(Server.digging.undo_count(Seen.of(seen)))
+    :replant => @grower.send(Server.digging.replant(Seen.of(seen)))
+    :set_bulbs(bulbs) => @update(saved, Details { ..saved, bulbs })
+    :set_keep(keep) => @update(saved, Details { ..saved, keep })
+    :next_year => {
+      skip_to("{seen.year + 1}-03-01T12:00:00Z")
+      @grower = the_grower()
+      @ann = signed_in("ann")
+    }
+  }
+}
+
+fn Garden.update(self, saved: Details, edited: Details) {
+  _ = @grower.send(Server.varieties.update(@id, Edit.of(saved, edited)))
+}
+
+fn Garden.decide(self, decision: Decision, ticket: Ticket) {
+  seen = Seen.of(ticket)
+  match decision {
+    :take_fewer => @ann.send(Server.orders.take_fewer(seen, 1))
+    :cancel => @ann.send(Server.orders.cancel(seen))
+    :confirm => @grower.send(Server.handovers.confirm(seen))
+    :take_back => @grower.send(Server.handovers.take_back(seen))
+    :decline => @grower.send(Server.handovers.decline(seen, "No."))
+    :post => @grower.send(Server.parcels.mark_posted(Seen<List<Ticket>>.of([ticket])))
+  }
+}
+
+fn Garden.check_against(self, model: Model) {
+  shown = @ann.send(Server.catalog.overview(@id))
+  expect shown.bed.bulbs == model.bulbs() and shown.bed.is_lifted == model.is_lifted
+  is_replanted = not model.is_lifted and model.latest() is not none
+  expect shown.bed.summer == model.year + (if is_replanted { 1 } else { 0 })
+  expect shown.harvests.map(it => "{it.year} {it.planted else -1} {it.counted} {it.sent}")
+    == model.counts.map(it => "{it.year} {it.planted} {it.counted} {model.sent_in(it.year)}")
+
+  own = @ann.send(Server.orders.mine())
+  expect own.map(it => Wish { quantity: it.ticket.quantity, status: it.status }) == model.wishes
+}
+
+// Generated steps would seldom get this far by themselves.
+const opening: List<Step> = [:order(3), :order(2), :count(20), :decide(:confirm, 0), :order(6)]
+
+test "the server agrees with a plain model, year after year" (steps: Steps) with scenarios {
+  play(() => {
+    grower = the_grower()
+    var garden = Garden { id: plant(grower), grower, ann: joined("ann") }, model = Model {}
+    for step in opening + steps {
+      is_refused = garden.apply(step) fails e and e.kind is :invalid
+      expect is_refused != model.apply(step)
+      garden.check_against(model)
+    }
+  })
+}
