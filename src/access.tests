@@ -3,7 +3,7 @@ import server/access_test { Customer }
 import server/request_search
 import server/scenarios { TestClient, anonymous, checkpoint }
 import server/two_worlds
-import ./account { joined, mailed_code, signed_in }
+import ./account { Contact, joined, mailed_code, signed_in }
 import ./digging
 import ./garden { ask, dig, give_address, plant, serve, tally }
 import ./main { play }
@@ -13,6 +13,7 @@ import ./people { id_of, invited }
 import ./handovers
 import ./varieties { Details }
 import ./reset
+import ./catalog
 
 // This fails if a collector can see or change what's another's, or use what's only for a grower. It
 // finds each export by itself, and the list is of what's meant to be shared.
@@ -82,8 +83,42 @@ test "a collector can't tell who else is in the line" with scenarios {
       () => bo.post_call(ordering),
     )
 
+    // Everyone sees the order's ticket, so a refusal of it mustn't say whose it is.
+    theirs = Seen.of(cy.send(Server.catalog.overview(id)).line[0].ticket)
+    for call in [
+      Server.orders.cancel(theirs),
+      Server.orders.take_fewer(theirs, 1),
+      Server.handovers.confirm(theirs),
+      Server.handovers.take_back(theirs),
+      Server.handovers.decline(theirs, "No."),
+    ] {
+      _ = cy.post_call(call)
+    }
+
     try_with_a_ticket(cy, id)
   })
+}
+
+test "a collector can't tell another's address, even while the grower can" with scenarios {
+  set_time_limit(5m)
+  two_worlds.run(play, worlds => {
+    (grower, ann, bo) = (signed_in("grower"), joined("ann"), invited("bo").0)
+    id = plant(grower, bulbs: 20, is_lifted: true)
+    serve(grower, [ask(ann, id, 3)])
+    saved = ann.send(Server.account.contact())
+    _ = worlds.secretly_either(
+      owner: ann,
+      outsiders: [bo, anonymous()],
+      () => ann.post_call(moving(saved, "Heereweg 1")),
+      () => ann.post_call(moving(saved, "Kanaalstraat 22")),
+    )
+
+    try_with_a_ticket(bo, id)
+  })
+}
+
+fn moving(saved: Contact, address: Str) -> calls.ExportCall<Contact> {
+  Server.account.update_contact(Edit.of(saved, Contact { ..saved, address }))
 }
 
 // These are the calls that two_worlds can't make up by itself.
