@@ -93,6 +93,7 @@ export mutation place(
 
   claim if succeeds {
     db.orders.row(result.ticket.number) is some(saved)
+      and (old db).orders.row(result.ticket.number) is none
       and (saved.variety_id, saved.quantity) == (variety_id, quantity)
       and saved.first_estimate == line.year_at_back(old db, variety_id, today(tx.now), quantity)
   }
