@@ -45,7 +45,7 @@ The brief is silent on these. Each says what the app does until the owner decide
 - A variety that's closed to new orders keeps its line. One that has ever been ordered can't be removed.
 - A count is always for the current year, and can be entered in any month. It's refused if the clock has been set back to before the year of the latest count. Counting again in that year corrects it, and includes the bulbs that have gone since. A count can be undone until bulbs are handed over from it, which puts the bed back as it was before that year's first count. Undoing the count that a variety was listed with leaves it as if it had been listed in the ground.
 - Counted bulbs can be handed over until the grower marks them as planted, or the year ends. Correcting the count lifts them again.
-- A confirmed order can't be changed by its collector. Until it's posted or the bed is planted again, the grower can decline it, or take it back into the line if no later order has been served. Either returns its bulbs to the count.
+- A confirmed order can't be changed by its collector. Until it's posted or the bed is planted again, the grower can decline it, or take it back into the line if no later order has been served and that keeps its collector within the limit. Either returns its bulbs to the count.
 - The grower has to give a reason to decline an order, which its collector sees.
 - If a corrected count or a higher number to keep leaves a variety short, the orders that were confirmed from it this year can't be posted until that's put right.
 - A collector is mailed when the grower confirms, takes back or declines their order. A change in the likely year isn't mailed.

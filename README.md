@@ -13,18 +13,34 @@ That adds the grower's account and serves the app at http://127.0.0.1:8081. It n
     stet prove --thorough
     stet test --thorough --scripts
 
-These are proved for every change that the server can save, and are checked again before each is saved:
-- No handover takes a variety below the number to keep, and this year's parcels can't be marked as posted while it's below that.
-- A confirmed order's bulbs come off this year's count, and go back on if it's taken back or declined.
+### Proved for every change that the server can save
+Each is also checked again before the change is saved.
+- An order is only confirmed from this year's real count, and only if that leaves the number to keep. Its bulbs come off the count, and go back on if it's taken back or declined.
+- An order is confirmed with the current year, keeps that year, and is confirmed before it's posted. In that year it can't be marked as posted while its variety is below the number to keep. In a later year it can, and its bulbs can no longer go back.
+- A lifted bed has just the bulbs that were counted and haven't gone, and that's what is replanted. So correcting a count never brings any back. Once they're in the ground, the grower may edit their number freely.
+- A harvest's handovers add up to that year's orders. A variety has at most one harvest a year, and only this year's can change, unless the variety was never ordered and is removed.
 - No order is confirmed while an earlier one for that variety is waiting.
-- A new order comes after every earlier one. An order never grows, changes hands or is erased, and one that's posted, canceled or declined stays so.
+- A new order comes after every earlier one, and is for a variety that's open. Nobody comes to be waiting for more than ten bulbs of a variety, whether by ordering or by having an order taken back.
+- An order never grows, changes hands or is erased, and one that's posted, canceled or declined stays so.
 - Only its collector places, reduces or cancels an order, or changes their address. Only a grower changes a variety, or makes any other decision about an order.
 
-These are proved of the functions that decide:
-- A forecast rounds down every year, and multiplies only what was replanted. Each summer fills as many orders as fit, from the front, without going below the number to keep. Nobody is given an earlier year than someone ahead of them. That each screen passes it the right bed and line is only tested.
-- A saved address is only read for its owner, or for a grower who has a parcel for them.
+These are about changes, and don't mend what the first release saved. That could leave a collector waiting for more than ten, last year's lifted bed with an edited number, or, if its clock was set back, two harvests for one year.
 
-The proofs assume that Stet's store works as documented. Everything else is only tested. That includes all that the page shows, which date it is in the Netherlands, what a count or its correction does, the limit of ten bulbs, the mail, that a collector can't tell who else is in the line, and that fair requests succeed. The tests cover stale screens, races, lost replies, restarts and the passing of years.
+### Proved of the functions that decide
+- **The forecast** rounds down every year, and multiplies only what was replanted. Each summer fills as many orders as fit, from the front, without going below the number to keep.
+- **An order's year** is the first summer of that forecast that fills it, and it only has none if no summer does. Nobody is given an earlier year than someone ahead of them, or is delayed by an order behind them. The year that's quoted for a new order is the one that it would have at the back of the line.
+- **A bed's summer** only moves once it has gone by, and then just to the next one.
+- **The server's replies** for the catalog, a variety and a collector's orders work out each year from today's bed and the whole line. So does each plot under Digging, for the date that it's given. That these lists leave out no variety or order of one's own is only tested. So is what the page itself passes to the forecast, for the chart, the order form and the grower's preview.
+- **Fair requests succeed.** From an up-to-date screen, a collector's order for an open variety is saved as asked if it's within the limit, and the front order is confirmed if its bulbs can be spared. A variety takes any count that includes the bulbs that have gone, unless it has one for a later year.
+- **Undoing a count** of a bed that was in the ground, with or without a correction, brings back that bed and its harvests. Undoing after replanting, and undoing the count that a variety was listed with, are only tested. So is that the requests to count and to undo pass on the right number and year.
+- **A saved address** is only read for its owner, or for a grower who has a parcel for them.
+
+The proofs assume that Stet's store works as documented, and say nothing of a call that panics.
+
+### Only tested
+Everything else is only tested. That includes all that the page shows, which date it is in the Netherlands, accounts and invitations, the mail, that a grower can't order, that a collector can't tell who else is in the line, and that the other fair requests succeed.
+
+The scenes cover stale screens, races, lost replies and restarts. src/seasons.tests compares the server with a plain model over generated years. Two searches in src/access.tests look for a request that makes the server panic, and with `--thorough` they get every route that writes to save a change.
 
 ## The page's parts
 
