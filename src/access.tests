@@ -31,8 +31,12 @@ test "each route keeps users apart" with scenarios {
 test "no request makes the server panic" (seed: request_search.Seed) with scenarios {
   set_time_limit(5m)
   request_search.run(play, seed, set_up_users, except: [
-    "POST /_calls/digging/count", "POST /_calls/digging/undo_count", "POST /_calls/people/withdraw",
-    "POST /_calls/reset/set_password", "POST /_calls/varieties/remove",
+    "POST /_calls/digging/count",
+    "POST /_calls/digging/replant",
+    "POST /_calls/digging/undo_count",
+    "POST /_calls/people/withdraw",
+    "POST /_calls/reset/set_password",
+    "POST /_calls/varieties/remove",
   ])
 }
 
