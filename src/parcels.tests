@@ -70,6 +70,35 @@ test "a parcel isn't posted if a corrected count leaves too few to keep" {
   })
 }
 
+test "a parcel that would leave too few is still held after New Year, until the bed recovers" {
+  play(() => {
+    id = plant(the_grower(), bulbs: 51, is_lifted: true)
+    ticket = ask(joined("ann"), id, 4)
+    serve(the_grower(), [ticket])
+    dig(the_grower(), id, 15)
+    skip_to("2028-01-01T12:00:00Z")
+    grower = the_grower()
+    expect grower.send(posting([ticket])) fails e and e.message.contains("below the number to keep")
+    dig(grower, id, 11)
+    expect grower.send(posting([ticket])) fails e and e.message.contains("below the number to keep")
+    dig(grower, id, 12)
+    grower.send(posting([ticket]))
+  })
+}
+
+test "nor does setting the clock back into last year let such a parcel go" {
+  play(() => {
+    skip_to("2027-12-31T23:01:00Z")
+    grower = the_grower()
+    id = plant(grower, bulbs: 51, is_lifted: true)
+    ticket = ask(joined("ann"), id, 4)
+    serve(grower, [ticket])
+    dig(grower, id, 15)
+    skip_to("2027-12-31T22:59:00Z")
+    expect grower.send(posting([ticket])) fails e and e.message.contains("below the number to keep")
+  })
+}
+
 test "a poor summer doesn't stop last year's parcel from being ticked off" {
   play(() => {
     id = plant(the_grower(), bulbs: 30, is_lifted: true)
