@@ -38,13 +38,16 @@ pub fn confirmed_orders_leave_enough(before: State, after: State, year: Int) -> 
   })
 }
 
-// The bulbs only really leave when they're posted, and the count may be corrected before then.
+// The bulbs only really leave when they're posted, and the count may be corrected before then. While
+// a variety is short, the only bulbs that leave are those that an earlier year could spare.
 pub fn parcels_leave_enough(before: State, after: State, year: Int) -> Bool {
   after.orders.all_changes(before.orders, (_, _, new_order) => {
     now = new_order else return true
-    now.status != :posted(year)
-      or (after.varieties.get(now.variety_id) is some(variety)
-        and variety.bed.bulbs >= variety.bed.keep)
+    :posted(dug_in) = now.status else return true
+    Variety { bed, harvests, .. } = after.varieties.get(now.variety_id) else return false
+    bed.bulbs >= bed.keep or harvests.any(harvest => {
+      harvest.year == dug_in and dug_in < year and harvest.counted - harvest.sent >= bed.keep
+    })
   })
 }
 

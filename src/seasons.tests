@@ -58,6 +58,11 @@ fn Model.bulbs(self) -> Int {
   if @is_lifted and @latest() is some(count) { count.counted - @sent_in(@year) } else { @planted }
 }
 
+fn Model.can_post(self, year: Int) -> Bool {
+  count = @counts.first_where(it => it.year == year) else panic("an order comes from a count")
+  @bulbs() >= @keep or (year < @year and count.counted - @sent_in(year) >= @keep)
+}
+
 fn Model.put_in_ground(edit self, bulbs: Int) {
   @planted = bulbs
   @is_lifted = false
@@ -117,8 +122,7 @@ fn Model.decide(edit self, decision: Decision, at: Int) -> Bool {
     :take_back if can_return and is_last_served and @awaited() + quantity <= 10 =>
       @wishes[at].status = :waiting
     :decline if is_waiting or can_return => @wishes[at].status = :declined("No.")
-    :post if status is :confirmed(year) and (year < @year or @bulbs() >= @keep) =>
-      @wishes[at].status = :posted(year)
+    :post if status is :confirmed(year) and @can_post(year) => @wishes[at].status = :posted(year)
     else => return false
   }
 

@@ -102,6 +102,21 @@ test "nothing is posted while a corrected count is below the number to keep" {
     .contains("number to keep")
 }
 
+test "in another year, a short variety's order is only posted if its harvest could spare it" {
+  (counted, years_later) = (each(14, 15), each(-1, 1))
+  var before = with_two_served()
+  edit_variety(edit before, variety => {
+    variety.harvests[0].counted = counted
+    variety.bed.bulbs = 9
+  })
+
+  now = july + 24h * 365 * years_later
+  broken =
+    broken_by("grower", before: before, now: now, db => set_status(edit db, 1, :posted(2027)))
+  is_fair = counted == 15 and years_later == 1
+  expect broken == (if is_fair { "" } else { "no handover goes below the number to keep" })
+}
+
 test "a handover comes off this year's count" {
   expect broken_by("grower", now: july + 24h * 365, db => force_handover(edit db, 1))
     .contains("this year's count")
