@@ -16,7 +16,7 @@ That adds the grower's account and serves the app at http://127.0.0.1:8081. It n
 ### Proved for every change that the server can save
 Each is also checked again before the change is saved.
 - An order is only confirmed from this year's real count, and only if that leaves the number to keep. Its bulbs come off the count, and go back on if it's taken back or declined.
-- An order is confirmed with the current year, keeps that year, and is confirmed before it's posted. In that year it can't be marked as posted while its variety is below the number to keep. In a later year it can, and its bulbs can no longer go back.
+- An order is confirmed with the current year, keeps that year, and is confirmed before it's posted. It can't be marked as posted while its variety is below the number to keep, unless it's from an earlier year whose harvest left that number. Its bulbs can only go back in their own year.
 - A lifted bed has just the bulbs that were counted and haven't gone, and that's what is replanted. So correcting a count never brings any back. Once they're in the ground, the grower may edit their number freely.
 - A harvest's handovers add up to that year's orders. A variety has at most one harvest a year, and only this year's can change, unless the variety was never ordered and is removed.
 - No order is confirmed while an earlier one for that variety is waiting.

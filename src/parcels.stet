@@ -71,12 +71,9 @@ export mutation mark_posted(grower: Staff, edit db: State, edit tx: Tx, seen: Se
     :confirmed(year) = order.status else fail calls.invalid(what_became_of(order.status))
     if order.quantity != ticket.quantity { fail calls.invalid("That parcel has changed.") }
 
-    // The count may have been corrected since the order was confirmed.
     variety = access.tended_variety(db, grower, order.variety_id)
-    if year == this_year and variety.bed.bulbs < variety.bed.keep {
-      fail calls.invalid(
-        "{variety.profile.name} is now below the number to keep. Take back an order, or keep fewer."
-      )
+    if not variety.can_post(year, this_year) {
+      fail calls.invalid("{variety.profile.name} is now below the number to keep.")
     }
 
     db.orders.put(ticket.number, Order { ..order, status: :posted(year) })

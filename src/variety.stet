@@ -129,6 +129,13 @@ pub fn Variety.take_out(edit self, quantity: Quantity, year: Int) {
   @total_sent += quantity
 }
 
+// Whether the orders that were confirmed in `dug_in` may leave. Since then, the count may have been
+// corrected or the number to keep raised. A loss in a later year doesn't hold them up.
+pub fn Variety.can_post(self, dug_in: Int, year: Int) -> Bool {
+  if @bed.bulbs >= @bed.keep { return true }
+  dug_in < year and @harvests.any(it => it.year == dug_in and it.counted - it.sent >= @bed.keep)
+}
+
 pub fn Variety.put_back(edit self, quantity: Quantity) {
   @bed.bulbs += quantity
   @harvests[@harvests.size - 1].sent -= quantity
