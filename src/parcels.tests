@@ -70,6 +70,28 @@ test "a parcel isn't posted if a corrected count leaves too few to keep" {
   })
 }
 
+test "the packing list says what to hold back, and the rest of the parcel can go" with test_tabs {
+  play(() => {
+    (grower, ann) = (the_grower(), joined("ann"))
+    absalon = plant(grower, bulbs: 51, is_lifted: true)
+    insulinde = plant(grower, "Insulinde", bulbs: 30, is_lifted: true)
+    serve(grower, [ask(ann, absalon, 4), ask(ann, insulinde, 2)])
+    dig(grower, absalon, 15)
+
+    tab = grower.open_tab("/parcels")
+    expect tab.texts(css(".held")) == ["Don't post these. Absalon is below the number to keep."]
+    expect tab.texts(css(".total strong")) == ["2 bulbs in all"]
+    tab.click("Mark as posted to ann")
+    tab.click("It's posted")
+    expect outlook(ann) == ["4 confirmed", "2 posted"]
+    expect not tab.is_visible("Mark as posted to ann")
+
+    dig(grower, absalon, 16)
+    tab.reload()
+    expect tab.count(css(".held")) == 0 and tab.is_visible("Mark as posted to ann")
+  })
+}
+
 test "a parcel that would leave too few is still held after New Year, until the bed recovers" {
   play(() => {
     id = plant(the_grower(), bulbs: 51, is_lifted: true)
