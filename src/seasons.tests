@@ -1,6 +1,7 @@
 // Runs one variety through generated years, on the server and on a plain model of NOTES.md. They
 // have to accept the same steps, and show the same bed, harvests and orders after each.
 import calls { Edit, Seen }
+import test_tabs { css }
 import server/scenarios { TestClient }
 import ../share/forecast { Quantity }
 import ./account { joined, signed_in }
@@ -185,14 +186,35 @@ fn Garden.check_against(self, model: Model) {
 // Generated steps would seldom get this far by themselves.
 const opening: List<Step> = [:order(3), :order(2), :count(20), :decide(:confirm, 0), :order(6)]
 
+// Returns the grower and the model as the steps have left them.
+fn play_years(steps: [Step]) -> (TestClient, Model) {
+  grower = the_grower()
+  var garden = Garden { id: plant(grower), grower, ann: joined("ann") }, model = Model {}
+  for step in opening + steps {
+    is_refused = garden.apply(step) fails e and e.kind is :invalid
+    expect is_refused != model.apply(step)
+    garden.check_against(model)
+  }
+
+  (garden.grower, model)
+}
+
 test "the server agrees with a plain model, year after year" (steps: Steps) with scenarios {
+  play(() => { _ = play_years(steps) })
+}
+
+// This begins with a correction, which often leaves the confirmed order without its bulbs.
+test "the packing list offers just the bulbs that may be posted" (corrected: Few, steps: Steps)
+    with scenarios, test_tabs {
   play(() => {
-    grower = the_grower()
-    var garden = Garden { id: plant(grower), grower, ann: joined("ann") }, model = Model {}
-    for step in opening + steps {
-      is_refused = garden.apply(step) fails e and e.kind is :invalid
-      expect is_refused != model.apply(step)
-      garden.check_against(model)
-    }
+    (grower, model) = play_years([Step.count(corrected)] + steps)
+    held = model.wishes.count(it => it.status is :confirmed(year) and not model.can_post(year))
+    free = model.wishes.filter(it => it.status is :confirmed(year) and model.can_post(year))
+    total = free.sum(it => Int(it.quantity)).with_noun("bulb", "bulbs")
+
+    tab = grower.open_tab("/parcels")
+    expect tab.count(css(".held")) == held
+    expect tab.is_visible("Mark as posted to ann") == not free.is_empty()
+    expect free.is_empty() or tab.is_visible("{total} in all")
   })
 }
