@@ -47,5 +47,5 @@ The brief is silent on these. Each says what the app does until the owner decide
 - Counted bulbs can be handed over until the grower marks them as planted, or the year ends. Correcting the count lifts them again.
 - A confirmed order can't be changed by its collector. Until it's posted or the bed is planted again, the grower can decline it, or take it back into the line if no later order has been served and that keeps its collector within the limit. Either returns its bulbs to the count.
 - The grower has to give a reason to decline an order, which its collector sees.
-- If a corrected count or a higher number to keep leaves a variety short, its confirmed orders can't be posted until it has the number to keep again, even after New Year. An earlier year's order can still be posted if its own harvest left that number.
+- If a corrected count or a higher number to keep leaves a variety short, its confirmed orders can't be posted until it has the number to keep again, even after New Year. An earlier year's order can still be posted if its own harvest left that number. The packing list marks the orders that are held, and the rest of their parcel can go.
 - A collector is mailed when the grower confirms, takes back or declines their order. A change in the likely year isn't mailed.

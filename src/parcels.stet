@@ -10,7 +10,14 @@ import ./order { Order }
 import ./orders { Ticket, what_became_of }
 import ./state { State }
 
-pub data Packet { ticket: Ticket, variety: Text, can_decline: Bool, can_take_back: Bool }
+pub data Packet {
+  ticket: Ticket,
+  variety: Text,
+  can_post: Bool,
+  can_decline: Bool,
+  can_take_back: Bool,
+}
+
 pub data Parcel { key collector_id: Text, collector: Text, address: Text?, packets: List<Packet> }
 
 export query list(grower: Staff, db: State, now: Now) -> List<Parcel> {
@@ -35,6 +42,7 @@ fn packet(db: State, grower: Staff, year: Int, number: Int, order: Order) -> Pac
   Packet {
     ticket: Ticket { number, quantity: order.quantity },
     variety: variety.profile.name,
+    can_post: order.status is :confirmed(dug_in) and variety.can_post(dug_in, year),
     can_decline: can_return,
     can_take_back: can_return and not line.has_later_served(db, order.variety_id, number),
   }

@@ -32,8 +32,9 @@ view ParcelsScreen() at "/parcels" in Shell {
 }
 
 view ParcelCard(parcel: Parcel) {
-  live decision = calls.deciding_on(parcel.packets.map(packet => packet.ticket))
-  live total = parcel.packets.sum(packet => Int(packet.ticket.quantity))
+  live going = parcel.packets.filter(packet => packet.can_post).map(packet => packet.ticket)
+  live decision = calls.deciding_on(@going)
+  live total = @going.sum(ticket => Int(ticket.quantity))
 
   action mark_posted() {
     skip if running
@@ -58,16 +59,18 @@ view ParcelCard(parcel: Parcel) {
         <PacketRow packet={packet} collector={parcel.collector}/>
       }
     </ul>
-    <div class="row total">
-      <strong>"{words.bulbs(@total)} in all"</strong>
-      <button
-        class="end"
-        aria-label="Mark as posted to {parcel.collector}"
-        on.click={mark_posted()}
-      >
-        "Mark as posted"
-      </button>
-    </div>
+    if not @going.is_empty() {
+      <div class="row total">
+        <strong>"{words.bulbs(@total)} in all"</strong>
+        <button
+          class="end"
+          aria-label="Mark as posted to {parcel.collector}"
+          on.click={mark_posted()}
+        >
+          "Mark as posted"
+        </button>
+      </div>
+    }
   </li>
 }
 
@@ -76,7 +79,14 @@ view PacketRow(packet: Packet, collector: Str) {
   live what = "{collector}'s {packet.ticket.quantity} {packet.variety}"
 
   <li>
-    <div>"{packet.ticket.quantity} × {packet.variety}"</div>
+    <div>
+      "{packet.ticket.quantity} × {packet.variety}"
+      if not packet.can_post {
+        <small class="held danger">
+          "Don't post these. {packet.variety} is below the number to keep."
+        </small>
+      }
+    </div>
     if packet.can_take_back {
       <button
         class="ghost small"
