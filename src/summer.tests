@@ -1,9 +1,9 @@
 // The grower's summer, through her screens.
 import calls { Seen }
 import test_tabs { BrowserTab, css }
-import server/scenarios { becomes_true }
+import server/scenarios { becomes_true, wait }
 import ./account { joined, signed_in }
-import ./garden { ask, outlook, plant, skip_to, tally, the_grower }
+import ./garden { ask, outlook, plant, serve, skip_to, tally, the_grower }
 import ./main { play }
 import ./orders
 
@@ -104,5 +104,22 @@ test "a collector sees why their order was declined, and can't decline one" {
     tab.click("Decline order")
     expect tab.is_visible("Nobody is waiting.")
     expect ann.open_tab("/orders").is_visible("The grower says: “I can't post to Australia.”")
+  })
+}
+
+test "an order that's confirmed while its refusal is on the way stays confirmed" {
+  play(() => {
+    (grower, ann) = (the_grower(), joined("ann"))
+    id = plant(grower, bulbs: 30, is_lifted: true)
+    ticket = ask(ann, id, 9)
+    tab = grower.open_tab("/tulips/{id}")
+    tab.click("Decline ann's order for 9 bulbs")
+    tab.type("Reason", "I'll never have that many.")
+    tab.set_network(:late_request(2s))
+    tab.click("Decline order")
+    serve(grower, [ticket])
+    wait(5s)
+    expect outlook(ann) == ["9 confirmed"] and tally(grower, id).bed.bulbs == 21
+    expect tab.has_text(css("body"), "That order has been confirmed, and its bulbs are set aside.")
   })
 }
