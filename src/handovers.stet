@@ -8,14 +8,15 @@ import ./calendar { today }
 import ./line
 import ./order { Order, Reason }
 import ./order_mail { tell_collector }
-import ./orders { Ticket, what_became_of }
+import ./orders { Ticket, decides_as_seen, is_up_to_date, what_became_of }
 import ./state { State }
 
 export mutation confirm(grower: Staff, edit db: State, edit tx: Tx, seen: Seen<Ticket>) {
   // The rules would hold if every order were refused, or another were confirmed in its place.
   claim succeeds == can_be_served(old db, seen.value, today(old tx.now).year)
   claim if succeeds {
-    db.orders.row(seen.value.number)?.status == :confirmed(today(old tx.now).year)
+    decides_as_seen(seen.value, old db, db)
+      and db.orders.row(seen.value.number)?.status == :confirmed(today(old tx.now).year)
   }
 
   (number, year) = (seen.value.number, today(tx.now).year)
@@ -36,7 +37,7 @@ spec fn can_be_served(db: State, ticket: Ticket, year: Int) -> Bool {
   order = db.orders.row(ticket.number) else return false
   variety = db.varieties.row(order.variety_id) else return false
   order.status is :waiting
-    and order.quantity == ticket.quantity
+    and is_up_to_date(ticket, db)
     and not line.has_earlier_waiting(db, order.variety_id, ticket.number)
     and variety.is_lifted_in(year)
     and variety.bed.bulbs - order.quantity >= variety.bed.keep
@@ -44,6 +45,8 @@ spec fn can_be_served(db: State, ticket: Ticket, year: Int) -> Bool {
 
 // Puts a confirmed order back at the front of the line, as when the count turns out to be wrong.
 export mutation take_back(grower: Staff, edit db: State, edit tx: Tx, seen: Seen<Ticket>) {
+  claim if succeeds { decides_as_seen(seen.value, old db, db) }
+
   number = seen.value.number
   order = as_seen(db, grower, seen)
   if line.has_later_served(db, order.variety_id, number) {
@@ -69,6 +72,8 @@ export mutation decline(
   seen: Seen<Ticket>,
   reason: Reason,
 ) {
+  claim if succeeds { decides_as_seen(seen.value, old db, db) }
+
   order = as_seen(db, grower, seen)
   if order.status is not :waiting { return_bulbs(edit db, grower, today(tx.now).year, order) }
   db.orders.put(seen.value.number, Order { ..order, status: :declined(reason) })

@@ -11,7 +11,18 @@ import ./order { Order, Status }
 import ./state { State }
 
 // An order as someone saw it when they decided about it.
-pub data Ticket { key number: Int, quantity: Quantity }
+pub data Ticket { key number: Int, quantity: Quantity, is_confirmed: Bool = false }
+
+pub spec fn is_up_to_date(ticket: Ticket, db: State) -> Bool {
+  db.orders.row(ticket.number) is some(order)
+    and order.quantity == ticket.quantity
+    and if ticket.is_confirmed { order.status is :confirmed(_) } else { order.status is :waiting }
+}
+
+// A decision changes just the order that was shown, and only if that's still as it was shown.
+pub spec fn decides_as_seen(ticket: Ticket, before: State, after: State) -> Bool {
+  is_up_to_date(ticket, before) and after.orders.differs_only_at(before.orders, ticket.number)
+}
 
 // Where a waiting order stands. The front of the line is place 1.
 pub data Standing { place: Int, bulbs_ahead: Int, likely_year: Int? }
@@ -121,6 +132,8 @@ export mutation place(
 
 // The order keeps its place.
 export mutation take_fewer(edit db: State, edit tx: Tx, seen: Seen<Ticket>, quantity: Quantity) {
+  claim if succeeds { decides_as_seen(seen.value, old db, db) }
+
   number = seen.value.number
   order = access.own_order(db, tx, number)
   check_still_waiting(order, seen)
@@ -132,6 +145,8 @@ export mutation take_fewer(edit db: State, edit tx: Tx, seen: Seen<Ticket>, quan
 }
 
 export mutation cancel(edit db: State, edit tx: Tx, seen: Seen<Ticket>) {
+  claim if succeeds { decides_as_seen(seen.value, old db, db) }
+
   number = seen.value.number
   order = access.own_order(db, tx, number)
   check_still_waiting(order, seen)

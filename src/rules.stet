@@ -38,8 +38,8 @@ pub fn confirmed_orders_leave_enough(before: State, after: State, year: Int) -> 
   })
 }
 
-// The bulbs only really leave when they're posted, and the count may be corrected before then. While
-// a variety is short, the only bulbs that leave are those that an earlier year could spare.
+// The bulbs only really leave when they're posted, and the count may be corrected before then.
+// While a variety is short, the only bulbs that leave are those that an earlier year could spare.
 pub fn parcels_leave_enough(before: State, after: State, year: Int) -> Bool {
   after.orders.all_changes(before.orders, (_, _, new_order) => {
     now = new_order else return true
