@@ -5,7 +5,7 @@ import server/scenarios { TestClient, anonymous, checkpoint }
 import server/two_worlds
 import ./account { Contact, joined, mailed_code, signed_in }
 import ./digging
-import ./garden { ask, dig, give_address, plant, serve, tally }
+import ./garden { ask, dig, give_address, packed, plant, serve, tally }
 import ./main { play }
 import ./orders { Ticket }
 import ./parcels
@@ -167,7 +167,7 @@ fn play_a_summer(grower: TestClient, collector: TestClient, variety_name: Str) {
   grower.send(Server.handovers.decline(Seen.of(tickets[1]), "Sorry."))
   serve(grower, tickets[2..5])
   grower.send(Server.parcels.mark_posted(Seen<List<Ticket>>.of([tickets[2]])))
-  grower.send(Server.handovers.take_back(Seen.of(tickets[4])))
+  grower.send(Server.handovers.take_back(packed(tickets[4])))
   collector.send(Server.orders.take_fewer(Seen.of(ask(collector, id, 2)), 1))
 }
 

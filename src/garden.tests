@@ -56,6 +56,9 @@ pub fn serve(grower: TestClient, tickets: List<Ticket>) {
   for ticket in tickets { grower.send(Server.handovers.confirm(Seen.of(ticket))) }
 }
 
+// An order as the packing list shows it, once it has been confirmed.
+pub fn packed(ticket: Ticket) -> Seen<Ticket> { Seen.of(Ticket { ..ticket, is_confirmed: true }) }
+
 pub fn give_address(collector: TestClient, address: Str) {
   saved = collector.send(Server.account.contact())
   _ = collector.send(Server.account.update_contact(Edit.of(saved, Contact { ..saved, address })))

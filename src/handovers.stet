@@ -93,9 +93,13 @@ fn return_bulbs(edit db: State, grower: Staff, year: Int, order: Order) {
   db.varieties.put(order.variety_id, variety)
 }
 
-pub fn as_seen(db: State, grower: Staff, seen: Seen<Ticket>) -> Order {
+fn as_seen(db: State, grower: Staff, seen: Seen<Ticket>) -> Order {
   order = access.any_order(db, grower, seen.value.number)
-  current = Ticket { number: seen.value.number, quantity: order.quantity }
+  current = Ticket(seen.value.number, order)
+  if order.is_closed() or current.is_confirmed != seen.value.is_confirmed {
+    fail calls.invalid(what_became_of(order.status))
+  }
+
   seen.check_unchanged(current, message: "Its collector has just changed that order.")
   order
 }

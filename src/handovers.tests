@@ -2,7 +2,7 @@ import tasks
 import server/scenarios
 import ./account { joined }
 import ./digging
-import ./garden { ask, dig, outlook, plant, serve, skip_to, tally, the_grower }
+import ./garden { ask, dig, outlook, packed, plant, serve, skip_to, tally, the_grower }
 import ./main { play }
 
 with scenarios
@@ -88,14 +88,16 @@ test "confirmed orders are taken back from the last, or declined, and their bulb
     id = plant(grower, bulbs: 17, is_lifted: true)
     (first, second) = (ask(ann, id, 3), ask(ann, id, 2))
     serve(grower, [first, second])
-    expect grower.send(Server.handovers.take_back(Seen.of(first))) fails e
+    expect grower.send(Server.handovers.take_back(packed(first))) fails e
       and e.message.contains("A later order has been served")
 
-    grower.send(Server.handovers.take_back(Seen.of(second)))
+    grower.send(Server.handovers.take_back(packed(second)))
     expect grower.send(Server.handovers.take_back(Seen.of(second))) fails e
       and e.message == "That order is waiting in the line."
+    expect grower.send(Server.handovers.decline(packed(second), "No.")) fails e
+      and e.message == "That order is waiting in the line."
     expect tally(grower, id).bed.bulbs == 14
-    grower.send(Server.handovers.decline(Seen.of(first), "As you asked."))
+    grower.send(Server.handovers.decline(packed(first), "As you asked."))
     expect tally(grower, id).bed.bulbs == 17
     expect outlook(ann) == ["3 declined", "2 at 1 in 2027"]
   })
@@ -108,11 +110,11 @@ test "taking an order back can't leave its collector waiting for more than ten" 
     first = ask(ann, id, 6)
     serve(grower, [first])
     (_, second) = (ask(joined("bo"), id, 10), ask(ann, id, 5))
-    expect grower.send(Server.handovers.take_back(Seen.of(first))) fails e
+    expect grower.send(Server.handovers.take_back(packed(first))) fails e
       and e.message.contains("would be waiting for more than 10")
 
     ann.send(Server.orders.take_fewer(Seen.of(second), 4))
-    grower.send(Server.handovers.take_back(Seen.of(first)))
+    grower.send(Server.handovers.take_back(packed(first)))
     expect outlook(ann) == ["6 at 1 in 2027", "4 at 3 in 2028"]
   })
 }
@@ -124,7 +126,7 @@ test "last year's bulbs can't be returned to this year's count" {
     serve(the_grower(), [ticket])
     skip_to("2028-07-01T12:00:00Z")
     dig(the_grower(), id, 20)
-    expect the_grower().send(Server.handovers.take_back(Seen.of(ticket))) fails e
+    expect the_grower().send(Server.handovers.take_back(packed(ticket))) fails e
       and e.message.contains("has been planted again")
   })
 }

@@ -1,7 +1,7 @@
 import calls { Seen }
 import server/scenarios { Checkpoint, checkpoint, kill, set_peer, start, wait }
 import ./account { joined }
-import ./garden { ask, plant, serve, the_grower }
+import ./garden { ask, packed, plant, serve, the_grower }
 import ./handovers
 import ./main { play }
 
@@ -18,7 +18,7 @@ test "a collector is mailed each decision about their order, and nobody else is"
     (anns, bos, since) = (ask(ann, id, 3), ask(bo, id, 1), checkpoint())
     expect serve(grower, [anns, bos]) fails e and e.message.contains("that you keep")
     wait(10s)
-    grower.send(Server.handovers.take_back(Seen.of(anns)))
+    grower.send(Server.handovers.take_back(packed(anns)))
     wait(10s)
     grower.send(Server.handovers.decline(Seen.of(anns), "They have a virus."))
     wait(10s)

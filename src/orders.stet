@@ -13,6 +13,10 @@ import ./state { State }
 // An order as someone saw it when they decided about it.
 pub data Ticket { key number: Int, quantity: Quantity, is_confirmed: Bool = false }
 
+pub fn Ticket.new(number: Int, order: Order) -> Ticket {
+  Ticket { number, quantity: order.quantity, is_confirmed: order.status is :confirmed(_) }
+}
+
 pub spec fn is_up_to_date(ticket: Ticket, db: State) -> Bool {
   db.orders.row(ticket.number) is some(order)
     and order.quantity == ticket.quantity
@@ -51,7 +55,7 @@ export query mine(user: User, db: State, now: Now) -> List<OwnOrder> {
 fn describe(db: State, user: User, date: time.Date, number: Int, order: Order) -> OwnOrder {
   claim if succeeds { has_right_standing(result, db, date) }
 
-  Order { variety_id, quantity, placed_on, first_estimate, status, .. } = order
+  Order { variety_id, placed_on, first_estimate, status, .. } = order
   variety = access.variety(db, user, variety_id)
   standing = line.waiting(db, variety_id).find_where(row => row.0 == number).map(position => {
     wanted = line.quantities(db, variety_id)
@@ -62,9 +66,8 @@ fn describe(db: State, user: User, date: time.Date, number: Int, order: Order) -
     }
   })
 
-  ticket = Ticket { number, quantity }
   OwnOrder {
-    ticket,
+    ticket: Ticket(number, order),
     variety_id,
     profile: variety.profile,
     placed_on,
@@ -155,7 +158,7 @@ export mutation cancel(edit db: State, edit tx: Tx, seen: Seen<Ticket>) {
 
 fn check_still_waiting(order: Order, seen: Seen<Ticket>) {
   if order.status is not :waiting { fail calls.invalid(what_became_of(order.status)) }
-  seen.check_unchanged(Ticket { number: seen.value.number, quantity: order.quantity })
+  seen.check_unchanged(Ticket(seen.value.number, order))
 }
 
 // Tells someone why an order is no longer as their screen showed it.

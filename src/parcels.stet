@@ -40,7 +40,7 @@ fn packet(db: State, grower: Staff, year: Int, number: Int, order: Order) -> Pac
   variety = access.tended_variety(db, grower, order.variety_id)
   can_return = order.status == :confirmed(year) and variety.is_lifted_in(year)
   Packet {
-    ticket: Ticket { number, quantity: order.quantity },
+    ticket: Ticket(number, order),
     variety: variety.profile.name,
     can_post: order.status is :confirmed(dug_in) and variety.can_post(dug_in, year),
     can_decline: can_return,

@@ -40,6 +40,18 @@ test "each collector's confirmed orders make one parcel, which goes once it's po
   })
 }
 
+test "the grower declines an order from the packing list" with test_tabs {
+  play(() => {
+    (grower, ann) = (the_grower(), joined("ann"))
+    serve(grower, [ask(ann, plant(grower, bulbs: 30, is_lifted: true), 3)])
+    tab = grower.open_tab("/parcels")
+    tab.click("Decline ann's 3 Absalon")
+    tab.type("Reason", "They have a virus.")
+    tab.click("Decline order")
+    expect outlook(ann) == ["3 declined"]
+  })
+}
+
 test "a collector sees that their bulbs are ready, and is asked for an address" with test_tabs {
   play(() => {
     (grower, ann) = (the_grower(), joined("ann"))
