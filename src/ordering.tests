@@ -5,6 +5,7 @@ import server/scenarios { becomes_true, wait }
 import ./account { join_by_form, joined }
 import ./garden { ask, outlook, plant, the_grower }
 import ./main { play }
+import ./orders
 import ./varieties { Details }
 
 with scenarios, test_tabs
@@ -87,6 +88,29 @@ test "a collector who is overtaken on a slow connection is told their real year"
     _ = ask(bo, id, 5)
     expect becomes_true(10s, () => tab.is_visible("You're in line for 1 bulb, likely in 2029."))
     expect tab.has_text(css("form"), "You keep your place for 1 bulb.")
+  })
+}
+
+test "the order form drops a choice that an order from another device has ruled out" {
+  play(() => {
+    (id, ann) = (plant(the_grower()), joined("ann"))
+    tab = ann.open_tab("/tulips/{id}")
+    tab.type("How many?", "9 bulbs")
+    _ = ask(ann, id, 3)
+    wait(5s)
+    expect tab.value("How many more?") == "1" and tab.texts(css("output .year")) == ["2028"]
+  })
+}
+
+test "taking fewer is called off once another device has left just one bulb" {
+  play(() => {
+    ann = joined("ann")
+    ticket = ask(ann, plant(the_grower()), 5)
+    tab = ann.open_tab("/orders")
+    tab.click("Take fewer than 5 bulbs of Absalon")
+    ann.send(Server.orders.take_fewer(Seen.of(ticket), 1))
+    wait(5s)
+    expect not tab.is_visible("Take fewer Absalon")
   })
 }
 
