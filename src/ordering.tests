@@ -2,6 +2,7 @@
 import calls { Edit, Seen }
 import test_tabs { css, open_tab }
 import server/scenarios { becomes_true, wait }
+import ../share/forecast { Quantity }
 import ./account { join_by_form, joined }
 import ./garden { ask, outlook, plant, the_grower }
 import ./main { play }
@@ -99,6 +100,27 @@ test "the order form drops a choice that an order from another device has ruled 
     _ = ask(ann, id, 3)
     wait(5s)
     expect tab.value("How many more?") == "1" and tab.texts(css("output .year")) == ["2028"]
+  })
+}
+
+test "the order form always shows an order that can be placed, with the year that it would get" (
+  chosen: Quantity,
+  elsewhere: Quantity,
+) {
+  play(() => {
+    (id, ann) = (plant(the_grower()), joined("ann"))
+    tab = ann.open_tab("/tulips/{id}")
+    tab.type("How many?", chosen.with_noun("bulb", "bulbs"))
+    _ = ask(ann, id, elsewhere)
+    wait(5s)
+    expect tab.is_visible("Ask for more") == (elsewhere < 10)
+    if elsewhere == 10 { return }
+
+    shown = Quantity.of(tab.value("How many more?").to_int() else 0) else panic("nothing is chosen")
+    quoted = tab.texts(css("output .year"))[0].to_int()
+    expect ann.send(Server.orders.place(id, Seen<Int>.of(elsewhere), shown)).first_estimate
+      == quoted
+    expect shown == chosen or chosen + elsewhere > 10
   })
 }
 
