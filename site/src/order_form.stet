@@ -12,6 +12,13 @@ pub view OrderForm(variety_id: Str, variety: Overview) {
   live decision = calls.deciding_on(@waiting)
   live line = variety.line.map(place => place.ticket.quantity)
 
+  // An order from another device can take their choice off the list.
+  task drop_impossible_choice {
+    run while @waiting + @quantity > max_quantity
+
+    @quantity = 1
+  }
+
   action join() {
     skip if running
 

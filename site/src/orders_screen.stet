@@ -133,7 +133,7 @@ view OrderButtons(order: OwnOrder) {
     }
     <button class="small" aria-label="Cancel {@what}" on.click={cancel()}>"Cancel"</button>
   </div>
-  if @is_reducing {
+  if @is_reducing and order.ticket.quantity > 1 {
     <dialog.Dialog aria-label="Take fewer" on.close={@is_reducing = false}>
       <form
         on.submit={
