@@ -7,6 +7,7 @@ import server/backend { fake_user }
 import server/saved_state
 import ../share/bed { Bed }
 import ../share/tulip { Profile }
+import ./catalog
 import ./order { Status }
 import ./orders
 import ./variety { Harvest, Variety }
@@ -50,4 +51,21 @@ const little_work = tasks.Limits { cpu: :total(1ms) }
 test "placing an order, which holds up every other change, doesn't read the canceled ones" {
   db = littered(:canceled)
   expect tasks.isolated(limits: little_work, () => place_another(db)) == 101
+}
+
+test "no question about a line reads the orders that left it without bulbs" {
+  (db, mal) = (littered(each(:canceled, :declined("No."))), fake_user("mal"))
+  expect tasks.isolated(limits: little_work, () => bulbs_awaited(db, "absalon", "mal")) == 0
+  expect not tasks.isolated(limits: little_work, () => has_later_served(db, "absalon", 0))
+  expect not tasks.isolated(limits: little_work, () => has_earlier_waiting(db, "absalon", 10_001))
+  expect tasks.isolated(limits: little_work, () => catalog.list(mal, db, july)).size == 1
+  shown = tasks.isolated(limits: little_work, () => catalog.overview(mal, db, july, "absalon"))
+  expect shown.line.size == 100
+}
+
+test "listing a collector's orders doesn't read the line for each one that has left it" {
+  db = littered(each(:canceled, :declined("No."), :confirmed(2027), :posted(2027)))
+  limits = tasks.Limits { cpu: :total(50ms) }
+  expect tasks.isolated(limits: limits, () => orders.mine(fake_user("mal"), db, july).size)
+    == 10_000
 }
