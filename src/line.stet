@@ -47,7 +47,7 @@ pub spec fn year_at_back(db: State, variety_id: Str, date: time.Date, quantity: 
 pub fn bulbs_awaited(db: State, variety_id: Str, collector_id: Str) -> Int {
   claim result == db.orders.sum(order => awaited_in(order, variety_id, collector_id))
 
-  theirs = db.orders.all_with_key(it => it.collector, collector_id).to_list()
+  theirs = db.orders.all_with_key(it => it.awaited, collector_id).to_list()
   proof other_orders_add_nothing(db.orders.contents(), theirs, variety_id, collector_id)
   theirs.sum(((_, order)) => {
     if order.variety_id == variety_id and order.status is :waiting {
@@ -110,6 +110,5 @@ pub fn has_later_served(db: State, variety_id: Str, number: Int) -> Bool {
       and order.status is :confirmed(_) | :posted(_)
   }
 
-  orders = db.orders.all_with_key(it => it.variety, variety_id).to_list()
-  orders.any(((other, order)) => other > number and order.is_served())
+  db.orders.all_with_key(it => it.served, variety_id).keys().any(other => other > number)
 }

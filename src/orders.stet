@@ -53,11 +53,13 @@ export query mine(user: User, db: State, now: Now) -> List<OwnOrder> {
 }
 
 fn describe(db: State, user: User, date: time.Date, number: Int, order: Order) -> OwnOrder {
+  proved require db.orders.row(number) == order
   claim if succeeds { has_right_standing(result, db, date) }
 
   Order { variety_id, placed_on, first_estimate, status, .. } = order
   variety = access.variety(db, user, variety_id)
-  standing = line.waiting(db, variety_id).find_where(row => row.0 == number).map(position => {
+  waiting = if status is :waiting { line.waiting(db, variety_id) } else { [] }
+  standing = waiting.find_where(row => row.0 == number).map(position => {
     wanted = line.quantities(db, variety_id)
     Standing {
       place: position + 1,

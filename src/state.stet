@@ -25,16 +25,24 @@ pub VarietyIndexes is store.Indexes<Text, Variety> {
   }
 }
 
-// `line` has just the waiting orders, by their variety.
+// `line` has just the waiting orders and `served` just the confirmed and posted ones, both by their
+// variety. `awaited` has the waiting orders by their collector.
 pub data OrderIndexes {
   line: store.Index<Text>,
+  served: store.Index<Text>,
+  awaited: store.Index<Text>,
   variety: store.Index<Text>,
   collector: store.Index<Text>,
 }
 
 pub OrderIndexes is store.Indexes<Int, Order> {
   fn add_keys(edit self, _number: Int, order: Order) {
-    if order.status is :waiting { @line.add(order.variety_id) }
+    if order.status is :waiting {
+      @line.add(order.variety_id)
+      @awaited.add(order.collector_id)
+    }
+
+    if order.is_served() { @served.add(order.variety_id) }
     @variety.add(order.variety_id)
     @collector.add(order.collector_id)
   }

@@ -137,6 +137,12 @@ pub fn Variety.can_post(self, dug_in: Int, year: Int) -> Bool {
 }
 
 pub fn Variety.put_back(edit self, quantity: Quantity) {
+  claim @bed.bulbs == old @bed.bulbs + quantity
+  claim (old @harvests).last() is some(was)
+    and @harvests.last() is some(now)
+    and (now.year, now.counted) == (was.year, was.counted)
+    and now.sent == was.sent - quantity
+
   @bed.bulbs += quantity
   @harvests[@harvests.size - 1].sent -= quantity
   @total_sent -= quantity
