@@ -11,7 +11,11 @@ import ./roles
 import ./state { Address, State }
 import ./variety { Variety }
 
-pub fn is_grower(user: User) -> Bool { roles.with_rank(user.role) is :grower }
+pub fn is_grower(user: User) -> Bool {
+  claim result == (user.role >= roles.Role.grower.rank())
+
+  roles.with_rank(user.role) is :grower
+}
 
 // ## Varieties
 
@@ -103,6 +107,9 @@ pub fn address(db: State, user: User, owner_id: Str) -> Address? {
         and order.status is :confirmed(_)
     }
   }
+
+  // The claim above would still hold if someone else's address were returned in its place.
+  claim before private_rows.read_as(reader_id) { reader_id == owner_id }
 
   if owner_id != user.id and not (is_grower(user) and has_parcel(db, owner_id)) { return none }
   stored = try db.addresses.get(owner_id)

@@ -9,6 +9,10 @@ pub table Role.rank(self) -> Int {
   :grower    => 5
 }
 
+// Whoever joins has rank 0. Every rule about growers goes by this table, and would still hold if it
+// made a grower of them.
+claim Role.collector.rank() == 0 and Role.grower.rank() > 0
+
 pub fn with_rank(rank: Int) -> Role {
   if rank >= Role.grower.rank() { :grower } else { :collector }
 }

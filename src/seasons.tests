@@ -174,6 +174,7 @@ fn Garden.decide(self, decision: Decision, ticket: Ticket) {
 fn Garden.check_against(self, model: Model) {
   shown = @ann.send(Server.catalog.overview(@id))
   expect shown.bed.bulbs == model.bulbs() and shown.bed.is_lifted == model.is_lifted
+  expect shown.bed.keep == model.keep and shown.bed.growth == 1.35
   is_replanted = not model.is_lifted and model.latest() is not none
   expect shown.bed.summer == model.year + (if is_replanted { 1 } else { 0 })
   expect shown.harvests.map(it => "{it.year} {it.planted else -1} {it.counted} {it.sent}")
