@@ -3,6 +3,17 @@
 ## Open questions
 The brief is silent on these. Each says what the app does until the owner decides.
 
+These allow some harm, so settle them before a release:
+- **Should correcting a count keep a loss that was entered after replanting?** It doesn't. If 20 are replanted, edited to 12, and the count is then corrected to 19, the app has 19 in the shed and offers the spare ones. The other choices are to keep the loss, or to refuse the correction.
+- **What becomes of a confirmed order that isn't posted by New Year?** It can only be posted. If it's held, or its collector never gives an address, it stays on the packing list, and they go on seeing "Being packed". The other choice is to let the grower decline it without its bulbs going back.
+- **Do parcels have to be posted in sequence too?** No, only confirmed. So if a later one has gone and the count then proves short, the earlier order can't be taken back. It's held until the bed recovers, or is declined and loses its place.
+- **Should there be a limit on how often someone orders and cancels?** There's none, and anyone with an email address can join. Every order is kept, so one account can keep adding to the server's memory and disk until a grower disables it.
+- **Should a grower's invitations end when she's disabled or demoted?** They still work, even one that makes a grower, until they expire or are withdrawn under People.
+- **What about the orders of a collector who is made a grower?** They stay in the line, and she can confirm them herself. The other choice is to refuse the role until they're closed.
+- **Can a variety be planted before October?** One that's listed as in the ground before 1 October is taken to be due that same summer, so its years are one too early until that date. The other choice is to ask for the summer.
+- **Did the first release ever run with its clock set back across New Year?** The app assumes not. If it did, a variety may have two harvests for a year, and undoing that year's count erases both.
+
+These are choices:
 - **May an order be sent in parts?** No. It's sent whole, and until it fits it holds up the orders behind it, even smaller ones. Its collector can take fewer, or the grower can decline it.
 - **How many is "a few bulbs"?** A collector can wait for up to 10 bulbs of one variety at a time.
 - **What if taking an order back would leave its collector waiting for more than 10?** That happens if they've ordered again since it was confirmed. It's refused until their later order is declined, reduced or canceled.
@@ -46,6 +57,7 @@ The brief is silent on these. Each says what the app does until the owner decide
 - A count is always for the current year, and can be entered in any month. It's refused if the clock has been set back to before the year of the latest count. Counting again in that year corrects it, and includes the bulbs that have gone since. A count can be undone until bulbs are handed over from it, which puts the bed back as it was before that year's first count. Undoing the count that a variety was listed with leaves it as if it had been listed in the ground.
 - Counted bulbs can be handed over until the grower marks them as planted, or the year ends. Correcting the count lifts them again.
 - A confirmed order can't be changed by its collector. Until it's posted or the bed is planted again, the grower can decline it, or take it back into the line if no later order has been served and that keeps its collector within the limit. Either returns its bulbs to the count.
+- A decision about an order is refused if its size or its status is no longer what the screen showed.
 - The grower has to give a reason to decline an order, which its collector sees.
 - If a corrected count or a higher number to keep leaves a variety short, its confirmed orders can't be posted until it has the number to keep again, even after New Year. An earlier year's order can still be posted if its own harvest left that number. The packing list marks the orders that are held, and the rest of their parcel can go.
 - A collector is mailed when the grower confirms, takes back or declines their order. A change in the likely year isn't mailed.

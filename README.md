@@ -17,7 +17,7 @@ That adds the grower's account and serves the app at http://127.0.0.1:8081. It n
 Each is also checked again before the change is saved.
 - An order is only confirmed from this year's real count, and only if that leaves the number to keep. Its bulbs come off the count, and go back on if it's taken back or declined.
 - An order is confirmed with the current year, keeps that year, and is confirmed before it's posted. It can't be marked as posted while its variety is below the number to keep, unless it's from an earlier year whose harvest left that number. Its bulbs can only go back in their own year.
-- A lifted bed has just the bulbs that were counted and haven't gone, and that's what is replanted. So correcting a count never brings any back. Once they're in the ground, the grower may edit their number freely.
+- A lifted bed has just the bulbs that were counted and haven't gone, and that's what is replanted. So correcting a count never brings back any that were handed over. Once they're in the ground, the grower may edit their number freely, and correcting that year's count replaces her edit.
 - A harvest's handovers add up to that year's orders. A variety has at most one harvest a year, and only this year's can change, unless the variety was never ordered and is removed.
 - No order is confirmed while an earlier one for that variety is waiting.
 - A new order comes after every earlier one, and is for a variety that's open. Nobody comes to be waiting for more than ten bulbs of a variety, whether by ordering or by having an order taken back.
@@ -32,15 +32,16 @@ These are about changes, and don't mend what the first release saved. That could
 - **A bed's summer** only moves once it has gone by, and then just to the next one.
 - **The server's replies** for the catalog, a variety and a collector's orders work out each year from today's bed and the whole line. So does each plot under Digging, for the date that it's given. That these lists leave out no variety or order of one's own is only tested. So is what the page itself passes to the forecast, for the chart, the order form and the grower's preview.
 - **Fair requests succeed.** From an up-to-date screen, a collector's order for an open variety is saved as asked if it's within the limit, and the front order is confirmed if its bulbs can be spared. A variety takes any count that includes the bulbs that have gone, unless it has one for a later year.
+- **Confirming, taking back, declining, reducing or canceling** changes no order but the one that was shown, and only if it still has the size and the status that were shown.
 - **Undoing a count** of a bed that was in the ground, with or without a correction, brings back that bed and its harvests. Undoing after replanting, and undoing the count that a variety was listed with, are only tested. So is that the requests to count and to undo pass on the right number and year.
 - **A saved address** is only read for its owner, or for a grower who has a parcel for them.
 
 The proofs assume that Stet's store works as documented, and say nothing of a call that panics.
 
 ### Only tested
-Everything else is only tested. That includes all that the page shows, which date it is in the Netherlands, accounts and invitations, the mail, that a grower can't order, that a collector can't tell who else is in the line, and that the other fair requests succeed.
+Everything else is only tested. That includes all that the page shows, which orders the packing list holds back, that only the grower's own edit moves the number to keep, which date it is in the Netherlands, accounts and invitations, the mail, that a grower can't order, that a collector can't tell who else is in the line, and that the other fair requests succeed.
 
-The scenes cover stale screens, races, lost replies and restarts. src/seasons.tests compares the server with a plain model over generated years. Two searches in src/access.tests look for a request that makes the server panic, and with `--thorough` they get every route that writes to save a change.
+The scenes cover stale screens, races, lost replies and restarts. src/seasons.tests compares the server with a plain model over generated years. src/line.tests checks that canceled and declined orders don't slow ordering or the catalog. Two searches in src/access.tests look for a request that makes the server panic, and with `--thorough` they get every route that writes to save a change.
 
 ## The page's parts
 
