@@ -1,6 +1,6 @@
 import server/scenarios { TestClient }
 import ./account { joined, signed_in }
-import ./garden { ask, dig, outlook, plant, serve, skip_to, tally, the_grower }
+import ./garden { ask, dig, outlook, plant, serve, set_bulbs, skip_to, tally, the_grower }
 import ./main { play }
 
 with scenarios
@@ -17,6 +17,52 @@ test "the real count replaces the estimate, for better or worse" {
     dig(grower, id, 8)
     expect outlook(ann) == ["3 at 1 in 2030"]
     expect tally(grower, id).harvest == Harvest { year: 2027, planted: 10, counted: 8 }
+  })
+}
+
+test "a count can't be corrected while the replanted bed's number has been edited" {
+  play(() => {
+    skip_to("2027-07-15T12:00:00Z")
+    (grower, ann) = (the_grower(), joined("ann"))
+    id = plant(grower)
+    _ = ask(ann, id, 5)
+    dig(grower, id, 20)
+    grower.send(Server.digging.replant(Seen.of(tally(grower, id))))
+
+    for (bulbs, year) in [(12, 2029), (25, 2028)] {
+      set_bulbs(grower, id, bulbs)
+      expect dig(grower, id, 19) fails e
+        and e.message
+          == "The number of bulbs has been edited since planting. Edit that number instead, or put it back to 20 first."
+      expect tally(grower, id).bed == Bed { bulbs, keep: 12, growth: 1.35, summer: 2028 }
+      expect tally(grower, id).harvest?.counted == 20
+      expect outlook(ann) == ["5 at 1 in {year}"]
+    }
+
+    set_bulbs(grower, id, 20)
+    dig(grower, id, 19)
+    expect tally(grower, id).bed
+      == Bed { bulbs: 19, keep: 12, growth: 1.35, summer: 2027, is_lifted: true }
+    expect outlook(ann) == ["5 at 1 in 2027"]
+  })
+}
+
+test "an edited number doesn't stop a count from being undone, or next year's count" {
+  play(() => {
+    grower = the_grower()
+    (undone, kept) = (plant(grower), plant(grower, "Insulinde"))
+    before = tally(grower, undone)
+    for id in [copy undone, copy kept] {
+      dig(grower, id, 20)
+      grower.send(Server.digging.replant(Seen.of(tally(grower, id))))
+      set_bulbs(grower, id, 12)
+    }
+
+    undo(grower, undone)
+    expect tally(grower, undone) == before
+    skip_to("2028-07-01T12:00:00Z")
+    dig(the_grower(), kept, 16)
+    expect tally(the_grower(), kept).harvest == Harvest { year: 2028, planted: 12, counted: 16 }
   })
 }
 

@@ -52,6 +52,11 @@ pub fn dig(grower: TestClient, variety_id: Str, counted: Bulbs) {
   grower.send(Server.digging.count(Seen.of(tally(grower, variety_id)), counted))
 }
 
+pub fn set_bulbs(grower: TestClient, variety_id: Str, bulbs: Bulbs) {
+  saved = grower.send(Server.varieties.details(variety_id))
+  _ = grower.send(Server.varieties.update(variety_id, Edit.of(saved, Details { ..saved, bulbs })))
+}
+
 pub fn serve(grower: TestClient, tickets: List<Ticket>) {
   for ticket in tickets { grower.send(Server.handovers.confirm(Seen.of(ticket))) }
 }
