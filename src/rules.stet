@@ -73,6 +73,23 @@ fn matches_its_count(variety: Variety) -> Bool {
     and variety.bed.summer == (if variety.bed.is_lifted { harvest.year } else { harvest.year + 1 })
 }
 
+// A loss or a gain that she has entered since replanting outlasts any change to this year's count,
+// short of undoing it.
+pub fn corrections_keep_edits(before: State, after: State, year: Int) -> Bool {
+  after.varieties.all_changes(before.varieties, (_, old_variety, new_variety) => {
+    (some(was), some(now)) = (old_variety, new_variety) else return true
+    (some(old_gain), some(new_gain)) = (gain_since_count(was, year), gain_since_count(now, year))
+      else return true
+    is_recounted = now.bed.is_lifted or now.harvests != was.harvests
+    was.bed.is_lifted or not is_recounted or new_gain == old_gain
+  })
+}
+
+fn gain_since_count(variety: Variety, year: Int) -> Int? {
+  harvest = try variety.current_harvest(year)
+  variety.bed.bulbs - (harvest.counted - harvest.sent)
+}
+
 // Only this year's harvest is ever added, changed or removed.
 pub fn past_harvests_are_fixed(before: State, after: State, year: Int) -> Bool {
   after.varieties.all_changes(before.varieties, (_, old_variety, new_variety) => {

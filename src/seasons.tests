@@ -80,6 +80,7 @@ fn Model.apply(edit self, step: Step) -> Bool {
     :decide(decision, pick) => return @decide(decision, pick % @wishes.size)
     :count(counted) => {
       if counted < @sent_in(year) { return false }
+      if @latest() is some(first) and @bulbs() != first.counted - @sent_in(year) { return false }
       planted = @latest()?.planted else @planted
       @counts.retain(it => it.year < year)
       @counts.push(Count { year, counted, planted })

@@ -130,6 +130,10 @@ pub State is saved_state.Stored {
     kept_beds = tx.keeps_rule("a bed has what was counted and hasn't gone", beds_match)
     proved require kept_beds
 
+    keeps_edits = rules.corrections_keep_edits(before, after, year)
+    kept_edits = tx.keeps_rule("a correction never wipes out a loss or a gain", keeps_edits)
+    proved require kept_edits
+
     past_is_fixed = rules.past_harvests_are_fixed(before, after, year)
     kept_past = tx.keeps_rule("only this year's harvest changes", past_is_fixed)
     proved require kept_past

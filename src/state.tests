@@ -156,6 +156,21 @@ test "a corrected count can't bring back the bulbs that have gone" {
   expect broken == (if bulbs == 11 { "" } else { miscounted })
 }
 
+test "a correction never wipes out a loss or a gain that was entered after replanting" {
+  (bulbs, counted) = (each(7, 10, 13), each(15, 12, 16))
+  var before = with_two_served()
+  edit_variety(edit before, it => {
+    it.bed = Bed { ..it.bed, bulbs, summer: 2028, is_lifted: false }
+  })
+
+  broken = broken_by("grower", before: before, db => edit_variety(edit db, variety => {
+    variety.harvests[0].counted = counted
+    variety.bed = Bed { ..variety.bed, bulbs: counted - 5, summer: 2027, is_lifted: true }
+  }))
+
+  expect broken == (if bulbs == 10 { "" } else { "a correction never wipes out a loss or a gain" })
+}
+
 test "what's replanted is what was left, and is due next summer" {
   (bulbs, summer) = (each(10, 15), each(2027, 2028, 2029))
   broken = broken_by_editing(it => { it.bed = Bed { ..it.bed, bulbs, summer, is_lifted: false } })
