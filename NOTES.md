@@ -4,7 +4,6 @@
 The brief is silent on these. Each says what the app does until the owner decides.
 
 These allow some harm, so settle them before a release:
-- **Should correcting a count keep a loss that was entered after replanting?** It doesn't. If 20 are replanted, edited to 12, and the count is then corrected to 19, the app has 19 in the shed and offers the spare ones. The other choices are to keep the loss, or to refuse the correction.
 - **What becomes of a confirmed order that isn't posted by New Year?** It can only be posted. If it's held, or its collector never gives an address, it stays on the packing list, and they go on seeing "Being packed". The other choice is to let the grower decline it without its bulbs going back.
 - **Do parcels have to be posted in sequence too?** No, only confirmed. So if a later one has gone and the count then proves short, the earlier order can't be taken back. It's held until the bed recovers, or is declined and loses its place.
 - **Should there be a limit on how often someone orders and cancels?** There's none, and anyone with an email address can join. Every order is kept, so one account can keep adding to the server's memory and disk until a grower disables it.
@@ -25,7 +24,7 @@ These are choices:
 ### The bulbs
 1. No handover takes a variety below the number to keep.
 2. Bulbs are only handed over from this year's real count, and never from an estimate.
-3. Every bulb that's handed over is taken off the variety's count, once. Neither correcting the count nor replanting brings it back.
+3. Every bulb that's handed over is taken off the variety's count, once. Neither correcting the count nor replanting brings it back, and correcting a count never wipes out a loss that the grower entered.
 4. A variety has at most one harvest a year, whose handovers are just that year's orders. Only this year's harvest can change.
 5. An estimate rounds the bulbs down every year, and takes out the orders that it fills before the rest multiply.
 
@@ -55,7 +54,7 @@ These are choices:
 - A disabled collector's orders stay in the line until the grower declines them.
 - A variety that's closed to new orders keeps its line. One that has ever been ordered can't be removed.
 - A count is always for the current year, and can be entered in any month. It's refused if the clock has been set back to before the year of the latest count. Counting again in that year corrects it, and includes the bulbs that have gone since. A count can be undone until bulbs are handed over from it, which puts the bed back as it was before that year's first count. Undoing the count that a variety was listed with leaves it as if it had been listed in the ground.
-- Counted bulbs can be handed over until the grower marks them as planted, or the year ends. Correcting the count lifts them again.
+- Counted bulbs can be handed over until the grower marks them as planted, or the year ends. Correcting the count lifts them again. That's refused while a replanted bed's number differs, up or down, from this year's count less its handovers. She's told to edit the number instead, or to put it back first.
 - A confirmed order can't be changed by its collector. Until it's posted or the bed is planted again, the grower can decline it, or take it back into the line if no later order has been served and that keeps its collector within the limit. Either returns its bulbs to the count.
 - A decision about an order is refused if its size or its status is no longer what the screen showed.
 - The grower has to give a reason to decline an order, which its collector sees.

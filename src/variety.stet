@@ -39,11 +39,16 @@ pub fn Variety.is_lifted_in(self, year: Int) -> Bool {
 }
 
 // A second count in a year corrects the first. It's of all the bulbs that came up, including any
-// that have been handed over since.
+// that have been handed over since. It sets the bed's number, so it mustn't replace one that she
+// has edited since replanting.
 pub fn Variety.count(edit self, counted: Bulbs, year: Int) {
   // The rules would hold if a count were refused, or another number were saved in its place.
   spec sent = old @current_harvest(year)?.sent else 0
-  claim succeeds == (counted >= sent and (old @harvests.last()?.year else year) <= year)
+  spec is_edited = old (not @bed.is_lifted
+    and @current_harvest(year) is some(first)
+    and @bed.bulbs + first.sent != first.counted)
+  claim succeeds
+    == (counted >= sent and not is_edited and (old @harvests.last()?.year else year) <= year)
   claim if succeeds {
     @is_lifted_in(year)
       and @current_harvest(year)?.counted == counted
@@ -55,7 +60,14 @@ pub fn Variety.count(edit self, counted: Bulbs, year: Int) {
     fail calls.invalid("{@profile.name} has already been counted in {latest.year}.")
   }
 
-  if @current_harvest(year) is none {
+  if @current_harvest(year) is some(earlier) {
+    left = earlier.counted - earlier.sent
+    if not @bed.is_lifted and @bed.bulbs != left {
+      fail calls.invalid(
+        "The number of bulbs has been edited since planting. Edit that number instead, or put it back to {left} first."
+      )
+    }
+  } else {
     planted = if @bed.summer <= year { some(@bed.bulbs) } else { none }
     @harvests.push(Harvest { year, planted, counted })
     @before_count = Planting { bulbs: @bed.bulbs, summer: @bed.summer }
