@@ -8,10 +8,24 @@ import ./roles { Role }
 
 // Returns someone whom the grower has invited, and their account's id.
 pub fn invited(name: Str, role: Role = :collector) -> (TestClient, Text) {
-  (grower, since) = (signed_in("grower"), checkpoint())
-  grower.send(Server.people.invite(name, "{name}@example.com", role))
-  anonymous().send(Server.reset.set_password(mailed_code(name, since), "a-password"))
+  grower = signed_in("grower")
+  accept(send_invitation(grower, name, role))
   (signed_in(name), id_of(grower, name))
+}
+
+// Returns the code in its link.
+fn send_invitation(grower: TestClient, name: Str, role: Role) -> Text {
+  since = checkpoint()
+  grower.send(Server.people.invite(name, "{name}@example.com", role))
+  mailed_code(name, since)
+}
+
+fn accept(code: Str) {
+  anonymous().send(Server.reset.set_password(code, "a-password"))
+}
+
+fn names(grower: TestClient) -> List<Text> {
+  grower.send(Server.people.list()).map(person => person.name).sorted()
 }
 
 pub fn id_of(grower: TestClient, name: Str) -> Text {
@@ -88,5 +102,37 @@ test "a grower can disable another, even the first, but not herself" with scenar
     ann.send(Server.people.set_disabled(id_of(ann, "grower"), true))
     expect first.send(Server.people.list()) fails e and e.kind is :signed_out
     expect ann.send(Server.people.set_disabled(ann_id, true)) fails e and e.kind is :forbidden
+  })
+}
+
+test "disabling or demoting a grower ends the invitations to be one, whoever sent them"
+    with scenarios {
+  play(() => {
+    (first, (second, second_id)) = (signed_in("grower"), invited("ann", :grower))
+    hers = send_invitation(second, "bo", :grower)
+    collectors = send_invitation(second, "cy", :collector)
+    own = send_invitation(first, "di", :grower)
+    if each(true, false) {
+      first.send(Server.people.set_disabled(second_id, true))
+      first.send(Server.people.set_disabled(second_id, false))
+    } else {
+      first.send(Server.people.set_role(second_id, :collector))
+      first.send(Server.people.set_role(second_id, :grower))
+    }
+
+    expect names(first) == ["Grower", "ann", "cy"]
+    for code in [hers, own] { expect accept(code) fails e and e.kind is :invalid }
+    accept(collectors)
+    expect not signed_in("cy").send(Server.account.is_grower())
+  })
+}
+
+test "disabling a collector withdraws nothing" with scenarios {
+  play(() => {
+    (grower, (_, ann_id)) = (signed_in("grower"), invited("ann"))
+    code = send_invitation(grower, "bo", :grower)
+    grower.send(Server.people.set_disabled(ann_id, true))
+    accept(code)
+    expect signed_in("bo").send(Server.account.is_grower())
   })
 }
