@@ -1,5 +1,7 @@
+import calls
+import tasks
 import test_tabs { open_tab }
-import server/scenarios { TestClient, anonymous, checkpoint }
+import server/scenarios { TestClient, anonymous, checkpoint, move_clock }
 import ./account { joined, mailed_code, signed_in }
 import ./main { play }
 import ./people
@@ -134,5 +136,78 @@ test "disabling a collector withdraws nothing" with scenarios {
     grower.send(Server.people.set_disabled(ann_id, true))
     accept(code)
     expect signed_in("bo").send(Server.account.is_grower())
+  })
+}
+
+type AccountChange = disable | enable | demote | promote
+
+fn changing(change: AccountChange, id: Str) -> calls.ExportCall<()> {
+  match change {
+    :disable => Server.people.set_disabled(id, true)
+    :enable => Server.people.set_disabled(id, false)
+    :demote => Server.people.set_role(id, :collector)
+    :promote => Server.people.set_role(id, :grower)
+  }
+}
+
+// Returns the names of those who could become growers, each by a different way.
+fn invite_in_every_way(grower: TestClient) -> List<Text> {
+  _ = send_invitation(grower, "expired", :grower)
+  move_clock(24h * 8)  // They could still ask for a new link.
+  _ = send_invitation(grower, "direct", :grower)
+  for name in ["collector", "promoted", "disabled"] {
+    _ = send_invitation(grower, name, :collector)
+  }
+
+  grower.send(changing(:disable, id_of(grower, "disabled")))
+  for name in ["promoted", "disabled"] { grower.send(changing(:promote, id_of(grower, name))) }
+  ["expired", "direct", "promoted", "disabled"]
+}
+
+test "any change that takes a grower's power leaves no other way in, and removes nobody else"
+    with scenarios {
+  set_time_limit(2m)
+  (role, has_accepted, is_disabled) = (each(Role.all), each(true, false), each(false, true))
+  change = each(AccountChange.all)
+  play(() => {
+    grower = signed_in("grower")
+    code = send_invitation(grower, "ann", role)
+    if has_accepted { accept(code) }
+    ann_id = id_of(grower, "ann")
+    if is_disabled { grower.send(changing(:disable, ann_id)) }
+    _ = invited("accepted", :grower)
+    would_be_growers = invite_in_every_way(grower)
+
+    before = grower.send(Server.people.list())
+    grower.send(changing(change, ann_id))
+    gone: List<Text> = if role is :grower and change is :disable | :demote {
+      would_be_growers
+    } else {
+      []
+    }
+
+    after = grower.send(Server.people.list())
+    expect after.any(it => it.id == ann_id)
+    expect after.filter(it => it.id != ann_id)
+      == before.filter(it => it.id != ann_id and not gone.has(it.name))
+  })
+}
+
+test "an invitation that's sent or accepted as its grower is removed isn't left open"
+    with scenarios {
+  play(() => {
+    (first, (second, second_id)) = (signed_in("grower"), invited("ann", :grower))
+    racers = [
+      anonymous()
+        .new_call(Server.reset.set_password(send_invitation(second, "bo", :grower), "a-password")),
+      second.new_call(Server.people.invite("cy", "cy@example.com", :grower)),
+      first.new_call(changing(each(:disable, :demote), second_id)),
+    ]
+
+    replies = simulate(only: [], () => tasks.map_index(3, i => racers[i].send().status()))
+    expect replies[2] == 200
+    expect names(first)
+      == (if replies[0] == 200 { ["Grower", "ann", "bo"] } else { ["Grower", "ann"] })
+    expect not first.send(Server.people.list()).any(it => it.is_invited)
   })
 }
