@@ -7,7 +7,6 @@ These allow some harm, so settle them before a release:
 - **What becomes of a confirmed order that isn't posted by New Year?** It can only be posted. If it's held, or its collector never gives an address, it stays on the packing list, and they go on seeing "Being packed". The other choice is to let the grower decline it without its bulbs going back.
 - **Do parcels have to be posted in sequence too?** No, only confirmed. So if a later one has gone and the count then proves short, the earlier order can't be taken back. It's held until the bed recovers, or is declined and loses its place.
 - **Should there be a limit on how often someone orders and cancels?** There's none, and anyone with an email address can join. Every order is kept, so one account can keep adding to the server's memory and disk until a grower disables it.
-- **Should a grower's invitations end when she's disabled or demoted?** They still work, even one that makes a grower, until they expire or are withdrawn under People.
 - **What about the orders of a collector who is made a grower?** They stay in the line, and she can confirm them herself. The other choice is to refuse the role until they're closed.
 - **Can a variety be planted before October?** One that's listed as in the ground before 1 October is taken to be due that same summer, so its years are one too early until that date. The other choice is to ask for the summer.
 - **Did the first release ever run with its clock set back across New Year?** The app assumes not. If it did, a variety may have two harvests for a year, and undoing that year's count erases both.
@@ -42,6 +41,7 @@ These are choices:
 14. A **collector** sees every variety, its forecast, and the size and date of each order in its line. They never see who else has ordered, or anyone else's address.
 15. Only a collector themselves can place, reduce or cancel their order, or change their address.
 16. Only a **grower** lists varieties, enters counts, confirms or declines orders, posts parcels and manages people. She sees who placed each order, and sees an address only while she has a parcel to send there.
+17. Once a grower is disabled or demoted, none of her invitations to be a grower still works.
 
 ## Other rules
 - The year is the one in the Netherlands.
@@ -51,6 +51,7 @@ These are choices:
 - Two varieties can't have the same name, whatever its capitals.
 - A collector who takes fewer keeps their place. One who cancels and orders again starts from the back.
 - A grower can't order.
+- Disabling or demoting a grower withdraws every other unaccepted invitation to be a grower, whoever sent it, and People says so. That goes for a grower who is herself only invited, and for invitations that have expired. Invitations to be a collector stay. Withdrawing an invitation, or sending it again with another role, affects no other.
 - A disabled collector's orders stay in the line until the grower declines them.
 - A variety that's closed to new orders keeps its line. One that has ever been ordered can't be removed.
 - A count is always for the current year, and can be entered in any month. It's refused if the clock has been set back to before the year of the latest count. Counting again in that year corrects it, and includes the bulbs that have gone since. A count can be undone until bulbs are handed over from it, which puts the bed back as it was before that year's first count. Undoing the count that a variety was listed with leaves it as if it had been listed in the ground.

@@ -4,7 +4,7 @@ A hobby grower's waiting list for rare tulips. She lists each variety with the b
 
     ADMIN_EMAIL=you@example.com ADMIN_PASSWORD=… stet run --watch
 
-That adds the grower's account and serves the app at http://127.0.0.1:8081. It needs Node 22.15 or later. Collectors join with a code that's mailed to them, and `stet run` prints the mail. A grower can make other growers, and any of them can demote or disable the rest.
+That adds the grower's account and serves the app at http://127.0.0.1:8081. It needs Node 22.15 or later. Collectors join with a code that's mailed to them, and `stet run` prints the mail. A grower can make other growers, and any of them can demote or disable the rest, which withdraws the other open invitations to be a grower.
 
 [NOTES.md](NOTES.md) has the rules and the open questions. To read the code, start with share/forecast.stet, which works out the years, src/rules.stet, which every saved change has to pass, and src/access.stet, which says who may see what. The screens are in site/src/.
 

@@ -72,21 +72,41 @@ export mutation withdraw(staff: Staff, edit db: State, edit tx: Tx, id: Text) {
   db.names.remove(id)
 }
 
-export mutation set_role(staff: Staff, edit _db: State, edit tx: Tx, id: Text, role: Role) {
+// This and `set_disabled` return how many invitations they withdrew.
+export mutation set_role(staff: Staff, edit db: State, edit tx: Tx, id: Text, role: Role) -> Int {
+  is_demoted = role is not :grower and is_grower(tx, id)
   members.set_role(edit tx, id, role.rank(), members.as_staff(staff), database)
+  if is_demoted { withdraw_other_growers(staff, edit db, edit tx, id) } else { 0 }
 }
 
 // For someone who has left. They're signed out and can't sign in, and their rows stay.
 export mutation set_disabled(
   staff: Staff,
-  edit _db: State,
+  edit db: State,
   edit tx: Tx,
   id: Text,
   is_disabled: Bool,
-) {
-  if is_disabled {
-    members.disable(edit tx, id, members.as_staff(staff), database)
-  } else {
+) -> Int {
+  if not is_disabled {
     members.enable(edit tx, id, members.as_staff(staff), database)
+    return 0
   }
+
+  members.disable(edit tx, id, members.as_staff(staff), database)
+  if is_grower(tx, id) { withdraw_other_growers(staff, edit db, edit tx, id) } else { 0 }
+}
+
+fn is_grower(tx: Tx, id: Str) -> Bool {
+  tx.members.get(id) is some(member) and roles.with_rank(member.role) is :grower
+}
+
+// Any open invitation to be a grower could be her way back in, and nothing records who sent one.
+// That includes one that has expired, since its holder can ask for a new link.
+fn withdraw_other_growers(staff: Staff, edit db: State, edit tx: Tx, leaver_id: Str) -> Int {
+  invitees = tx.members.list().items.filter(member => {
+    member.invited and member.id != leaver_id and is_grower(tx, member.id)
+  })
+
+  for invitee in invitees { withdraw(staff, edit db, edit tx, invitee.id) }
+  invitees.size
 }

@@ -1,6 +1,6 @@
 import calls
 import tasks
-import test_tabs { open_tab }
+import test_tabs { css, open_tab }
 import server/scenarios { TestClient, anonymous, checkpoint, move_clock }
 import ./account { joined, mailed_code, signed_in }
 import ./main { play }
@@ -101,7 +101,7 @@ test "a collector can't give a role, or change anyone's account" with scenarios 
 test "a grower can disable another, even the first, but not herself" with scenarios {
   play(() => {
     ((ann, ann_id), first) = (invited("ann", :grower), signed_in("grower"))
-    ann.send(Server.people.set_disabled(id_of(ann, "grower"), true))
+    _ = ann.send(Server.people.set_disabled(id_of(ann, "grower"), true))
     expect first.send(Server.people.list()) fails e and e.kind is :signed_out
     expect ann.send(Server.people.set_disabled(ann_id, true)) fails e and e.kind is :forbidden
   })
@@ -115,11 +115,11 @@ test "disabling or demoting a grower ends the invitations to be one, whoever sen
     collectors = send_invitation(second, "cy", :collector)
     own = send_invitation(first, "di", :grower)
     if each(true, false) {
-      first.send(Server.people.set_disabled(second_id, true))
-      first.send(Server.people.set_disabled(second_id, false))
+      _ = first.send(Server.people.set_disabled(second_id, true))
+      _ = first.send(Server.people.set_disabled(second_id, false))
     } else {
-      first.send(Server.people.set_role(second_id, :collector))
-      first.send(Server.people.set_role(second_id, :grower))
+      _ = first.send(Server.people.set_role(second_id, :collector))
+      _ = first.send(Server.people.set_role(second_id, :grower))
     }
 
     expect names(first) == ["Grower", "ann", "cy"]
@@ -129,11 +129,33 @@ test "disabling or demoting a grower ends the invitations to be one, whoever sen
   })
 }
 
+test "People says that the invitations will be withdrawn, and then how many were"
+    with scenarios, test_tabs {
+  play(() => {
+    (grower, _) = (signed_in("grower"), invited("ann", :grower))
+    for name in ["bo", "cy"] { _ = send_invitation(grower, name, :grower) }
+    warning = "withdraws every other unaccepted invitation to be a grower"
+    office = grower.open_tab("/people")
+    expect office.has_text(css("main"), warning)
+    office.click("Manage ann@example.com")
+    if each(true, false) {
+      office.click("Disable")
+    } else {
+      office.click("Make collector")
+      expect office.has_text(css("dialog"), warning)
+      office.click("Change role")
+    }
+
+    expect office.is_visible("Withdrew 2 invitations to be a grower.")
+    expect not office.is_visible("bo@example.com") and not office.is_visible("cy@example.com")
+  })
+}
+
 test "disabling a collector withdraws nothing" with scenarios {
   play(() => {
     (grower, (_, ann_id)) = (signed_in("grower"), invited("ann"))
     code = send_invitation(grower, "bo", :grower)
-    grower.send(Server.people.set_disabled(ann_id, true))
+    _ = grower.send(Server.people.set_disabled(ann_id, true))
     accept(code)
     expect signed_in("bo").send(Server.account.is_grower())
   })
@@ -141,7 +163,7 @@ test "disabling a collector withdraws nothing" with scenarios {
 
 type AccountChange = disable | enable | demote | promote
 
-fn changing(change: AccountChange, id: Str) -> calls.ExportCall<()> {
+fn changing(change: AccountChange, id: Str) -> calls.ExportCall<Int> {
   match change {
     :disable => Server.people.set_disabled(id, true)
     :enable => Server.people.set_disabled(id, false)
@@ -159,8 +181,8 @@ fn invite_in_every_way(grower: TestClient) -> List<Text> {
     _ = send_invitation(grower, name, :collector)
   }
 
-  grower.send(changing(:disable, id_of(grower, "disabled")))
-  for name in ["promoted", "disabled"] { grower.send(changing(:promote, id_of(grower, name))) }
+  _ = grower.send(changing(:disable, id_of(grower, "disabled")))
+  for name in ["promoted", "disabled"] { _ = grower.send(changing(:promote, id_of(grower, name))) }
   ["expired", "direct", "promoted", "disabled"]
 }
 
@@ -174,12 +196,12 @@ test "any change that takes a grower's power leaves no other way in, and removes
     code = send_invitation(grower, "ann", role)
     if has_accepted { accept(code) }
     ann_id = id_of(grower, "ann")
-    if is_disabled { grower.send(changing(:disable, ann_id)) }
+    if is_disabled { _ = grower.send(changing(:disable, ann_id)) }
     _ = invited("accepted", :grower)
     would_be_growers = invite_in_every_way(grower)
 
     before = grower.send(Server.people.list())
-    grower.send(changing(change, ann_id))
+    withdrawn = grower.send(changing(change, ann_id))
     gone: List<Text> = if role is :grower and change is :disable | :demote {
       would_be_growers
     } else {
@@ -187,7 +209,7 @@ test "any change that takes a grower's power leaves no other way in, and removes
     }
 
     after = grower.send(Server.people.list())
-    expect after.any(it => it.id == ann_id)
+    expect withdrawn == gone.size and after.any(it => it.id == ann_id)
     expect after.filter(it => it.id != ann_id)
       == before.filter(it => it.id != ann_id and not gone.has(it.name))
   })

@@ -8,6 +8,8 @@ import ../../src/people { Person }
 import ../../src/roles { Role }
 import ./layout { Field, Shell }
 
+const withdrawal_warning = "Disabling or demoting a grower withdraws every other unaccepted invitation to be a grower, whoever sent it."
+
 view PeopleScreen() at "/people" in Shell {
   live everyone = await Server.people.list()
   live columns = [
@@ -32,6 +34,7 @@ view PeopleScreen() at "/people" in Shell {
       }
     }
   </DataTable>
+  <p class="muted">{withdrawal_warning}</p>
   <section><h2>"Invite someone"</h2><InviteForm/></section>
 }
 
@@ -49,20 +52,26 @@ view PersonMenu(person: Person) {
   action switch_role(role: Role) {
     skip if running
 
-    detail = "A grower runs all the beds, and can demote or disable any other grower."
+    var detail: Text = "A grower runs all the beds, and can demote or disable any other grower."
+    if role is :collector { detail += " {withdrawal_warning}" }
     if await dialog.confirm(
       "Make {person.name} a {role.name}?",
       detail: detail,
       accept: "Change role",
     ) {
-      await Server.people.set_role(person.id, role)
+      report_withdrawn(await Server.people.set_role(person.id, role))
     }
+  }
+
+  fn report_withdrawn(count: Int) {
+    if count == 0 { return }
+    toasts.show("Withdrew {count.with_noun("invitation", "invitations")} to be a grower.")
   }
 
   <menus.Menu class="ghost icon small" aria-label="Manage {person.email}">
     view label() { <Icon name={icons.ellipsis}/> }
     <menus.MenuItem on.click={switch_role(@other_role)}>"Make {@other_role.name}"</menus.MenuItem>
-    <menus.MenuItem on.click={await Server.people.set_disabled(person.id, not person.is_disabled)}>
+    <menus.MenuItem on.click={report_withdrawn(await Server.people.set_disabled(person.id, not person.is_disabled))}>
       if person.is_disabled { "Enable" } else { "Disable" }
     </menus.MenuItem>
     if person.is_invited {
