@@ -7,7 +7,7 @@ import ./main { play }
 
 with scenarios
 
-fn first_lines(since: Checkpoint, name: Str) -> List<Text> {
+pub fn first_lines(since: Checkpoint, name: Str) -> List<Text> {
   since.outgoing_calls("MAIL {name}@example.com").map(sent => Text(sent.body.lines()[0]))
 }
 

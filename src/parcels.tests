@@ -1,9 +1,13 @@
 import test_tabs { css }
-import server/scenarios
+import server/scenarios { checkpoint, wait }
 import ./account { joined }
-import ./garden { ask, dig, give_address, outlook, plant, serve, skip_to, the_grower }
+import ./garden {
+  ask, dig, give_address, outlook, packed, plant, serve, skip_to, tally, the_grower,
+}
 import ./handovers
 import ./main { play }
+import ./order_mail { first_lines }
+import ./variety { Harvest }
 
 with scenarios
 
@@ -101,6 +105,49 @@ test "the packing list says what to hold back, and the rest of the parcel can go
     dig(grower, absalon, 16)
     tab.reload()
     expect tab.count(css(".held")) == 0 and tab.is_visible("Mark as posted to ann")
+  })
+}
+
+test "a held order goes back to its place, even though a later one has been posted" with test_tabs {
+  play(() => {
+    skip_to("2027-07-15T12:00:00Z")
+    (grower, ann, bo) = (the_grower(), joined("ann"), joined("bo"))
+    id = plant(grower)
+    (anns, bos) = (ask(ann, id, 5), ask(bo, id, 3))
+    dig(grower, id, 20)
+    serve(grower, [anns, bos])
+    grower.send(posting([bos]))
+    tab = grower.open_tab("/parcels")
+    expect not tab.is_visible("Take back ann's 5 Absalon")
+    expect grower.send(Server.handovers.take_back(packed(anns))) fails e
+      and e.message.contains("A later order has been served")
+
+    dig(grower, id, 17)
+    expect tally(grower, id).bed.bulbs == 9
+    wait(10s)
+    since = checkpoint()
+    tab.reload()
+    tab.click("Take back ann's 5 Absalon")
+    expect tab.is_visible("There's nothing to post.")
+    expect tally(grower, id).bed.bulbs == 14
+    expect tally(grower, id).harvest == Harvest { year: 2027, planted: 10, counted: 17, sent: 3 }
+    expect outlook(ann) == ["5 at 1 in 2028"] and outlook(bo) == ["3 posted"]
+    wait(10s)
+    expect first_lines(since, "ann")
+      == ["Your order for 5 bulbs of Absalon can't be sent yet. It has kept its place."]
+  })
+}
+
+test "a held order can't go back past one that's confirmed and hasn't been posted" {
+  play(() => {
+    grower = the_grower()
+    id = plant(grower)
+    (anns, bos) = (ask(joined("ann"), id, 5), ask(joined("bo"), id, 3))
+    dig(grower, id, 20)
+    serve(grower, [anns, bos])
+    dig(grower, id, 17)
+    expect grower.send(Server.handovers.take_back(packed(anns))) fails e
+      and e.message.contains("A later order has been served")
   })
 }
 
