@@ -45,7 +45,11 @@ spec fn can_be_served(db: State, ticket: Ticket, year: Int) -> Bool {
 
 // Puts a confirmed order back at the front of the line, as when the count turns out to be wrong.
 export mutation take_back(grower: Staff, edit db: State, edit tx: Tx, seen: Seen<Ticket>) {
-  claim if succeeds { decides_as_seen(seen.value, old db, db) }
+  // The rules would hold if she could only decline it, which costs its collector their place.
+  claim succeeds == can_be_taken_back(old db, seen.value, today(old tx.now).year)
+  claim if succeeds {
+    decides_as_seen(seen.value, old db, db) and db.orders.row(seen.value.number)?.status == :waiting
+  }
 
   number = seen.value.number
   order = as_seen(db, grower, seen)
@@ -62,6 +66,23 @@ export mutation take_back(grower: Staff, edit db: State, edit tx: Tx, seen: Seen
 
   db.orders.put(number, Order { ..order, status: :waiting })
   tell_collector(edit tx, number, order)
+}
+
+spec fn can_be_taken_back(db: State, ticket: Ticket, year: Int) -> Bool {
+  order = db.orders.row(ticket.number) else return false
+  variety = db.varieties.row(order.variety_id) else return false
+  is_held = variety.bed.bulbs < variety.bed.keep
+  order.status == :confirmed(year)
+    and is_up_to_date(ticket, db)
+    and variety.is_lifted_in(year)
+    and line.bulbs_awaited(db, order.variety_id, order.collector_id) + order.quantity <= 10
+    and every later: Int {
+      if later > ticket.number
+          and db.orders.row(later) is some(other)
+          and other.variety_id == order.variety_id {
+        other.status is not :confirmed(_) and (is_held or other.status is not :posted(_))
+      }
+    }
 }
 
 // This is the only way past an order, and its collector is told why.

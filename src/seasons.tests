@@ -64,6 +64,14 @@ fn Model.can_post(self, year: Int) -> Bool {
   @bulbs() >= @keep or (year < @year and count.counted - @sent_in(year) >= @keep)
 }
 
+fn Model.offers_to_take_back(self, at: Int) -> Bool {
+  later = @wishes[at + 1..]
+  @wishes[at].status == :confirmed(@year)
+    and @is_lifted
+    and later.all(it => it.status is not :confirmed(_))
+    and (not @can_post(@year) or later.all(it => it.status is not :posted(_)))
+}
+
 fn Model.put_in_ground(edit self, bulbs: Int) {
   @planted = bulbs
   @is_lifted = false
@@ -115,13 +123,12 @@ fn Model.decide(edit self, decision: Decision, at: Int) -> Bool {
   is_waiting = status is :waiting
   can_return = status == :confirmed(@year) and @is_lifted
   is_first = @wishes[..at].all(it => it.status is not :waiting)
-  is_last_served = @wishes[at + 1..].all(it => it.status is not :confirmed(_) | :posted(_))
   is_spare = @is_lifted and @bulbs() - quantity >= @keep
   match decision {
     :take_fewer if is_waiting => @wishes[at].quantity = 1
     :cancel if is_waiting => @wishes[at].status = :canceled
     :confirm if is_waiting and is_first and is_spare => @wishes[at].status = :confirmed(@year)
-    :take_back if can_return and is_last_served and @awaited() + quantity <= 10 =>
+    :take_back if @offers_to_take_back(at) and @awaited() + quantity <= 10 =>
       @wishes[at].status = :waiting
     :decline if is_waiting or can_return => @wishes[at].status = :declined("No.")
     :post if status is :confirmed(year) and @can_post(year) => @wishes[at].status = :posted(year)
@@ -183,6 +190,10 @@ fn Garden.check_against(self, model: Model) {
 
   own = @ann.send(Server.orders.mine())
   expect own.map(it => Wish { quantity: it.ticket.quantity, status: it.status }) == model.wishes
+
+  for packet in @grower.send(Server.parcels.list()).flat_map(parcel => parcel.packets) {
+    expect packet.can_take_back == model.offers_to_take_back(packet.ticket.number - 1)
+  }
 }
 
 // Generated steps would seldom get this far by themselves.
@@ -203,6 +214,17 @@ fn play_years(steps: [Step]) -> (TestClient, Model) {
 
 test "the server agrees with a plain model, year after year" (steps: Steps) with scenarios {
   play(() => { _ = play_years(steps) })
+}
+
+test "the server agrees about an order that's overtaken, held or left too long" with scenarios {
+  set_time_limit(2m)
+  second = Step.decide(each(:post, :decline, :confirm), 1)
+  shortage: Step = each(:count(17), :count(16), :set_keep(16))
+  delay: List<Step> = each([], [:replant], [:next_year])
+  endings: List<Step> = [:decide(:take_back, 0), :decide(:decline, 0)]
+  play(() => {
+    _ = play_years([Step.decide(:confirm, 1), second, shortage] + delay + endings)
+  })
 }
 
 // This begins with a correction, which often leaves the confirmed order without its bulbs.
