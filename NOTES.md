@@ -5,7 +5,6 @@ The brief is silent on these. Each says what the app does until the owner decide
 
 These allow some harm, so settle them before a release:
 - **What becomes of a confirmed order that isn't posted by New Year?** It can only be posted. If it's held, or its collector never gives an address, it stays on the packing list, and they go on seeing "Being packed". The other choice is to let the grower decline it without its bulbs going back.
-- **Do parcels have to be posted in sequence too?** No, only confirmed. So if a later one has gone and the count then proves short, the earlier order can't be taken back. It's held until the bed recovers, or is declined and loses its place.
 - **Should there be a limit on how often someone orders and cancels?** There's none, and anyone with an email address can join. Every order is kept, so one account can keep adding to the server's memory and disk until a grower disables it.
 - **What about the orders of a collector who is made a grower?** They stay in the line, and she can confirm them herself. The other choice is to refuse the role until they're closed.
 - **Can a variety be planted before October?** One that's listed as in the ground before 1 October is taken to be due that same summer, so its years are one too early until that date. The other choice is to ask for the summer.
@@ -28,7 +27,7 @@ These are choices:
 5. An estimate rounds the bulbs down every year, and takes out the orders that it fills before the rest multiply.
 
 ### The line
-6. Orders are served in sequence. Nobody gets bulbs while an earlier order for that variety is waiting.
+6. Orders are served in sequence. No order is confirmed while an earlier one for that variety is waiting.
 7. A new order joins the back of the line, and only while its variety is open to new orders.
 8. Nobody is waiting for more than 10 bulbs of one variety.
 9. An order never grows. A collector who asks for more keeps their place for what they had, and joins the back of the line for the extra bulbs.
@@ -56,7 +55,8 @@ These are choices:
 - A variety that's closed to new orders keeps its line. One that has ever been ordered can't be removed.
 - A count is always for the current year, and can be entered in any month. It's refused if the clock has been set back to before the year of the latest count. Counting again in that year corrects it, and includes the bulbs that have gone since. A count can be undone until bulbs are handed over from it, which puts the bed back as it was before that year's first count. Undoing the count that a variety was listed with leaves it as if it had been listed in the ground.
 - Counted bulbs can be handed over until the grower marks them as planted, or the year ends. Correcting the count lifts them again. That's refused while a replanted bed's number differs, up or down, from this year's count less its handovers. She's told to edit the number instead, or to put it back first.
-- A confirmed order can't be changed by its collector. Until it's posted or the bed is planted again, the grower can decline it, or take it back into the line if no later order has been served and that keeps its collector within the limit. Either returns its bulbs to the count.
+- A confirmed order can't be changed by its collector. Until it's posted or the bed is planted again, the grower can decline it, or take it back to its old place in the line. Either returns its bulbs to the count.
+- Parcels may be posted in any order. An order can't be taken back past a later one that's confirmed and unposted, and can only go back past a posted one if it's held.
 - A decision about an order is refused if its size or its status is no longer what the screen showed.
 - The grower has to give a reason to decline an order, which its collector sees.
 - If a corrected count or a higher number to keep leaves a variety short, its confirmed orders can't be posted until it has the number to keep again, even after New Year. An earlier year's order can still be posted if its own harvest left that number. The packing list marks the orders that are held, and the rest of their parcel can go.

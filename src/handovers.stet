@@ -51,13 +51,14 @@ export mutation take_back(grower: Staff, edit db: State, edit tx: Tx, seen: Seen
     decides_as_seen(seen.value, old db, db) and db.orders.row(seen.value.number)?.status == :waiting
   }
 
-  number = seen.value.number
+  (number, year) = (seen.value.number, today(tx.now).year)
   order = as_seen(db, grower, seen)
-  if line.has_later_served(db, order.variety_id, number) {
+  is_held = not access.tended_variety(db, grower, order.variety_id).can_post(year, year)
+  if not line.lets_back_in(db, order.variety_id, number, is_held) {
     fail calls.invalid("A later order has been served, so this one can't go back in the line.")
   }
 
-  return_bulbs(edit db, grower, today(tx.now).year, order)
+  return_bulbs(edit db, grower, year, order)
   if line.bulbs_awaited(db, order.variety_id, order.collector_id) + order.quantity > max_quantity {
     fail calls.invalid(
       "Its collector would be waiting for more than {max_quantity} bulbs. Decline their later order first."

@@ -112,3 +112,22 @@ pub fn has_later_served(db: State, variety_id: Str, number: Int) -> Bool {
 
   db.orders.all_with_key(it => it.served, variety_id).keys().any(other => other > number)
 }
+
+pub fn has_later_confirmed(db: State, variety_id: Str, number: Int) -> Bool {
+  claim result == any later: Int {
+    later > number
+      and db.orders.row(later) is some(order)
+      and order.variety_id == variety_id
+      and order.status is :confirmed(_)
+  }
+
+  served = db.orders.all_with_key(it => it.served, variety_id).keys()
+  served.any(other => other > number and db.orders.get(other)?.status is some(:confirmed(_)))
+}
+
+// Whether the later orders let a confirmed one go back to its place. One that's held can't be
+// posted, so it may go back past those that have been.
+pub fn lets_back_in(db: State, variety_id: Str, number: Int, is_held: Bool) -> Bool {
+  if is_held { return not has_later_confirmed(db, variety_id, number) }
+  not has_later_served(db, variety_id, number)
+}

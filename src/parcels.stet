@@ -39,12 +39,13 @@ export query list(grower: Staff, db: State, now: Now) -> List<Parcel> {
 fn packet(db: State, grower: Staff, year: Int, number: Int, order: Order) -> Packet {
   variety = access.tended_variety(db, grower, order.variety_id)
   can_return = order.status == :confirmed(year) and variety.is_lifted_in(year)
+  can_post = order.status is :confirmed(dug_in) and variety.can_post(dug_in, year)
   Packet {
     ticket: Ticket(number, order),
     variety: variety.profile.name,
-    can_post: order.status is :confirmed(dug_in) and variety.can_post(dug_in, year),
+    can_post,
     can_decline: can_return,
-    can_take_back: can_return and not line.has_later_served(db, order.variety_id, number),
+    can_take_back: can_return and line.lets_back_in(db, order.variety_id, number, not can_post),
   }
 }
 

@@ -149,7 +149,11 @@ pub fn orders_are_served_in_sequence(before: State, after: State) -> Bool {
     }
 
     is_taken_back = was_served and now.status is :waiting
-    not (is_taken_back and line.has_later_served(after, now.variety_id, number))
+    if not is_taken_back { return true }
+
+    is_held = before.varieties.get(now.variety_id) is some(it) and it.bed.bulbs < it.bed.keep
+    not line.has_later_confirmed(after, now.variety_id, number)
+      and (is_held or not line.has_later_served(after, now.variety_id, number))
   })
 }
 

@@ -233,6 +233,15 @@ test "orders are served in sequence" {
   expect broken == (if number == 1 { "orders are served in sequence" } else { "" })
 }
 
+test "only a held order goes back past a later one, and only if that has been posted" {
+  (keep, later) = (each(10, 11), each(Status.confirmed(2027), Status.posted(2027)))
+  var before = with_two_served()
+  set_status(edit before, 2, later)
+  edit_variety(edit before, variety => { variety.bed.keep = keep })
+  expect broken_by("grower", before: before, db => force_return(edit db, 1, :waiting))
+    == (if keep == 11 and later is :posted(_) { "" } else { "orders are served in sequence" })
+}
+
 test "a new order joins the back of the line" {
   expect broken_by("cy", db => add_order(edit db, 5, "cy")) == ""
   expect broken_by("cy", db => add_order(edit db, 0, "cy")).contains("joins the back")
