@@ -1,6 +1,6 @@
 import test_tabs { css }
 import server/scenarios { checkpoint, wait }
-import ./account { joined }
+import ./account { joined, signed_in }
 import ./garden {
   ask, dig, give_address, outlook, packed, plant, serve, skip_to, tally, the_grower,
 }
@@ -8,6 +8,7 @@ import ./handovers
 import ./main { play }
 import ./order_mail { first_lines }
 import ./variety { Harvest }
+import ./catalog
 
 with scenarios
 
@@ -177,6 +178,39 @@ test "nor does setting the clock back into last year let such a parcel go" {
     dig(grower, id, 15)
     skip_to("2027-12-31T22:59:00Z")
     expect grower.send(posting([ticket])) fails e and e.message.contains("below the number to keep")
+  })
+}
+
+test "last summer's held order can be declined, and none of its bulbs go back" with test_tabs {
+  play(() => {
+    skip_to("2027-07-15T12:00:00Z")
+    id = plant(the_grower())
+    ticket = ask(joined("ann"), id, 5)
+    dig(the_grower(), id, 20)
+    serve(the_grower(), [ticket])
+    dig(the_grower(), id, 14)
+    wait(10s)
+
+    skip_to("2028-01-02T12:00:00Z")
+    (grower, ann, since) = (the_grower(), signed_in("ann"), checkpoint())
+    expect grower.send(posting([ticket])) fails e and e.message.contains("below the number to keep")
+    expect grower.send(Server.handovers.take_back(packed(ticket))) fails e
+      and e.message.contains("can't go back")
+    tab = grower.open_tab("/parcels")
+    expect not tab.is_visible("Take back ann's 5 Absalon")
+    tab.click("Decline ann's 5 Absalon")
+    expect tab.has_text(css(".declining"), "If you planted them, edit the bed's number.")
+    tab.type("Reason", "I counted too many.")
+    tab.click("Decline order")
+
+    expect tab.is_visible("There's nothing to post.")
+    expect ann.open_tab("/orders").is_visible("The grower says: “I counted too many.”")
+    shown = ann.send(Server.catalog.overview(id))
+    expect shown.bed.bulbs == 9
+    expect shown.harvests == [Harvest { year: 2027, planted: 10, counted: 14, sent: 5 }]
+    wait(10s)
+    expect first_lines(since, "ann")
+      == ["Your order for 5 bulbs of Absalon was declined: I counted too many."]
   })
 }
 
