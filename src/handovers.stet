@@ -94,12 +94,25 @@ export mutation decline(
   seen: Seen<Ticket>,
   reason: Reason,
 ) {
-  claim if succeeds { decides_as_seen(seen.value, old db, db) }
+  // The rules would hold if an order that can't be posted stayed on the packing list for ever.
+  claim succeeds == can_be_declined(old db, seen.value, today(old tx.now).year)
+  claim if succeeds {
+    decides_as_seen(seen.value, old db, db)
+      and db.orders.row(seen.value.number)?.status == :declined(reason)
+  }
 
   order = as_seen(db, grower, seen)
   if order.status is not :waiting { return_bulbs(edit db, grower, today(tx.now).year, order) }
   db.orders.put(seen.value.number, Order { ..order, status: :declined(reason) })
   tell_collector(edit tx, seen.value.number, order)
+}
+
+spec fn can_be_declined(db: State, ticket: Ticket, year: Int) -> Bool {
+  order = db.orders.row(ticket.number) else return false
+  if not is_up_to_date(ticket, db) { return false }
+  :confirmed(dug_in) = order.status else return true
+  variety = db.varieties.row(order.variety_id) else return false
+  dug_in < year or (dug_in == year and variety.is_lifted_in(year))
 }
 
 fn return_bulbs(edit db: State, grower: Staff, year: Int, order: Order) {

@@ -34,7 +34,8 @@ type Steps = List<Step> where it.size <= 25
 data Wish { quantity: Quantity, status: Status = :waiting }
 data Count { year: Int, counted: Int, planted: Int }
 
-// This saves no totals. What has gone is always added up from the orders.
+// This saves no totals. What has gone is always added up from the orders. `written_off` has those
+// that were declined in a later year, as they were before that.
 data Model {
   year: Int = 2027,
   keep: Int = 12,
@@ -42,10 +43,12 @@ data Model {
   is_lifted: Bool = false,
   counts: List<Count> = [],
   wishes: List<Wish> = [],
+  written_off: List<Wish> = [],
 }
 
 fn Model.sent_in(self, year: Int) -> Int {
-  served = @wishes.filter(it => it.status == :confirmed(year) or it.status == :posted(year))
+  all = @wishes + @written_off
+  served = all.filter(it => it.status == :confirmed(year) or it.status == :posted(year))
   served.sum(it => Int(it.quantity))
 }
 
@@ -64,10 +67,17 @@ fn Model.can_post(self, year: Int) -> Bool {
   @bulbs() >= @keep or (year < @year and count.counted - @sent_in(year) >= @keep)
 }
 
+fn Model.is_overdue(self, at: Int) -> Bool {
+  @wishes[at].status is :confirmed(year) and year < @year
+}
+
+fn Model.can_return(self, at: Int) -> Bool {
+  @wishes[at].status == :confirmed(@year) and @is_lifted
+}
+
 fn Model.offers_to_take_back(self, at: Int) -> Bool {
   later = @wishes[at + 1..]
-  @wishes[at].status == :confirmed(@year)
-    and @is_lifted
+  @can_return(at)
     and later.all(it => it.status is not :confirmed(_))
     and (not @can_post(@year) or later.all(it => it.status is not :posted(_)))
 }
@@ -121,7 +131,6 @@ fn Model.apply(edit self, step: Step) -> Bool {
 fn Model.decide(edit self, decision: Decision, at: Int) -> Bool {
   Wish { quantity, status } = copy @wishes[at]
   is_waiting = status is :waiting
-  can_return = status == :confirmed(@year) and @is_lifted
   is_first = @wishes[..at].all(it => it.status is not :waiting)
   is_spare = @is_lifted and @bulbs() - quantity >= @keep
   match decision {
@@ -130,7 +139,11 @@ fn Model.decide(edit self, decision: Decision, at: Int) -> Bool {
     :confirm if is_waiting and is_first and is_spare => @wishes[at].status = :confirmed(@year)
     :take_back if @offers_to_take_back(at) and @awaited() + quantity <= 10 =>
       @wishes[at].status = :waiting
-    :decline if is_waiting or can_return => @wishes[at].status = :declined("No.")
+    :decline if is_waiting or @can_return(at) => @wishes[at].status = :declined("No.")
+    :decline if @is_overdue(at) => {
+      @written_off.push(Wish { quantity, status })
+      @wishes[at].status = :declined("No.")
+    }
     :post if status is :confirmed(year) and @can_post(year) => @wishes[at].status = :posted(year)
     else => return false
   }
@@ -192,7 +205,9 @@ fn Garden.check_against(self, model: Model) {
   expect own.map(it => Wish { quantity: it.ticket.quantity, status: it.status }) == model.wishes
 
   for packet in @grower.send(Server.parcels.list()).flat_map(parcel => parcel.packets) {
-    expect packet.can_take_back == model.offers_to_take_back(packet.ticket.number - 1)
+    at = packet.ticket.number - 1
+    expect packet.can_take_back == model.offers_to_take_back(at)
+    expect packet.can_decline == (model.can_return(at) or model.is_overdue(at))
   }
 }
 
@@ -220,7 +235,7 @@ test "the server agrees about an order that's overtaken, held or left too long" 
   set_time_limit(2m)
   second = Step.decide(each(:post, :decline, :confirm), 1)
   shortage: Step = each(:count(17), :count(16), :set_keep(16))
-  delay: List<Step> = each([], [:replant], [:next_year])
+  delay: List<Step> = each([], [:replant], [:next_year], [:next_year, :count(13)])
   endings: List<Step> = [:decide(:take_back, 0), :decide(:decline, 0)]
   play(() => {
     _ = play_years([Step.decide(:confirm, 1), second, shortage] + delay + endings)
