@@ -4,7 +4,6 @@
 The brief is silent on these. Each says what the app does until the owner decides.
 
 These allow some harm, so settle them before a release:
-- **What becomes of a confirmed order that isn't posted by New Year?** It can only be posted. If it's held, or its collector never gives an address, it stays on the packing list, and they go on seeing "Being packed". The other choice is to let the grower decline it without its bulbs going back.
 - **Should there be a limit on how often someone orders and cancels?** There's none, and anyone with an email address can join. Every order is kept, so one account can keep adding to the server's memory and disk until a grower disables it.
 - **What about the orders of a collector who is made a grower?** They stay in the line, and she can confirm them herself. The other choice is to refuse the role until they're closed.
 - **Can a variety be planted before October?** One that's listed as in the ground before 1 October is taken to be due that same summer, so its years are one too early until that date. The other choice is to ask for the summer.
@@ -23,7 +22,7 @@ These are choices:
 1. No handover takes a variety below the number to keep.
 2. Bulbs are only handed over from this year's real count, and never from an estimate.
 3. Every bulb that's handed over is taken off the variety's count, once. Neither correcting the count nor replanting brings it back, and correcting a count never wipes out a loss that the grower entered.
-4. A variety has at most one harvest a year, whose handovers are just that year's orders. Only this year's harvest can change.
+4. A variety has at most one harvest a year, whose handovers are just that year's orders, including any that were declined in a later year. Only this year's harvest can change.
 5. An estimate rounds the bulbs down every year, and takes out the orders that it fills before the rest multiply.
 
 ### The line
@@ -57,7 +56,8 @@ These are choices:
 - Counted bulbs can be handed over until the grower marks them as planted, or the year ends. Correcting the count lifts them again. That's refused while a replanted bed's number differs, up or down, from this year's count less its handovers. She's told to edit the number instead, or to put it back first.
 - A confirmed order can't be changed by its collector. Until it's posted or the bed is planted again, the grower can decline it, or take it back to its old place in the line. Either returns its bulbs to the count.
 - Parcels may be posted in any order. An order can't be taken back past a later one that's confirmed and unposted, and can only go back past a posted one if it's held.
-- A decision about an order is refused if its size or its status is no longer what the screen showed.
+- A confirmed order from an earlier year can be declined, held or not, but not taken back. No bulbs go back, and no harvest's figures change. The grower is first told to edit the bed's number if she planted those bulbs.
+- A decision about an order is refused if its size or its status is no longer what the screen showed. So is declining a confirmed order from a screen that was drawn before its year ended.
 - The grower has to give a reason to decline an order, which its collector sees.
 - If a corrected count or a higher number to keep leaves a variety short, its confirmed orders can't be posted until it has the number to keep again, even after New Year. An earlier year's order can still be posted if its own harvest left that number. The packing list marks the orders that are held, and the rest of their parcel can go.
 - A collector is mailed when the grower confirms, takes back or declines their order. A change in the likely year isn't mailed.

@@ -18,11 +18,11 @@ That adds the grower's account and serves the app at http://127.0.0.1:8081. It n
 
 ### Proved for every change that the server can save
 Each is also checked again before the change is saved.
-- An order is only confirmed from this year's real count, and only if that leaves the number to keep. Its bulbs come off the count, and go back on if it's taken back or declined.
+- An order is only confirmed from this year's real count, and only if that leaves the number to keep. Its bulbs come off the count, and go back on if it's taken back or declined that year.
 - An order is confirmed with the current year, keeps that year, and is confirmed before it's posted. It can't be marked as posted while its variety is below the number to keep, unless it's from an earlier year whose harvest left that number. Its bulbs can only go back in their own year.
 - A lifted bed has just the bulbs that were counted and haven't gone, and that's what is replanted. So correcting a count never brings back any that were handed over. Once they're in the ground, the grower may edit their number freely.
 - Correcting a count never wipes out a loss or a gain that she entered after replanting. Undoing the count does, and next year's count replaces the number too.
-- A harvest's handovers add up to that year's orders. A variety has at most one harvest a year, and only this year's can change, unless the variety was never ordered and is removed.
+- A harvest's handovers add up to that year's orders, as they stood when the year ended. A variety has at most one harvest a year, and only this year's can change, unless the variety was never ordered and is removed.
 - No order is confirmed while an earlier one for that variety is waiting. None is taken back past a later one that's confirmed, or past a posted one unless its variety is below the number to keep.
 - A new order comes after every earlier one, and is for a variety that's open. Nobody comes to be waiting for more than ten bulbs of a variety, whether by ordering or by having an order taken back.
 - An order never grows, changes hands or is erased, and one that's posted, canceled or declined stays so.
@@ -35,8 +35,9 @@ These are about changes, and don't mend what the first release saved. That could
 - **An order's year** is the first summer of that forecast that fills it, and it only has none if no summer does. Nobody is given an earlier year than someone ahead of them, or is delayed by an order behind them. The year that's quoted for a new order is the one that it would have at the back of the line.
 - **A bed's summer** only moves once it has gone by, and then just to the next one.
 - **The server's replies** for the catalog, a variety and a collector's orders work out each year from today's bed and the whole line. So does each plot under Digging, for the date that it's given. That these lists leave out no variety or order of one's own is only tested. So is what the page itself passes to the forecast, for the chart, the order form and the grower's preview.
-- **Fair requests succeed.** From an up-to-date screen, a collector's order for an open variety is saved as asked if it's within the limit, and the front order is confirmed if its bulbs can be spared. A confirmed order is taken back if its bed is still lifted, the later orders allow it and its collector stays within the limit. A variety takes any count that includes the bulbs that have gone, unless it has one for a later year, or it's been replanted this year and its number differs from the count less the handovers.
+- **Fair requests succeed.** From an up-to-date screen, a collector's order for an open variety is saved as asked if it's within the limit, and the front order is confirmed if its bulbs can be spared. A confirmed order is taken back if its bed is still lifted, the later orders allow it and its collector stays within the limit. A waiting order can always be declined, and so can a confirmed one from an earlier year or from a bed that's still lifted. A variety takes any count that includes the bulbs that have gone, unless it has one for a later year, or it's been replanted this year and its number differs from the count less the handovers.
 - **Confirming, taking back, declining, reducing or canceling** changes no order but the one that was shown, and only if it still has the size and the status that were shown.
+- **Declining an earlier year's order** changes no bed and no harvest.
 - **Undoing a count** of a bed that was in the ground, with or without a correction, brings back that bed and its harvests. Undoing after replanting, and undoing the count that a variety was listed with, are only tested. So is that the requests to count and to undo pass on the right number and year.
 - **A saved address** is only read for its owner, or for a grower who has a parcel for them.
 

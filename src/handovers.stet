@@ -10,6 +10,7 @@ import ./order { Order, Reason }
 import ./order_mail { tell_collector }
 import ./orders { Ticket, decides_as_seen, is_up_to_date, what_became_of }
 import ./state { State }
+import ./variety { Variety }
 
 export mutation confirm(grower: Staff, edit db: State, edit tx: Tx, seen: Seen<Ticket>) {
   // The rules would hold if every order were refused, or another were confirmed in its place.
@@ -86,33 +87,57 @@ spec fn can_be_taken_back(db: State, ticket: Ticket, year: Int) -> Bool {
     }
 }
 
-// This is the only way past an order, and its collector is told why.
+// This is the only way past an order, and its collector is told why. `expects_bulbs_back` keeps a
+// screen that was drawn before New Year from writing bulbs off without a warning.
 export mutation decline(
   grower: Staff,
   edit db: State,
   edit tx: Tx,
   seen: Seen<Ticket>,
   reason: Reason,
+  expects_bulbs_back: Bool = false,
 ) {
   // The rules would hold if an order that can't be posted stayed on the packing list for ever.
-  claim succeeds == can_be_declined(old db, seen.value, today(old tx.now).year)
+  claim succeeds == can_be_declined(old db, seen.value, today(old tx.now).year, expects_bulbs_back)
   claim if succeeds {
     decides_as_seen(seen.value, old db, db)
       and db.orders.row(seen.value.number)?.status == :declined(reason)
   }
 
-  order = as_seen(db, grower, seen)
-  if order.status is not :waiting { return_bulbs(edit db, grower, today(tx.now).year, order) }
+  // Only bulbs from this year's count go back.
+  claim if (old db).orders.row(seen.value.number)?.status != :confirmed(today(old tx.now).year) {
+    every id: Text {
+      db.varieties.row(id)?.bed == (old db).varieties.row(id)?.bed
+        and db.varieties.row(id)?.harvests == (old db).varieties.row(id)?.harvests
+    }
+  }
+
+  (order, year) = (as_seen(db, grower, seen), today(tx.now).year)
+  if order.is_overdue(year) {
+    if expects_bulbs_back {
+      fail calls.invalid("That order's year has ended, so its bulbs can no longer go back.")
+    }
+
+    // Its bulbs stay off their harvest, and only she knows whether they were planted.
+    variety = access.tended_variety(db, grower, order.variety_id)
+    db.varieties.put(order.variety_id, Variety {
+      ..variety,
+      total_sent: variety.total_sent - order.quantity,
+    })
+  } else if order.status is not :waiting {
+    return_bulbs(edit db, grower, year, order)
+  }
+
   db.orders.put(seen.value.number, Order { ..order, status: :declined(reason) })
   tell_collector(edit tx, seen.value.number, order)
 }
 
-spec fn can_be_declined(db: State, ticket: Ticket, year: Int) -> Bool {
+spec fn can_be_declined(db: State, ticket: Ticket, year: Int, expects_bulbs_back: Bool) -> Bool {
   order = db.orders.row(ticket.number) else return false
   if not is_up_to_date(ticket, db) { return false }
   :confirmed(dug_in) = order.status else return true
   variety = db.varieties.row(order.variety_id) else return false
-  dug_in < year or (dug_in == year and variety.is_lifted_in(year))
+  if dug_in < year { not expects_bulbs_back } else { dug_in == year and variety.is_lifted_in(year) }
 }
 
 fn return_bulbs(edit db: State, grower: Staff, year: Int, order: Order) {

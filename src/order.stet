@@ -27,3 +27,6 @@ pub data Order {
 pub fn Order.is_closed(self) -> Bool { @status is :posted(_) | :canceled | :declined(_) }
 
 pub fn Order.is_served(self) -> Bool { @status is :confirmed(_) | :posted(_) }
+
+// Whether it was confirmed in an earlier year, and still hasn't been posted.
+pub fn Order.is_overdue(self, year: Int) -> Bool { @status is :confirmed(dug_in) and dug_in < year }

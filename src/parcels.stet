@@ -13,6 +13,7 @@ import ./state { State }
 pub data Packet {
   ticket: Ticket,
   variety: Text,
+  is_overdue: Bool,
   can_post: Bool,
   can_decline: Bool,
   can_take_back: Bool,
@@ -43,8 +44,9 @@ fn packet(db: State, grower: Staff, year: Int, number: Int, order: Order) -> Pac
   Packet {
     ticket: Ticket(number, order),
     variety: variety.profile.name,
+    is_overdue: order.is_overdue(year),
     can_post,
-    can_decline: can_return,
+    can_decline: can_return or order.is_overdue(year),
     can_take_back: can_return and line.lets_back_in(db, order.variety_id, number, not can_post),
   }
 }

@@ -214,6 +214,26 @@ test "last summer's held order can be declined, and none of its bulbs go back" w
   })
 }
 
+test "a screen from before New Year doesn't write bulbs off without the warning" with test_tabs {
+  play(() => {
+    skip_to("2027-12-31T22:58:00Z")
+    (grower, ann) = (the_grower(), joined("ann"))
+    serve(grower, [ask(ann, plant(grower, bulbs: 30, is_lifted: true), 3)])
+    tab = grower.open_tab("/parcels")
+    tab.click("Decline ann's 3 Absalon")
+    tab.type("Reason", "They have a virus.")
+    expect not tab.has_text(css(".declining"), "edit the bed's number")
+
+    skip_to("2027-12-31T23:01:00Z")
+    tab.click("Decline order")
+    expect tab.is_visible("That order's year has ended, so its bulbs can no longer go back.")
+    expect outlook(ann) == ["3 confirmed"]
+    expect tab.has_text(css(".declining"), "edit the bed's number")
+    tab.click("Decline order")
+    expect outlook(ann) == ["3 declined"]
+  })
+}
+
 test "a poor summer doesn't stop last year's parcel from being ticked off" {
   play(() => {
     id = plant(the_grower(), bulbs: 30, is_lifted: true)
@@ -222,7 +242,8 @@ test "a poor summer doesn't stop last year's parcel from being ticked off" {
     skip_to("2028-07-01T12:00:00Z")
     grower = the_grower()
     dig(grower, id, 5)
-    expect not grower.send(Server.parcels.list())[0].packets[0].can_decline
+    shown = grower.send(Server.parcels.list())[0].packets[0]
+    expect shown.can_post and shown.can_decline and not shown.can_take_back
     grower.send(posting([ticket]))
   })
 }

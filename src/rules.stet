@@ -17,12 +17,14 @@ pub fn handovers_leave_enough(before: State, after: State) -> Bool {
 }
 
 // The bulbs that are handed over come off this year's real count, and go back on if they're
-// returned.
+// returned. Declining an earlier year's order lowers the total alone, and
+// `harvests_match_their_orders` keeps one of this year's from doing that.
 pub fn handovers_come_from_the_count(before: State, after: State, year: Int) -> Bool {
   after.varieties.all_changes(before.varieties, (_, old_variety, new_variety) => {
     (some(was), some(now)) = (old_variety, new_variety) else return true
     sent = now.total_sent - was.total_sent
-    sent == 0 or (was.is_lifted_in(year) and now.bed.bulbs == was.bed.bulbs - sent)
+    is_written_off = sent < 0 and now.bed == was.bed and now.harvests == was.harvests
+    sent == 0 or is_written_off or (was.is_lifted_in(year) and now.bed.bulbs == was.bed.bulbs - sent)
   })
 }
 
@@ -196,7 +198,8 @@ pub fn closed_orders_stay_closed(before: State, after: State) -> Bool {
 }
 
 // An order is confirmed with this year on it, and is then posted with that same year, which is what
-// `parcels_leave_enough` goes by. Its bulbs can only go back in the year that they came out.
+// `parcels_leave_enough` goes by. It can only be taken back in that year, and declined in that or
+// a later one.
 pub fn orders_go_step_by_step(before: State, after: State, year: Int) -> Bool {
   after.orders.all_changes(before.orders, (_, old_order, new_order) => {
     now = new_order else return true
@@ -206,7 +209,8 @@ pub fn orders_go_step_by_step(before: State, after: State, year: Int) -> Bool {
       :confirmed(confirmed_in) => was.status is :waiting and confirmed_in == year
       :posted(confirmed_in) => was.status == :confirmed(confirmed_in)
       :canceled => was.status is :waiting
-      :waiting | :declined(_) => was.status is :waiting or was.status == :confirmed(year)
+      :waiting => was.status == :confirmed(year)
+      :declined(_) => was.status is :waiting or (was.status is :confirmed(confirmed_in) and confirmed_in <= year)
     }
   })
 }

@@ -310,13 +310,45 @@ test "a confirmed order keeps its year" {
     == out_of_step
 }
 
-test "last year's order can be posted, but not taken back or declined" {
+test "last year's order can be posted, but not taken back" {
   var before = with_two_served()
-  status: Status = each(:waiting, :declined("No."))
-  expect broken_by("grower", before: before, db => force_return(edit db, 2, status)) == ""
+  expect broken_by("grower", before: before, db => force_return(edit db, 2, :waiting)) == ""
   set_status(edit before, 2, :confirmed(2026))
-  expect broken_by("grower", before: before, db => force_return(edit db, 2, status)) == out_of_step
+  expect broken_by("grower", before: before, db => force_return(edit db, 2, :waiting))
+    == out_of_step
   expect broken_by("grower", before: before, db => set_status(edit db, 2, :posted(2026))) == ""
+}
+
+test "a declined order's bulbs go back if it's this year's, and stay off if it's an earlier one's" {
+  (year, is_returned, broken) = each(
+    (2026, false, ""),
+    (2026, true, "a harvest's handovers match the orders of its year"),
+    (2027, false, "a harvest's handovers match the orders of its year"),
+    (2027, true, ""),
+    (2028, false, out_of_step),
+    (2028, true, out_of_step),
+  )
+
+  var before = with_two_served()
+  set_status(edit before, 2, :confirmed(year))
+  expect broken == broken_by("grower", before: before, db => {
+    set_status(edit db, 2, :declined("No."))
+    edit_variety(edit db, it => if is_returned { it.put_back(2) } else { it.total_sent -= 2 })
+  })
+}
+
+test "last year's bulbs don't go back into the ground either" {
+  var before = with_two_served()
+  edit_variety(edit before, it => { it.bed = Bed { ..it.bed, summer: 2028, is_lifted: false } })
+  broken = broken_by("grower", before: before, now: july + 24h * 365, db => {
+    set_status(edit db, 2, :declined("No."))
+    edit_variety(edit db, variety => {
+      variety.total_sent -= 2
+      variety.bed.bulbs += 2
+    })
+  })
+
+  expect broken == "a handover comes off this year's count"
 }
 
 test "an order starts by waiting, and can only be canceled while it waits" {

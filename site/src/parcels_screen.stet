@@ -99,7 +99,7 @@ view PacketRow(packet: Packet, collector: Str) {
         "Take back"
       </button>
     }
-    if packet.can_decline { <DeclineButton ticket={packet.ticket} what={@what}/> }
+    if packet.can_decline { <DeclineButton ticket={packet.ticket} what={@what} is_overdue={packet.is_overdue}/> }
   </li>
 }
 
