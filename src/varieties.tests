@@ -1,8 +1,8 @@
-import test_tabs { css }
+import test_tabs { BrowserTab, css }
 import server/scenarios { anonymous }
 import ./account { joined }
 import ./catalog
-import ./garden { ask, dig, plant, skip_to, tally, the_grower }
+import ./garden { ask, dig, outlook, plant, skip_to, tally, the_grower }
 import ./main { play }
 
 with scenarios
@@ -88,6 +88,40 @@ test "the grower lists a variety, and is told what's wrong with a number" with t
     expect tab.texts(css(".catalog p")) == ["Broken, 1780", "Order now for 2028"]
     expect tab.count(css(".petal[fill='#f2c53d']")) == 5
     expect tab.count(css(".flame[fill='#5e2420']")) == 5
+  })
+}
+
+// Returns the new variety's id.
+fn list_by_form(tab: BrowserTab, whereabouts: Str?) -> Text {
+  tab.type("Name", "Absalon")
+  tab.type("Bulbs you have", "20")
+  tab.type("Number to keep", "20")
+  tab.type("Multiplies by", "1.5")
+  if whereabouts is some(choice) { tab.type("Where are the bulbs now?", choice) }
+  tab.click("List it")
+  copy the_grower().send(Server.catalog.list())[0].id
+}
+
+test "bulbs that are planted in September can be listed for next summer" with test_tabs {
+  play(() => {
+    skip_to("2027-09-20T12:00:00Z")
+    (tab, ann) = (the_grower().open_tab("/tulips/new"), joined("ann"))
+    id = list_by_form(tab, "In the ground, to be dug in summer 2028")
+    tab.click("Digging")
+    expect tab.is_visible("In the ground until summer 2028")
+    _ = ask(ann, id, 5)
+    expect outlook(ann) == ["5 at 1 in 2028"]
+    skip_to("2027-10-01T12:00:00Z")
+    expect outlook(ann) == ["5 at 1 in 2028"]
+  })
+}
+
+test "in September, a new variety is still for this summer unless she says so" with test_tabs {
+  play(() => {
+    skip_to("2027-09-20T12:00:00Z")
+    (tab, ann) = (the_grower().open_tab("/tulips/new"), joined("ann"))
+    _ = ask(ann, list_by_form(tab, none), 5)
+    expect outlook(ann) == ["5 at 1 in 2027"]
   })
 }
 
