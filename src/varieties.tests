@@ -1,6 +1,6 @@
 import test_tabs { BrowserTab, css }
 import server/scenarios { anonymous }
-import ./account { joined }
+import ./account { joined, signed_in }
 import ./catalog
 import ./garden { ask, dig, outlook, plant, skip_to, tally, the_grower }
 import ./main { play }
@@ -122,6 +122,24 @@ test "in September, a new variety is still for this summer unless she says so" w
     (tab, ann) = (the_grower().open_tab("/tulips/new"), joined("ann"))
     _ = ask(ann, list_by_form(tab, none), 5)
     expect outlook(ann) == ["5 at 1 in 2027"]
+  })
+}
+
+test "all year round, she can choose any summer that's to come, and that's the one promised"
+    with test_tabs {
+  set_time_limit(2m)
+  (month, is_last) = (each(1..=12), each(false, true))
+  summers: List<Int> = if month < 10 { [2028, 2029] } else { [2029] }
+  labels = summers.map(summer => Text("In the ground, to be dug in summer {summer}"))
+  chosen = if is_last { summers.size - 1 } else { 0 }
+  play(() => {
+    skip_to("2028-{month.zero_pad(2)}-01T12:00:00Z")
+    tab = the_grower().open_tab("/tulips/new")
+    expect tab.texts(css("option")).filter(it => it.starts_with("In the ground")) == labels
+    _ = ask(joined("ann"), list_by_form(tab, labels[chosen]), 5)
+    expect outlook(signed_in("ann")) == ["5 at 1 in {summers[chosen]}"]
+    skip_to("{summers[chosen]}-09-30T12:00:00Z")
+    expect outlook(signed_in("ann")) == ["5 at 1 in {summers[chosen]}"]
   })
 }
 
