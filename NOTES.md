@@ -6,7 +6,6 @@ The brief is silent on these. Each says what the app does until the owner decide
 These allow some harm, so settle them before a release:
 - **Should there be a limit on how often someone orders and cancels?** There's none, and anyone with an email address can join. Every order is kept, so one account can keep adding to the server's memory and disk until a grower disables it.
 - **What about the orders of a collector who is made a grower?** They stay in the line, and she can confirm them herself. The other choice is to refuse the role until they're closed.
-- **Can a variety be planted before October?** One that's listed as in the ground before 1 October is taken to be due that same summer, so its years are one too early until that date. The other choice is to ask for the summer.
 - **Did the first release ever run with its clock set back across New Year?** The app assumes not. If it did, a variety may have two harvests for a year, and undoing that year's count erases both.
 
 These are choices:
@@ -45,6 +44,7 @@ These are choices:
 - The year is the one in the Netherlands.
 - Estimates look 30 summers ahead. An order that isn't filled by then has "no year in sight".
 - A bed that hasn't been counted by 1 October is next expected in the following summer.
+- Before 1 October, the grower chooses whether a new variety that's in the ground is to be dug this summer, which is the default, or next. From 1 October it's next summer.
 - A variety has up to 100,000 bulbs, which multiply by 0.5 to 5 in a year. While they're in the ground, the grower can edit their number.
 - Two varieties can't have the same name, whatever its capitals.
 - A collector who takes fewer keeps their place. One who cancels and orders again starts from the back.
@@ -52,7 +52,7 @@ These are choices:
 - Disabling or demoting a grower withdraws every other unaccepted invitation to be a grower, whoever sent it, and People says so. That goes for a grower who is herself only invited, and for invitations that have expired. Invitations to be a collector stay. Withdrawing an invitation, or sending it again with another role, affects no other.
 - A disabled collector's orders stay in the line until the grower declines them.
 - A variety that's closed to new orders keeps its line. One that has ever been ordered can't be removed.
-- A count is always for the current year, and can be entered in any month. It's refused if the clock has been set back to before the year of the latest count. Counting again in that year corrects it, and includes the bulbs that have gone since. A count can be undone until bulbs are handed over from it, which puts the bed back as it was before that year's first count. Undoing the count that a variety was listed with leaves it as if it had been listed in the ground.
+- A count is always for the current year, and can be entered in any month. It's refused if the clock has been set back to before the year of the latest count. Counting again in that year corrects it, and includes the bulbs that have gone since. A count can be undone until bulbs are handed over from it, which puts the bed back as it was before that year's first count. Undoing the count that a variety was listed with leaves it as if it had been listed in the ground, for the default summer.
 - Counted bulbs can be handed over until the grower marks them as planted, or the year ends. Correcting the count lifts them again. That's refused while a replanted bed's number differs, up or down, from this year's count less its handovers. She's told to edit the number instead, or to put it back first.
 - A confirmed order can't be changed by its collector. Until it's posted or the bed is planted again, the grower can decline it, or take it back to its old place in the line. Either returns its bulbs to the count.
 - Parcels may be posted in any order. An order can't be taken back past a later one that's confirmed and unposted, and can only go back past a posted one if it's held.

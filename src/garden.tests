@@ -23,7 +23,7 @@ pub fn plant(
   is_lifted: Bool = false,
 ) -> Text {
   listed = Details { profile: Profile { name }, bulbs, keep, growth }
-  grower.send(Server.varieties.add(listed, is_lifted))
+  grower.send(Server.varieties.add(listed, if is_lifted { :lifted } else { :planted }))
 }
 
 // Places an order from a screen that's up to date.

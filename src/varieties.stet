@@ -1,8 +1,9 @@
 // How the grower lists a variety, and keeps its listing up to date.
 import calls { Edit, Seen }
+import time
 import unicode
 import server/backend { Now, Staff, Tx }
-import ../share/bed { Bed, Bulbs, Growth, coming_summer }
+import ../share/bed { Bed, Bulbs, Growth, Whereabouts, coming_summer }
 import ../share/tulip { Profile }
 import ./access
 import ./calendar { today }
@@ -26,21 +27,20 @@ export query details(grower: Staff, db: State, id: Text) -> Details {
   Details(access.tended_variety(db, grower, id))
 }
 
-export query next_digging(_: Staff, now: Now) -> Int { coming_summer(today(now)) }
+export query listing_date(_: Staff, now: Now) -> time.Date { today(now) }
 
-// `is_lifted` says that the bulbs are this summer's count, and so have done this year's growing.
 export mutation add(
   _: Staff,
   edit db: State,
   edit tx: Tx,
   listed: Details,
-  is_lifted: Bool,
+  whereabouts: Whereabouts,
 ) -> Text {
   Details { profile, bulbs, keep, growth, is_open } = listed
   (id, date) = (tx.new_id(), today(tx.now))
   check_name_is_free(db, id, profile.name)
 
-  summer = if is_lifted { date.year } else { coming_summer(date) }
+  (summer, is_lifted) = (whereabouts.summer(date), whereabouts is :lifted)
   var variety = Variety { profile, bed: Bed { bulbs, keep, growth, summer, is_lifted }, is_open }
   if is_lifted {
     variety.harvests.push(Harvest { year: summer, planted: none, counted: bulbs })

@@ -143,6 +143,25 @@ test "all year round, she can choose any summer that's to come, and that's the o
   })
 }
 
+test "a form that's sent as September ends doesn't list bulbs for the summer that has gone"
+    with test_tabs {
+  play(() => {
+    skip_to("2027-09-30T21:59:00Z")
+    tab = the_grower().open_tab("/tulips/new")
+    skip_to("2027-09-30T22:01:00Z")
+    id = list_by_form(tab, "In the ground, to be dug in summer {each(2027, 2028)}")
+    expect tally(the_grower(), id).bed.summer == 2028
+  })
+}
+
+test "bulbs that have been dug are listed as this year's count" with test_tabs {
+  play(() => {
+    id = list_by_form(the_grower().open_tab("/tulips/new"), "Already dug and counted this year")
+    expect tally(the_grower(), id).bed
+      == Bed { bulbs: 20, keep: 20, growth: 1.5, summer: 2027, is_lifted: true }
+  })
+}
+
 test "the grower closes a variety, and then removes it" with test_tabs {
   play(() => {
     grower = the_grower()

@@ -3,7 +3,7 @@ import calls
 import editing { Draft }
 import router
 import widgets/dialog
-import ../../share/bed { Bed }
+import ../../share/bed { Bed, Whereabouts }
 import ../../share/forecast
 import ../../share/tulip { Color, Group, Profile }
 import ../../src/catalog { Overview }
@@ -14,7 +14,9 @@ import ./portrait { Portrait }
 import ./words
 
 view NewVariety() at "/tulips/new" in Shell {
-  live summer = await Server.varieties.next_digging()
+  live today = await Server.varieties.listing_date()
+  live soonest = Whereabouts.planted.summer(@today)
+  live latest = Whereabouts.planted_for_next_year.summer(@today)
   var draft = Draft<Details>.blank()
 
   <title>"List a variety"</title>
@@ -30,9 +32,12 @@ view NewVariety() at "/tulips/new" in Shell {
     <VarietyFields draft={edit @draft}>
       <label>
         "Where are the bulbs now?"
-        <select name="is_lifted">
-          <option value="false">"In the ground, to be dug in summer {@summer}"</option>
-          <option value="true">"Already dug and counted this year"</option>
+        <select name="whereabouts">
+          <option value={Whereabouts.planted}>"In the ground, to be dug in summer {@soonest}"</option>
+          if @latest > @soonest {
+            <option value={Whereabouts.planted_for_next_year}>"In the ground, to be dug in summer {@latest}"</option>
+          }
+          <option value={Whereabouts.lifted}>"Already dug and counted this year"</option>
         </select>
       </label>
       <footer class="row">
