@@ -63,6 +63,12 @@ pub fn any_order(db: State, _grower: Staff, number: Int) -> Order {
 }
 
 pub fn served_orders(db: State, _grower: Staff) -> List<(Int, Order)> {
+  claim every number: Int {
+    if db.orders.row(number) is some(order) and order.status is :confirmed(_) | :posted(_) {
+      result.has((number, order))
+    }
+  }
+
   db.orders.all().to_list().filter(((_, order)) => order.is_served())
 }
 

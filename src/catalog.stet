@@ -20,6 +20,10 @@ export query list(user: User, db: State, now: Now) -> List<Listing> {
     listing.soonest_year == line.year_at_back(db, listing.id, today(now), 1)
   }
 
+  claim succeeds and every id: Text {
+    if db.varieties.row(id) is not none { result.any(listing => listing.id == id) }
+  }
+
   date = today(now)
   access.varieties(db, user).map(((id, variety)) => Listing {
     id,

@@ -31,6 +31,10 @@ fn Plot.new(db: State, user: User, date: time.Date, id: Str, variety: Variety) -
 }
 
 export query season(grower: Staff, db: State, now: Now) -> Season {
+  claim succeeds and every id: Text {
+    if db.varieties.row(id) is not none { result.plots.any(plot => plot.tally.variety_id == id) }
+  }
+
   (user, date) = (User.of_staff(grower), today(now))
   plots = access.varieties(db, user).map(((id, variety)) => Plot(db, user, date, id, variety))
   Season { today: date, plots }

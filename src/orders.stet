@@ -48,6 +48,14 @@ export query mine(user: User, db: State, now: Now) -> List<OwnOrder> {
     every own in result { has_right_standing(own, db, today(now)) }
   }
 
+  claim if succeeds {
+    every number: Int {
+      if db.orders.row(number)?.collector_id == user.id {
+        result.any(own => own.ticket.number == number)
+      }
+    }
+  }
+
   date = today(now)
   access.own_orders(db, user).map(((number, order)) => describe(db, user, date, number, order))
 }

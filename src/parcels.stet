@@ -22,9 +22,29 @@ pub data Packet {
 pub data Parcel { key collector_id: Text, collector: Text, address: Text?, packets: List<Packet> }
 
 export query list(grower: Staff, db: State, now: Now) -> List<Parcel> {
+  // An order that's left out would never be packed.
+  claim if succeeds {
+    every number: Int {
+      if db.orders.row(number) is some(order) and order.status is :confirmed(_) {
+        result.any(parcel => {
+          parcel.collector_id == order.collector_id
+            and parcel.packets.any(it => it.ticket == Ticket(number, order))
+        })
+      }
+    }
+  }
+
   year = today(now).year
   var packets = Map<Text, List<Packet>>()
-  for (number, order) in access.served_orders(db, grower) {
+  served = access.served_orders(db, grower)
+  for done, (number, order) in served {
+    invariant every (earlier, it) in served[..done] {
+      if it.status is :confirmed(_) {
+        packets.get(it.collector_id) is some(theirs)
+          and theirs.any(packed => packed.ticket == Ticket(earlier, it))
+      }
+    }
+
     if order.status is not :confirmed(_) { continue }
     packets.get_or_insert(order.collector_id, []).push(packet(db, grower, year, number, order))
   }
@@ -38,6 +58,8 @@ export query list(grower: Staff, db: State, now: Now) -> List<Parcel> {
 }
 
 fn packet(db: State, grower: Staff, year: Int, number: Int, order: Order) -> Packet {
+  claim if succeeds { result.ticket == Ticket(number, order) }
+
   variety = access.tended_variety(db, grower, order.variety_id)
   can_return = order.status == :confirmed(year) and variety.is_lifted_in(year)
   can_post = order.status is :confirmed(dug_in) and variety.can_post(dug_in, year)
@@ -56,6 +78,12 @@ pub data Posted { number: Int, collector: Text, variety: Text, quantity: Int, ye
 pub Posted is fields.Fields
 
 export query posted(grower: Staff, db: State) -> List<Posted> {
+  claim if succeeds {
+    every number: Int {
+      if db.orders.row(number)?.status is some(:posted(_)) { result.any(it => it.number == number) }
+    }
+  }
+
   access.served_orders(db, grower).filter_map(((number, order)) => {
     :posted(year) = order.status else return none
     collector = account.name_of(db, order.collector_id)

@@ -1,5 +1,5 @@
 import test_tabs { css }
-import server/scenarios { checkpoint, wait }
+import server/scenarios { becomes_true, checkpoint, wait }
 import ./account { joined, signed_in }
 import ./garden {
   ask, dig, give_address, outlook, packed, plant, serve, skip_to, tally, the_grower,
@@ -42,6 +42,43 @@ test "each collector's confirmed orders make one parcel, which goes once it's po
     expect tab.is_visible("There's nothing to post.")
     expect outlook(ann) == ["3 posted", "2 posted", "4 at 2 in 2027"]
     expect outlook(bo) == ["1 at 1 in 2027"]
+  })
+}
+
+test "sixty orders are all confirmed, packed and recorded" with test_tabs {
+  set_time_limit(2m)
+  play(() => {
+    skip_to("2027-07-15T12:00:00Z")
+    names: List<Text> = ["ann", "bo", "cy", "di", "ed", "flo"]
+    grower = the_grower()
+    id = plant(grower)
+    for name in names {
+      collector = joined(name)
+      for _ in 0..10 { _ = ask(collector, id, 1) }
+    }
+
+    expect signed_in("flo").open_tab("/orders").count(css(".waiting")) == 10
+    dig(grower, id, 100)
+    tab = grower.open_tab("/tulips/{id}")
+    expect tab.has_text(css("main"), "of 60")
+    tab.click("Digging")
+    tab.click("Confirm all 60 for Absalon")
+    tab.click("Set them aside")
+    expect becomes_true(1m, () => tab.is_visible("60 orders confirmed, and ready to pack."))
+
+    tab.click("Parcels")
+    expect tab.texts(css(".parcels h2")) == names
+    expect tab.texts(css(".total strong")) == List.filled(6, "10 bulbs in all")
+    expect tab.count(css(".parcels .list li")) == 60
+    for name in names {
+      tab.click("Mark as posted to {name}")
+      tab.click("It's posted")
+    }
+
+    expect grower.send(Server.parcels.posted()).map(it => it.number)
+      == List.filled_by(60, i => i + 1)
+    expect tab.has_text(css(".posted"), "of 60")
+    expect tally(grower, id).bed.bulbs == 40
   })
 }
 

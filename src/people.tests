@@ -233,3 +233,20 @@ test "an invitation that's sent or accepted as its grower is removed isn't left 
     expect not first.send(Server.people.list()).any(it => it.is_invited)
   })
 }
+
+test "a long list of people is complete, and the last invitation is withdrawn like the first"
+    with scenarios, test_tabs {
+  set_time_limit(2m)
+  play(() => {
+    (grower, (_, ann_id)) = (signed_in("grower"), invited("ann", :grower))
+    invitees = List.filled_by(250, i => Text("guest{i.zero_pad(3)}"))
+    for name in invitees {
+      grower.send(Server.people.invite(name, "{name}@example.com", :grower))
+    }
+
+    expect names(grower) == ["Grower", "ann"] + invitees
+    expect grower.open_tab("/people").has_text(css("main"), "of 252")
+    expect grower.send(changing(:disable, ann_id)) == 250
+    expect names(grower) == ["Grower", "ann"]
+  })
+}

@@ -189,6 +189,16 @@ test "a collector searches the varieties, and isn't offered the grower's tools" 
   })
 }
 
+test "thirty varieties are all in the catalog, and all under Digging" with test_tabs {
+  play(() => {
+    skip_to("2027-07-15T12:00:00Z")
+    (grower, names) = (the_grower(), List.filled_by(30, i => Text("Tulip {i.zero_pad(2)}")))
+    for name in names { _ = plant(grower, name) }
+    expect joined("ann").open_tab("/").texts(css(".catalog h2")) == names
+    expect grower.open_tab("/digging").texts(css(".plots h2")) == names
+  })
+}
+
 test "the grower sees what new numbers would do to the line before she saves them" with test_tabs {
   play(() => {
     (id, ann) = (plant(the_grower()), joined("ann"))
