@@ -6,10 +6,12 @@ A hobby grower's waiting list for rare tulips. She lists each variety with the b
 
 That adds the grower's account and serves the app at http://127.0.0.1:8081. It needs Node 22.15 or later. Collectors join with a code that's mailed to them, and `stet run` prints the mail. A grower can make other growers, and any of them can demote or disable the rest, which withdraws the other open invitations to be a grower.
 
-[NOTES.md](NOTES.md) has the rules and the open questions. To read the code, start with share/forecast.stet, which works out the years, src/rules.stet, which every saved change has to pass, and src/access.stet, which says who may see what. The screens are in site/src/.
+[NOTES.md](NOTES.md) has the rules. To read the code, start with share/forecast.stet, which works out the years, src/rules.stet, which every saved change has to pass, and src/access.stet, which says who may see what. The screens are in site/src/.
 
 ## Limits
 - **A count can't be corrected while a replanted bed's number differs,** up or down, from this year's count less its handovers. Edit the number instead, or put it back first. Undoing the count still puts the bed back as it was before digging, without her edit.
+- **Ordering and canceling have no quota,** and every order is kept, so one account can keep adding to the server's memory and disk. The remedy is to disable that account under People.
+- **Invitations are only withdrawn at the moment that a grower is disabled or demoted.** If one was removed under an earlier release, withdraw the open invitations to be a grower under People.
 
 ## What's proved, and what's only tested
 
@@ -28,13 +30,14 @@ Each is also checked again before the change is saved.
 - An order never grows, changes hands or is erased, and one that's posted, canceled or declined stays so.
 - Only its collector places, reduces or cancels an order, or changes their address. Only a grower changes a variety, or makes any other decision about an order.
 
-These are about changes, and don't mend what the first release saved. That could leave a collector waiting for more than ten, last year's lifted bed with an edited number, or, if its clock was set back, two harvests for one year.
+These are about changes, and don't mend what the first release saved. That could leave a collector waiting for more than ten, or last year's lifted bed with an edited number.
 
 ### Proved of the functions that decide
 - **The forecast** rounds down every year, and multiplies only what was replanted. Each summer fills as many orders as fit, from the front, without going below the number to keep.
 - **An order's year** is the first summer of that forecast that fills it, and it only has none if no summer does. Nobody is given an earlier year than someone ahead of them, or is delayed by an order behind them. The year that's quoted for a new order is the one that it would have at the back of the line.
 - **A bed's summer** only moves once it has gone by, and then just to the next one.
-- **The server's replies** for the catalog, a variety and a collector's orders work out each year from today's bed and the whole line. So does each plot under Digging, for the date that it's given. That these lists leave out no variety or order of one's own is only tested. So is what the page itself passes to the forecast, for the chart, the order form and the grower's preview.
+- **The server's replies** for the catalog, a variety and a collector's orders work out each year from today's bed and the whole line. So does each plot under Digging, for the date that it's given. What the page itself passes to the forecast, for the chart, the order form and the grower's preview, is only tested.
+- **The server's lists leave nothing out.** The catalog and Digging have every variety, a collector's list has each of their orders, every confirmed order is in its collector's parcel, and every posted one is in the record. That the page draws them all, and that People has everyone, is only tested.
 - **Fair requests succeed.** From an up-to-date screen, a collector's order for an open variety is saved as asked if it's within the limit, and the front order is confirmed if its bulbs can be spared. A confirmed order is taken back if its bed is still lifted, the later orders allow it and its collector stays within the limit. A waiting order can always be declined, and so can a confirmed one from an earlier year or from a bed that's still lifted. A variety takes any count that includes the bulbs that have gone, unless it has one for a later year, or it's been replanted this year and its number differs from the count less the handovers.
 - **Confirming, taking back, declining, reducing or canceling** changes no order but the one that was shown, and only if it still has the size and the status that were shown.
 - **Declining an earlier year's order** changes no bed and no harvest.
@@ -44,9 +47,9 @@ These are about changes, and don't mend what the first release saved. That could
 The proofs assume that Stet's store works as documented, and say nothing of a call that panics.
 
 ### Only tested
-Everything else is only tested. That includes all that the page shows, which orders the packing list holds back, that only the grower's own edit moves the number to keep, which date it is in the Netherlands, accounts and invitations, the mail, that a grower can't order, that a collector can't tell who else is in the line, and that the other fair requests succeed.
+Everything else is only tested. That includes all that the page shows, which orders the packing list holds back and what it offers for each, the summer that a new variety is listed for, that only the grower's own edit moves the number to keep, which date it is in the Netherlands, accounts, invitations and their withdrawal, the mail, that a grower can't order, that a collector can't tell who else is in the line, and that the other fair requests succeed.
 
-The scenes cover stale screens, races, lost replies and restarts. src/seasons.tests compares the server with a plain model over generated years. src/line.tests checks that canceled and declined orders don't slow ordering or the catalog. Two searches in src/access.tests look for a request that makes the server panic, and with `--thorough` they get every route that writes to save a change.
+The scenes cover stale screens, races, lost replies and restarts. src/seasons.tests compares the server with a plain model over generated years. src/calendar.tests checks every Dutch midnight from 2026 to 2060. src/line.tests checks that canceled and declined orders don't slow ordering or the catalog. Two searches in src/access.tests look for a request that makes the server panic, and with `--thorough` they get every route that writes to save a change.
 
 ## The page's parts
 

@@ -4,6 +4,7 @@ import ./account { joined }
 import ./digging
 import ./garden { ask, dig, outlook, packed, plant, serve, skip_to, tally, the_grower }
 import ./main { play }
+import ./people { id_of }
 
 with scenarios
 
@@ -144,6 +145,19 @@ test "two confirmations and a cancellation race, and just one of them wins" {
 
     (outcome, bulbs) = (outlook(ann)[0], tally(grower, id).bed.bulbs)
     expect (outcome == "3 confirmed" and bulbs == 27) or (outcome == "3 canceled" and bulbs == 30)
+  })
+}
+
+test "a collector who is made a grower keeps their orders, and confirms them in their turn" {
+  play(() => {
+    (grower, ann, bo) = (the_grower(), joined("ann"), joined("bo"))
+    id = plant(grower, bulbs: 30, is_lifted: true)
+    (anns, bos) = (ask(ann, id, 3), ask(bo, id, 2))
+    _ = grower.send(Server.people.set_role(id_of(grower, "bo"), :grower))
+    expect outlook(bo) == ["2 at 2 in 2027"]
+    expect serve(bo, [bos]) fails e and e.message.contains("An earlier order is still waiting")
+    serve(bo, [anns, bos])
+    expect outlook(bo) == ["2 confirmed"]
   })
 }
 
