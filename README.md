@@ -38,7 +38,7 @@ These are about changes, and don't mend what the first release saved. That could
 - **A bed's summer** only moves once it has gone by, and then just to the next one.
 - **The server's replies** for the catalog, a variety and a collector's orders work out each year from today's bed and the whole line. So does each plot under Digging, for the date that it's given. What the page itself passes to the forecast, for the chart, the order form and the grower's preview, is only tested.
 - **The server's lists leave nothing out.** The catalog and Digging have every variety, a collector's list has each of their orders, every confirmed order is in its collector's parcel, and every posted one is in the record. That the page draws them all, and that People has everyone, is only tested.
-- **Fair requests succeed.** From an up-to-date screen, a collector's order for an open variety is saved as asked if it's within the limit, and the front order is confirmed if its bulbs can be spared. A confirmed order is taken back if its bed is still lifted, the later orders allow it and its collector stays within the limit. A waiting order can always be declined, and so can a confirmed one from an earlier year or from a bed that's still lifted. A variety takes any count that includes the bulbs that have gone, unless it has one for a later year, or it's been replanted this year and its number differs from the count less the handovers.
+- **Fair requests succeed.** From an up-to-date screen, a collector's order for an open variety is saved as asked if it's within the limit, and the front order is confirmed if its bulbs can be spared. An order that was confirmed this year can be declined while its bed is lifted, or taken back if the later orders allow it too and its collector stays within the limit. A waiting order can always be declined, and so can a confirmed one from an earlier year. A variety takes any count that includes the bulbs that have gone, unless it has one for a later year, or it's been replanted this year and its number differs from the count less the handovers.
 - **Confirming, taking back, declining, reducing or canceling** changes no order but the one that was shown, and only if it still has the size and the status that were shown.
 - **Declining an earlier year's order** changes no bed and no harvest.
 - **Undoing a count** of a bed that was in the ground, with or without a correction, brings back that bed and its harvests. Undoing after replanting, and undoing the count that a variety was listed with, are only tested. So is that the requests to count and to undo pass on the right number and year.

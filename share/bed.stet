@@ -22,15 +22,15 @@ pub fn coming_summer(today: time.Date) -> Int {
   if today.month < planting_month { today.year } else { today.year + 1 }
 }
 
-// Where a new variety's bulbs are. Lifted ones are this summer's count, and so have done this year's
-// growing.
+// Where a new variety's bulbs are. Lifted ones are this summer's count, and so have done this
+// year's growing.
 pub type Whereabouts = planted | planted_for_next_year | lifted
 
 // The summer of a bed that's listed today.
 pub table Whereabouts.summer(self, today: time.Date) -> Int {
-  :planted | _ => coming_summer(today)
+  :planted               | _ => coming_summer(today)
   :planted_for_next_year | _ => today.year + 1
-  :lifted | _ => today.year
+  :lifted                | _ => today.year
 }
 
 // The bed as it stands today. Last year's lifted bulbs have been planted by now, and a summer that

@@ -10,7 +10,6 @@ import ./order { Order, Reason }
 import ./order_mail { tell_collector }
 import ./orders { Ticket, decides_as_seen, is_up_to_date, what_became_of }
 import ./state { State }
-import ./variety { Variety }
 
 export mutation confirm(grower: Staff, edit db: State, edit tx: Tx, seen: Seen<Ticket>) {
   // The rules would hold if every order were refused, or another were confirmed in its place.
@@ -119,11 +118,9 @@ export mutation decline(
     }
 
     // Its bulbs stay off their harvest, and only she knows whether they were planted.
-    variety = access.tended_variety(db, grower, order.variety_id)
-    db.varieties.put(order.variety_id, Variety {
-      ..variety,
-      total_sent: variety.total_sent - order.quantity,
-    })
+    var variety = access.tended_variety(db, grower, order.variety_id)
+    variety.total_sent -= order.quantity
+    db.varieties.put(order.variety_id, variety)
   } else if order.status is not :waiting {
     return_bulbs(edit db, grower, year, order)
   }

@@ -24,7 +24,9 @@ pub fn handovers_come_from_the_count(before: State, after: State, year: Int) -> 
     (some(was), some(now)) = (old_variety, new_variety) else return true
     sent = now.total_sent - was.total_sent
     is_written_off = sent < 0 and now.bed == was.bed and now.harvests == was.harvests
-    sent == 0 or is_written_off or (was.is_lifted_in(year) and now.bed.bulbs == was.bed.bulbs - sent)
+    sent == 0
+      or is_written_off
+      or (was.is_lifted_in(year) and now.bed.bulbs == was.bed.bulbs - sent)
   })
 }
 
@@ -80,8 +82,8 @@ fn matches_its_count(variety: Variety) -> Bool {
 pub fn corrections_keep_edits(before: State, after: State, year: Int) -> Bool {
   after.varieties.all_changes(before.varieties, (_, old_variety, new_variety) => {
     (some(was), some(now)) = (old_variety, new_variety) else return true
-    (some(old_gain), some(new_gain)) = (gain_since_count(was, year), gain_since_count(now, year))
-      else return true
+    (some(old_gain), some(new_gain)) =
+      (gain_since_count(was, year), gain_since_count(now, year)) else return true
     is_recounted = now.bed.is_lifted or now.harvests != was.harvests
     was.bed.is_lifted or not is_recounted or new_gain == old_gain
   })
@@ -210,7 +212,8 @@ pub fn orders_go_step_by_step(before: State, after: State, year: Int) -> Bool {
       :posted(confirmed_in) => was.status == :confirmed(confirmed_in)
       :canceled => was.status is :waiting
       :waiting => was.status == :confirmed(year)
-      :declined(_) => was.status is :waiting or (was.status is :confirmed(confirmed_in) and confirmed_in <= year)
+      :declined(_) =>
+        was.status is :waiting or (was.status is :confirmed(confirmed_in) and confirmed_in <= year)
     }
   })
 }

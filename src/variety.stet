@@ -12,8 +12,8 @@ pub data Harvest { key year: Int, planted: Bulbs?, counted: Bulbs, sent: Bulbs =
 pub data Planting { bulbs: Bulbs, summer: Int }
 
 // `is_open` says whether it takes new orders. The latest harvest comes last, and `total_sent` is
-// the bulbs in its confirmed and posted orders, of all the years. `before_count` is what undoing the latest
-// count goes back to.
+// the bulbs in its confirmed and posted orders, of all the years. `before_count` is what undoing
+// the latest count goes back to.
 pub data Variety {
   profile: Profile,
   bed: Bed,

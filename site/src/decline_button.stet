@@ -29,7 +29,11 @@ pub view DeclineButton(ticket: Ticket, what: Str, is_overdue: Bool = false) {
             "These bulbs are from an earlier year, and don't go back on any count. If you planted them, edit the bed's number."
           </p>
         }
-        <input type="hidden" name="expects_bulbs_back" value="{ticket.is_confirmed and not is_overdue}"/>
+        <input
+          type="hidden"
+          name="expects_bulbs_back"
+          value="{ticket.is_confirmed and not is_overdue}"
+        />
         <div><label>"Reason" <textarea name="reason" required autofocus></textarea></label></div>
         <footer>
           <button type="button" on.click={@is_asking = false}>"Back"</button>

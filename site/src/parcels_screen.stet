@@ -99,7 +99,9 @@ view PacketRow(packet: Packet, collector: Str) {
         "Take back"
       </button>
     }
-    if packet.can_decline { <DeclineButton ticket={packet.ticket} what={@what} is_overdue={packet.is_overdue}/> }
+    if packet.can_decline {
+      <DeclineButton ticket={packet.ticket} what={@what} is_overdue={packet.is_overdue}/>
+    }
   </li>
 }
 

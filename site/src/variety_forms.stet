@@ -33,9 +33,13 @@ view NewVariety() at "/tulips/new" in Shell {
       <label>
         "Where are the bulbs now?"
         <select name="whereabouts">
-          <option value={Whereabouts.planted}>"In the ground, to be dug in summer {@soonest}"</option>
+          <option value={Whereabouts.planted}>
+            "In the ground, to be dug in summer {@soonest}"
+          </option>
           if @latest > @soonest {
-            <option value={Whereabouts.planted_for_next_year}>"In the ground, to be dug in summer {@latest}"</option>
+            <option value={Whereabouts.planted_for_next_year}>
+              "In the ground, to be dug in summer {@latest}"
+            </option>
           }
           <option value={Whereabouts.lifted}>"Already dug and counted this year"</option>
         </select>
