@@ -146,6 +146,21 @@ test "the packing list says what to hold back, and the rest of the parcel can go
   })
 }
 
+test "the whole warning about a held order shows, however long the name is" with test_tabs {
+  set_time_limit(2m)
+  play(() => {
+    grower = the_grower()
+    id = plant(grower, "Second Duke of {"Lisse".repeat(9)}", bulbs: 51, is_lifted: true)
+    serve(grower, [ask(joined("ann"), id, 4)])
+    dig(grower, id, 15)
+    tab = grower.open_tab("/parcels")
+    for width in [1280, 390] {
+      tab.resize(width, 800)
+      expect not tab.overflows_horizontally(css(".held, .parcels .card, html"))
+    }
+  })
+}
+
 test "a held order goes back to its place, even though a later one has been posted" with test_tabs {
   play(() => {
     skip_to("2027-07-15T12:00:00Z")
