@@ -29,7 +29,7 @@ export query list(user: User, db: State, now: Now) -> List<Listing> {
     id,
     profile: variety.profile,
     is_open: variety.is_open,
-    soonest_year: forecast.year_if_ordered(variety.bed.as_of(date), line.quantities(db, id), 1),
+    soonest_year: forecast.year_if_ordered(variety.bed.as_of(date), line.wishes(db, id), 1),
   })
 }
 
@@ -74,8 +74,8 @@ pub fn places(db: State, user: User, variety_id: Str, bed: Bed) -> List<Place> {
   claim shows_line(result, db, variety_id, bed)
 
   waiting = access.visible_line(db, user, variety_id)
-  wanted = waiting.map(order => order.quantity)
-  prove identical(wanted, line.quantities(db, variety_id))
+  wanted = waiting.map(order => forecast.Wish { quantity: order.quantity })
+  prove identical(wanted, line.wishes(db, variety_id))
   years = forecast.likely_years(bed, wanted)
   List.filled_by(waiting.size, position => {
     access.VisibleOrder { number, quantity, placed_on, collector, is_own } = waiting[position]
@@ -96,7 +96,7 @@ pub spec fn shows_line(shown: [Place], db: State, variety_id: Str, bed: Bed) -> 
   opaque
 
   waiting = line.waiting(db, variety_id)
-  years = forecast.likely_years(bed, line.quantities(db, variety_id))
+  years = forecast.likely_years(bed, line.wishes(db, variety_id))
   shown.size == waiting.size and every i in 0..shown.size {
     shown[i].place == i + 1
       and shown[i].ticket == Ticket { number: waiting[i].0, quantity: waiting[i].1.quantity }

@@ -68,10 +68,10 @@ fn describe(db: State, user: User, date: time.Date, number: Int, order: Order) -
   variety = access.variety(db, user, variety_id)
   waiting = if status is :waiting { line.waiting(db, variety_id) } else { [] }
   standing = waiting.find_where(row => row.0 == number).map(position => {
-    wanted = line.quantities(db, variety_id)
+    wanted = line.wishes(db, variety_id)
     Standing {
       place: position + 1,
-      bulbs_ahead: forecast.total(wanted[..position]),
+      bulbs_ahead: wanted[..position].sum(wish => Int(wish.quantity)),
       likely_year: forecast.likely_years(variety.bed.as_of(date), wanted)[position],
     }
   })
@@ -93,7 +93,7 @@ spec fn has_right_standing(own: OwnOrder, db: State, date: time.Date) -> Bool {
   position = standing.place - 1
   0 <= position < waiting.size
     and waiting[position].0 == own.ticket.number
-    and standing.bulbs_ahead == line.quantities(db, own.variety_id)[..position].sum()
+    and standing.bulbs_ahead == waiting[..position].sum(row => Int(row.1.quantity))
     and standing.likely_year == line.year_at(db, own.variety_id, date, position)
 }
 
@@ -135,7 +135,7 @@ export mutation place(
   }
 
   date = today(tx.now)
-  wanted = line.quantities(db, variety_id)
+  wanted = line.wishes(db, variety_id)
   first_estimate = forecast.year_if_ordered(variety.bed.as_of(date), wanted, quantity)
   order = Order { variety_id, collector_id: tx.user_id, quantity, placed_on: date, first_estimate }
   db.last_order_number += 1

@@ -1,11 +1,11 @@
 // A bar for each summer, with the bulbs that go back in the ground and those that go out.
 import ../../share/bed { Bed }
-import ../../share/forecast { Quantity, Summer }
+import ../../share/forecast { Summer, Wish }
 
 const fewest_summers = 4
 
 // `own_years` are marked as the reader's.
-pub view ForecastChart(bed: Bed, line: List<Quantity>, own_years: List<Int> = []) {
+pub view ForecastChart(bed: Bed, line: List<Wish>, own_years: List<Int> = []) {
   live summers = worth_showing(forecast.project(bed, line))
   live tallest = max(1, max(bed.keep, @summers.map(summer => summer.dug).max() else 0))
 

@@ -4,13 +4,14 @@ import widgets/toasts
 import ../../share/forecast { Quantity, max_quantity }
 import ../../src/catalog { Overview }
 import ../../src/orders
+import ./places { wishes }
 import ./words
 
 pub view OrderForm(variety_id: Str, variety: Overview) {
   var quantity: Quantity = 1
   live waiting = variety.line.filter(place => place.is_own).sum(place => Int(place.ticket.quantity))
   live decision = calls.deciding_on(@waiting)
-  live line = variety.line.map(place => place.ticket.quantity)
+  live line = wishes(variety.line)
 
   // An order from another device can take their choice off the list.
   task drop_impossible_choice {

@@ -7,12 +7,11 @@ import ../../share/forecast
 import ../../src/catalog { Place }
 import ../../src/digging { Plot }
 import ../../src/handovers
+import ./places { wishes }
 import ./words
 
 pub fn sendable(plot: Plot) -> List<Place> {
-  bed = plot.tally.bed
-  if not bed.is_lifted { return [] }
-  plot.line[..forecast.fillable(plot.line.map(place => place.ticket.quantity), bed.spare())]
+  plot.line[..forecast.within_reach(plot.tally.bed, wishes(plot.line))]
 }
 
 pub view SharingOut(plot: Plot) {

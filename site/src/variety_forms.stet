@@ -10,6 +10,7 @@ import ../../src/catalog { Overview }
 import ../../src/varieties { Details }
 import ./forecast_chart { ForecastChart }
 import ./layout { Field, Shell }
+import ./places { wishes }
 import ./portrait { Portrait }
 import ./words
 
@@ -94,7 +95,7 @@ view EditVariety(id: Text) at "/tulips/{id}/edit" in Shell {
 // What the numbers that she has typed would do to the line, before she saves them.
 view WhatIf(saved: Overview, edited: Details) {
   live bed = Bed { ..saved.bed, bulbs: edited.bulbs, keep: edited.keep, growth: edited.growth }
-  live line = saved.line.map(place => place.ticket.quantity)
+  live line = wishes(saved.line)
 
   <hgroup class="what-if">
     <h2>"With these numbers"</h2>

@@ -8,6 +8,7 @@ import ./harvest_table { Harvests }
 import ./layout { Shell }
 import ./line_table { LineTable }
 import ./order_form { OrderForm }
+import ./places { wishes }
 import ./portrait { Portrait }
 import ./words
 
@@ -69,7 +70,7 @@ view Forecast(variety: Overview) {
     </hgroup>
     <ForecastChart
       bed={variety.bed}
-      line={variety.line.map(place => place.ticket.quantity)}
+      line={wishes(variety.line)}
       own_years={variety.line.filter(place => place.is_own).filter_map(place => place.likely_year)}
     />
     if grown(variety.bed.bulbs, variety.bed.growth) <= variety.bed.bulbs {
