@@ -5,6 +5,7 @@ import time
 import server/backend { Staff, Tx, User }
 import server/private_rows
 import ../share/forecast { Quantity }
+import ../share/offer { Offer }
 import ./line
 import ./order { Order }
 import ./roles
@@ -84,22 +85,33 @@ pub data VisibleOrder {
   placed_on: time.Date,
   collector: Text?,
   is_own: Bool,
+  offer: Offer,
+  lapsed_in: List<Int>,
 }
 
-fn visible(db: State, user: User, number: Int, order: Order) -> VisibleOrder {
-  claim if user.role < roles.Role.grower.rank() { result.collector is none }
+fn visible(db: State, user: User, date: time.Date, number: Int, saved: Order) -> VisibleOrder {
+  claim if user.role < roles.Role.grower.rank() {
+    result.collector is none
+      and result.offer is :not_made | :sat_out(_)
+      and result.lapsed_in.is_empty()
+  } else {
+    result.offer == saved.as_of(date).offer and result.lapsed_in == saved.as_of(date).lapsed_in
+  }
 
+  order = saved.as_of(date)
   VisibleOrder {
     number,
     quantity: order.quantity,
     placed_on: order.placed_on,
     collector: if is_grower(user) { db.names.get(order.collector_id) } else { none },
     is_own: order.collector_id == user.id,
+    offer: if is_grower(user) or order.offer is :sat_out(_) { order.offer } else { :not_made },
+    lapsed_in: if is_grower(user) { order.lapsed_in } else { [] },
   }
 }
 
-pub fn visible_line(db: State, user: User, variety_id: Str) -> List<VisibleOrder> {
-  line.waiting(db, variety_id).map(((number, order)) => visible(db, user, number, order))
+pub fn visible_line(db: State, user: User, variety_id: Str, date: time.Date) -> List<VisibleOrder> {
+  line.waiting(db, variety_id).map(((number, order)) => visible(db, user, date, number, order))
 }
 
 // ## Addresses

@@ -147,8 +147,8 @@ fn set_up_users(name: Str) -> Customer {
     people: [user],
     staff: [copy grower],  // They may see every user's data.
     staff_only: [
-      "/_calls/digging/*", "/_calls/handovers/*", "/_calls/parcels/*", "/_calls/people/*",
-      "/_calls/varieties/*",
+      "/_calls/digging/*", "/_calls/handovers/*", "/_calls/offers/make", "/_calls/parcels/*",
+      "/_calls/people/*", "/_calls/varieties/*",
     ],
     refused: [(signed_out, "/_calls/account/my_name")],
     leavers: [(leaver, grower.new_call(Server.people.set_disabled(leaver_id, true)))],

@@ -24,10 +24,10 @@ pub data Season { today: time.Date, plots: List<Plot> }
 fn Plot.new(db: State, user: User, date: time.Date, id: Str, variety: Variety) -> Plot {
   proved require db.varieties.row(id) == variety
   claim result.tally.variety_id == id and result.tally.bed == variety.bed.as_of(date)
-  claim catalog.shows_line(result.line, db, id, result.tally.bed)
+  claim catalog.shows_line(result.line, db, id, result.tally.bed, date)
 
   tally = Tally(id, variety, date)
-  Plot { tally, profile: variety.profile, line: catalog.places(db, user, id, tally.bed) }
+  Plot { tally, profile: variety.profile, line: catalog.places(db, user, id, tally.bed, date) }
 }
 
 export query season(grower: Staff, db: State, now: Now) -> Season {

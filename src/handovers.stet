@@ -1,6 +1,7 @@
 // The grower's decisions about orders. Confirming one takes its bulbs off the count, and she can
 // still change her mind until they've been posted.
 import calls { Seen }
+import time
 import server/backend { Staff, Tx }
 import ../share/forecast { max_quantity }
 import ./access
@@ -13,33 +14,40 @@ import ./state { State }
 
 export mutation confirm(grower: Staff, edit db: State, edit tx: Tx, seen: Seen<Ticket>) {
   // The rules would hold if every order were refused, or another were confirmed in its place.
-  claim succeeds == can_be_served(old db, seen.value, today(old tx.now).year)
+  claim succeeds == can_be_served(old db, seen.value, today(old tx.now))
   claim if succeeds {
     decides_as_seen(seen.value, old db, db)
       and db.orders.row(seen.value.number)?.status == :confirmed(today(old tx.now).year)
   }
 
-  (number, year) = (seen.value.number, today(tx.now).year)
+  (number, date) = (seen.value.number, today(tx.now))
   order = as_seen(db, grower, seen)
   if order.status is not :waiting { fail calls.invalid(what_became_of(order.status)) }
+  match order.as_of(date).offer {
+    :open(_) => fail calls.invalid("Its collector hasn't answered your offer yet.")
+    :sat_out(_) => fail calls.invalid("That order is sitting this summer out.")
+    :not_made | :accepted(_) => {}
+  }
+
   if line.has_earlier_waiting(db, order.variety_id, number) {
     fail calls.invalid("An earlier order is still waiting, and has to be served first.")
   }
 
   var variety = access.tended_variety(db, grower, order.variety_id)
-  variety.take_out(order.quantity, year)
+  variety.take_out(order.quantity, date.year)
   db.varieties.put(order.variety_id, variety)
-  db.orders.put(number, Order { ..order, status: :confirmed(year) })
+  db.orders.put(number, order.with_status(:confirmed(date.year), date))
   tell_collector(edit tx, number, order)
 }
 
-spec fn can_be_served(db: State, ticket: Ticket, year: Int) -> Bool {
+spec fn can_be_served(db: State, ticket: Ticket, date: time.Date) -> Bool {
   order = db.orders.row(ticket.number) else return false
   variety = db.varieties.row(order.variety_id) else return false
   order.status is :waiting
     and is_up_to_date(ticket, db)
+    and order.as_of(date).offer is :not_made | :accepted(_)
     and not line.has_earlier_waiting(db, order.variety_id, ticket.number)
-    and variety.is_lifted_in(year)
+    and variety.is_lifted_in(date.year)
     and variety.bed.bulbs - order.quantity >= variety.bed.keep
 }
 
@@ -65,7 +73,7 @@ export mutation take_back(grower: Staff, edit db: State, edit tx: Tx, seen: Seen
     )
   }
 
-  db.orders.put(number, Order { ..order, status: :waiting })
+  db.orders.put(number, order.with_status(:waiting, today(tx.now)))
   tell_collector(edit tx, number, order)
 }
 
@@ -125,7 +133,7 @@ export mutation decline(
     return_bulbs(edit db, grower, year, order)
   }
 
-  db.orders.put(seen.value.number, Order { ..order, status: :declined(reason) })
+  db.orders.put(seen.value.number, order.with_status(:declined(reason), today(tx.now)))
   tell_collector(edit tx, seen.value.number, order)
 }
 

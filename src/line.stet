@@ -25,22 +25,22 @@ pub fn waiting(db: State, variety_id: Str) -> List<(Int, Order)> {
   db.orders.all_with_key(it => it.line, variety_id).to_list()
 }
 
-pub fn wishes(db: State, variety_id: Str) -> List<Wish> {
-  claim result == waiting(db, variety_id).map(row => Wish { quantity: row.1.quantity })
+pub fn wishes(db: State, variety_id: Str, date: time.Date) -> List<Wish> {
+  claim result == waiting(db, variety_id).map(row => row.1.wish(date))
 
-  waiting(db, variety_id).map(((_, order)) => Wish { quantity: order.quantity })
+  waiting(db, variety_id).map(((_, order)) => order.wish(date))
 }
 
 // The year that every screen has to give the order at this position in the line.
 pub spec fn year_at(db: State, variety_id: Str, date: time.Date, position: Int) -> Int? {
   variety = try db.varieties.row(variety_id)
-  try forecast.likely_years(variety.bed.as_of(date), wishes(db, variety_id)).get(position)
+  try forecast.likely_years(variety.bed.as_of(date), wishes(db, variety_id, date)).get(position)
 }
 
 // And this is the year for an order that's placed now.
 pub spec fn year_at_back(db: State, variety_id: Str, date: time.Date, quantity: Quantity) -> Int? {
   variety = try db.varieties.row(variety_id)
-  forecast.year_if_ordered(variety.bed.as_of(date), wishes(db, variety_id), quantity)
+  forecast.year_if_ordered(variety.bed.as_of(date), wishes(db, variety_id, date), quantity)
 }
 
 // How many bulbs of a variety one collector is waiting for.

@@ -2,14 +2,19 @@
 import error
 import json { Json }
 import smtp
+import time
+import zone
 import server/backend { Tx }
 import server/jobs
 import server/mail
+import ./calendar { today }
 import ./mail_settings { Mailer }
-import ./order { Order }
+import ./order { Order, Status }
 import ./state { database }
 
-data News { order_number: Int }
+type Topic = decision | offer
+
+data News { order_number: Int, topic: Topic = :decision }
 
 News is Json { is_saved = true }
 
@@ -20,9 +25,20 @@ NewsQueue is jobs.Queue {
   Value = News
 }
 
+data OfferQueue {}
+
+OfferQueue is jobs.Queue {
+  name = "offers"
+  Value = News
+}
+
 // The mail is only sent if the change is saved.
 pub fn tell_collector(edit tx: Tx, number: Int, order: Order) {
   NewsQueue {}.add(edit tx, order.collector_id, News { order_number: number })
+}
+
+pub fn tell_of_offer(edit tx: Tx, number: Int, order: Order) {
+  OfferQueue {}.add(edit tx, order.collector_id, News { order_number: number, topic: :offer })
 }
 
 // Sends the news until the server stops. account_mail logs what's wrong with the settings.
@@ -31,12 +47,25 @@ pub fn send_news() {
   NewsQueue {}.run_calls(database, :one_peer, job => send(mailer, site_url, job.value))
 }
 
+// A collector who misses this mail is passed over, so it's tried for as long as the offer stands.
+pub fn send_offers() {
+  (mailer, site_url) = (mail_settings.mailer(), mail_settings.site_url()) catch _ { return }
+  options = jobs.Options { give_up: :not_ever }
+  OfferQueue {}.run_calls(
+    database,
+    :one_peer,
+    job => send(mailer, site_url, job.value),
+    options: options,
+  )
+}
+
 // This describes the order as it is now, so a mail that's late doesn't bring stale news.
 fn send(mailer: Mailer, site_url: Href, news: News) {
   db = database.state()
   order = db.orders.get(news.order_number) else panic("an order is never erased")
   variety = db.varieties.get(order.variety_id) else panic("an order's variety is listed")
-  (subject, body) = letter(order, variety.profile.name) else return
+  (subject, body) =
+    letter(order.as_of(today(Clock.now())), variety.profile.name, news.topic) else return
   collector = database.members().get(order.collector_id) else return
   address = smtp.Address.parse_international(collector.name)
     else fail jobs.give_up(error.other("bad address"))
@@ -52,9 +81,27 @@ fn send(mailer: Mailer, site_url: Href, news: News) {
   with mail.Transport = mailer.relay { jobs.require_sent(mail.try_send("", message)) }
 }
 
-fn letter(order: Order, variety_name: Str) -> (Text, Text)? {
+fn letter(order: Order, variety_name: Str, topic: Topic) -> (Text, Text)? {
   yours = "Your order for {order.quantity.with_noun("bulb", "bulbs")} of {variety_name}"
-  match order.status {
+  match topic {
+    :offer => offer_letter(yours, try order.offer.last_day())
+    :decision if order.offer.stands() => none
+    :decision => decision_letter(yours, order.status)
+  }
+}
+
+fn offer_letter(yours: Str, last_day: time.Date) -> (Text, Text) {
+  day = zone.format("%-d %B %Y", last_day.start_of_day())
+  paragraphs: List<Text> = [
+    "{yours} can be filled this summer. Do you still want it? The last day to answer is {day}, until midnight in the Netherlands.",
+    "Accept it under My orders, or sit this summer out. If you don't answer, your order sits out. It then keeps its place, but later orders may go first.",
+  ]
+
+  ("Do you still want your bulbs?", paragraphs.join("\n\n"))
+}
+
+fn decision_letter(yours: Str, status: Status) -> (Text, Text)? {
+  match status {
     :confirmed(_) => ("Your bulbs are ready", "{yours} is ready. Please check your postal address.")
     :posted(_) => ("Your bulbs are on their way", "{yours} has been posted.")
     :waiting => ("Your order is waiting again", "{yours} can't be sent yet. It has kept its place.")

@@ -68,7 +68,7 @@ fn describe(db: State, user: User, date: time.Date, number: Int, order: Order) -
   variety = access.variety(db, user, variety_id)
   waiting = if status is :waiting { line.waiting(db, variety_id) } else { [] }
   standing = waiting.find_where(row => row.0 == number).map(position => {
-    wanted = line.wishes(db, variety_id)
+    wanted = line.wishes(db, variety_id, date)
     Standing {
       place: position + 1,
       bulbs_ahead: wanted[..position].sum(wish => Int(wish.quantity)),
@@ -135,7 +135,7 @@ export mutation place(
   }
 
   date = today(tx.now)
-  wanted = line.wishes(db, variety_id)
+  wanted = line.wishes(db, variety_id, date)
   first_estimate = forecast.year_if_ordered(variety.bed.as_of(date), wanted, quantity)
   order = Order { variety_id, collector_id: tx.user_id, quantity, placed_on: date, first_estimate }
   db.last_order_number += 1
@@ -163,7 +163,7 @@ export mutation cancel(edit db: State, edit tx: Tx, seen: Seen<Ticket>) {
   number = seen.value.number
   order = access.own_order(db, tx, number)
   check_still_waiting(order, seen)
-  db.orders.put(number, Order { ..order, status: :canceled })
+  db.orders.put(number, order.with_status(:canceled, today(tx.now)))
 }
 
 fn check_still_waiting(order: Order, seen: Seen<Ticket>) {

@@ -6,6 +6,7 @@ import ./account_mail
 import ./catalog
 import ./digging
 import ./handovers
+import ./offers
 import ./order_mail
 import ./orders
 import ./parcels
@@ -27,6 +28,7 @@ pub fn add(edit router: backend.Router) {
   catalog.add_routes(edit router)
   digging.add_routes(edit router)
   handovers.add_routes(edit router)
+  offers.add_routes(edit router)
   orders.add_routes(edit router)
   parcels.add_routes(edit router)
   people.add_routes(edit router)
@@ -36,6 +38,7 @@ pub fn add(edit router: backend.Router) {
   router.background(() => account_mail.send_codes(database))
   router.background(() => account_mail.send_links(database))
   router.background(() => order_mail.send_news())
+  router.background(() => order_mail.send_offers())
 }
 
 // Says who sent each request.

@@ -1,7 +1,11 @@
 // The rules that every change has to follow, whichever mutation makes it. Each is tested before a
 // change is saved, and `stet prove` shows that no mutation can break it.
+import time
 import server/saved_state { Tx }
+import ../share/offer { Offer, last_day_to_answer }
+import ./calendar { today }
 import ./line
+import ./order { Order }
 import ./roles { Role }
 import ./state { State }
 import ./variety { Harvest, Variety }
@@ -226,6 +230,34 @@ pub fn orders_have_varieties(before: State, after: State) -> Bool {
     })
 }
 
+// ## Offers
+
+// An offer is made with its last day, and its order can't be confirmed while it's open or sits out.
+// Only time makes it lapse, and only New Year ends the sitting out.
+pub fn offers_go_step_by_step(before: State, after: State, date: time.Date) -> Bool {
+  after.orders.all_changes(before.orders, (_, old_order, new_order) => {
+    now = new_order?.as_of(date) else return true
+    was = old_order?.as_of(date) else return now.offer is :not_made and now.lapsed_in.is_empty()
+    if now.lapsed_in != was.lapsed_in { return false }
+    match (was.status is :waiting, now.status is :waiting) {
+      (true, true) => now.offer == was.offer or is_next_step(was.offer, now.offer, date)
+      (true, false) =>
+        now.offer is :not_made and not (now.is_served() and was.offer is :open(_) | :sat_out(_))
+      (false, true) => now.offer is :not_made
+      (false, false) => true
+    }
+  })
+}
+
+fn is_next_step(was: Offer, now: Offer, date: time.Date) -> Bool {
+  match now {
+    :open(last_day) => was is :not_made and last_day == last_day_to_answer(date)
+    :accepted(last_day) => was == :open(last_day)
+    :sat_out(year) => was.stands() and year == date.year
+    :not_made => was.stands()
+  }
+}
+
 // ## Who may do what
 
 pub fn is_permitted(before: State, after: State, tx: Tx) -> Bool {
@@ -245,13 +277,25 @@ fn may_change_varieties(before: State, after: State, tx: Tx) -> Bool {
   after.varieties.all_changes(before.varieties, (_, _, _) => is_by_grower(tx))
 }
 
-// Its collector places, reduces or cancels an order, and every other decision is the grower's.
+// Its collector places, reduces or cancels an order, and answers its offer. Every other decision is
+// the grower's.
 fn may_change_orders(before: State, after: State, tx: Tx) -> Bool {
+  date = today(tx.now)
   after.orders.all_changes(before.orders, (_, old_order, new_order) => {
     now = new_order else return false
     is_own = now.collector_id == tx.user_id
     was = old_order else return is_own and now.status is :waiting
-    if was.status is :waiting and now.status is :waiting | :canceled { return is_own }
+    if was.status is :waiting and now.status is :canceled { return is_own }
+    if was.status is :waiting and now.status is :waiting {
+      (had, has) = (was.as_of(date).offer, now.as_of(date).offer)
+      is_answered = has != had and has is :accepted(_) | :sat_out(_)
+      is_made_or_withdrawn = has != had and not is_answered
+      is_for_grower = is_by_grower(tx)
+        and not is_answered
+        and now == Order { ..was, offer: now.offer, lapsed_in: now.lapsed_in }
+      return is_for_grower or (is_own and not is_made_or_withdrawn)
+    }
+
     is_by_grower(tx) and now.quantity == was.quantity and now.status is not :canceled
   })
 }

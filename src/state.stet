@@ -80,7 +80,8 @@ pub State is saved_state.Stored {
     // A new table won't compile until it's listed here, which is a reminder to give it a rule.
     State { names: _, addresses: _, varieties: _, orders: _, last_order_number: _ } = after
 
-    year = today(tx.now).year
+    date = today(tx.now)
+    year = date.year
     leaves_enough = rules.handovers_leave_enough(before, after)
       and rules.parcels_leave_enough(before, after, year)
     kept_bulbs = tx.keeps_rule("no handover goes below the number to keep", leaves_enough)
@@ -146,6 +147,10 @@ pub State is saved_state.Stored {
     kept_harvests =
       tx.keeps_rule("a harvest's handovers match the orders of its year", harvests_match)
     proved require kept_harvests
+
+    offers_in_step = rules.offers_go_step_by_step(before, after, date)
+    kept_offers = tx.keeps_rule("an offer goes step by step", offers_in_step)
+    proved require kept_offers
   }
 
   fn invariants(before: State, after: State, edit checks: saved_state.Checks) {

@@ -3,6 +3,7 @@
 import time
 import ../share/bed { Bed }
 import ../share/forecast { Quantity }
+import ../share/offer { Offer }
 import ../share/tulip { Profile }
 import ./order { Status }
 import ./variety { Harvest }
@@ -412,4 +413,83 @@ test "only its collector places, reduces or cancels an order, and only a grower 
   expect broken_by("ann", db => set_status(edit db, 1, :canceled)) == ""
   expect broken_by("bo", db => set_status(edit db, 1, :declined("No."))) == not_theirs
   expect broken_by("grower", db => set_status(edit db, 1, :declined("No."))) == ""
+}
+
+fn july_the(day: Int) -> time.Date { time.Date.of(2027, 7, day) else panic("that's a date") }
+
+fn set_offer(edit db: State, number: Int, offer: Offer) {
+  _ = db.orders.update(number, order => { order.offer = offer })
+}
+
+fn with_anns_offer(offer: Offer) -> State {
+  var db = sample_state()
+  db.addresses.put("ann", Private<Address>("ann", "Heereweg 1"))
+  set_offer(edit db, 1, offer)
+  db
+}
+
+const offer_out_of_step = "an offer goes step by step"
+
+test "an offer is made, answered and withdrawn in that order, each by the right person" {
+  (open, accepted) = (Offer.open(july_the(15)), Offer.accepted(july_the(15)))
+  offers: List<Offer> = [
+    :not_made,
+    open,
+    :open(july_the(16)),
+    accepted,
+    :sat_out(2027),
+    :sat_out(2028),
+  ]
+  (was, now) = (offers[each(0, 1, 3, 4)], offers[each(0..6)])
+  user_id = each("ann", "bo", "grower")
+  decider = match (was, now) {
+    (:not_made, _) if now == open => "grower"
+    (:open(_) | :accepted(_), :not_made) => "grower"
+    (:open(_), :accepted(_)) | (:open(_) | :accepted(_), :sat_out(2027)) => "ann"
+    else => "nobody"
+  }
+
+  broken = broken_by(user_id, before: with_anns_offer(was), db => set_offer(edit db, 1, now))
+  if was == now or user_id == decider {
+    expect broken == ""
+  } else {
+    expect broken == not_theirs or (decider == "nobody" and broken == offer_out_of_step)
+  }
+}
+
+test "an order that's unanswered or sits out isn't confirmed, and a confirmed one has no offer" {
+  offer: Offer = each(:open(july_the(15)), :sat_out(2027), :accepted(july_the(15)), :sat_out(2026))
+  is_cleared = each(true, false)
+  broken = broken_by("grower", before: with_anns_offer(offer), db => {
+    force_handover(edit db, 1)
+    if is_cleared { set_offer(edit db, 1, :not_made) }
+  })
+
+  is_fair = offer == :sat_out(2026) or (offer is :accepted(_) and is_cleared)
+  expect broken == (if is_fair { "" } else { offer_out_of_step })
+}
+
+test "an order has no offer when it's placed or taken back" {
+  placed = broken_by("cy", db => {
+    add_order(edit db, 5, "cy")
+    set_offer(edit db, 5, :sat_out(2027))
+  })
+
+  taken_back = broken_by("grower", before: with_two_served(), db => {
+    force_return(edit db, 2, :waiting)
+    set_offer(edit db, 2, :accepted(july_the(15)))
+  })
+
+  expect each(placed, taken_back) == offer_out_of_step
+}
+
+test "a lapse can be saved, but not forgotten or made up" {
+  (before, now) = (with_anns_offer(:open(july_the(15))), july + 24h * 15)
+  lapsed_in: List<Int> = each([2027], [], [2026, 2027])
+  broken = broken_by("grower", before: before, now: now, db => {
+    set_offer(edit db, 1, :sat_out(2027))
+    _ = db.orders.update(1, order => { order.lapsed_in = lapsed_in })
+  })
+
+  expect broken == (if lapsed_in == [2027] { "" } else { offer_out_of_step })
 }
