@@ -195,6 +195,20 @@ pub fn year_if_ordered(bed: Bed, line: [Wish], quantity: Quantity) -> Int? {
   likely_year(project(bed, line + [Wish { quantity }]), line.size, false)
 }
 
+// The likely year of the order at this position, if it sat out `year`.
+pub fn year_if_sitting_out(bed: Bed, line: [Wish], position: Size, year: Int) -> Int? {
+  require position < line.size
+  claim every changed: List<Wish> {
+    if changed == line[..position] + [Wish { ..line[position], sits_out_in: year }] + line[position + 1..] {
+      result == likely_years(bed, changed)[position]
+    }
+  }
+
+  var changed = line.list()
+  changed[position].sits_out_in = year
+  likely_year(project(bed, changed), position, changed[position].misses_summer(bed))
+}
+
 // Whatever is ordered behind someone, their year stays the same, unless they sit out.
 pub proof fn later_orders_delay_nobody(bed: Bed, line: [Wish], ahead: Size) {
   require ahead <= line.size

@@ -116,6 +116,8 @@ pub fn visible_line(db: State, user: User, variety_id: Str, date: time.Date) -> 
 
 // ## Addresses
 
+pub fn has_address(db: State, user_id: Str) -> Bool { db.addresses.has(user_id) }
+
 // Returns none if there's no address, or the user may not see it.
 pub fn address(db: State, user: User, owner_id: Str) -> Address? {
   claim if result is not none and owner_id != user.id {

@@ -16,8 +16,11 @@ export mutation confirm(grower: Staff, edit db: State, edit tx: Tx, seen: Seen<T
   // The rules would hold if every order were refused, or another were confirmed in its place.
   claim succeeds == can_be_served(old db, seen.value, today(old tx.now))
   claim if succeeds {
-    decides_as_seen(seen.value, old db, db)
-      and db.orders.row(seen.value.number)?.status == :confirmed(today(old tx.now).year)
+    db.orders.row(seen.value.number)?.status == :confirmed(today(old tx.now).year)
+      and every other: Int {
+        other == seen.value.number
+          or is_at_most_dated((old db).orders.row(other), db.orders.row(other), today(old tx.now))
+      }
   }
 
   (number, date) = (seen.value.number, today(tx.now))
@@ -25,19 +28,35 @@ export mutation confirm(grower: Staff, edit db: State, edit tx: Tx, seen: Seen<T
   if order.status is not :waiting { fail calls.invalid(what_became_of(order.status)) }
   match order.as_of(date).offer {
     :open(_) => fail calls.invalid("Its collector hasn't answered your offer yet.")
-    :sat_out(_) => fail calls.invalid("That order is sitting this summer out.")
+    :sat_out(_) => fail calls.invalid(orders.sitting_out)
     :not_made | :accepted(_) => {}
   }
 
-  if line.has_earlier_waiting(db, order.variety_id, number) {
+  if line.is_held_up(db, order.variety_id, number, date) {
     fail calls.invalid("An earlier order is still waiting, and has to be served first.")
   }
 
   var variety = access.tended_variety(db, grower, order.variety_id)
   variety.take_out(order.quantity, date.year)
+  save_lapses(edit db, order.variety_id, number, date)
   db.varieties.put(order.variety_id, variety)
   db.orders.put(number, order.with_status(:confirmed(date.year), date))
   tell_collector(edit tx, number, order)
+}
+
+// The orders that are passed over stay so, even if the clock is set back.
+fn save_lapses(edit db: State, variety_id: Str, ahead_of: Int, date: time.Date) {
+  for number in db.orders.all_with_key(it => it.line, variety_id).keys() {
+    if number < ahead_of and db.orders.get(number) is some(order) and order.offer is :open(_) {
+      db.orders.put(number, order.as_of(date))
+    }
+  }
+}
+
+// Nobody can tell that the order has changed, since it's only been saved as it stands today.
+spec fn is_at_most_dated(before: Order?, after: Order?, date: time.Date) -> Bool {
+  after == before
+    or (before is some(order) and order.status is :waiting and after == order.as_of(date))
 }
 
 spec fn can_be_served(db: State, ticket: Ticket, date: time.Date) -> Bool {
@@ -46,12 +65,12 @@ spec fn can_be_served(db: State, ticket: Ticket, date: time.Date) -> Bool {
   order.status is :waiting
     and is_up_to_date(ticket, db)
     and order.as_of(date).offer is :not_made | :accepted(_)
-    and not line.has_earlier_waiting(db, order.variety_id, ticket.number)
+    and not line.is_held_up(db, order.variety_id, ticket.number, date)
     and variety.is_lifted_in(date.year)
     and variety.bed.bulbs - order.quantity >= variety.bed.keep
 }
 
-// Puts a confirmed order back at the front of the line, as when the count turns out to be wrong.
+// Puts a confirmed order back in its place in the line, as when the count turns out to be wrong.
 export mutation take_back(grower: Staff, edit db: State, edit tx: Tx, seen: Seen<Ticket>) {
   // The rules would hold if she could only decline it, which costs its collector their place.
   claim succeeds == can_be_taken_back(old db, seen.value, today(old tx.now).year)
@@ -94,7 +113,8 @@ spec fn can_be_taken_back(db: State, ticket: Ticket, year: Int) -> Bool {
     }
 }
 
-// This is the only way past an order, and its collector is told why. `expects_bulbs_back` keeps a
+// This is the only way past an order that isn't sitting out, and its collector is told why.
+// `expects_bulbs_back` keeps a
 // screen that was drawn before New Year from writing bulbs off without a warning.
 export mutation decline(
   grower: Staff,

@@ -91,15 +91,20 @@ proof fn other_orders_add_nothing(
   }
 }
 
-pub fn has_earlier_waiting(db: State, variety_id: Str, number: Int) -> Bool {
+// Whether an earlier order is waiting, and isn't sitting out this year.
+pub fn is_held_up(db: State, variety_id: Str, number: Int, date: time.Date) -> Bool {
   claim result == any earlier: Int {
     earlier < number
       and db.orders.row(earlier) is some(order)
       and order.variety_id == variety_id
       and order.status is :waiting
+      and order.as_of(date).offer != :sat_out(date.year)
   }
 
-  db.orders.all_with_key(it => it.line, variety_id).keys().any(other => other < number)
+  numbers = db.orders.all_with_key(it => it.line, variety_id).keys()
+  numbers.any(
+    other => other < number and db.orders.get(other)?.as_of(date).offer != :sat_out(date.year)
+  )
 }
 
 pub fn has_later_served(db: State, variety_id: Str, number: Int) -> Bool {

@@ -58,7 +58,10 @@ test "no question about a line reads the orders that left it without bulbs" {
   expect tasks.isolated(limits: little_work, () => bulbs_awaited(db, "absalon", "mal")) == 0
   expect not tasks.isolated(limits: little_work, () => has_later_served(db, "absalon", 0))
   expect not tasks.isolated(limits: little_work, () => has_later_confirmed(db, "absalon", 0))
-  expect not tasks.isolated(limits: little_work, () => has_earlier_waiting(db, "absalon", 10_001))
+  expect not tasks.isolated(
+    limits: little_work,
+    () => is_held_up(db, "absalon", 10_001, time.date(july)),
+  )
   expect tasks.isolated(limits: little_work, () => catalog.list(mal, db, july)).size == 1
   shown = tasks.isolated(limits: little_work, () => catalog.overview(mal, db, july, "absalon"))
   expect shown.line.size == 100

@@ -1,6 +1,7 @@
-// How the grower offers orders their bulbs.
-import calls
-import server/backend { Staff, Tx }
+// How the grower offers orders their bulbs, and how their collectors answer.
+import calls { Seen }
+import time
+import server/backend { Staff, Tx, User }
 import ../share/forecast
 import ../share/offer { last_day_to_answer }
 import ./access
@@ -8,6 +9,7 @@ import ./calendar { today }
 import ./line
 import ./order { Order }
 import ./order_mail { tell_of_offer }
+import ./orders { Choice, Ticket, check_still_waiting, decides_as_seen, is_up_to_date }
 import ./state { State }
 
 // Returns how many offers were made.
@@ -33,4 +35,57 @@ export mutation make(grower: Staff, edit db: State, edit tx: Tx, variety_id: Tex
   }
 
   made
+}
+
+export mutation accept(edit db: State, edit tx: Tx, seen: Seen<Ticket>) {
+  // The rules would hold if every answer were refused, or saved as the other one.
+  spec date = today(old tx.now)
+  claim succeeds
+    == (can_answer(old db, old tx.user_id, seen.value, date)
+      and access.has_address(old db, old tx.user_id))
+  claim if succeeds {
+    decides_as_seen(seen.value, old db, db)
+      and db.orders.row(seen.value.number)?.offer is some(:accepted(_))
+  }
+
+  (order, last_day) = own_offer(db, tx, seen)
+  if not access.has_address(db, tx.user_id) { fail calls.invalid("Add your postal address first.") }
+  db.orders.put(seen.value.number, Order { ..order, offer: :accepted(last_day) })
+}
+
+export mutation sit_out(user: User, edit db: State, edit tx: Tx, seen: Seen<Choice>) {
+  claim if succeeds {
+    can_answer(old db, old tx.user_id, seen.value.ticket, today(old tx.now))
+      and decides_as_seen(seen.value.ticket, old db, db)
+      and db.orders.row(seen.value.ticket.number)?.offer == :sat_out(today(old tx.now).year)
+  }
+
+  (ticket, date) = (seen.value.ticket, today(tx.now))
+  (order, _) = own_offer(db, tx, Seen.of(ticket))
+  current = orders.describe(db, user, date, ticket.number, order).standing?.choice
+    else panic("it's waiting, and has an offer")
+  seen.check_unchanged(
+    current,
+    message: "Your offer or your year has changed. Check it, and try again.",
+  )
+  db.orders.put(ticket.number, Order { ..order, offer: :sat_out(date.year) })
+}
+
+// The user's order, and the last day of its offer.
+fn own_offer(db: State, tx: Tx, seen: Seen<Ticket>) -> (Order, time.Date) {
+  order = access.own_order(db, tx, seen.value.number)
+  check_still_waiting(order, seen)
+  match order.as_of(today(tx.now)).offer {
+    :open(last_day) | :accepted(last_day) => (order, last_day)
+    :sat_out(_) => fail calls.invalid(orders.sitting_out)
+    :not_made => fail calls.invalid("That order has no offer.")
+  }
+}
+
+spec fn can_answer(db: State, user_id: Str, ticket: Ticket, date: time.Date) -> Bool {
+  order = db.orders.row(ticket.number) else return false
+  order.collector_id == user_id
+    and order.status is :waiting
+    and is_up_to_date(ticket, db)
+    and order.as_of(date).offer is :open(_) | :accepted(_)
 }

@@ -1,13 +1,13 @@
 // The ticket's cases, and the rest of what the server does about offers.
-import calls { Seen }
+import tasks
 import server/scenarios { Checkpoint, TestClient, checkpoint, kill, set_peer, start, wait }
 import ./account { joined, signed_in }
 import ./catalog
 import ./digging
-import ./garden { ask, dig, give_address, plant, serve, skip_to, tally, the_grower }
+import ./garden { ask, dig, give_address, outlook, plant, serve, skip_to, tally, the_grower }
 import ./main { play }
 import ./order_mail { first_lines }
-import ./orders { Ticket }
+import ./parcels
 import ./handovers
 
 with scenarios
@@ -42,6 +42,18 @@ pub fn Shed.skip_to(edit self, moment: Str) {
 pub fn Shed.make_offers(self) -> ignorable Int { @grower.send(Server.offers.make(@id)) }
 
 pub fn Shed.bulbs(self) -> Int { tally(@grower, @id).bed.bulbs }
+
+pub fn Shed.accept(self, who: Int) {
+  @people[who].send(Server.offers.accept(Seen.of(@tickets[who])))
+}
+
+fn Shed.choice(self, who: Int) -> Choice {
+  @people[who].send(Server.orders.mine())[0].standing?.choice else panic("there's no offer")
+}
+
+pub fn Shed.sit_out(self, who: Int) {
+  @people[who].send(Server.offers.sit_out(Seen.of(@choice(who))))
+}
 
 fn Shed.confirm(self, who: Int) { serve(@grower, [@tickets[who]]) }
 
@@ -137,5 +149,197 @@ test "an offer's mail outlasts a long outage, and isn't sent once the offer has 
     set_peer("smtp", :ok)
     wait(30m)
     expect mail_counts(since) == counts
+  })
+}
+
+test "an unanswered offer holds up the line, and accepted ones are confirmed in sequence" {
+  play(() => {
+    shed = Shed()
+    shed.make_offers()
+    shed.accept(bo)
+    expect shed.confirm(ann) fails e and e.message == unanswered
+    expect shed.confirm(bo) fails e and e.message == held_up
+    shed.accept(ann)
+    expect shed.confirm(bo) fails e and e.message == held_up
+    serve(shed.grower, shed.tickets[..2])
+    expect shed.bulbs() == 13
+  })
+}
+
+// Ann sits out, and the others' bulbs are posted.
+fn pass_ann_over(edit shed: Shed) {
+  shed.make_offers()
+  expect shed.choice(ann).year_if_sitting_out == 2029
+  shed.sit_out(ann)
+  expect outlook(shed.people[ann]) == ["5 at 1 in 2029"]
+  expect shed.years() == [2029, 2027, 2027, 2027]
+  expect shed.people[bo].send(Server.catalog.list())[0].soonest_year == 2029
+
+  shed.skip_to("2027-07-05T12:00:00Z")
+  expect shed.make_offers() == 2
+  expect shed.offers() == ["sits out 2027", "open 2027-07-15", "open 2027-07-19", "open 2027-07-19"]
+  expect shed.accept(ann) fails e and e.message == orders.sitting_out
+  expect shed.confirm(ann) fails e and e.message == orders.sitting_out
+  for who in [bo, cy, di] { shed.accept(who) }
+  serve(shed.grower, shed.tickets[1..])
+  shed.grower.send(Server.parcels.mark_posted(Seen<List<Ticket>>.of(shed.tickets[1..])))
+  expect shed.bulbs() == 12
+}
+
+test "an order that sits out keeps its place, and the later ones go first" {
+  play(() => {
+    var shed = Shed()
+    pass_ann_over(edit shed)
+    placed = shed.people[bo].send(Server.orders.place(shed.id, Seen.of(0), 1))
+    expect placed.first_estimate == 2029 and shed.years() == [2029, 2029]
+  })
+}
+
+test "an unanswered offer lapses at Dutch midnight, without mail, and an accepted one doesn't" {
+  play(() => {
+    var shed = Shed()
+    shed.make_offers()
+    shed.accept(bo)
+    shed.skip_to("2027-07-15T21:59:00Z")
+    since = checkpoint()
+    expect shed.offers()[ann] == "open 2027-07-15"
+    expect shed.confirm(bo) fails e and e.message == held_up
+
+    shed.skip_to("2027-07-15T22:01:00Z")
+    if each(false, true) {
+      kill()
+      start([])
+    }
+
+    expect shed.accept(ann) fails e and e.message == orders.sitting_out
+    expect outlook(shed.people[ann]) == ["5 at 1 in 2029"]
+    expect shed.offers() == ["sits out 2027, lapsed 2027", "accepted 2027-07-15", "-", "-"]
+    expect shed.offers_seen_by(shed.people[bo]) == ["sits out 2027", "-", "-", "-"]
+    expect mail_counts(since) == [0, 0, 0, 0]
+    serve(shed.grower, shed.tickets[bo..di])
+    expect shed.bulbs() == 16
+  })
+}
+
+test "setting the clock back doesn't reopen an offer that has been passed over" {
+  play(() => {
+    var shed = Shed()
+    shed.make_offers()
+    shed.accept(bo)
+    shed.skip_to("2027-07-15T22:01:00Z")
+    if each(true, false) { shed.confirm(bo) } else { shed.make_offers() }
+    shed.skip_to("2027-07-15T21:59:00Z")
+    expect shed.accept(ann) fails e and e.message == orders.sitting_out
+    expect shed.offers()[ann] == "sits out 2027, lapsed 2027"
+  })
+}
+
+test "only its collector answers an offer, and taking fewer shrinks it" {
+  play(() => {
+    shed = Shed()
+    shed.make_offers()
+    anns = shed.choice(ann)
+    cys = Choice { ..anns, ticket: shed.tickets[cy] }
+    expect shed.people[cy].send(Server.offers.sit_out(Seen.of(cys))) fails e
+      and e.message == "That order has no offer."
+    for other in [copy shed.people[bo], copy shed.grower] {
+      expect other.send(Server.offers.accept(Seen.of(anns.ticket))) fails e and e.kind is :not_found
+      expect other.send(Server.offers.sit_out(Seen.of(anns))) fails e and e.kind is :not_found
+    }
+
+    give_address(shed.people[bo], "")
+    expect shed.accept(bo) fails e and e.message == "Add your postal address first."
+    shed.accept(ann)
+    shed.people[ann].send(Server.orders.take_fewer(Seen.of(anns.ticket), 3))
+    expect ask(shed.people[ann], shed.id, 8) fails e and e.message.contains("already waiting for 3")
+    expect shed.make_offers() == 1
+    expect shed.offers() == ["accepted 2027-07-15", "open 2027-07-15", "open 2027-07-15", "-"]
+    expect outlook(shed.people[di]) == ["4 at 4 in 2028"]
+  })
+}
+
+test "a collector who has accepted may sit out until the order is confirmed" {
+  play(() => {
+    var shed = Shed()
+    shed.make_offers()
+    for who in [ann, bo] { shed.accept(who) }
+    shed.skip_to("2027-08-01T12:00:00Z")
+    shed.sit_out(ann)
+    bos = Seen.of(shed.choice(bo))
+    shed.confirm(bo)
+    expect shed.people[bo].send(Server.offers.sit_out(bos)) fails e
+      and e.message.contains("has been confirmed")
+    expect shed.offers() == ["sits out 2027", "-", "-"]
+  })
+}
+
+test "nobody sits out on the strength of a year that has since changed" {
+  play(() => {
+    shed = Shed()
+    shed.make_offers()
+    shown = Seen.of(shed.choice(ann))
+    dig(shed.grower, shed.id, 30)
+    expect shed.people[ann].send(Server.offers.sit_out(shown)) fails e
+      and e.code == "changed_elsewhere"
+    expect shed.choice(ann).year_if_sitting_out == 2028
+  })
+}
+
+test "an order that sits out can still be reduced, canceled or declined" {
+  play(() => {
+    shed = Shed()
+    shed.make_offers()
+    for who in [ann, bo] { shed.sit_out(who) }
+    shed.people[ann].send(Server.orders.take_fewer(Seen.of(shed.tickets[ann]), 1))
+    expect shed.offers() == ["sits out 2027", "sits out 2027", "-", "-"]
+    shed.people[ann].send(Server.orders.cancel(Seen.of(Ticket {
+      ..shed.tickets[ann],
+      quantity: 1,
+    })))
+
+    shed.grower.send(Server.handovers.decline(Seen.of(shed.tickets[bo]), "No."))
+    expect shed.offers() == ["-", "-"]
+  })
+}
+
+test "at New Year every offer ends without mail, and only the lapses are remembered" {
+  play(() => {
+    var shed = Shed("2027-12-25")
+    shed.make_offers()
+    shed.accept(ann)
+    shed.skip_to("2027-12-31T22:59:00Z")
+    since = checkpoint()
+    expect shed.offers() == ["accepted 2027-12-31", "open 2027-12-31", "-", "-"]
+    shed.skip_to("2027-12-31T23:01:00Z")
+    expect shed.offers() == ["-", "-, lapsed 2027", "-", "-"]
+    expect shed.years() == [2028, 2028, 2028, 2028]
+    expect shed.accept(bo) fails e and e.message == "That order has no offer."
+
+    shed.skip_to("2028-07-01T12:00:00Z")
+    dig(shed.grower, shed.id, 21)
+    expect mail_counts(since) == [0, 0, 0, 0]
+    shed.make_offers()
+    shed.skip_to("2028-07-16T12:00:00Z")
+    expect shed.offers()[..2]
+      == ["sits out 2028, lapsed 2028", "sits out 2028, lapsed 2027, lapsed 2028"]
+  })
+}
+
+test "sitting out races with a confirmation, and just one of them wins" {
+  play(() => {
+    shed = Shed()
+    shed.make_offers()
+    shed.accept(ann)
+    racers = [
+      shed.people[ann].new_call(Server.offers.sit_out(Seen.of(shed.choice(ann)))),
+      shed.grower.new_call(Server.handovers.confirm(Seen.of(shed.tickets[ann]))),
+    ]
+    simulate(only: [], () => {
+      expect tasks.map_index(2, i => racers[i].send()).count(reply => reply.status() == 200) == 1
+    })
+
+    (outcome, bulbs) = (outlook(shed.people[ann])[0], shed.bulbs())
+    expect (outcome == "5 confirmed" and bulbs == 16)
+      or (outcome == "5 at 1 in 2029" and bulbs == 21)
   })
 }

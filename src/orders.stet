@@ -3,6 +3,7 @@ import calls { Seen }
 import time
 import server/backend { Now, Tx, User }
 import ../share/forecast { Quantity, max_quantity }
+import ../share/offer { Offer }
 import ../share/tulip { Profile }
 import ./access
 import ./calendar { today }
@@ -28,8 +29,12 @@ pub spec fn decides_as_seen(ticket: Ticket, before: State, after: State) -> Bool
   is_up_to_date(ticket, before) and after.orders.differs_only_at(before.orders, ticket.number)
 }
 
-// Where a waiting order stands. The front of the line is place 1.
-pub data Standing { place: Int, bulbs_ahead: Int, likely_year: Int? }
+// What a collector knew when they chose to sit out, which can't be undone.
+pub data Choice { ticket: Ticket, last_day: time.Date, year_if_sitting_out: Int? }
+
+// Where a waiting order stands. The front of the line is place 1, and `choice` is none unless its
+// bulbs are on offer.
+pub data Standing { place: Int, bulbs_ahead: Int, likely_year: Int?, offer: Offer, choice: Choice? }
 
 // `standing` is none once the order has left the line.
 pub data OwnOrder {
@@ -60,7 +65,7 @@ export query mine(user: User, db: State, now: Now) -> List<OwnOrder> {
   access.own_orders(db, user).map(((number, order)) => describe(db, user, date, number, order))
 }
 
-fn describe(db: State, user: User, date: time.Date, number: Int, order: Order) -> OwnOrder {
+pub fn describe(db: State, user: User, date: time.Date, number: Int, order: Order) -> OwnOrder {
   proved require db.orders.row(number) == order
   claim if succeeds { has_right_standing(result, db, date) }
 
@@ -68,11 +73,18 @@ fn describe(db: State, user: User, date: time.Date, number: Int, order: Order) -
   variety = access.variety(db, user, variety_id)
   waiting = if status is :waiting { line.waiting(db, variety_id) } else { [] }
   standing = waiting.find_where(row => row.0 == number).map(position => {
-    wanted = line.wishes(db, variety_id, date)
+    (bed, wanted) = (variety.bed.as_of(date), line.wishes(db, variety_id, date))
+    offer = order.as_of(date).offer
     Standing {
       place: position + 1,
       bulbs_ahead: wanted[..position].sum(wish => Int(wish.quantity)),
-      likely_year: forecast.likely_years(variety.bed.as_of(date), wanted)[position],
+      likely_year: forecast.likely_years(bed, wanted)[position],
+      offer,
+      choice: offer.last_day().map(last_day => Choice {
+        ticket: Ticket(number, order),
+        last_day,
+        year_if_sitting_out: forecast.year_if_sitting_out(bed, wanted, position, date.year),
+      }),
     }
   })
 
@@ -95,6 +107,7 @@ spec fn has_right_standing(own: OwnOrder, db: State, date: time.Date) -> Bool {
     and waiting[position].0 == own.ticket.number
     and standing.bulbs_ahead == waiting[..position].sum(row => Int(row.1.quantity))
     and standing.likely_year == line.year_at(db, own.variety_id, date, position)
+    and standing.offer == waiting[position].1.as_of(date).offer
 }
 
 // Asking for more is placing another order, so the extra bulbs always go to the back of the line.
@@ -166,10 +179,12 @@ export mutation cancel(edit db: State, edit tx: Tx, seen: Seen<Ticket>) {
   db.orders.put(number, order.with_status(:canceled, today(tx.now)))
 }
 
-fn check_still_waiting(order: Order, seen: Seen<Ticket>) {
+pub fn check_still_waiting(order: Order, seen: Seen<Ticket>) {
   if order.status is not :waiting { fail calls.invalid(what_became_of(order.status)) }
   seen.check_unchanged(Ticket(seen.value.number, order))
 }
+
+pub const sitting_out = "That order is sitting this summer out."
 
 // Tells someone why an order is no longer as their screen showed it.
 pub table what_became_of(status: Status) -> Str {

@@ -148,12 +148,12 @@ pub fn harvests_match_their_orders(before: State, after: State, year: Int) -> Bo
 
 // ## The line
 
-pub fn orders_are_served_in_sequence(before: State, after: State) -> Bool {
+pub fn orders_are_served_in_sequence(before: State, after: State, date: time.Date) -> Bool {
   after.orders.all_changes(before.orders, (number, old_order, new_order) => {
     now = new_order else return true
     was_served = old_order?.is_served() == true
     if now.is_served() and not was_served {
-      return not line.has_earlier_waiting(after, now.variety_id, number)
+      return not line.is_held_up(after, now.variety_id, number, date)
     }
 
     is_taken_back = was_served and now.status is :waiting
@@ -240,7 +240,7 @@ pub fn offers_go_step_by_step(before: State, after: State, date: time.Date) -> B
     was = old_order?.as_of(date) else return now.offer is :not_made and now.lapsed_in.is_empty()
     if now.lapsed_in != was.lapsed_in { return false }
     match (was.status is :waiting, now.status is :waiting) {
-      (true, true) => now.offer == was.offer or is_next_step(was.offer, now.offer, date)
+      (true, true) => now.offer == was.offer or is_next_step(was.offer, now.offer, date, after.addresses.has(now.collector_id))
       (true, false) =>
         now.offer is :not_made and not (now.is_served() and was.offer is :open(_) | :sat_out(_))
       (false, true) => now.offer is :not_made
@@ -249,10 +249,10 @@ pub fn offers_go_step_by_step(before: State, after: State, date: time.Date) -> B
   })
 }
 
-fn is_next_step(was: Offer, now: Offer, date: time.Date) -> Bool {
+fn is_next_step(was: Offer, now: Offer, date: time.Date, has_address: Bool) -> Bool {
   match now {
     :open(last_day) => was is :not_made and last_day == last_day_to_answer(date)
-    :accepted(last_day) => was == :open(last_day)
+    :accepted(last_day) => was == :open(last_day) and has_address
     :sat_out(year) => was.stands() and year == date.year
     :not_made => was.stands()
   }

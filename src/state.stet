@@ -91,7 +91,7 @@ pub State is saved_state.Stored {
     kept_count = tx.keeps_rule("a handover comes off this year's count", is_counted)
     proved require kept_count
 
-    in_sequence = rules.orders_are_served_in_sequence(before, after)
+    in_sequence = rules.orders_are_served_in_sequence(before, after, date)
     kept_sequence = tx.keeps_rule("orders are served in sequence", in_sequence)
     proved require kept_sequence
 

@@ -493,3 +493,25 @@ test "a lapse can be saved, but not forgotten or made up" {
 
   expect broken == (if lapsed_in == [2027] { "" } else { offer_out_of_step })
 }
+
+test "an offer isn't accepted without an address" {
+  var before = with_anns_offer(:open(july_the(15)))
+  before.addresses.remove("ann")
+  expect broken_by("ann", before: before, db => set_offer(edit db, 1, :accepted(july_the(15))))
+    == offer_out_of_step
+}
+
+test "an order is only passed over if it sits out this year, by choice or by a lapse" {
+  (offer, is_fair) = each(
+    (Offer.sat_out(2027), true),
+    (Offer.open(july_the(9)), true),
+    (Offer.open(july_the(10)), false),
+    (Offer.accepted(july_the(9)), false),
+    (Offer.sat_out(2026), false),
+    (Offer.sat_out(2028), false),
+  )
+
+  (before, now) = (with_anns_offer(offer), july + 24h * 9)
+  expect broken_by("grower", before: before, now: now, db => force_handover(edit db, 2))
+    == (if is_fair { "" } else { "orders are served in sequence" })
+}

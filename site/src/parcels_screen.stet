@@ -93,7 +93,7 @@ view PacketRow(packet: Packet, collector: Str) {
         aria-label="Take back {@what}"
         on.click={
           await Server.handovers.take_back(@decision.seen)
-          toasts.show("That order is back at the front of its line.")
+          toasts.show("That order is back in its place in the line.")
         }
       >
         "Take back"
