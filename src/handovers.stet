@@ -81,7 +81,7 @@ export mutation take_back(grower: Staff, edit db: State, edit tx: Tx, seen: Seen
   (number, year) = (seen.value.number, today(tx.now).year)
   order = as_seen(db, grower, seen)
   is_held = not access.tended_variety(db, grower, order.variety_id).can_post(year, year)
-  if not line.lets_back_in(db, order.variety_id, number, is_held) {
+  if not line.lets_back_in(db, order.variety_id, number, year, is_held) {
     fail calls.invalid("A later order has been served, so this one can't go back in the line.")
   }
 
@@ -108,7 +108,11 @@ spec fn can_be_taken_back(db: State, ticket: Ticket, year: Int) -> Bool {
       if later > ticket.number
           and db.orders.row(later) is some(other)
           and other.variety_id == order.variety_id {
-        other.status is not :confirmed(_) and (is_held or other.status is not :posted(_))
+        match other.status {
+          :confirmed(dug_in) => dug_in < year
+          :posted(dug_in) => dug_in < year or is_held
+          else => true
+        }
       }
     }
 }

@@ -107,32 +107,42 @@ pub fn is_held_up(db: State, variety_id: Str, number: Int, date: time.Date) -> B
   )
 }
 
-pub fn has_later_served(db: State, variety_id: Str, number: Int) -> Bool {
+// Here and below, the orders from a harvest before `year` don't count.
+pub fn has_later_served(db: State, variety_id: Str, number: Int, year: Int) -> Bool {
   claim result == any later: Int {
     later > number
       and db.orders.row(later) is some(order)
       and order.variety_id == variety_id
-      and order.status is :confirmed(_) | :posted(_)
-  }
-
-  db.orders.all_with_key(it => it.served, variety_id).keys().any(other => other > number)
-}
-
-pub fn has_later_confirmed(db: State, variety_id: Str, number: Int) -> Bool {
-  claim result == any later: Int {
-    later > number
-      and db.orders.row(later) is some(order)
-      and order.variety_id == variety_id
-      and order.status is :confirmed(_)
+      and order.status is :confirmed(dug_in) | :posted(dug_in)
+      and dug_in >= year
   }
 
   served = db.orders.all_with_key(it => it.served, variety_id).keys()
-  served.any(other => other > number and db.orders.get(other)?.status is some(:confirmed(_)))
+  served.any(other => {
+    other > number
+      and db.orders.get(other)?.status is some(:confirmed(dug_in) | :posted(dug_in))
+      and dug_in >= year
+  })
 }
 
-// Whether the later orders let a confirmed one go back to its place. One that's held can't be
-// posted, so it may go back past those that have been.
-pub fn lets_back_in(db: State, variety_id: Str, number: Int, is_held: Bool) -> Bool {
-  if is_held { return not has_later_confirmed(db, variety_id, number) }
-  not has_later_served(db, variety_id, number)
+pub fn has_later_confirmed(db: State, variety_id: Str, number: Int, year: Int) -> Bool {
+  claim result == any later: Int {
+    later > number
+      and db.orders.row(later) is some(order)
+      and order.variety_id == variety_id
+      and order.status is :confirmed(dug_in)
+      and dug_in >= year
+  }
+
+  served = db.orders.all_with_key(it => it.served, variety_id).keys()
+  served.any(other => {
+    other > number and db.orders.get(other)?.status is some(:confirmed(dug_in)) and dug_in >= year
+  })
+}
+
+// Whether the later orders let one that was confirmed in `year` go back to its place. One that's
+// held can't be posted, so it may go back past those that have been.
+pub fn lets_back_in(db: State, variety_id: Str, number: Int, year: Int, is_held: Bool) -> Bool {
+  if is_held { return not has_later_confirmed(db, variety_id, number, year) }
+  not has_later_served(db, variety_id, number, year)
 }

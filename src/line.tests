@@ -56,8 +56,8 @@ test "placing an order, which holds up every other change, doesn't read the canc
 test "no question about a line reads the orders that left it without bulbs" {
   (db, mal) = (littered(each(:canceled, :declined("No."))), fake_user("mal"))
   expect tasks.isolated(limits: little_work, () => bulbs_awaited(db, "absalon", "mal")) == 0
-  expect not tasks.isolated(limits: little_work, () => has_later_served(db, "absalon", 0))
-  expect not tasks.isolated(limits: little_work, () => has_later_confirmed(db, "absalon", 0))
+  expect not tasks.isolated(limits: little_work, () => has_later_served(db, "absalon", 0, 2027))
+  expect not tasks.isolated(limits: little_work, () => has_later_confirmed(db, "absalon", 0, 2027))
   expect not tasks.isolated(
     limits: little_work,
     () => is_held_up(db, "absalon", 10_001, time.date(july)),

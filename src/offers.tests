@@ -4,7 +4,9 @@ import server/scenarios { Checkpoint, TestClient, checkpoint, kill, set_peer, st
 import ./account { joined, signed_in }
 import ./catalog
 import ./digging
-import ./garden { ask, dig, give_address, outlook, plant, serve, skip_to, tally, the_grower }
+import ./garden {
+  ask, dig, give_address, outlook, packed, plant, serve, skip_to, tally, the_grower,
+}
 import ./main { play }
 import ./order_mail { first_lines }
 import ./parcels
@@ -192,6 +194,23 @@ test "an order that sits out keeps its place, and the later ones go first" {
     pass_ann_over(edit shed)
     placed = shed.people[bo].send(Server.orders.place(shed.id, Seen.of(0), 1))
     expect placed.first_estimate == 2029 and shed.years() == [2029, 2029]
+  })
+}
+
+test "next summer that order is served, and can be taken back past last year's" {
+  play(() => {
+    var shed = Shed()
+    pass_ann_over(edit shed)
+    shed.skip_to("2028-07-01T12:00:00Z")
+    dig(shed.grower, shed.id, 17)
+    expect shed.make_offers() == 1 and shed.offers() == ["open 2028-07-15"]
+    shed.accept(ann)
+    shed.confirm(ann)
+    expect shed.bulbs() == 12
+    expect shed.grower.send(Server.parcels.list())[0].packets[0].can_take_back
+    shed.grower.send(Server.handovers.take_back(packed(shed.tickets[ann])))
+    expect shed.bulbs() == 17 and shed.offers() == ["-"]
+    expect outlook(shed.people[ann]) == ["5 at 1 in 2028"]
   })
 }
 

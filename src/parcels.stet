@@ -69,7 +69,8 @@ fn packet(db: State, grower: Staff, year: Int, number: Int, order: Order) -> Pac
     is_overdue: order.is_overdue(year),
     can_post,
     can_decline: can_return or order.is_overdue(year),
-    can_take_back: can_return and line.lets_back_in(db, order.variety_id, number, not can_post),
+    can_take_back: can_return
+      and line.lets_back_in(db, order.variety_id, number, year, not can_post),
   }
 }
 

@@ -243,6 +243,14 @@ test "only a held order goes back past a later one, and only if that has been po
     == (if keep == 11 and later is :posted(_) { "" } else { "orders are served in sequence" })
 }
 
+test "an order goes back past a later one from an earlier year's harvest, and no other" {
+  year = each(2026, 2027, 2028)
+  var before = with_two_served()
+  set_status(edit before, 2, each(Status.confirmed(year), Status.posted(year)))
+  expect broken_by("grower", before: before, db => force_return(edit db, 1, :waiting))
+    == (if year == 2026 { "" } else { "orders are served in sequence" })
+}
+
 test "a new order joins the back of the line" {
   expect broken_by("cy", db => add_order(edit db, 5, "cy")) == ""
   expect broken_by("cy", db => add_order(edit db, 0, "cy")).contains("joins the back")
