@@ -1,12 +1,14 @@
 // The grower's summer: she digs each variety, enters its real count, and later plants it again.
 import calls { Seen }
 import time
-import server/backend { Now, Staff, User }
+import server/backend { Now, Staff, Tx, User }
 import ../share/bed { Bed, Bulbs }
 import ../share/tulip { Profile }
 import ./access
 import ./calendar { today }
 import ./catalog { Place }
+import ./line
+import ./offers { withdraw_unfillable }
 import ./state { State }
 import ./variety { Harvest, Variety }
 
@@ -40,27 +42,46 @@ export query season(grower: Staff, db: State, now: Now) -> Season {
   Season { today: date, plots }
 }
 
-export mutation count(grower: Staff, edit db: State, now: Now, seen: Seen<Tally>, counted: Bulbs) {
-  var variety = as_seen(db, grower, now, seen)
-  variety.count(counted, today(now).year)
+export mutation count(
+  grower: Staff,
+  edit db: State,
+  edit tx: Tx,
+  seen: Seen<Tally>,
+  counted: Bulbs,
+) {
+  var variety = as_seen(db, grower, tx.now, seen)
+  variety.count(counted, today(tx.now).year)
   db.varieties.put(seen.value.variety_id, variety)
+  withdraw_unfillable(edit db, edit tx, seen.value.variety_id)
 }
 
 // For a count that was entered for the wrong variety.
-export mutation undo_count(grower: Staff, edit db: State, now: Now, seen: Seen<Tally>) {
-  var variety = as_seen(db, grower, now, seen)
-  variety.undo_count(today(now).year)
+export mutation undo_count(grower: Staff, edit db: State, edit tx: Tx, seen: Seen<Tally>) {
+  var variety = as_seen(db, grower, tx.now, seen)
+  variety.undo_count(today(tx.now).year)
   db.varieties.put(seen.value.variety_id, variety)
+  withdraw_unfillable(edit db, edit tx, seen.value.variety_id)
 }
 
 // This ends a variety's summer, so that nobody goes on being told that it will be this year.
-export mutation replant(grower: Staff, edit db: State, now: Now, seen: Seen<Tally>) {
-  var variety = as_seen(db, grower, now, seen)
-  year = today(now).year
+// `seen_offers` is how many offers she was told would go.
+export mutation replant(
+  grower: Staff,
+  edit db: State,
+  edit tx: Tx,
+  seen: Seen<Tally>,
+  seen_offers: Int = 0,
+) {
+  var variety = as_seen(db, grower, tx.now, seen)
+  year = today(tx.now).year
   if not variety.is_lifted_in(year) { fail calls.invalid("These bulbs are already in the ground.") }
+  if line.offer_count(db, seen.value.variety_id, today(tx.now)) != seen_offers {
+    fail calls.invalid("The offers have changed. Check them, and try again.")
+  }
 
   variety.bed = Bed { ..variety.bed, summer: year + 1, is_lifted: false }
   db.varieties.put(seen.value.variety_id, variety)
+  withdraw_unfillable(edit db, edit tx, seen.value.variety_id)
 }
 
 fn as_seen(db: State, grower: Staff, now: Moment, seen: Seen<Tally>) -> Variety {

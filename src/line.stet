@@ -31,6 +31,16 @@ pub fn wishes(db: State, variety_id: Str, date: time.Date) -> List<Wish> {
   waiting(db, variety_id).map(((_, order)) => order.wish(date))
 }
 
+// How many of the waiting orders, from the front, may have an offer or else sit out.
+pub fn reach(db: State, variety_id: Str, date: time.Date) -> Size {
+  variety = db.varieties.get(variety_id) else return 0
+  forecast.within_reach(variety.bed.as_of(date), wishes(db, variety_id, date))
+}
+
+pub fn offer_count(db: State, variety_id: Str, date: time.Date) -> Int {
+  waiting(db, variety_id).count(((_, order)) => order.as_of(date).offer.stands())
+}
+
 // The year that every screen has to give the order at this position in the line.
 pub spec fn year_at(db: State, variety_id: Str, date: time.Date, position: Int) -> Int? {
   variety = try db.varieties.row(variety_id)

@@ -2,13 +2,12 @@
 import calls { Seen }
 import time
 import server/backend { Staff, Tx, User }
-import ../share/forecast
 import ../share/offer { last_day_to_answer }
 import ./access
 import ./calendar { today }
 import ./line
 import ./order { Order }
-import ./order_mail { tell_of_offer }
+import ./order_mail { tell_of_offer, tell_of_withdrawal }
 import ./orders { Choice, Ticket, check_still_waiting, decides_as_seen, is_up_to_date }
 import ./state { State }
 
@@ -21,9 +20,8 @@ export mutation make(grower: Staff, edit db: State, edit tx: Tx, variety_id: Tex
   }
 
   waiting = line.waiting(db, variety_id)
-  reach = forecast.within_reach(variety.bed.as_of(date), line.wishes(db, variety_id, date))
   var made = 0
-  for (number, saved) in waiting[..reach] {
+  for (number, saved) in waiting[..line.reach(db, variety_id, date)] {
     var order = saved.as_of(date)
     if order.offer is :not_made {
       order.offer = :open(last_day_to_answer(date))
@@ -35,6 +33,21 @@ export mutation make(grower: Staff, edit db: State, edit tx: Tx, variety_id: Tex
   }
 
   made
+}
+
+// Call this after any change to a bed that can leave fewer lifted bulbs to spare.
+pub fn withdraw_unfillable(edit db: State, edit tx: Tx, variety_id: Str) {
+  date = today(tx.now)
+  (waiting, reach) = (line.waiting(db, variety_id), line.reach(db, variety_id, date))
+  for position, (number, saved) in waiting {
+    var order = saved.as_of(date)
+    if order.offer.stands() and position >= reach {
+      order.offer = :not_made
+      tell_of_withdrawal(edit tx, number, order)
+    }
+
+    if order != saved { db.orders.put(number, order) }
+  }
 }
 
 export mutation accept(edit db: State, edit tx: Tx, seen: Seen<Ticket>) {

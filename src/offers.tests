@@ -1,4 +1,5 @@
 // The ticket's cases, and the rest of what the server does about offers.
+import calls { Edit }
 import tasks
 import server/scenarios { Checkpoint, TestClient, checkpoint, kill, set_peer, start, wait }
 import ./account { joined, signed_in }
@@ -10,6 +11,7 @@ import ./garden {
 import ./main { play }
 import ./order_mail { first_lines }
 import ./parcels
+import ./varieties { Details }
 import ./handovers
 
 with scenarios
@@ -58,6 +60,15 @@ pub fn Shed.sit_out(self, who: Int) {
 }
 
 fn Shed.confirm(self, who: Int) { serve(@grower, [@tickets[who]]) }
+
+fn Shed.set_keep(self, keep: Int) {
+  saved = @grower.send(Server.varieties.details(@id))
+  _ = @grower.send(Server.varieties.update(@id, Edit.of(saved, Details { ..saved, keep })))
+}
+
+fn Shed.replant(self, seen_offers: Int) {
+  @grower.send(Server.digging.replant(Seen.of(tally(@grower, @id)), seen_offers))
+}
 
 fn Shed.years(self) -> List<Int> {
   @grower.send(Server.catalog.overview(@id)).line.map(place => place.likely_year else 0)
@@ -119,11 +130,7 @@ test "only a grower makes offers, and only from this year's lifted bulbs" {
   play(() => {
     var shed = Shed()
     expect shed.people[ann].send(Server.offers.make(shed.id)) fails e and e.kind is :forbidden
-    if each(true, false) {
-      shed.grower.send(Server.digging.replant(Seen.of(tally(shed.grower, shed.id))))
-    } else {
-      shed.skip_to("2027-12-31T23:01:00Z")
-    }
+    if each(true, false) { shed.replant(0) } else { shed.skip_to("2027-12-31T23:01:00Z") }
 
     expect shed.make_offers() fails e and e.message.contains("enter the count first")
   })
@@ -246,7 +253,12 @@ test "setting the clock back doesn't reopen an offer that has been passed over" 
     shed.make_offers()
     shed.accept(bo)
     shed.skip_to("2027-07-15T22:01:00Z")
-    if each(true, false) { shed.confirm(bo) } else { shed.make_offers() }
+    match each(1, 2, 3) {
+      1 => shed.confirm(bo)
+      2 => shed.make_offers()
+      else => shed.set_keep(18)
+    }
+
     shed.skip_to("2027-07-15T21:59:00Z")
     expect shed.accept(ann) fails e and e.message == orders.sitting_out
     expect shed.offers()[ann] == "sits out 2027, lapsed 2027"
@@ -360,5 +372,98 @@ test "sitting out races with a confirmation, and just one of them wins" {
     (outcome, bulbs) = (outlook(shed.people[ann])[0], shed.bulbs())
     expect (outcome == "5 confirmed" and bulbs == 16)
       or (outcome == "5 at 1 in 2029" and bulbs == 21)
+  })
+}
+
+test "an offer is withdrawn when its bulbs are no longer spare, and doesn't come back with them" {
+  play(() => {
+    shed = Shed()
+    shed.make_offers()
+    for who in [ann, bo] { shed.accept(who) }
+    wait(10s)
+    since = checkpoint()
+    dig(shed.grower, shed.id, 18)
+    expect shed.offers() == ["accepted 2027-07-15", "-", "-", "-"]
+    expect outlook(shed.people[bo]) == ["3 at 2 in 2028"]
+    expect mail_counts(since) == [0, 1, 0, 0]
+    expect first_lines(since, "bo") == [
+      "Your order for 3 bulbs of Absalon can't be filled just now, so its offer has been withdrawn. It has kept its place.",
+    ]
+
+    dig(shed.grower, shed.id, 21)
+    expect outlook(shed.people[bo]) == ["3 at 2 in 2027"]
+    shed.set_keep(16)
+    expect shed.offers() == ["accepted 2027-07-15", "-", "-", "-"]
+    shed.set_keep(17)
+    expect shed.offers() == ["-", "-", "-", "-"] and shed.years() == [2028, 2028, 2028, 2029]
+    expect mail_counts(since) == [1, 1, 0, 0]
+  })
+}
+
+test "planting or undoing the count withdraws the offers, and whoever sits out still does" {
+  play(() => {
+    shed = Shed()
+    shed.make_offers()
+    shed.sit_out(ann)
+    shed.accept(bo)
+    wait(10s)
+    since = checkpoint()
+    if each(true, false) {
+      expect shed.replant(0) fails e and e.message.contains("The offers have changed.")
+      shed.replant(1)
+      expect shed.years() == [2028, 2028, 2028, 2028]
+    } else {
+      // The ten that were planted become 13 and then 17, which Ann is first in line for.
+      shed.grower.send(Server.digging.undo_count(Seen.of(tally(shed.grower, shed.id))))
+      expect shed.years() == [2028, 2029, 2030, 2031]
+    }
+
+    expect mail_counts(since) == [0, 1, 0, 0]
+    dig(shed.grower, shed.id, 21)
+    expect shed.offers() == ["sits out 2027", "-", "-", "-"]
+    expect shed.years() == [2029, 2027, 2027, 2027]
+  })
+}
+
+test "an earlier order with no offer still comes first when the bulbs run short" {
+  play(() => {
+    shed = Shed()
+    shed.confirm(ann)
+    shed.make_offers()
+    shed.grower.send(Server.handovers.take_back(packed(shed.tickets[ann])))
+    expect shed.offers() == ["-", "open 2027-07-15", "-", "-"]
+    dig(shed.grower, shed.id, 19)
+    expect shed.offers() == ["-", "-", "-", "-"]
+  })
+}
+
+test "an offer that has lapsed isn't withdrawn, and its collector isn't mailed" {
+  play(() => {
+    var shed = Shed()
+    shed.make_offers()
+    shed.skip_to("2027-07-16T12:00:00Z")
+    since = checkpoint()
+    shed.replant(0)
+    expect shed.offers()[..2] == List.filled(2, "sits out 2027, lapsed 2027")
+    expect mail_counts(since) == [0, 0, 0, 0]
+  })
+}
+
+test "offers, answers and a correction race, and leave no offer without its bulbs" {
+  play(() => {
+    (shed, since) = (Shed(), checkpoint())
+    offering = shed.grower.new_call(Server.offers.make(shed.id))
+    racers = [
+      copy offering,
+      offering,
+      shed.people[bo].new_call(Server.offers.accept(Seen.of(shed.tickets[bo]))),
+      shed.grower.new_call(Server.digging.count(Seen.of(tally(shed.grower, shed.id)), 18)),
+    ]
+    simulate(only: [], () => {
+      expect tasks.map_index(4, i => racers[i].send()).all(reply => reply.status() != 500)
+    })
+
+    expect shed.offers() == ["open 2027-07-15", "-", "-", "-"]
+    expect mail_counts(since)[ann] == 1
   })
 }

@@ -12,7 +12,7 @@ import ./mail_settings { Mailer }
 import ./order { Order, Status }
 import ./state { database }
 
-type Topic = decision | offer
+type Topic = decision | offer | withdrawal
 
 data News { order_number: Int, topic: Topic = :decision }
 
@@ -39,6 +39,10 @@ pub fn tell_collector(edit tx: Tx, number: Int, order: Order) {
 
 pub fn tell_of_offer(edit tx: Tx, number: Int, order: Order) {
   OfferQueue {}.add(edit tx, order.collector_id, News { order_number: number, topic: :offer })
+}
+
+pub fn tell_of_withdrawal(edit tx: Tx, number: Int, order: Order) {
+  NewsQueue {}.add(edit tx, order.collector_id, News { order_number: number, topic: :withdrawal })
 }
 
 // Sends the news until the server stops. account_mail logs what's wrong with the settings.
@@ -85,8 +89,10 @@ fn letter(order: Order, variety_name: Str, topic: Topic) -> (Text, Text)? {
   yours = "Your order for {order.quantity.with_noun("bulb", "bulbs")} of {variety_name}"
   match topic {
     :offer => offer_letter(yours, try order.offer.last_day())
-    :decision if order.offer.stands() => none
+    _ if order.offer.stands() => none
     :decision => decision_letter(yours, order.status)
+    :withdrawal if order.status is not :waiting => none
+    :withdrawal => ("Your offer was withdrawn", "{yours} can't be filled just now, so its offer has been withdrawn. It has kept its place.")
   }
 }
 

@@ -258,6 +258,37 @@ fn is_next_step(was: Offer, now: Offer, date: time.Date, has_address: Bool) -> B
   }
 }
 
+// The spare bulbs can fill each offer along with every earlier order that isn't sitting out. Given
+// the other rules, only a new offer or a change to the variety can end that. A line that's already
+// short, as it may be once the clock has been set back, can still be changed.
+pub fn offers_can_be_filled(before: State, after: State, date: time.Date) -> Bool {
+  var touched = Set<Text>()
+  _ = after.varieties.all_changes(before.varieties, (id, _, _) => {
+    touched.add(id)
+    true
+  })
+
+  _ = after.orders.all_changes(before.orders, (_, old_order, new_order) => {
+    if new_order is some(now) and now.offer is :open(_) and now.offer != old_order?.offer { touched.add(now.variety_id) }
+    true
+  })
+
+  touched.all(id => can_fill_offers(after, id, date) or not can_fill_offers(before, id, date))
+}
+
+// This adds the bulbs up by itself, so that it doesn't share a mistake with the forecast.
+fn can_fill_offers(db: State, variety_id: Str, date: time.Date) -> Bool {
+  bed = db.varieties.get(variety_id)?.bed.as_of(date) else return true
+  var left = if bed.is_lifted { bed.bulbs - bed.keep } else { 0 }
+  for (_, order) in line.waiting(db, variety_id) {
+    offer = order.as_of(date).offer
+    if offer != :sat_out(bed.summer) { left -= order.quantity }
+    if offer.stands() and left < 0 { return false }
+  }
+
+  true
+}
+
 // ## Who may do what
 
 pub fn is_permitted(before: State, after: State, tx: Tx) -> Bool {

@@ -151,6 +151,12 @@ pub State is saved_state.Stored {
     offers_in_step = rules.offers_go_step_by_step(before, after, date)
     kept_offers = tx.keeps_rule("an offer goes step by step", offers_in_step)
     proved require kept_offers
+
+    // This is the only rule that's checked without being proved.
+    tx.guard_rule(
+      "the spare bulbs can fill every offer",
+      rules.offers_can_be_filled(before, after, date),
+    )
   }
 
   fn invariants(before: State, after: State, edit checks: saved_state.Checks) {

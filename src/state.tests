@@ -523,3 +523,24 @@ test "an order is only passed over if it sits out this year, by choice or by a l
   expect broken_by("grower", before: before, now: now, db => force_handover(edit db, 2))
     == (if is_fair { "" } else { "orders are served in sequence" })
 }
+
+const overpromised = "the spare bulbs can fill every offer"
+
+test "an offer needs bulbs for itself, and for each earlier order that isn't sitting out" {
+  (anns, number) = (each(Offer.not_made, Offer.sat_out(2027)), each(2, 3))
+  broken = broken_by("grower", before: with_anns_offer(anns), db => {
+    set_offer(edit db, number, :open(july_the(15)))
+  })
+
+  expect broken == (if anns is :not_made and number == 3 { overpromised } else { "" })
+}
+
+test "an offer doesn't outlast its bulbs" {
+  before = with_anns_offer(each(Offer.open(july_the(15)), Offer.accepted(july_the(15))))
+  (keep, summer) = (each(12, 13), each(2027, 2028))
+  broken = broken_by("grower", before: before, db => edit_variety(edit db, variety => {
+    variety.bed = Bed { ..variety.bed, keep, summer, is_lifted: summer == 2027 }
+  }))
+
+  expect broken == (if keep == 12 and summer == 2027 { "" } else { overpromised })
+}

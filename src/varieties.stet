@@ -7,6 +7,7 @@ import ../share/bed { Bed, Bulbs, Growth, Whereabouts, coming_summer }
 import ../share/tulip { Profile }
 import ./access
 import ./calendar { today }
+import ./offers
 import ./state { State }
 import ./variety { Harvest, Planting, Variety }
 
@@ -54,7 +55,7 @@ export mutation add(
 export mutation update(
   grower: Staff,
   edit db: State,
-  now: Now,
+  edit tx: Tx,
   id: Text,
   change: Edit<Details>,
 ) -> Details {
@@ -65,7 +66,7 @@ export mutation update(
 
   var bed = Bed { ..variety.bed, bulbs, keep, growth }
   if bulbs != variety.bed.bulbs and bed.is_lifted {
-    if bed.as_of(today(now)).is_lifted {
+    if bed.as_of(today(tx.now)).is_lifted {
       fail calls.invalid("These bulbs have been counted. Correct the count under Digging.")
     }
 
@@ -74,6 +75,7 @@ export mutation update(
   }
 
   db.varieties.put(id, Variety { ..variety, profile, bed, is_open })
+  if keep > variety.bed.keep { offers.withdraw_unfillable(edit db, edit tx, id) }
   edited
 }
 
