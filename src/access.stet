@@ -53,6 +53,8 @@ pub fn own_orders(db: State, user: User) -> List<(Int, Order)> {
   db.orders.all_with_key(it => it.collector, user.id).to_list()
 }
 
+pub fn is_waiting(db: State, user: User) -> Bool { db.orders.count_by(it => it.awaited, user.id) > 0 }
+
 // Someone else's order is refused just as one that doesn't exist is.
 pub fn own_order(db: State, tx: Tx, number: Int) -> Order {
   if db.orders.get(number) is some(order) and order.collector_id == tx.user_id { return order }

@@ -2,23 +2,25 @@
 import editing { Draft }
 import widgets/toasts
 import ../../src/account { Contact }
+import ../../src/orders
 import ./layout { Field, Shell }
 
 view AccountScreen() at "/account" in Shell {
   live contact = await Server.account.contact()
   live is_grower = await Server.account.is_grower()
+  live is_waiting = await Server.orders.is_waiting()
 
   <title>"Your account"</title>
   <h1>"Your account"</h1>
   <div class="columns">
     <section>
-      <h2>"Your details"</h2><ContactForm contact={@contact} is_grower={@is_grower}/>
+      <h2>"Your details"</h2><ContactForm contact={@contact} needs_address={@is_waiting or not @is_grower}/>
     </section>
     <section><h2>"Your password"</h2><PasswordForm/></section>
   </div>
 }
 
-view ContactForm(contact: Contact, is_grower: Bool) {
+view ContactForm(contact: Contact, needs_address: Bool) {
   var draft = Draft.of(contact)
 
   <form
@@ -30,7 +32,7 @@ view ContactForm(contact: Contact, is_grower: Bool) {
     }
   >
     <Field label="Name" value={edit @draft.name} required autocomplete="name"/>
-    if not is_grower {
+    if needs_address {
       <div>
         <label>"Postal address" <textarea rows="4" value={edit @draft.address}></textarea></label>
       </div>

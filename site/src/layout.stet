@@ -5,6 +5,7 @@ import router
 import widgets/dialog
 import widgets/toasts
 import ../../src/account
+import ../../src/orders
 import ./sign_in { SignInAgain }
 
 // Goes around every screen.
@@ -58,12 +59,23 @@ view Sections(is_grower: Bool) {
       <a href="/people" aria-current={if @section == "people" { "page" }}>
         <Icon name={icons.users}/>"People"
       </a>
+      <GrowersOwnOrders section={@section}/>
     } else {
-      <a href="/orders" aria-current={if @section == "orders" { "page" }}>
-        <Icon name={icons.hourglass}/>"My orders"
-      </a>
+      <OwnOrders section={@section}/>
     }
   </nav>
+}
+
+view GrowersOwnOrders(section: Str) {
+  live is_waiting = Server.orders.is_waiting()
+
+  if @is_waiting == true { <OwnOrders section={section}/> }
+}
+
+view OwnOrders(section: Str) {
+  <a href="/orders" aria-current={if section == "orders" { "page" }}>
+    <Icon name={icons.hourglass}/>"My orders"
+  </a>
 }
 
 // An input and its label. If what's typed is refused, Stet puts the reason after the label, inside

@@ -6,6 +6,7 @@ import ../../share/forecast { Quantity, horizon }
 import ../../src/account
 import ../../src/orders { OwnOrder, Standing }
 import ./layout { Shell }
+import ./offer_answer { OfferAnswer }
 import ./portrait { Portrait }
 import ./words
 
@@ -41,7 +42,7 @@ view OrdersScreen() at "/orders" in Shell {
     <ul class="orders">
       for order in @ready key order.ticket.number { <ReadyOrder order={order}/> }
       for order in @waiting key order.ticket.number {
-        if order.standing is some(standing) { <WaitingOrder order={order} standing={standing}/> }
+        if order.standing is some(standing) { <WaitingOrder order={order} standing={standing} address={@contact.address}/> }
       }
     </ul>
   }
@@ -54,6 +55,8 @@ view OrdersScreen() at "/orders" in Shell {
     </section>
   }
 }
+
+fn describe(order: OwnOrder) -> Text { "{words.bulbs(order.ticket.quantity)} of {order.profile.name}" }
 
 view Heading(order: OwnOrder) {
   <a href="/tulips/{order.variety_id}">{order.profile.name}</a>
@@ -72,7 +75,7 @@ view ReadyOrder(order: OwnOrder) {
   </li>
 }
 
-view WaitingOrder(order: OwnOrder, standing: Standing) {
+view WaitingOrder(order: OwnOrder, standing: Standing, address: Str) {
   <li class="card waiting">
     <div class="plate"><Portrait profile={order.profile}/></div>
     <div class="stack">
@@ -85,6 +88,11 @@ view WaitingOrder(order: OwnOrder, standing: Standing) {
         }
       </p>
       <small class="muted">"Ordered {locale.date(order.placed_on)}"</small>
+      if standing.choice is some(choice) {
+        <OfferAnswer choice={choice} is_accepted={standing.offer is :accepted(_)} what={describe(order)} address={address}/>
+      } else if standing.offer is :sat_out(year) {
+        <p class="status warning">"You're sitting out {year}, and keep your place."</p>
+      }
       <OrderButtons order={order}/>
     </div>
     <Estimate likely_year={standing.likely_year} first_estimate={order.first_estimate}/>
@@ -108,7 +116,7 @@ view Estimate(likely_year: Int?, first_estimate: Int?) {
 
 view OrderButtons(order: OwnOrder) {
   live decision = calls.deciding_on(order.ticket)
-  live what = "{words.bulbs(order.ticket.quantity)} of {order.profile.name}"
+  live what = describe(order)
   var is_reducing = false
 
   action cancel() {
