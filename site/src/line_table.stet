@@ -3,6 +3,7 @@ import locale
 import extra/data_table
 import ../../src/catalog { Place }
 import ./decline_button { DeclineButton }
+import ./offer_note { OfferNote }
 import ./words
 
 pub view LineTable(line: List<Place>, is_grower: Bool) {
@@ -43,4 +44,5 @@ view Collector(place: Place) {
   } else {
     <span class="muted">"A collector"</span>
   }
+  <OfferNote place={place}/>
 }

@@ -7,15 +7,29 @@ import ../../share/forecast
 import ../../src/catalog { Place }
 import ../../src/digging { Plot }
 import ../../src/handovers
+import ../../src/offers
+import ./offer_note { OfferNote }
 import ./places { wishes }
 import ./words
 
-pub fn sendable(plot: Plot) -> List<Place> {
+// The orders that the spare bulbs can fill, and those among them that sit out.
+fn within_reach(plot: Plot) -> List<Place> {
   plot.line[..forecast.within_reach(plot.tally.bed, wishes(plot.line))]
+}
+
+fn fillable(plot: Plot) -> List<Place> {
+  within_reach(plot).filter(place => place.offer is not :sat_out(_))
+}
+
+// An unanswered offer holds up its order, and those behind it.
+pub fn sendable(plot: Plot) -> List<Place> {
+  places = fillable(plot)
+  places[..places.find_where(place => place.offer is :open(_)) else places.size]
 }
 
 pub view SharingOut(plot: Plot) {
   live name = plot.profile.name
+  live reached = within_reach(plot)
   live ready = sendable(plot)
   live decision = calls.deciding_on(plot.tally)
 
@@ -37,21 +51,34 @@ pub view SharingOut(plot: Plot) {
   action replant() {
     skip if running
 
-    detail = "{words.orders(@ready.size)} that you could send would wait another year."
-    if @ready.is_empty()
+    (delayed, offered) = (fillable(plot).size, plot.line.count(place => place.offer.stands()))
+    var detail: Text = "{words.orders(delayed)} that you could send would wait another year."
+    if offered > 0 { detail = "{words.offers(offered)} will be withdrawn. {detail}" }
+    if delayed + offered == 0
         or await dialog.confirm("Plant {@name}?", detail: detail, accept: "Plant anyway") {
-      await Server.digging.replant(@decision.seen)
+      await Server.digging.replant(@decision.seen, offered)
+    }
+  }
+
+  action make_offers() {
+    skip if running
+
+    made = await Server.offers.make(plot.tally.variety_id)
+    if made == 0 {
+      toasts.show("There are no new offers to make.")
+    } else {
+      toasts.show("{words.offers(made)} made.", kind: :success)
     }
   }
 
   <div class="stack sharing">
     <p><strong>{spare_bulbs(plot.tally.bed)}</strong></p>
-    if not @ready.is_empty() {
+    if not @reached.is_empty() {
       <ol class="list">
-        for place in @ready key place.ticket.number {
+        for place in @reached key place.ticket.number {
           <li>
-            <div>"{place.place}. {wish(place)}"</div>
-            if place.place == 1 {
+            <div>"{place.place}. {wish(place)}"<OfferNote place={place}/></div>
+            if place.place == @ready.first()?.place {
               <button
                 class="small"
                 aria-label="Confirm {wish(place)} of {@name}"
@@ -64,9 +91,9 @@ pub view SharingOut(plot: Plot) {
         }
       </ol>
     }
-    if plot.line.get(@ready.size) is some(next) {
+    if plot.line.get(@reached.size) is some(next) {
       <p class="muted">"Has to wait: {wish(next)}. {outlook(next)}"</p>
-    } else if @ready.is_empty() {
+    } else if @reached.is_empty() {
       <p class="muted">"Nobody is waiting."</p>
     }
     <div class="row">
@@ -78,6 +105,9 @@ pub view SharingOut(plot: Plot) {
         >
           "Confirm all {@ready.size}"
         </button>
+      }
+      if not plot.line.is_empty() {
+        <button aria-label="Make offers of {@name}" on.click={make_offers()}>"Make offers"</button>
       }
       <button aria-label="Mark as planted: {@name}" on.click={replant()}>"Mark as planted"</button>
     </div>

@@ -1,0 +1,1 @@
+.offer-note { display: block; white-space: normal; font-weight: 400; color: var(--muted-foreground) }
