@@ -1,7 +1,7 @@
 // Offers, through the collector's screens.
 import test_tabs { css }
-import server/scenarios
-import ./garden { give_address, skip_to }
+import server/scenarios { wait }
+import ./garden { dig, give_address, skip_to }
 import ./main { play }
 import ./offers { Shed, ann, bo, cy }
 import ./people { id_of }
@@ -91,5 +91,38 @@ test "whoever has no address is asked for one first, even if they've been made a
 
     growers = shed.grower.open_tab("/account")
     expect not growers.is_visible("My orders") and not growers.is_visible("Postal address")
+  })
+}
+
+test "a year that changes while the question is open stops the answer" {
+  play(() => {
+    shed = Shed()
+    shed.make_offers()
+    tab = shed.people[ann].open_tab("/orders")
+    tab.click("Sit this summer out for 5 bulbs of Absalon")
+    dig(shed.grower, shed.id, 30)
+    wait(5s)
+    tab.click("Sit out")
+    expect shed.offers()[ann] == "open 2027-07-15"
+    tab.click("Sit this summer out for 5 bulbs of Absalon")
+    expect tab.has_text(css("dialog"), "Your likely year would be 2028.")
+    tab.click("Sit out")
+    expect shed.offers()[ann] == "sits out 2027"
+  })
+}
+
+test "an offer and each of its answers fit on a phone" {
+  set_time_limit(2m)
+  play(() => {
+    shed = Shed()
+    shed.make_offers()
+    shed.sit_out(ann)
+    shed.accept(bo)
+    shed.make_offers()
+    for who in [ann, bo, cy] {
+      tab = shed.people[who].open_tab("/orders")
+      tab.resize(390, 800)
+      expect not tab.overflows_horizontally(css(".waiting .stack, html"))
+    }
   })
 }

@@ -26,7 +26,7 @@ pub view OfferAnswer(choice: Choice, is_accepted: Bool, what: Str, address: Str)
 
   <div class="stack offer">
     if is_accepted {
-      <p class="status success">"You've accepted. The grower will confirm your order."</p>
+      <p><strong>"You've accepted. The grower will confirm your order."</strong></p>
     } else {
       <p>
         <strong>"These bulbs are on offer. Do you still want them?"</strong>

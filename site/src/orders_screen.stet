@@ -91,7 +91,7 @@ view WaitingOrder(order: OwnOrder, standing: Standing, address: Str) {
       if standing.choice is some(choice) {
         <OfferAnswer choice={choice} is_accepted={standing.offer is :accepted(_)} what={describe(order)} address={address}/>
       } else if standing.offer is :sat_out(year) {
-        <p class="status warning">"You're sitting out {year}, and keep your place."</p>
+        <p><strong>"You're sitting out {year}, and keep your place."</strong></p>
       }
       <OrderButtons order={order}/>
     </div>
