@@ -1,4 +1,5 @@
 import calls { Edit, Seen }
+import time
 import server/access_test { Customer }
 import server/request_search
 import server/scenarios { TestClient, anonymous, checkpoint }
@@ -7,7 +8,8 @@ import ./account { Contact, joined, mailed_code, signed_in }
 import ./digging
 import ./garden { ask, dig, give_address, packed, plant, serve, tally }
 import ./main { play }
-import ./orders { Ticket }
+import ./offers
+import ./orders { Choice, Ticket }
 import ./parcels
 import ./people { id_of, invited }
 import ./handovers
@@ -47,6 +49,9 @@ test "no request about a bed or an invitation makes the server panic" (seed: req
     "POST /_calls/handovers/confirm",
     "POST /_calls/handovers/decline",
     "POST /_calls/handovers/take_back",
+    "POST /_calls/offers/accept",
+    "POST /_calls/offers/make",
+    "POST /_calls/offers/sit_out",
     "POST /_calls/orders/cancel",
     "POST /_calls/orders/place",
     "POST /_calls/orders/take_fewer",
@@ -92,6 +97,8 @@ test "a collector can't tell who else is in the line" with scenarios {
     for call in [
       Server.orders.cancel(theirs),
       Server.orders.take_fewer(theirs, 1),
+      Server.offers.accept(theirs),
+      Server.offers.sit_out(any_choice(theirs.value)),
       Server.handovers.confirm(theirs),
       Server.handovers.take_back(theirs),
       Server.handovers.decline(theirs, "No."),
@@ -121,6 +128,29 @@ test "a collector can't tell another's address, even while the grower can" with 
   })
 }
 
+test "a collector can't tell whether another has answered their offer" with scenarios {
+  set_time_limit(5m)
+  two_worlds.run(play, worlds => {
+    (grower, ann, bo) = (signed_in("grower"), joined("ann"), invited("bo").0)
+    id = plant(grower, bulbs: 20, is_lifted: true)
+    give_address(ann, "Heereweg 1")
+    (first, second) = (ask(ann, id, 3), ask(ann, id, 2))
+    _ = grower.send(Server.offers.make(id))
+    _ = worlds.secretly_either(
+      owner: ann,
+      outsiders: [bo, anonymous()],
+      () => ann.post_call(Server.offers.accept(Seen.of(first))),
+      () => ann.post_call(Server.offers.accept(Seen.of(second))),
+    )
+
+    try_with_a_ticket(bo, id)
+  })
+}
+
+fn any_choice(ticket: Ticket) -> Seen<Choice> {
+  Seen.of(Choice { ticket, last_day: time.date(Clock.now()), year_if_sitting_out: none })
+}
+
 fn moving(saved: Contact, address: Str) -> calls.ExportCall<Contact> {
   Server.account.update_contact(Edit.of(saved, Contact { ..saved, address }))
 }
@@ -130,6 +160,10 @@ fn try_with_a_ticket(outsider: TestClient, variety_id: Str) {
   seen = Seen.of(ask(outsider, variety_id, 2))
   _ = outsider.post_call(Server.handovers.confirm(seen))
   _ = outsider.post_call(Server.handovers.take_back(seen))
+  _ = outsider.post_call(Server.offers.make(variety_id))
+  ahead = Ticket { number: seen.value.number - 1, quantity: 2 }
+  _ = outsider.post_call(Server.offers.accept(Seen.of(ahead)))
+  _ = outsider.post_call(Server.offers.sit_out(any_choice(ahead)))
   outsider.send(Server.orders.take_fewer(seen, 1))
 }
 
@@ -155,7 +189,8 @@ fn set_up_users(name: Str) -> Customer {
   }
 }
 
-// This takes orders through every status, and leaves one confirmed and three waiting.
+// This takes orders through every status, and leaves one confirmed and five waiting. Of those,
+// one sits out, one has accepted, two haven't answered and one has no offer.
 fn play_a_summer(grower: TestClient, collector: TestClient, variety_name: Str) {
   id = plant(grower, variety_name, bulbs: 20, is_lifted: true)
   grower.send(Server.digging.replant(Seen.of(tally(grower, id))))
@@ -169,6 +204,16 @@ fn play_a_summer(grower: TestClient, collector: TestClient, variety_name: Str) {
   grower.send(Server.parcels.mark_posted(Seen<List<Ticket>>.of([tickets[2]])))
   grower.send(Server.handovers.take_back(packed(tickets[4])))
   collector.send(Server.orders.take_fewer(Seen.of(ask(collector, id, 2)), 1))
+
+  offered = ask(collector, id, 1)
+  dig(grower, id, 20)
+  _ = grower.send(Server.offers.make(id))
+  collector.send(Server.offers.accept(Seen.of(tickets[4])))
+  own = collector.send(Server.orders.mine()).first_where(it => it.ticket == offered)
+  collector.send(
+    Server.offers.sit_out(Seen.of(own?.standing?.choice else panic("it has an offer")))
+  )
+  _ = ask(collector, id, 1)
 }
 
 // A request about a bed has to describe it exactly, and the search replays these once they've all
