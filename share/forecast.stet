@@ -144,11 +144,8 @@ pub fn likely_year(summers: [Summer], position: Int, misses_first: Bool) -> Int?
     }
   }
 
-  for i in (if misses_first { 1 } else { 0 })..summers.size {
-    if summers[i].reached > position { return summers[i].year }
-  }
-
-  none
+  candidates = if misses_first and not summers.is_empty() { summers[1..] } else { summers }
+  candidates.first_where(summer => summer.reached > position)?.year
 }
 
 pub fn likely_years(bed: Bed, line: [Wish]) -> List<Int?> {
@@ -199,7 +196,10 @@ pub fn year_if_ordered(bed: Bed, line: [Wish], quantity: Quantity) -> Int? {
 pub fn year_if_sitting_out(bed: Bed, line: [Wish], position: Size, year: Int) -> Int? {
   require position < line.size
   claim every changed: List<Wish> {
-    if changed == line[..position] + [Wish { ..line[position], sits_out_in: year }] + line[position + 1..] {
+    if changed
+        == line[..position]
+          + [Wish { ..line[position], sits_out_in: year }]
+          + line[position + 1..] {
       result == likely_years(bed, changed)[position]
     }
   }
@@ -219,13 +219,34 @@ pub proof fn later_orders_delay_nobody(bed: Bed, line: [Wish], ahead: Size) {
   }
 
   proof first_summers_keep_in_step(bed, line, ahead)
+  prove every i in 0..horizon {
+    project(bed, line)[0].reached >= ahead
+      or are_in_step(project(bed, line)[i], project(bed, line[..ahead])[i], ahead)
+  } by {
+    if project(bed, line)[0].reached < ahead { forecasts_keep_in_step(bed, line, ahead, i) }
+  }
 
-  if project(bed, line)[0].reached < ahead {
-    prove every i in 0..horizon {
-      are_in_step(project(bed, line)[i], project(bed, line[..ahead])[i], ahead)
-    } by {
-      forecasts_keep_in_step(bed, line, ahead, i)
+  prove every position in 0..ahead {
+    likely_year(project(bed, line), position, false)
+      == likely_year(project(bed, line[..ahead]), position, false)
+  } by {
+    if project(bed, line)[0].reached < ahead {
+      years_keep_in_step(project(bed, line), project(bed, line[..ahead]), ahead, position)
     }
+  }
+}
+
+proof fn years_keep_in_step(whole: [Summer], front: [Summer], ahead: Size, position: Int) {
+  require 0 <= position < ahead and whole.size == front.size
+  require every i in 0..whole.size {
+    whole[i].year == front[i].year and are_in_step(whole[i], front[i], ahead)
+  }
+
+  claim likely_year(whole, position, false) == likely_year(front, position, false)
+
+  if whole.find_where(summer => summer.reached > position) is some(first) {
+    prove likely_year(whole, position, false) == whole[first].year
+    prove likely_year(front, position, false) == front[first].year
   }
 }
 

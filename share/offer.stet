@@ -8,6 +8,25 @@ pub type Offer =
   | accepted(last_day: time.Date)
   | sat_out(year: Int)
 
+// The offer as it stands today. It lapses after its last day, and ends with its year.
+pub fn Offer.as_of(self, today: time.Date) -> Offer {
+  // The rules call this too, so only these claims would notice a mistake in it.
+  claim (result is :open(_)) == (self is :open(day) and today <= day)
+  claim (result is :accepted(_)) == (self is :accepted(day) and today.year <= day.year)
+  claim (result == :sat_out(today.year))
+    == (self == :sat_out(today.year)
+      or (self is :open(day) and day < today and day.year == today.year))
+  claim result == self or result is :not_made or result == :sat_out(today.year)
+  claim if result is :sat_out(year) { year >= today.year }
+
+  match self {
+    :open(day) | :accepted(day) if day.year < today.year => :not_made
+    :sat_out(year) if year < today.year => :not_made
+    :open(day) if day < today => :sat_out(day.year)
+    else => self
+  }
+}
+
 // This is none unless the bulbs are on offer.
 pub fn Offer.last_day(self) -> time.Date? {
   match self {

@@ -53,7 +53,9 @@ pub fn own_orders(db: State, user: User) -> List<(Int, Order)> {
   db.orders.all_with_key(it => it.collector, user.id).to_list()
 }
 
-pub fn is_waiting(db: State, user: User) -> Bool { db.orders.count_by(it => it.awaited, user.id) > 0 }
+pub fn is_waiting(db: State, user: User) -> Bool {
+  db.orders.count_by(it => it.awaited, user.id) > 0
+}
 
 // Someone else's order is refused just as one that doesn't exist is.
 pub fn own_order(db: State, tx: Tx, number: Int) -> Order {
@@ -91,24 +93,24 @@ pub data VisibleOrder {
   lapsed_in: List<Int>,
 }
 
-fn visible(db: State, user: User, date: time.Date, number: Int, saved: Order) -> VisibleOrder {
+fn visible(db: State, user: User, date: time.Date, number: Int, order: Order) -> VisibleOrder {
   claim if user.role < roles.Role.grower.rank() {
     result.collector is none
       and result.offer is :not_made | :sat_out(_)
       and result.lapsed_in.is_empty()
   } else {
-    result.offer == saved.as_of(date).offer and result.lapsed_in == saved.as_of(date).lapsed_in
+    result.offer == order.offer.as_of(date) and result.lapsed_in == order.lapses(date)
   }
 
-  order = saved.as_of(date)
+  offer = order.offer.as_of(date)
   VisibleOrder {
     number,
     quantity: order.quantity,
     placed_on: order.placed_on,
     collector: if is_grower(user) { db.names.get(order.collector_id) } else { none },
     is_own: order.collector_id == user.id,
-    offer: if is_grower(user) or order.offer is :sat_out(_) { order.offer } else { :not_made },
-    lapsed_in: if is_grower(user) { order.lapsed_in } else { [] },
+    offer: if is_grower(user) or offer is :sat_out(_) { offer } else { :not_made },
+    lapsed_in: if is_grower(user) { order.lapses(date) } else { [] },
   }
 }
 

@@ -115,7 +115,7 @@ pub spec fn shows_line(
 
   waiting = line.waiting(db, variety_id)
   years = forecast.likely_years(bed, line.wishes(db, variety_id, date))
-  shown.size == waiting.size and every i in 0..shown.size {
+  shown.size == waiting.size == years.size and every i in 0..shown.size {
     shown[i].place == i + 1
       and shown[i].ticket == Ticket { number: waiting[i].0, quantity: waiting[i].1.quantity }
       and shown[i].likely_year == years[i]

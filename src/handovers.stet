@@ -19,14 +19,14 @@ export mutation confirm(grower: Staff, edit db: State, edit tx: Tx, seen: Seen<T
     db.orders.row(seen.value.number)?.status == :confirmed(today(old tx.now).year)
       and every other: Int {
         other == seen.value.number
-          or is_at_most_dated((old db).orders.row(other), db.orders.row(other), today(old tx.now))
+          or is_at_most_lapsed((old db).orders.row(other), db.orders.row(other), today(old tx.now))
       }
   }
 
   (number, date) = (seen.value.number, today(tx.now))
   order = as_seen(db, grower, seen)
   if order.status is not :waiting { fail calls.invalid(what_became_of(order.status)) }
-  match order.as_of(date).offer {
+  match order.offer.as_of(date) {
     :open(_) => fail calls.invalid("Its collector hasn't answered your offer yet.")
     :sat_out(_) => fail calls.invalid(orders.sitting_out)
     :not_made | :accepted(_) => {}
@@ -47,16 +47,29 @@ export mutation confirm(grower: Staff, edit db: State, edit tx: Tx, seen: Seen<T
 // The orders that are passed over stay so, even if the clock is set back.
 fn save_lapses(edit db: State, variety_id: Str, ahead_of: Int, date: time.Date) {
   for number in db.orders.all_with_key(it => it.line, variety_id).keys() {
-    if number < ahead_of and db.orders.get(number) is some(order) and order.offer is :open(_) {
-      db.orders.put(number, order.as_of(date))
+    invariant identical(db, State { ..old db, orders: db.orders })
+    invariant db.orders.row(ahead_of) == (old db).orders.row(ahead_of)
+    invariant every other: Int {
+      is_at_most_lapsed((old db).orders.row(other), db.orders.row(other), date)
+    }
+
+    if number >= ahead_of { break }
+    order = db.orders.get(number) else panic("it's in the line")
+    if order.offer is :open(day) and day < date {
+      _ = db.orders.update(number, saved => saved.set_offer(order.offer.as_of(date), date))
     }
   }
 }
 
-// Nobody can tell that the order has changed, since it's only been saved as it stands today.
-spec fn is_at_most_dated(before: Order?, after: Order?, date: time.Date) -> Bool {
-  after == before
-    or (before is some(order) and order.status is :waiting and after == order.as_of(date))
+// The order is the same, except that a lapse may now be saved in it.
+spec fn is_at_most_lapsed(before: Order?, after: Order?, date: time.Date) -> Bool {
+  if after == before { return true }
+  (some(was), some(now)) = (before, after) else return false
+  was.status is :waiting
+    and was.offer is :open(day)
+    and day < date
+    and now == Order { ..was, offer: was.offer.as_of(date), lapsed_in: now.lapsed_in }
+    and now.lapsed_in == was.lapsed_in + [Int(day.year)]
 }
 
 spec fn can_be_served(db: State, ticket: Ticket, date: time.Date) -> Bool {
@@ -64,7 +77,7 @@ spec fn can_be_served(db: State, ticket: Ticket, date: time.Date) -> Bool {
   variety = db.varieties.row(order.variety_id) else return false
   order.status is :waiting
     and is_up_to_date(ticket, db)
-    and order.as_of(date).offer is :not_made | :accepted(_)
+    and order.offer.as_of(date) is :not_made | :accepted(_)
     and not line.is_held_up(db, order.variety_id, ticket.number, date)
     and variety.is_lifted_in(date.year)
     and variety.bed.bulbs - order.quantity >= variety.bed.keep

@@ -33,12 +33,20 @@ pub fn wishes(db: State, variety_id: Str, date: time.Date) -> List<Wish> {
 
 // How many of the waiting orders, from the front, may have an offer or else sit out.
 pub fn reach(db: State, variety_id: Str, date: time.Date) -> Size {
+  claim every position in 0..waiting(db, variety_id).size {
+    (position < result)
+      == (db.varieties.row(variety_id)?.bed.as_of(date) is some(bed)
+        and bed.is_lifted
+        and forecast.first_shares(bed, wishes(db, variety_id, date))[..position + 1].sum()
+          <= max(0, bed.bulbs - bed.keep))
+  }
+
   variety = db.varieties.get(variety_id) else return 0
   forecast.within_reach(variety.bed.as_of(date), wishes(db, variety_id, date))
 }
 
 pub fn offer_count(db: State, variety_id: Str, date: time.Date) -> Int {
-  waiting(db, variety_id).count(((_, order)) => order.as_of(date).offer.stands())
+  waiting(db, variety_id).count(((_, order)) => order.offer.as_of(date).stands())
 }
 
 // The year that every screen has to give the order at this position in the line.
@@ -108,12 +116,12 @@ pub fn is_held_up(db: State, variety_id: Str, number: Int, date: time.Date) -> B
       and db.orders.row(earlier) is some(order)
       and order.variety_id == variety_id
       and order.status is :waiting
-      and order.as_of(date).offer != :sat_out(date.year)
+      and order.offer.as_of(date) != :sat_out(date.year)
   }
 
   numbers = db.orders.all_with_key(it => it.line, variety_id).keys()
   numbers.any(
-    other => other < number and db.orders.get(other)?.as_of(date).offer != :sat_out(date.year)
+    other => other < number and db.orders.get(other)?.offer.as_of(date) != :sat_out(date.year)
   )
 }
 

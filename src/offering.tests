@@ -1,7 +1,6 @@
 // Offers, through the grower's screens.
 import test_tabs { BrowserTab, css }
 import server/scenarios { wait }
-import ./garden { dig }
 import ./main { play }
 import ./offers { Shed, ann, bo, cy }
 

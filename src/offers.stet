@@ -2,7 +2,7 @@
 import calls { Seen }
 import time
 import server/backend { Staff, Tx, User }
-import ../share/offer { last_day_to_answer }
+import ../share/offer { Offer, last_day_to_answer }
 import ./access
 import ./calendar { today }
 import ./line
@@ -13,41 +13,112 @@ import ./state { State }
 
 // Returns how many offers were made.
 export mutation make(grower: Staff, edit db: State, edit tx: Tx, variety_id: Text) -> Int {
+  spec day = today(old tx.now)
+  claim succeeds == ((old db).varieties.row(variety_id)?.is_lifted_in(day.year) == true)
+  claim if succeeds {
+    is_reviewed(old db, db, variety_id, :open(last_day_to_answer(day)), day)
+  }
+
+  // An offer takes nothing off the count.
+  claim identical(db.varieties, (old db).varieties)
+
   date = today(tx.now)
   variety = access.tended_variety(db, grower, variety_id)
   if not variety.is_lifted_in(date.year) {
     fail calls.invalid("{variety.profile.name} is in the ground. Dig it and enter the count first.")
   }
 
-  waiting = line.waiting(db, variety_id)
+  review(edit db, edit tx, variety_id, :open(last_day_to_answer(date)))
+}
+
+// Call this after any change to a bed that can leave fewer lifted bulbs to spare.
+pub fn withdraw_unfillable(edit db: State, edit tx: Tx, variety_id: Str) {
+  _ = review(edit db, edit tx, variety_id, :not_made)
+}
+
+// Gives `fresh` to each order within reach that has no offer, and returns how many got one. It
+// withdraws the offers that are out of reach. It also saves each lapse, so that setting the clock
+// back doesn't reopen an offer whose bulbs have gone to others.
+fn review(edit db: State, edit tx: Tx, variety_id: Str, fresh: Offer) -> Int {
+  claim is_reviewed(old db, db, variety_id, fresh, today(old tx.now))
+  claim identical(db, State { ..old db, orders: db.orders })
+  claim every other: Int {
+    is_at_most_reviewed((old db).orders.row(other), db.orders.row(other), fresh, today(old tx.now))
+  }
+
+  date = today(tx.now)
+  (waiting, reach) = (line.waiting(db, variety_id), line.reach(db, variety_id, date))
   var made = 0
-  for (number, saved) in waiting[..line.reach(db, variety_id, date)] {
-    var order = saved.as_of(date)
-    if order.offer is :not_made {
-      order.offer = :open(last_day_to_answer(date))
-      tell_of_offer(edit tx, number, order)
-      made += 1
+  for position, (number, order) in waiting {
+    invariant identical(db, State { ..old db, orders: db.orders })
+    invariant tx.now == old tx.now and tx.role == old tx.role and tx.user_id == old tx.user_id
+    invariant every i in 0..position {
+      db.orders.row(waiting[i].0)?.offer
+        == reviewed(waiting[i].1.offer.as_of(date), i < reach, fresh)
     }
 
-    if order != saved { db.orders.put(number, order) }
+    invariant every i in position..waiting.size { db.orders.row(waiting[i].0) == waiting[i].1 }
+    invariant every other: Int {
+      is_at_most_reviewed((old db).orders.row(other), db.orders.row(other), fresh, date)
+    }
+
+    had = order.offer.as_of(date)
+    offer = reviewed(had, position < reach, fresh)
+    if offer != order.offer {
+      _ = db.orders.update(number, saved => saved.set_offer(offer, date))
+    }
+
+    if offer.stands() and not had.stands() {
+      tell_of_offer(edit tx, number, order)
+      made += 1
+    } else if had.stands() and not offer.stands() {
+      tell_of_withdrawal(edit tx, number, order)
+    }
   }
 
   made
 }
 
-// Call this after any change to a bed that can leave fewer lifted bulbs to spare.
-pub fn withdraw_unfillable(edit db: State, edit tx: Tx, variety_id: Str) {
-  date = today(tx.now)
-  (waiting, reach) = (line.waiting(db, variety_id), line.reach(db, variety_id, date))
-  for position, (number, saved) in waiting {
-    var order = saved.as_of(date)
-    if order.offer.stands() and position >= reach {
-      order.offer = :not_made
-      tell_of_withdrawal(edit tx, number, order)
-    }
+table reviewed(offer: Offer, is_within_reach: Bool, fresh: Offer) -> Offer {
+  :not_made                | true  | _ => fresh
+  :open(_) or :accepted(_) | false | _ => :not_made
+  _                        | _     | _ => offer
+}
 
-    if order != saved { db.orders.put(number, order) }
+// Each order in the line has the offer that it should.
+spec fn is_reviewed(
+  before: State,
+  after: State,
+  variety_id: Str,
+  fresh: Offer,
+  date: time.Date,
+) -> Bool {
+  waiting = line.waiting(before, variety_id)
+  every position in 0..waiting.size {
+    had = waiting[position].1.offer.as_of(date)
+    has = after.orders.row(waiting[position].0)?.offer
+    if had is :sat_out(_) {
+      has == had
+    } else if position >= line.reach(before, variety_id, date) {
+      has == :not_made
+    } else {
+      has == (if had is :not_made { fresh } else { had })
+    }
   }
+}
+
+spec fn is_at_most_reviewed(before: Order?, after: Order?, fresh: Offer, date: time.Date) -> Bool {
+  if after == before { return true }
+  (some(was), some(now)) = (before, after) else return false
+  had = was.offer.as_of(date)
+  was.status is :waiting
+    and now == Order { ..was, offer: now.offer, lapsed_in: now.lapsed_in }
+    and (now.offer == reviewed(had, true, fresh) or now.offer == reviewed(had, false, fresh))
+    and if was.offer is :open(day) and day < date {
+      now.lapsed_in == was.lapsed_in + [Int(day.year)]
+    } else {
+      now.lapsed_in == was.lapsed_in
+    }
 }
 
 export mutation accept(edit db: State, edit tx: Tx, seen: Seen<Ticket>) {
@@ -88,7 +159,7 @@ export mutation sit_out(user: User, edit db: State, edit tx: Tx, seen: Seen<Choi
 fn own_offer(db: State, tx: Tx, seen: Seen<Ticket>) -> (Order, time.Date) {
   order = access.own_order(db, tx, seen.value.number)
   check_still_waiting(order, seen)
-  match order.as_of(today(tx.now)).offer {
+  match order.offer.as_of(today(tx.now)) {
     :open(last_day) | :accepted(last_day) => (order, last_day)
     :sat_out(_) => fail calls.invalid(orders.sitting_out)
     :not_made => fail calls.invalid("That order has no offer.")
@@ -100,5 +171,5 @@ spec fn can_answer(db: State, user_id: Str, ticket: Ticket, date: time.Date) -> 
   order.collector_id == user_id
     and order.status is :waiting
     and is_up_to_date(ticket, db)
-    and order.as_of(date).offer is :open(_) | :accepted(_)
+    and order.offer.as_of(date) is :open(_) | :accepted(_)
 }

@@ -16,7 +16,7 @@ pub type Status =
   | declined(reason: Reason)
 
 // `first_estimate` is the likely year on the day that it was placed. Nothing is saved when an offer
-// lapses or the year ends, so read `offer` and `lapsed_in` from `as_of`.
+// lapses or the year ends, so read `offer` through `as_of`, and `lapsed_in` through `lapses`.
 pub data Order {
   variety_id: Text,
   collector_id: Text,
@@ -28,49 +28,30 @@ pub data Order {
   lapsed_in: List<Int> = [],
 }
 
-// The order as it stands today. The grower's decisions save this for each order that they pass
-// over, so that setting the clock back doesn't reopen its offer.
-pub fn Order.as_of(self, today: time.Date) -> Order {
-  // The rules call this too, so only these claims would notice a mistake in it.
-  claim result == Order { ..self, offer: result.offer, lapsed_in: result.lapsed_in }
-  claim match @offer {
-    :not_made => result.offer is :not_made
-    :open(day) if today <= day => result.offer == @offer
-    :open(day) =>
-      result.offer == (if day.year == today.year { :sat_out(day.year) } else { :not_made })
-    :accepted(day) => result.offer == (if today.year <= day.year { @offer } else { :not_made })
-    :sat_out(year) => result.offer == (if today.year <= year { @offer } else { :not_made })
-  }
+// The years in which its offers have lapsed.
+pub fn Order.lapses(self, today: time.Date) -> List<Int> {
+  if @offer is :open(day) and day < today { @lapsed_in + [Int(day.year)] } else { @lapsed_in }
+}
 
-  claim if @offer is :open(day) and day < today {
-    result.lapsed_in == @lapsed_in + [Int(day.year)]
-  } else {
-    result.lapsed_in == @lapsed_in
-  }
-
-  var order = copy self
-  if @offer is :open(last_day) and last_day < today {
-    order.offer = :sat_out(last_day.year)
-    order.lapsed_in.push(last_day.year)
-  }
-
-  is_over = match order.offer {
-    :accepted(last_day) => last_day.year < today.year
-    :sat_out(year) => year < today.year
-    :not_made | :open(_) => false
-  }
-
-  if is_over { order.offer = :not_made }
-  order
+// Replacing an offer keeps the record of its lapse.
+pub fn Order.set_offer(edit self, offer: Offer, today: time.Date) {
+  if @offer is :open(day) and day < today { @lapsed_in.push(day.year) }
+  @offer = offer
 }
 
 pub fn Order.wish(self, today: time.Date) -> Wish {
-  Wish { quantity: @quantity, sits_out_in: @as_of(today).offer.sits_out_in() }
+  // The estimates and their claims both call this, so only this claim would notice a mistake in it.
+  claim result.quantity == @quantity
+  claim every year: Int {
+    (result.sits_out_in == year) == (@offer.as_of(today) == :sat_out(year))
+  }
+
+  Wish { quantity: @quantity, sits_out_in: @offer.as_of(today).sits_out_in() }
 }
 
 // An order has no offer when it leaves the line, or comes back to it.
 pub fn Order.with_status(self, status: Status, today: time.Date) -> Order {
-  Order { ..@as_of(today), status, offer: :not_made }
+  Order { ..self, status, offer: :not_made, lapsed_in: @lapses(today) }
 }
 
 pub fn Order.is_closed(self) -> Bool { @status is :posted(_) | :canceled | :declined(_) }

@@ -68,8 +68,7 @@ fn send(mailer: Mailer, site_url: Href, news: News) {
   db = database.state()
   order = db.orders.get(news.order_number) else panic("an order is never erased")
   variety = db.varieties.get(order.variety_id) else panic("an order's variety is listed")
-  (subject, body) =
-    letter(order.as_of(today(Clock.now())), variety.profile.name, news.topic) else return
+  (subject, body) = letter(order, variety.profile.name, news.topic, today(Clock.now())) else return
   collector = database.members().get(order.collector_id) else return
   address = smtp.Address.parse_international(collector.name)
     else fail jobs.give_up(error.other("bad address"))
@@ -85,14 +84,18 @@ fn send(mailer: Mailer, site_url: Href, news: News) {
   with mail.Transport = mailer.relay { jobs.require_sent(mail.try_send("", message)) }
 }
 
-fn letter(order: Order, variety_name: Str, topic: Topic) -> (Text, Text)? {
+fn letter(order: Order, variety_name: Str, topic: Topic, date: time.Date) -> (Text, Text)? {
   yours = "Your order for {order.quantity.with_noun("bulb", "bulbs")} of {variety_name}"
+  offer = order.offer.as_of(date)
   match topic {
-    :offer => offer_letter(yours, try order.offer.last_day())
-    _ if order.offer.stands() => none
+    :offer => offer_letter(yours, try offer.last_day())
+    _ if offer.stands() => none
     :decision => decision_letter(yours, order.status)
     :withdrawal if order.status is not :waiting => none
-    :withdrawal => ("Your offer was withdrawn", "{yours} can't be filled just now, so its offer has been withdrawn. It has kept its place.")
+    :withdrawal => (
+      "Your offer was withdrawn",
+      "{yours} can't be filled just now, so its offer has been withdrawn. It has kept its place.",
+    )
   }
 }
 

@@ -77,7 +77,7 @@ pub fn describe(db: State, user: User, date: time.Date, number: Int, order: Orde
   waiting = if status is :waiting { line.waiting(db, variety_id) } else { [] }
   standing = waiting.find_where(row => row.0 == number).map(position => {
     (bed, wanted) = (variety.bed.as_of(date), line.wishes(db, variety_id, date))
-    offer = order.as_of(date).offer
+    offer = order.offer.as_of(date)
     Standing {
       place: position + 1,
       bulbs_ahead: wanted[..position].sum(wish => Int(wish.quantity)),
@@ -110,7 +110,7 @@ spec fn has_right_standing(own: OwnOrder, db: State, date: time.Date) -> Bool {
     and waiting[position].0 == own.ticket.number
     and standing.bulbs_ahead == waiting[..position].sum(row => Int(row.1.quantity))
     and standing.likely_year == line.year_at(db, own.variety_id, date, position)
-    and standing.offer == waiting[position].1.as_of(date).offer
+    and standing.offer == waiting[position].1.offer.as_of(date)
 }
 
 // Asking for more is placing another order, so the extra bulbs always go to the back of the line.

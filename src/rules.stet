@@ -236,14 +236,15 @@ pub fn orders_have_varieties(before: State, after: State) -> Bool {
 // Only time makes it lapse, and only New Year ends the sitting out.
 pub fn offers_go_step_by_step(before: State, after: State, date: time.Date) -> Bool {
   after.orders.all_changes(before.orders, (_, old_order, new_order) => {
-    now = new_order?.as_of(date) else return true
-    was = old_order?.as_of(date) else return now.offer is :not_made and now.lapsed_in.is_empty()
-    if now.lapsed_in != was.lapsed_in { return false }
+    now = new_order else return true
+    was = old_order else return now.offer is :not_made and now.lapsed_in.is_empty()
+    if now.lapses(date) != was.lapses(date) { return false }
+    (had, has) = (was.offer.as_of(date), now.offer.as_of(date))
     match (was.status is :waiting, now.status is :waiting) {
-      (true, true) => now.offer == was.offer or is_next_step(was.offer, now.offer, date, after.addresses.has(now.collector_id))
-      (true, false) =>
-        now.offer is :not_made and not (now.is_served() and was.offer is :open(_) | :sat_out(_))
-      (false, true) => now.offer is :not_made
+      (true, true) =>
+        has == had or is_next_step(had, has, date, after.addresses.has(now.collector_id))
+      (true, false) => has is :not_made and not (now.is_served() and had is :open(_) | :sat_out(_))
+      (false, true) => has is :not_made
       (false, false) => true
     }
   })
@@ -269,7 +270,10 @@ pub fn offers_can_be_filled(before: State, after: State, date: time.Date) -> Boo
   })
 
   _ = after.orders.all_changes(before.orders, (_, old_order, new_order) => {
-    if new_order is some(now) and now.offer is :open(_) and now.offer != old_order?.offer { touched.add(now.variety_id) }
+    if new_order is some(now) and now.offer is :open(_) and now.offer != old_order?.offer {
+      touched.add(now.variety_id)
+    }
+
     true
   })
 
@@ -281,7 +285,7 @@ fn can_fill_offers(db: State, variety_id: Str, date: time.Date) -> Bool {
   bed = db.varieties.get(variety_id)?.bed.as_of(date) else return true
   var left = if bed.is_lifted { bed.bulbs - bed.keep } else { 0 }
   for (_, order) in line.waiting(db, variety_id) {
-    offer = order.as_of(date).offer
+    offer = order.offer.as_of(date)
     if offer != :sat_out(bed.summer) { left -= order.quantity }
     if offer.stands() and left < 0 { return false }
   }
@@ -318,7 +322,7 @@ fn may_change_orders(before: State, after: State, tx: Tx) -> Bool {
     was = old_order else return is_own and now.status is :waiting
     if was.status is :waiting and now.status is :canceled { return is_own }
     if was.status is :waiting and now.status is :waiting {
-      (had, has) = (was.as_of(date).offer, now.as_of(date).offer)
+      (had, has) = (was.offer.as_of(date), now.offer.as_of(date))
       is_answered = has != had and has is :accepted(_) | :sat_out(_)
       is_made_or_withdrawn = has != had and not is_answered
       is_for_grower = is_by_grower(tx)

@@ -14,7 +14,8 @@ view AccountScreen() at "/account" in Shell {
   <h1>"Your account"</h1>
   <div class="columns">
     <section>
-      <h2>"Your details"</h2><ContactForm contact={@contact} needs_address={@is_waiting or not @is_grower}/>
+      <h2>"Your details"</h2>
+      <ContactForm contact={@contact} needs_address={@is_waiting or not @is_grower}/>
     </section>
     <section><h2>"Your password"</h2><PasswordForm/></section>
   </div>

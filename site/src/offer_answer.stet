@@ -45,7 +45,12 @@ pub view OfferAnswer(choice: Choice, is_accepted: Bool, what: Str, address: Str)
     </div>
   </div>
   if @is_accepting and not is_accepted {
-    <Acceptance ticket={choice.ticket} what={what} address={address} on.close={@is_accepting = false}/>
+    <Acceptance
+      ticket={choice.ticket}
+      what={what}
+      address={address}
+      on.close={@is_accepting = false}
+    />
   }
 }
 

@@ -10,6 +10,8 @@ pub view OfferNote(place: Place) {
     :not_made => {}
   }
   if not place.lapsed_in.is_empty() {
-    <small class="offer-note">"Offer lapsed in {place.lapsed_in.map(year => Text("{year}")).join(", ")}"</small>
+    <small class="offer-note">
+      "Offer lapsed in {place.lapsed_in.map(year => Text("{year}")).join(", ")}"
+    </small>
   }
 }

@@ -42,7 +42,9 @@ view OrdersScreen() at "/orders" in Shell {
     <ul class="orders">
       for order in @ready key order.ticket.number { <ReadyOrder order={order}/> }
       for order in @waiting key order.ticket.number {
-        if order.standing is some(standing) { <WaitingOrder order={order} standing={standing} address={@contact.address}/> }
+        if order.standing is some(standing) {
+          <WaitingOrder order={order} standing={standing} address={@contact.address}/>
+        }
       }
     </ul>
   }
@@ -56,7 +58,9 @@ view OrdersScreen() at "/orders" in Shell {
   }
 }
 
-fn describe(order: OwnOrder) -> Text { "{words.bulbs(order.ticket.quantity)} of {order.profile.name}" }
+fn describe(order: OwnOrder) -> Text {
+  "{words.bulbs(order.ticket.quantity)} of {order.profile.name}"
+}
 
 view Heading(order: OwnOrder) {
   <a href="/tulips/{order.variety_id}">{order.profile.name}</a>
@@ -89,7 +93,12 @@ view WaitingOrder(order: OwnOrder, standing: Standing, address: Str) {
       </p>
       <small class="muted">"Ordered {locale.date(order.placed_on)}"</small>
       if standing.choice is some(choice) {
-        <OfferAnswer choice={choice} is_accepted={standing.offer is :accepted(_)} what={describe(order)} address={address}/>
+        <OfferAnswer
+          choice={choice}
+          is_accepted={standing.offer is :accepted(_)}
+          what={describe(order)}
+          address={address}
+        />
       } else if standing.offer is :sat_out(year) {
         <p><strong>"You're sitting out {year}, and keep your place."</strong></p>
       }

@@ -53,7 +53,10 @@ pub view SharingOut(plot: Plot) {
 
     (delayed, offered) = (fillable(plot).size, plot.line.count(place => place.offer.stands()))
     var detail: Text = "{words.orders(delayed)} that you could send would wait another year."
-    if offered > 0 { detail = "{words.offers(offered)} will be withdrawn. {detail}" }
+    if offered > 0 {
+      detail = "{words.offers(offered)} will be withdrawn. {detail}"
+    }
+
     if delayed + offered == 0
         or await dialog.confirm("Plant {@name}?", detail: detail, accept: "Plant anyway") {
       await Server.digging.replant(@decision.seen, offered)

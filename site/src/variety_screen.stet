@@ -41,7 +41,9 @@ view VarietyScreen(id: Text) at "/tulips/{id}" in Shell {
     <section>
       <hgroup>
         <h2>"The line"</h2>
-        <p>"Each order is sent whole, and only after every order ahead of it that isn't sitting out."</p>
+        <p>
+          "Each order is sent whole, and only after every order ahead of it that isn't sitting out."
+        </p>
       </hgroup>
       <LineTable line={@variety.line} is_grower={@is_grower}/>
     </section>
