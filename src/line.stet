@@ -45,7 +45,19 @@ pub fn reach(db: State, variety_id: Str, date: time.Date) -> Size {
   forecast.within_reach(variety.bed.as_of(date), wishes(db, variety_id, date))
 }
 
+// If this is false, there's no need to read the line for offers.
+pub fn may_have_offers(db: State, variety_id: Str) -> Bool {
+  claim result == any number: Int {
+    db.orders.row(number) is some(order)
+      and order.variety_id == variety_id
+      and order.offer is :open(_) | :accepted(_)
+  }
+
+  not db.orders.all_with_key(it => it.offered, variety_id).keys().is_empty()
+}
+
 pub fn offer_count(db: State, variety_id: Str, date: time.Date) -> Int {
+  if not may_have_offers(db, variety_id) { return 0 }
   waiting(db, variety_id).count(((_, order)) => order.offer.as_of(date).stands())
 }
 

@@ -8,6 +8,7 @@ import server/saved_state
 import ../share/bed { Bed }
 import ../share/tulip { Profile }
 import ./catalog
+import ./offers
 import ./order { Status }
 import ./orders
 import ./variety { Harvest, Variety }
@@ -72,4 +73,15 @@ test "listing a collector's orders doesn't read the line for each one that has l
   limits = tasks.Limits { cpu: :total(50ms) }
   expect tasks.isolated(limits: limits, () => orders.mine(fake_user("mal"), db, july).size)
     == 10_000
+}
+
+fn withdraw_any(before: State) -> Int {
+  var db = copy before, tx = saved_state.fake_tx("grower", july)
+  offers.withdraw_unfillable(edit db, edit tx, "absalon")
+  offer_count(db, "absalon", time.date(july))
+}
+
+test "a line that has no offers isn't read to count or withdraw them" {
+  db = littered(:waiting)
+  expect tasks.isolated(limits: little_work, () => withdraw_any(db)) == 0
 }

@@ -33,7 +33,7 @@ export mutation make(grower: Staff, edit db: State, edit tx: Tx, variety_id: Tex
 
 // Call this after any change to a bed that can leave fewer lifted bulbs to spare.
 pub fn withdraw_unfillable(edit db: State, edit tx: Tx, variety_id: Str) {
-  _ = review(edit db, edit tx, variety_id, :not_made)
+  if line.may_have_offers(db, variety_id) { _ = review(edit db, edit tx, variety_id, :not_made) }
 }
 
 // Gives `fresh` to each order within reach that has no offer, and returns how many got one. It

@@ -282,6 +282,7 @@ pub fn offers_can_be_filled(before: State, after: State, date: time.Date) -> Boo
 
 // This adds the bulbs up by itself, so that it doesn't share a mistake with the forecast.
 fn can_fill_offers(db: State, variety_id: Str, date: time.Date) -> Bool {
+  if not line.may_have_offers(db, variety_id) { return true }
   bed = db.varieties.get(variety_id)?.bed.as_of(date) else return true
   var left = if bed.is_lifted { bed.bulbs - bed.keep } else { 0 }
   for (_, order) in line.waiting(db, variety_id) {

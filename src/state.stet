@@ -25,10 +25,12 @@ pub VarietyIndexes is store.Indexes<Text, Variety> {
   }
 }
 
-// `line` has just the waiting orders and `served` just the confirmed and posted ones, both by their
-// variety. `awaited` has the waiting orders by their collector.
+// `line` has just the waiting orders, `offered` those that were saved with an offer, and `served`
+// the confirmed and posted ones, all by their variety. `awaited` has the waiting orders by their
+// collector.
 pub data OrderIndexes {
   line: store.Index<Text>,
+  offered: store.Index<Text>,
   served: store.Index<Text>,
   awaited: store.Index<Text>,
   variety: store.Index<Text>,
@@ -42,6 +44,7 @@ pub OrderIndexes is store.Indexes<Int, Order> {
       @awaited.add(order.collector_id)
     }
 
+    if order.offer.stands() { @offered.add(order.variety_id) }
     if order.is_served() { @served.add(order.variety_id) }
     @variety.add(order.variety_id)
     @collector.add(order.collector_id)
