@@ -35,7 +35,12 @@ pub fn Offer.last_day(self) -> time.Date? {
   }
 }
 
-pub fn Offer.stands(self) -> Bool { self is :open(_) | :accepted(_) }
+pub fn Offer.stands(self) -> Bool {
+  // The rules call this too, so only this claim would notice a mistake in it.
+  claim result == (self is not :not_made | :sat_out(_))
+
+  self is :open(_) | :accepted(_)
+}
 
 pub fn Offer.sits_out_in(self) -> Int? {
   if self is :sat_out(year) { year } else { none }

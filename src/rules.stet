@@ -1,5 +1,6 @@
 // The rules that every change has to follow, whichever mutation makes it. Each is tested before a
-// change is saved, and `stet prove` shows that no mutation can break it.
+// change is saved, and for all but `offers_can_be_filled`, `stet prove` shows that no mutation can
+// break it.
 import time
 import server/saved_state { Tx }
 import ../share/offer { Offer, last_day_to_answer }
