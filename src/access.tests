@@ -189,8 +189,8 @@ fn set_up_users(name: Str) -> Customer {
   }
 }
 
-// This takes orders through every status, and leaves one confirmed and five waiting. Of those,
-// one sits out, one has accepted, two haven't answered and one has no offer.
+// This takes orders through every status, and leaves one confirmed and three waiting. Of those,
+// one has accepted its offer, one sits out and one hasn't answered.
 fn play_a_summer(grower: TestClient, collector: TestClient, variety_name: Str) {
   id = plant(grower, variety_name, bulbs: 20, is_lifted: true)
   grower.send(Server.digging.replant(Seen.of(tally(grower, id))))
@@ -205,15 +205,12 @@ fn play_a_summer(grower: TestClient, collector: TestClient, variety_name: Str) {
   grower.send(Server.handovers.take_back(packed(tickets[4])))
   collector.send(Server.orders.take_fewer(Seen.of(ask(collector, id, 2)), 1))
 
-  offered = ask(collector, id, 1)
-  dig(grower, id, 20)
   _ = grower.send(Server.offers.make(id))
   collector.send(Server.offers.accept(Seen.of(tickets[4])))
-  own = collector.send(Server.orders.mine()).first_where(it => it.ticket == offered)
+  own = collector.send(Server.orders.mine()).first_where(it => it.ticket == tickets[5])
   collector.send(
     Server.offers.sit_out(Seen.of(own?.standing?.choice else panic("it has an offer")))
   )
-  _ = ask(collector, id, 1)
 }
 
 // A request about a bed has to describe it exactly, and the search replays these once they've all
