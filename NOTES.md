@@ -1,7 +1,7 @@
 # Notes
 
 ## Open questions
-There are none.
+- **Should a late acceptance take bulbs back from later collectors?** The ticket says that it works while the variety is lifted. But by then the bulbs may have been handed over, lost in a correction or offered to others, and rule 14 has to hold. So for now it's refused unless the spare bulbs can fill it and every offer that stands. The other way is to withdraw the later offers, even accepted ones, and mail their collectors.
 
 ## Rules that always hold
 
@@ -24,13 +24,13 @@ There are none.
 ### Offers
 13. Nobody is passed over unless they were offered their bulbs that year, and chose to sit out or let the last day go by.
 14. The bulbs on offer never exceed the spare ones. An offer stands only while the lifted spare bulbs can fill it and every earlier waiting order that isn't sitting out.
-15. Sitting out can't be undone, and lasts until New Year, whatever happens to the count. The order keeps its place, and can't be offered or confirmed.
+15. A collector who chose to sit out stays out until New Year, whatever happens to the count. So does one whose offer lapsed, unless they accept late. An order that sits out keeps its place, and can't be offered or confirmed.
 16. An order with an unanswered offer can't be confirmed.
 
 ### Who may see and do what
 17. A **visitor** can only join, sign in or reset a password.
 18. A **collector** sees every variety, its forecast, the size and date of each order in its line, and whether it sits out. They never see who else has ordered, or anyone else's address, offer, answer or lapses.
-19. Only a collector themselves can place, reduce or cancel their order, answer its offer, or change their address.
+19. Only a collector themselves can place, reduce or cancel their order, answer its offer, or change their address. They can only accept, on time or late, with a postal address.
 20. Only a **grower** lists varieties, enters counts, makes offers, confirms or declines orders, posts parcels and manages people. She sees who placed each order, and sees an address only while she has a parcel to send there.
 21. Once a grower is disabled or demoted, none of her invitations to be a grower still works.
 
@@ -70,5 +70,13 @@ There are none.
 - An offer is withdrawn, even if accepted, when correcting or undoing the count, keeping more or planting leaves too few for it. Its collector keeps their place and doesn't sit out. The offer doesn't come back with the bulbs, and a new one needs a new answer.
 - Before planting, the grower is told how many offers will go. Planting is refused if that number is no longer what her screen showed.
 - In every estimate, an order that sits out misses this year's summer, and is back in its place from the next. So later orders may go first, and delay it. Orders with offers count as wanted.
-- The grower sees each offer's last day and answer, who sits out, and the years in which a waiting order's offers lapsed.
-- Once the grower has passed over a lapsed offer, setting the clock back doesn't reopen it.
+- The grower sees each offer's last day and answer, who sits out, and the years in which a waiting order's offers lapsed. A year is listed once, however many lapses it had.
+- Once the grower has passed over a lapsed offer, setting the clock back doesn't reopen it. It can only be accepted late.
+
+### Accepting late
+- Under My orders, an order that sits out because its offer lapsed says that the last day went by, and has an "Accept late" button. That includes lapses from before there was such a button. Pressing Accept on a screen that was drawn before the lapse counts as accepting late.
+- It works in the year of the lapse, while the variety is lifted. The button stays while the bulbs are in the ground or too few, and a refusal says which.
+- It's refused unless the spare bulbs can fill the order and every earlier one that isn't sitting out, and can then still fill every later offer (rule 14). Its collector goes on sitting out, and may take fewer or try again. Later orders that have no offer don't stop it, and may be delayed.
+- The order then has an accepted offer for its present size, in its old place, even if later orders have been confirmed. Nobody is mailed, and nothing comes off the count.
+- From then on it's like any accepted offer. If it's withdrawn, the order doesn't sit out again, and needs a new offer. If its collector chooses to sit out, they can't come back that year.
+- The grower sees "Accepted late", with no last day, and the lapse stays in the order's record. Other collectors see only that the order no longer sits out.
