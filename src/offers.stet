@@ -152,7 +152,11 @@ export mutation sit_out(user: User, edit db: State, edit tx: Tx, seen: Seen<Choi
     current,
     message: "Your offer or your year has changed. Check it, and try again.",
   )
-  db.orders.put(ticket.number, Order { ..order, offer: :sat_out(date.year) })
+  db.orders.put(ticket.number, Order {
+    ..order,
+    offer: :sat_out(date.year),
+    chose_to_sit_out_in: date.year,
+  })
 }
 
 // The user's order, and the last day of its offer.

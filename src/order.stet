@@ -17,6 +17,7 @@ pub type Status =
 
 // `first_estimate` is the likely year on the day that it was placed. Nothing is saved when an offer
 // lapses or the year ends, so read `offer` through `as_of`, and `lapsed_in` through `lapses`.
+// `chose_to_sit_out_in` tells a choice from a lapse in a year that has had both.
 pub data Order {
   variety_id: Text,
   collector_id: Text,
@@ -26,11 +27,20 @@ pub data Order {
   status: Status = :waiting,
   offer: Offer = :not_made,
   lapsed_in: List<Int> = [],
+  chose_to_sit_out_in: Int? = none,
 }
 
 // The years in which its offers have lapsed.
 pub fn Order.lapses(self, today: time.Date) -> List<Int> {
   if @offer is :open(day) and day < today { @lapsed_in + [Int(day.year)] } else { @lapsed_in }
+}
+
+// Whether it's sitting this year out because the last day went by, and not by choice. Earlier
+// releases didn't save `chose_to_sit_out_in`, but there a year never had both.
+pub fn Order.has_lapsed(self, today: time.Date) -> Bool {
+  @offer.as_of(today) == :sat_out(today.year)
+    and @lapses(today).has(today.year)
+    and @chose_to_sit_out_in != today.year
 }
 
 // Replacing an offer keeps the record of its lapse.

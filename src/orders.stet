@@ -33,8 +33,8 @@ pub spec fn decides_as_seen(ticket: Ticket, before: State, after: State) -> Bool
 pub data Choice { ticket: Ticket, last_day: time.Date, year_if_sitting_out: Int? }
 
 // Where a waiting order stands. The front of the line is place 1, and `choice` is none unless its
-// bulbs are on offer.
-pub data Standing { place: Int, bulbs_ahead: Int, likely_year: Int?, offer: Offer, choice: Choice? }
+// bulbs are on offer. `has_lapsed` says that it sits out because the last day went by.
+pub data Standing { place: Int, bulbs_ahead: Int, likely_year: Int?, offer: Offer, has_lapsed: Bool, choice: Choice? }
 
 // `standing` is none once the order has left the line.
 pub data OwnOrder {
@@ -83,6 +83,7 @@ pub fn describe(db: State, user: User, date: time.Date, number: Int, order: Orde
       bulbs_ahead: wanted[..position].sum(wish => Int(wish.quantity)),
       likely_year: forecast.likely_years(bed, wanted)[position],
       offer,
+      has_lapsed: order.has_lapsed(date),
       choice: offer.last_day().map(last_day => Choice {
         ticket: Ticket(number, order),
         last_day,
@@ -111,6 +112,7 @@ spec fn has_right_standing(own: OwnOrder, db: State, date: time.Date) -> Bool {
     and standing.bulbs_ahead == waiting[..position].sum(row => Int(row.1.quantity))
     and standing.likely_year == line.year_at(db, own.variety_id, date, position)
     and standing.offer == waiting[position].1.offer.as_of(date)
+    and standing.has_lapsed == waiting[position].1.has_lapsed(date)
 }
 
 // Asking for more is placing another order, so the extra bulbs always go to the back of the line.

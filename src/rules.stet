@@ -233,6 +233,16 @@ pub fn orders_have_varieties(before: State, after: State) -> Bool {
 
 // ## Offers
 
+// A choice to sit out is saved as one, and stays so. Otherwise it could pass for a lapse.
+pub fn choices_are_remembered(before: State, after: State, date: time.Date) -> Bool {
+  after.orders.all_changes(before.orders, (_, old_order, new_order) => {
+    now = new_order else return true
+    was = old_order else return now.chose_to_sit_out_in is none
+    is_chosen = was.offer.as_of(date).stands() and now.offer.as_of(date) is :sat_out(_)
+    now.chose_to_sit_out_in == (if is_chosen { some(Int(date.year)) } else { was.chose_to_sit_out_in })
+  })
+}
+
 // An offer is made with its last day, and its order can't be confirmed while it's open or sits out.
 // Only time makes it lapse, and only New Year ends the sitting out.
 pub fn offers_go_step_by_step(before: State, after: State, date: time.Date) -> Bool {

@@ -155,6 +155,10 @@ pub State is saved_state.Stored {
     kept_offers = tx.keeps_rule("an offer goes step by step", offers_in_step)
     proved require kept_offers
 
+    are_remembered = rules.choices_are_remembered(before, after, date)
+    kept_choices = tx.keeps_rule("a choice to sit out is remembered", are_remembered)
+    proved require kept_choices
+
     // This is the only rule that's checked without being proved.
     tx.guard_rule(
       "the spare bulbs can fill every offer",

@@ -429,6 +429,10 @@ fn set_offer(edit db: State, number: Int, offer: Offer) {
   _ = db.orders.update(number, order => { order.offer = offer })
 }
 
+fn set_choice(edit db: State, year: Int?) {
+  _ = db.orders.update(1, order => { order.chose_to_sit_out_in = year })
+}
+
 fn with_anns_offer(offer: Offer) -> State {
   var db = sample_state()
   db.addresses.put("ann", Private<Address>("ann", "Heereweg 1"))
@@ -457,7 +461,11 @@ test "an offer is made, answered and withdrawn in that order, each by the right 
     else => "nobody"
   }
 
-  broken = broken_by(user_id, before: with_anns_offer(was), db => set_offer(edit db, 1, now))
+  broken = broken_by(user_id, before: with_anns_offer(was), db => {
+    set_offer(edit db, 1, now)
+    if was.stands() and now is :sat_out(year) { set_choice(edit db, year) }
+  })
+
   if was == now or user_id == decider {
     expect broken == ""
   } else {
@@ -500,6 +508,20 @@ test "a lapse can be saved, but not forgotten or made up" {
   })
 
   expect broken == (if lapsed_in == [2027] { "" } else { offer_out_of_step })
+}
+
+test "a choice to sit out is saved with its year, and isn't forgotten or made up" {
+  (year, unremembered) = (each(none, some(2026), some(2027)), "a choice to sit out is remembered")
+  choosing = broken_by("ann", before: with_anns_offer(:open(july_the(15))), db => {
+    set_offer(edit db, 1, :sat_out(2027))
+    set_choice(edit db, year)
+  })
+
+  var chosen = with_anns_offer(:sat_out(2027))
+  set_choice(edit chosen, 2027)
+  changing = broken_by("ann", before: chosen, db => set_choice(edit db, year))
+  expect each(choosing, changing) == (if year == 2027 { "" } else { unremembered })
+  expect broken_by("ann", db => set_choice(edit db, 2027)) == unremembered
 }
 
 test "an offer isn't accepted without an address" {
