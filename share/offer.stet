@@ -7,12 +7,14 @@ pub type Offer =
   | open(last_day: time.Date)
   | accepted(last_day: time.Date)
   | sat_out(year: Int)
+  | accepted_late(year: Int)
 
 // The offer as it stands today. It lapses after its last day, and ends with its year.
 pub fn Offer.as_of(self, today: time.Date) -> Offer {
   // The rules call this too, so only these claims would notice a mistake in it.
   claim (result is :open(_)) == (self is :open(day) and today <= day)
   claim (result is :accepted(_)) == (self is :accepted(day) and today.year <= day.year)
+  claim (result is :accepted_late(_)) == (self is :accepted_late(year) and today.year <= year)
   claim (result == :sat_out(today.year))
     == (self == :sat_out(today.year)
       or (self is :open(day) and day < today and day.year == today.year))
@@ -21,17 +23,17 @@ pub fn Offer.as_of(self, today: time.Date) -> Offer {
 
   match self {
     :open(day) | :accepted(day) if day.year < today.year => :not_made
-    :sat_out(year) if year < today.year => :not_made
+    :sat_out(year) | :accepted_late(year) if year < today.year => :not_made
     :open(day) if day < today => :sat_out(day.year)
     else => self
   }
 }
 
-// This is none unless the bulbs are on offer.
+// This is none unless the bulbs are on offer, and none if they were accepted late.
 pub fn Offer.last_day(self) -> time.Date? {
   match self {
     :open(day) | :accepted(day) => day
-    :not_made | :sat_out(_) => none
+    :not_made | :sat_out(_) | :accepted_late(_) => none
   }
 }
 
@@ -39,7 +41,7 @@ pub fn Offer.stands(self) -> Bool {
   // The rules call this too, so only this claim would notice a mistake in it.
   claim result == (self is not :not_made | :sat_out(_))
 
-  self is :open(_) | :accepted(_)
+  self is :open(_) | :accepted(_) | :accepted_late(_)
 }
 
 pub fn Offer.sits_out_in(self) -> Int? {

@@ -54,7 +54,7 @@ test "a collector sees the year that sitting out would give them, and then has i
   })
 }
 
-test "a screen that was drawn on the last day can't accept after midnight" {
+test "a screen that was drawn on the last day accepts late after midnight" {
   play(() => {
     var shed = Shed()
     shed.make_offers()
@@ -63,8 +63,8 @@ test "a screen that was drawn on the last day can't accept after midnight" {
     tab.click("Accept 5 bulbs of Absalon")
     skip_to("2027-07-15T22:01:00Z")
     tab.click("Accept the offer")
-    expect tab.has_text(css("body"), "That order is sitting this summer out.")
-    expect shed.offers()[ann] == "sits out 2027, lapsed 2027"
+    expect tab.is_visible("You've accepted. The grower will confirm your order.")
+    expect shed.offers()[ann] == "accepted late, lapsed 2027"
   })
 }
 

@@ -29,7 +29,7 @@ export mutation confirm(grower: Staff, edit db: State, edit tx: Tx, seen: Seen<T
   match order.offer.as_of(date) {
     :open(_) => fail calls.invalid("Its collector hasn't answered your offer yet.")
     :sat_out(_) => fail calls.invalid(orders.sitting_out)
-    :not_made | :accepted(_) => {}
+    :not_made | :accepted(_) | :accepted_late(_) => {}
   }
 
   if line.is_held_up(db, order.variety_id, number, date) {
@@ -69,7 +69,7 @@ spec fn is_at_most_lapsed(before: Order?, after: Order?, date: time.Date) -> Boo
     and was.offer is :open(day)
     and day < date
     and now == Order { ..was, offer: was.offer.as_of(date), lapsed_in: now.lapsed_in }
-    and now.lapsed_in == was.lapsed_in + [Int(day.year)]
+    and now.lapsed_in == was.lapses(date)
 }
 
 spec fn can_be_served(db: State, ticket: Ticket, date: time.Date) -> Bool {
@@ -77,7 +77,7 @@ spec fn can_be_served(db: State, ticket: Ticket, date: time.Date) -> Bool {
   variety = db.varieties.row(order.variety_id) else return false
   order.status is :waiting
     and is_up_to_date(ticket, db)
-    and order.offer.as_of(date) is :not_made | :accepted(_)
+    and order.offer.as_of(date) is :not_made | :accepted(_) | :accepted_late(_)
     and not line.is_held_up(db, order.variety_id, ticket.number, date)
     and variety.is_lifted_in(date.year)
     and variety.bed.bulbs - order.quantity >= variety.bed.keep

@@ -45,12 +45,24 @@ pub fn reach(db: State, variety_id: Str, date: time.Date) -> Size {
   forecast.within_reach(variety.bed.as_of(date), wishes(db, variety_id, date))
 }
 
+// Whether the spare bulbs would reach this order and every offer, if it stopped sitting out.
+pub fn has_room_for(db: State, variety_id: Str, number: Int, date: time.Date) -> Bool {
+  variety = db.varieties.get(variety_id) else return false
+  rows = waiting(db, variety_id)
+  wanted = rows.map(((other, order)) => {
+    if other == number { Wish { quantity: order.quantity } } else { order.wish(date) }
+  })
+
+  reached = forecast.within_reach(variety.bed.as_of(date), wanted)
+  rows[reached..].all(((other, order)) => other != number and not order.offer.as_of(date).stands())
+}
+
 // If this is false, there's no need to read the line for offers.
 pub fn may_have_offers(db: State, variety_id: Str) -> Bool {
   claim result == any number: Int {
     db.orders.row(number) is some(order)
       and order.variety_id == variety_id
-      and order.offer is :open(_) | :accepted(_)
+      and order.offer is :open(_) | :accepted(_) | :accepted_late(_)
   }
 
   not db.orders.all_with_key(it => it.offered, variety_id).keys().is_empty()

@@ -80,9 +80,9 @@ fn review(edit db: State, edit tx: Tx, variety_id: Str, fresh: Offer) -> Int {
 }
 
 table reviewed(offer: Offer, is_within_reach: Bool, fresh: Offer) -> Offer {
-  :not_made                | true  | _ => fresh
-  :open(_) or :accepted(_) | false | _ => :not_made
-  _                        | _     | _ => offer
+  :not_made | true                                      | _ => fresh
+  :open(_) or :accepted(_) or :accepted_late(_) | false | _ => :not_made
+  _         | _                                         | _ => offer
 }
 
 // Each order in the line has the offer that it should.
@@ -114,27 +114,53 @@ spec fn is_at_most_reviewed(before: Order?, after: Order?, fresh: Offer, date: t
   was.status is :waiting
     and now == Order { ..was, offer: now.offer, lapsed_in: now.lapsed_in }
     and (now.offer == reviewed(had, true, fresh) or now.offer == reviewed(had, false, fresh))
-    and if was.offer is :open(day) and day < date {
-      now.lapsed_in == was.lapsed_in + [Int(day.year)]
-    } else {
-      now.lapsed_in == was.lapsed_in
-    }
+    and now.lapsed_in == was.lapses(date)
 }
 
-export mutation accept(edit db: State, edit tx: Tx, seen: Seen<Ticket>) {
+// If the offer has lapsed, this accepts it late, whichever button the screen showed.
+export mutation accept(user: User, edit db: State, edit tx: Tx, seen: Seen<Ticket>) {
   // The rules would hold if every answer were refused, or saved as the other one.
-  spec date = today(old tx.now)
+  spec day = today(old tx.now)
+  spec is_late = can_accept_late(old db, old tx.user_id, seen.value, day)
   claim succeeds
-    == (can_answer(old db, old tx.user_id, seen.value, date)
+    == ((can_answer(old db, old tx.user_id, seen.value, day) or is_late)
       and access.has_address(old db, old tx.user_id))
   claim if succeeds {
     decides_as_seen(seen.value, old db, db)
-      and db.orders.row(seen.value.number)?.offer is some(:accepted(_))
+      and db.orders.row(seen.value.number)?.offer is some(offer)
+      and match (old db).orders.row(seen.value.number)?.offer {
+        some(:open(last_day)) if not is_late => offer == :accepted(last_day)
+        some(had) if not is_late => offer == had
+        else => offer == :accepted_late(day.year)
+      }
   }
 
-  (order, last_day) = own_offer(db, tx, seen)
+  (number, date) = (seen.value.number, today(tx.now))
+  var order = access.own_order(db, tx, number)
+  check_still_waiting(order, seen)
+  if order.has_lapsed(date) {
+    check_still_spare(db, user, number, order, date)
+    order.set_offer(:accepted_late(date.year), date)
+  } else {
+    check_on_offer(order, date)
+    if order.offer is :open(last_day) { order.offer = :accepted(last_day) }
+  }
+
   if not access.has_address(db, tx.user_id) { fail calls.invalid("Add your postal address first.") }
-  db.orders.put(seen.value.number, Order { ..order, offer: :accepted(last_day) })
+  db.orders.put(number, order)
+}
+
+// Since the lapse, the bulbs may have been planted, handed over or offered to others. One message
+// serves for the last two, since a collector isn't told about anyone else's offer.
+fn check_still_spare(db: State, user: User, number: Int, order: Order, date: time.Date) {
+  variety = access.variety(db, user, order.variety_id)
+  if not variety.is_lifted_in(date.year) {
+    fail calls.invalid("{variety.profile.name} is back in the ground. Your order keeps its place.")
+  }
+
+  if not line.has_room_for(db, order.variety_id, number, date) {
+    fail calls.invalid("There are no longer enough bulbs to spare. Your order keeps its place.")
+  }
 }
 
 export mutation sit_out(user: User, edit db: State, edit tx: Tx, seen: Seen<Choice>) {
@@ -145,7 +171,9 @@ export mutation sit_out(user: User, edit db: State, edit tx: Tx, seen: Seen<Choi
   }
 
   (ticket, date) = (seen.value.ticket, today(tx.now))
-  (order, _) = own_offer(db, tx, Seen.of(ticket))
+  order = access.own_order(db, tx, ticket.number)
+  check_still_waiting(order, Seen.of(ticket))
+  check_on_offer(order, date)
   current = orders.describe(db, user, date, ticket.number, order).standing?.choice
     else panic("it's waiting, and has an offer")
   seen.check_unchanged(
@@ -159,12 +187,9 @@ export mutation sit_out(user: User, edit db: State, edit tx: Tx, seen: Seen<Choi
   })
 }
 
-// The user's order, and the last day of its offer.
-fn own_offer(db: State, tx: Tx, seen: Seen<Ticket>) -> (Order, time.Date) {
-  order = access.own_order(db, tx, seen.value.number)
-  check_still_waiting(order, seen)
-  match order.offer.as_of(today(tx.now)) {
-    :open(last_day) | :accepted(last_day) => (order, last_day)
+fn check_on_offer(order: Order, date: time.Date) {
+  match order.offer.as_of(date) {
+    :open(_) | :accepted(_) | :accepted_late(_) => {}
     :sat_out(_) => fail calls.invalid(orders.sitting_out)
     :not_made => fail calls.invalid("That order has no offer.")
   }
@@ -175,5 +200,15 @@ spec fn can_answer(db: State, user_id: Str, ticket: Ticket, date: time.Date) -> 
   order.collector_id == user_id
     and order.status is :waiting
     and is_up_to_date(ticket, db)
-    and order.offer.as_of(date) is :open(_) | :accepted(_)
+    and order.offer.as_of(date) is :open(_) | :accepted(_) | :accepted_late(_)
+}
+
+spec fn can_accept_late(db: State, user_id: Str, ticket: Ticket, date: time.Date) -> Bool {
+  order = db.orders.row(ticket.number) else return false
+  order.collector_id == user_id
+    and order.status is :waiting
+    and is_up_to_date(ticket, db)
+    and order.has_lapsed(date)
+    and db.varieties.row(order.variety_id)?.is_lifted_in(date.year) == true
+    and line.has_room_for(db, order.variety_id, ticket.number, date)
 }

@@ -51,7 +51,7 @@ pub fn Shed.accept(self, who: Int) {
   @people[who].send(Server.offers.accept(Seen.of(@tickets[who])))
 }
 
-fn Shed.choice(self, who: Int) -> Choice {
+pub fn Shed.choice(self, who: Int) -> Choice {
   @people[who].send(Server.orders.mine())[0].standing?.choice else panic("there's no offer")
 }
 
@@ -59,28 +59,29 @@ pub fn Shed.sit_out(self, who: Int) {
   @people[who].send(Server.offers.sit_out(Seen.of(@choice(who))))
 }
 
-fn Shed.confirm(self, who: Int) { serve(@grower, [@tickets[who]]) }
+pub fn Shed.confirm(self, who: Int) { serve(@grower, [@tickets[who]]) }
 
-fn Shed.set_keep(self, keep: Int) {
+pub fn Shed.set_keep(self, keep: Int) {
   saved = @grower.send(Server.varieties.details(@id))
   _ = @grower.send(Server.varieties.update(@id, Edit.of(saved, Details { ..saved, keep })))
 }
 
-fn Shed.replant(self, seen_offers: Int) {
+pub fn Shed.replant(self, seen_offers: Int) {
   @grower.send(Server.digging.replant(Seen.of(tally(@grower, @id)), seen_offers))
 }
 
-fn Shed.years(self) -> List<Int> {
+pub fn Shed.years(self) -> List<Int> {
   @grower.send(Server.catalog.overview(@id)).line.map(place => place.likely_year else 0)
 }
 
 // The offers in the line as this person sees them, such as "open 2027-07-15" or "-".
-fn Shed.offers_seen_by(self, viewer: TestClient) -> List<Text> {
+pub fn Shed.offers_seen_by(self, viewer: TestClient) -> List<Text> {
   viewer.send(Server.catalog.overview(@id)).line.map(place => {
     offer = match place.offer {
       :not_made => Text("-")
       :open(day) => "open {day}"
       :accepted(day) => "accepted {day}"
+      :accepted_late(_) => "accepted late"
       :sat_out(year) => "sits out {year}"
     }
 
@@ -91,13 +92,14 @@ fn Shed.offers_seen_by(self, viewer: TestClient) -> List<Text> {
 pub fn Shed.offers(self) -> List<Text> { @offers_seen_by(@grower) }
 
 // How many mails each of them has had.
-fn mail_counts(since: Checkpoint) -> List<Int> {
+pub fn mail_counts(since: Checkpoint) -> List<Int> {
   wait(10s)
   names.map(name => Int(first_lines(since, name).size))
 }
 
 const unanswered = "Its collector hasn't answered your offer yet."
-const held_up = "An earlier order is still waiting, and has to be served first."
+pub const held_up = "An earlier order is still waiting, and has to be served first."
+pub const too_few = "There are no longer enough bulbs to spare. Your order keeps its place."
 
 test "offers go as far as the spare bulbs, take none off the count, and are mailed once" {
   play(() => {
@@ -237,7 +239,7 @@ test "an unanswered offer lapses at Dutch midnight, without mail, and an accepte
       start([])
     }
 
-    expect shed.accept(ann) fails e and e.message == orders.sitting_out
+    expect shed.confirm(ann) fails e and e.message == orders.sitting_out
     expect outlook(shed.people[ann]) == ["5 at 1 in 2029"]
     expect shed.offers() == ["sits out 2027, lapsed 2027", "accepted 2027-07-15", "-", "-"]
     expect shed.offers_seen_by(shed.people[bo]) == ["sits out 2027", "-", "-", "-"]
@@ -253,15 +255,23 @@ test "setting the clock back doesn't reopen an offer that has been passed over" 
     shed.make_offers()
     shed.accept(bo)
     shed.skip_to("2027-07-15T22:01:00Z")
-    match each(1, 2, 3) {
+    passing = each(1, 2, 3)
+    match passing {
       1 => shed.confirm(bo)
       2 => shed.make_offers()
       else => shed.set_keep(18)
     }
 
     shed.skip_to("2027-07-15T21:59:00Z")
-    expect shed.accept(ann) fails e and e.message == orders.sitting_out
     expect shed.offers()[ann] == "sits out 2027, lapsed 2027"
+
+    // It can only be accepted late, and only the first way has left her bulbs to spare.
+    if passing == 1 {
+      shed.accept(ann)
+      expect shed.offers()[ann] == "accepted late, lapsed 2027"
+    } else {
+      expect shed.accept(ann) fails e and e.message == too_few
+    }
   })
 }
 

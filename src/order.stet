@@ -30,9 +30,13 @@ pub data Order {
   chose_to_sit_out_in: Int? = none,
 }
 
-// The years in which its offers have lapsed.
+// The years in which its offers have lapsed, each listed once.
 pub fn Order.lapses(self, today: time.Date) -> List<Int> {
-  if @offer is :open(day) and day < today { @lapsed_in + [Int(day.year)] } else { @lapsed_in }
+  if @offer is :open(day) and day < today and not @lapsed_in.has(day.year) {
+    @lapsed_in + [Int(day.year)]
+  } else {
+    @lapsed_in
+  }
 }
 
 // Whether it's sitting this year out because the last day went by, and not by choice. Earlier
@@ -45,7 +49,7 @@ pub fn Order.has_lapsed(self, today: time.Date) -> Bool {
 
 // Replacing an offer keeps the record of its lapse.
 pub fn Order.set_offer(edit self, offer: Offer, today: time.Date) {
-  if @offer is :open(day) and day < today { @lapsed_in.push(day.year) }
+  @lapsed_in = @lapses(today)
   @offer = offer
 }
 

@@ -29,8 +29,9 @@ pub spec fn decides_as_seen(ticket: Ticket, before: State, after: State) -> Bool
   is_up_to_date(ticket, before) and after.orders.differs_only_at(before.orders, ticket.number)
 }
 
-// What a collector knew when they chose to sit out, which can't be undone.
-pub data Choice { ticket: Ticket, last_day: time.Date, year_if_sitting_out: Int? }
+// What a collector knew when they chose to sit out, which can't be undone. An offer that was
+// accepted late has no last day.
+pub data Choice { ticket: Ticket, last_day: time.Date?, year_if_sitting_out: Int? }
 
 // Where a waiting order stands. The front of the line is place 1, and `choice` is none unless its
 // bulbs are on offer. `has_lapsed` says that it sits out because the last day went by.
@@ -84,11 +85,13 @@ pub fn describe(db: State, user: User, date: time.Date, number: Int, order: Orde
       likely_year: forecast.likely_years(bed, wanted)[position],
       offer,
       has_lapsed: order.has_lapsed(date),
-      choice: offer.last_day().map(last_day => Choice {
-        ticket: Ticket(number, order),
-        last_day,
-        year_if_sitting_out: forecast.year_if_sitting_out(bed, wanted, position, date.year),
-      }),
+      choice: if offer.stands() {
+        Choice {
+          ticket: Ticket(number, order),
+          last_day: offer.last_day(),
+          year_if_sitting_out: forecast.year_if_sitting_out(bed, wanted, position, date.year),
+        }
+      } else { none },
     }
   })
 

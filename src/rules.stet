@@ -244,7 +244,7 @@ pub fn choices_are_remembered(before: State, after: State, date: time.Date) -> B
 }
 
 // An offer is made with its last day, and its order can't be confirmed while it's open or sits out.
-// Only time makes it lapse, and only New Year ends the sitting out.
+// Only time makes it lapse. Only New Year ends the sitting out, or after a lapse, accepting late.
 pub fn offers_go_step_by_step(before: State, after: State, date: time.Date) -> Bool {
   after.orders.all_changes(before.orders, (_, old_order, new_order) => {
     now = new_order else return true
@@ -253,7 +253,7 @@ pub fn offers_go_step_by_step(before: State, after: State, date: time.Date) -> B
     (had, has) = (was.offer.as_of(date), now.offer.as_of(date))
     match (was.status is :waiting, now.status is :waiting) {
       (true, true) =>
-        has == had or is_next_step(had, has, date, after.addresses.has(now.collector_id))
+        has == had or is_next_step(was, has, date, after.addresses.has(now.collector_id))
       (true, false) => has is :not_made and not (now.is_served() and had is :open(_) | :sat_out(_))
       (false, true) => has is :not_made
       (false, false) => true
@@ -261,18 +261,20 @@ pub fn offers_go_step_by_step(before: State, after: State, date: time.Date) -> B
   })
 }
 
-fn is_next_step(was: Offer, now: Offer, date: time.Date, has_address: Bool) -> Bool {
+fn is_next_step(order: Order, now: Offer, date: time.Date, has_address: Bool) -> Bool {
+  was = order.offer.as_of(date)
   match now {
     :open(last_day) => was is :not_made and last_day == last_day_to_answer(date)
     :accepted(last_day) => was == :open(last_day) and has_address
+    :accepted_late(year) => order.has_lapsed(date) and year == date.year and has_address
     :sat_out(year) => was.stands() and year == date.year
     :not_made => was.stands()
   }
 }
 
 // The spare bulbs can fill each offer along with every earlier order that isn't sitting out. Given
-// the other rules, only a new offer or a change to the variety can end that. A line that's already
-// short, as it may be once the clock has been set back, can still be changed.
+// the other rules, only a new offer, a late acceptance or a change to the variety can end that. A
+// line that's already short, as it may be once the clock has been set back, can still be changed.
 pub fn offers_can_be_filled(before: State, after: State, date: time.Date) -> Bool {
   var touched = Set<Text>()
   _ = after.varieties.all_changes(before.varieties, (id, _, _) => {
@@ -281,7 +283,7 @@ pub fn offers_can_be_filled(before: State, after: State, date: time.Date) -> Boo
   })
 
   _ = after.orders.all_changes(before.orders, (_, old_order, new_order) => {
-    if new_order is some(now) and now.offer is :open(_) and now.offer != old_order?.offer {
+    if new_order is some(now) and now.offer is :open(_) | :accepted_late(_) and now.offer != old_order?.offer {
       touched.add(now.variety_id)
     }
 
@@ -335,7 +337,7 @@ fn may_change_orders(before: State, after: State, tx: Tx) -> Bool {
     if was.status is :waiting and now.status is :canceled { return is_own }
     if was.status is :waiting and now.status is :waiting {
       (had, has) = (was.offer.as_of(date), now.offer.as_of(date))
-      is_answered = has != had and has is :accepted(_) | :sat_out(_)
+      is_answered = has != had and has is :accepted(_) | :accepted_late(_) | :sat_out(_)
       is_made_or_withdrawn = has != had and not is_answered
       is_for_grower = is_by_grower(tx)
         and not is_answered

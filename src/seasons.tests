@@ -35,26 +35,33 @@ type Step =
   | next_year
 
 type Steps = List<Step> where it.size <= 25
+type FewSteps = List<Step> where it.size <= 8
 
-// `last_day` is none unless it has an offer.
+// `last_day` is none unless it has an offer that wasn't accepted late.
 data Wish {
   quantity: Quantity,
   status: Status = :waiting,
   last_day: time.Date? = none,
   is_accepted: Bool = false,
+  is_late: Bool = false,
   sits_out: Bool = false,
+  was_silent: Bool = false,
   lapses: List<Int> = [],
 }
 
 fn Wish.end_offer(edit self) {
   @last_day = none
   @is_accepted = false
+  @is_late = false
 }
+
+fn Wish.has_offer(self) -> Bool { @last_day is not none or @is_late }
 
 fn Wish.is_unanswered(self) -> Bool { @last_day is not none and not @is_accepted }
 
 fn Wish.offer(self, year: Int) -> Offer {
   if @sits_out { return :sat_out(year) }
+  if @is_late { return :accepted_late(year) }
   last_day = @last_day else return :not_made
   if @is_accepted { :accepted(last_day) } else { :open(last_day) }
 }
@@ -89,6 +96,21 @@ fn Model.can_fill(self, at: Int) -> Bool {
   @is_lifted and @bulbs() - wanted.sum(it => Int(it.quantity)) >= @keep
 }
 
+// This tries it, and looks for an offer that's left without its bulbs.
+fn Model.can_accept_late(self, at: Int) -> Bool {
+  if @wishes[at].status is not :waiting or not @wishes[at].sits_out or not @wishes[at].was_silent {
+    return false
+  }
+
+  var tried = copy self
+  tried.wishes[at].sits_out = false
+  for other, wish in @wishes {
+    if (other == at or wish.has_offer()) and not tried.can_fill(other) { return false }
+  }
+
+  true
+}
+
 fn Model.likely_year(self, at: Int) -> Int? {
   var bulbs = @bulbs(), is_left = @wishes.map(it => it.status is :waiting)
   for year in @summer()..@summer() + 30 {
@@ -110,7 +132,8 @@ fn Model.settle(edit self) {
   (today, year) = (@date(), @year)
   for edit wish in @wishes {
     if wish.is_unanswered() and wish.last_day is some(last_day) and last_day < today {
-      wish.lapses.push(last_day.year)
+      if not wish.lapses.has(last_day.year) { wish.lapses.push(last_day.year) }
+      wish.was_silent = true
       wish.sits_out = last_day.year == year
       wish.end_offer()
     }
@@ -199,7 +222,7 @@ fn Model.apply(edit self, step: Step) -> Bool {
       for at in 0..@wishes.size {
         if @wishes[at].status is not :waiting or @wishes[at].sits_out { continue }
         if not @can_fill(at) { break }
-        if @wishes[at].last_day is none { @wishes[at].last_day = @date(days_later: 14) }
+        if not @wishes[at].has_offer() { @wishes[at].last_day = @date(days_later: 14) }
       }
     }
     :next_week => @weeks += 1
@@ -224,9 +247,14 @@ fn Model.decide(edit self, decision: Decision, at: Int) -> Bool {
     :take_fewer if is_waiting => @wishes[at].quantity = 1
     :cancel if is_waiting => @wishes[at].status = :canceled
     :accept if last_day is not none => @wishes[at].is_accepted = true
-    :sit_out if last_day is not none => {
+    :accept if @wishes[at].is_late or @can_accept_late(at) => {
+      @wishes[at].sits_out = false
+      @wishes[at].is_late = true
+    }
+    :sit_out if @wishes[at].has_offer() => {
       @wishes[at].end_offer()
       @wishes[at].sits_out = true
+      @wishes[at].was_silent = false
     }
     :confirm if is_ready and is_first and is_spare => @wishes[at].status = :confirmed(@year)
     :take_back if @offers_to_take_back(at) and @awaited() + quantity <= 10 =>
@@ -258,7 +286,7 @@ fn Garden.apply(edit self, step: Step, model: Model) {
     :count(counted) => dig(@grower, @id, counted)
     :undo_count => @grower.send(Server.digging.undo_count(Seen.of(seen)))
     :replant => {
-      offered = model.wishes.count(it => it.last_day is not none)
+      offered = model.wishes.count(it => it.has_offer())
       @grower.send(Server.digging.replant(Seen.of(seen), offered))
     }
     :set_bulbs(bulbs) => @update(saved, Details { ..saved, bulbs })
@@ -315,6 +343,7 @@ fn Garden.check_against(self, model: Model) {
     (wish, standing) = (model.wishes[at], own[at].standing)
     expect place.offer == wish.offer(model.year) and standing?.offer == place.offer
     expect place.lapsed_in == wish.lapses
+    expect standing?.has_lapsed == (wish.sits_out and wish.was_silent)
     expect place.likely_year == model.likely_year(at) and standing?.likely_year == place.likely_year
   }
 
@@ -355,6 +384,30 @@ const offering: List<Step> = [
 test "the server agrees about offers, whatever follows them" (steps: Steps) with scenarios {
   set_time_limit(2m)
   play(() => { _ = play_years(offering + steps) })
+}
+
+// The first of those lapses, and the second is on its last day.
+const lapsing: List<Step> = offering + [Step.next_week]
+
+test "the server agrees about accepting late, whatever comes before or after" (
+  before: FewSteps,
+  after: FewSteps,
+) with scenarios {
+  set_time_limit(2m)
+  play(() => {
+    _ = play_years(lapsing + before + [Step.decide(:accept, 1)] + after)
+  })
+}
+
+test "the server agrees about accepting late when the bulbs only just suffice, or don't"
+    with scenarios {
+  set_time_limit(2m)
+  meanwhile: List<Step> = each([], [:decide(:accept, 2), :decide(:confirm, 2)], [:next_week])
+  shortage = Step.count(each(21, 22, 23))
+  accepting: List<Step> = [
+    :make_offers, :decide(:accept, 1), :decide(:take_fewer, 1), :decide(:accept, 1),
+  ]
+  play(() => { _ = play_years(lapsing + meanwhile + [shortage] + accepting) })
 }
 
 test "the server agrees about an order that's passed over, and then served" with scenarios {

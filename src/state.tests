@@ -451,13 +451,15 @@ test "an offer is made, answered and withdrawn in that order, each by the right 
     accepted,
     :sat_out(2027),
     :sat_out(2028),
+    :accepted_late(2027),
   ]
-  (was, now) = (offers[each(0, 1, 3, 4)], offers[each(0..6)])
+  (was, now) = (offers[each(0, 1, 3, 4, 6)], offers[each(0..7)])
   user_id = each("ann", "bo", "grower")
   decider = match (was, now) {
     (:not_made, _) if now == open => "grower"
-    (:open(_) | :accepted(_), :not_made) => "grower"
-    (:open(_), :accepted(_)) | (:open(_) | :accepted(_), :sat_out(2027)) => "ann"
+    (:open(_) | :accepted(_) | :accepted_late(_), :not_made) => "grower"
+    (:open(_), :accepted(_)) => "ann"
+    (:open(_) | :accepted(_) | :accepted_late(_), :sat_out(2027)) => "ann"
     else => "nobody"
   }
 
@@ -531,6 +533,25 @@ test "an offer isn't accepted without an address" {
     == offer_out_of_step
 }
 
+fn with_anns_lapse() -> State {
+  var db = with_anns_offer(:sat_out(2027))
+  _ = db.orders.update(1, order => order.lapsed_in.push(2027))
+  db
+}
+
+fn broken_by_accepting_late(user_id: Str, before: State, year: Int = 2027) -> Text {
+  broken_by(user_id, before: before, db => set_offer(edit db, 1, :accepted_late(year)))
+}
+
+test "only its collector accepts late, for this year, with an address and not after a choice" {
+  var before = with_anns_lapse()
+  expect broken_by_accepting_late("ann", before) == ""
+  expect broken_by_accepting_late(each("bo", "grower"), before) == not_theirs
+  expect broken_by_accepting_late("ann", before, year: 2028) == offer_out_of_step
+  if each(true, false) { before.addresses.remove("ann") } else { set_choice(edit before, 2027) }
+  expect broken_by_accepting_late("ann", before) == offer_out_of_step
+}
+
 test "an order is only passed over if it sits out this year, by choice or by a lapse" {
   (offer, is_fair) = each(
     (Offer.sat_out(2027), true),
@@ -557,8 +578,19 @@ test "an offer needs bulbs for itself, and for each earlier order that isn't sit
   expect broken == (if anns is :not_made and number == 3 { overpromised } else { "" })
 }
 
+test "a late acceptance needs bulbs for itself, and leaves each later offer its own" {
+  (keep, offered, broken) =
+    each((10, 2, ""), (10, 3, overpromised), (12, 0, ""), (13, 0, overpromised))
+  var before = with_anns_lapse()
+  edit_variety(edit before, variety => { variety.bed.keep = keep })
+  for number in 2..=offered { set_offer(edit before, number, :open(july_the(15))) }
+  expect broken_by_accepting_late("ann", before) == broken
+}
+
 test "an offer doesn't outlast its bulbs" {
-  before = with_anns_offer(each(Offer.open(july_the(15)), Offer.accepted(july_the(15))))
+  before = with_anns_offer(
+    each(Offer.open(july_the(15)), Offer.accepted(july_the(15)), Offer.accepted_late(2027))
+  )
   (keep, summer) = (each(12, 13), each(2027, 2028))
   broken = broken_by("grower", before: before, db => edit_variety(edit db, variety => {
     variety.bed = Bed { ..variety.bed, keep, summer, is_lifted: summer == 2027 }

@@ -27,10 +27,10 @@ pub view OfferAnswer(choice: Choice, is_accepted: Bool, what: Str, address: Str)
   <div class="stack offer">
     if is_accepted {
       <p><strong>"You've accepted. The grower will confirm your order."</strong></p>
-    } else {
+    } else if choice.last_day is some(last_day) {
       <p>
         <strong>"These bulbs are on offer. Do you still want them?"</strong>
-        " The last day to answer is {locale.date(choice.last_day)}, until midnight in the Netherlands. After that, you sit this summer out."
+        " The last day to answer is {locale.date(last_day)}, until midnight in the Netherlands. After that, you sit this summer out."
       </p>
     }
     <div class="row">

@@ -6,6 +6,7 @@ pub view OfferNote(place: Place) {
   match place.offer {
     :open(day) => <small class="offer-note">"No answer yet. Last day {locale.date(day)}"</small>
     :accepted(day) => <small class="offer-note">"Accepted. Last day {locale.date(day)}"</small>
+    :accepted_late(_) => <small class="offer-note">"Accepted late"</small>
     :sat_out(year) => <small class="offer-note">"Sits out {year}"</small>
     :not_made => {}
   }

@@ -95,7 +95,7 @@ view WaitingOrder(order: OwnOrder, standing: Standing, address: Str) {
       if standing.choice is some(choice) {
         <OfferAnswer
           choice={choice}
-          is_accepted={standing.offer is :accepted(_)}
+          is_accepted={standing.offer is :accepted(_) | :accepted_late(_)}
           what={describe(order)}
           address={address}
         />
