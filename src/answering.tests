@@ -1,9 +1,10 @@
 // Offers, through the collector's screens.
 import test_tabs { css }
 import server/scenarios { wait }
+import ./accepting_late { after_the_lapse }
 import ./garden { dig, give_address, skip_to }
 import ./main { play }
-import ./offers { Shed, ann, bo, cy }
+import ./offers { Shed, ann, bo, cy, too_few }
 import ./people { id_of }
 
 with scenarios, test_tabs
@@ -62,9 +63,59 @@ test "a screen that was drawn on the last day accepts late after midnight" {
     tab = shed.people[ann].open_tab("/orders")
     tab.click("Accept 5 bulbs of Absalon")
     skip_to("2027-07-15T22:01:00Z")
+    if each(false, true) {
+      // Someone else's change redraws the screen under the dialog.
+      shed.accept(bo)
+      wait(5s)
+      expect tab.has_text(css(".offer"), "went by")
+    }
+
     tab.click("Accept the offer")
     expect tab.is_visible("You've accepted. The grower will confirm your order.")
     expect shed.offers()[ann] == "accepted late, lapsed 2027"
+  })
+}
+
+test "a collector accepts late, and has no such button once they choose to sit out" {
+  play(() => {
+    shed = after_the_lapse()
+    tab = shed.people[ann].open_tab("/orders")
+    expect tab.is_visible("You're sitting out 2027, and keep your place.")
+    expect tab.is_visible("The last day to answer your offer went by.")
+    expect tab.texts(css(".offer button")) == ["Accept late"]
+      and tab.texts(css(".year")) == ["2029"]
+    tab.click("Accept late 5 bulbs of Absalon")
+    expect tab.texts(css("address")) == ["Heereweg 1, Lisse"]
+    tab.click("Accept the offer")
+    expect tab.is_visible("You've accepted. The grower will confirm your order.")
+    expect not tab.has_text(css("body"), "sitting out") and tab.texts(css(".year")) == ["2027"]
+
+    tab.click("Sit this summer out for 5 bulbs of Absalon")
+    expect tab.has_text(css("dialog"), "Your likely year would be 2029.")
+    tab.click("Sit out")
+    shed.sit_out(bo)
+    for who in [ann, bo] {
+      theirs = shed.people[who].open_tab("/orders")
+      expect theirs.is_visible("You're sitting out 2027, and keep your place.")
+      expect theirs.count(css(".offer")) == 0
+    }
+  })
+}
+
+test "a collector who can't accept late is told why, and goes on sitting out" {
+  play(() => {
+    shed = after_the_lapse()
+    tab = shed.people[ann].open_tab("/orders")
+    tab.click("Accept late 5 bulbs of Absalon")
+    shed.make_offers()
+    tab.click("Accept the offer")
+    expect tab.has_text(css("dialog"), too_few)
+    tab.click("Back")
+    give_address(shed.people[ann], "")
+    tab.reload()
+    tab.click("Accept late 5 bulbs of Absalon")
+    expect tab.is_disabled("Accept the offer")
+    expect shed.offers()[ann] == "sits out 2027, lapsed 2027"
   })
 }
 
@@ -114,11 +165,12 @@ test "a year that changes while the question is open stops the answer" {
 test "an offer and each of its answers fit on a phone" {
   set_time_limit(2m)
   play(() => {
-    shed = Shed()
+    var shed = Shed()
     shed.make_offers()
     shed.sit_out(ann)
     shed.accept(bo)
     shed.make_offers()
+    if each(false, true) { shed.skip_to("2027-07-20T12:00:00Z") }
     for who in [ann, bo, cy] {
       tab = shed.people[who].open_tab("/orders")
       tab.resize(390, 800)

@@ -1,6 +1,7 @@
 // Offers, through the grower's screens.
 import test_tabs { BrowserTab, css }
 import server/scenarios { wait }
+import ./accepting_late { after_the_lapse }
 import ./main { play }
 import ./offers { Shed, ann, bo, cy }
 
@@ -85,5 +86,25 @@ test "the line shows the grower each answer and lapse, and a collector only who 
       == ["Sits out 2027", "Offer lapsed in 2027", "Accepted. Last day Jul 15, 2027"]
     expect notes(shed.people[cy].open_tab("/tulips/{shed.id}")) == ["Sits out 2027"]
     expect shed.grower.open_tab("/tulips/{shed.id}/edit").is_visible("Nobody's year changes.")
+  })
+}
+
+test "the grower sees a late acceptance with its lapse and no last day, and confirms it first" {
+  play(() => {
+    shed = after_the_lapse()
+    shed.accept(ann)
+    expected: List<Text> = [
+      "Accepted late",
+      "Offer lapsed in 2027",
+      "Accepted. Last day Jul 15, 2027",
+    ]
+    expect notes(shed.grower.open_tab("/tulips/{shed.id}")) == expected
+    expect notes(shed.people[bo].open_tab("/tulips/{shed.id}")).is_empty()
+    tab = shed.grower.open_tab("/digging")
+    expect notes(tab) == expected and ready_to_confirm(tab) == "2"
+    expect tab.is_visible("Confirm ann, 5 bulbs of Absalon")
+    tab.click("Confirm all 2 for Absalon")
+    tab.click("Set them aside")
+    expect shed.bulbs() == 13
   })
 }

@@ -92,15 +92,11 @@ view WaitingOrder(order: OwnOrder, standing: Standing, address: Str) {
         }
       </p>
       <small class="muted">"Ordered {locale.date(order.placed_on)}"</small>
-      if standing.choice is some(choice) {
-        <OfferAnswer
-          choice={choice}
-          is_accepted={standing.offer is :accepted(_) | :accepted_late(_)}
-          what={describe(order)}
-          address={address}
-        />
-      } else if standing.offer is :sat_out(year) {
+      if standing.offer is :sat_out(year) {
         <p><strong>"You're sitting out {year}, and keep your place."</strong></p>
+      }
+      if standing.offer.stands() or standing.has_lapsed {
+        <OfferAnswer ticket={order.ticket} standing={standing} what={describe(order)} address={address}/>
       }
       <OrderButtons order={order}/>
     </div>
