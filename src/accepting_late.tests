@@ -2,7 +2,6 @@
 import calls { Seen }
 import tasks
 import server/scenarios { checkpoint, kill, set_peer, start, wait }
-import ./catalog
 import ./digging
 import ./garden { dig, give_address, outlook, packed, serve, tally }
 import ./handovers

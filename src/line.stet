@@ -47,14 +47,38 @@ pub fn reach(db: State, variety_id: Str, date: time.Date) -> Size {
 
 // Whether the spare bulbs would reach this order and every offer, if it stopped sitting out.
 pub fn has_room_for(db: State, variety_id: Str, number: Int, date: time.Date) -> Bool {
+  claim result
+    == (db.varieties.row(variety_id)?.bed.as_of(date) is some(bed)
+      and every position, (other, order) in waiting(db, variety_id) {
+        if other == number or order.offer.as_of(date).stands() {
+          bed.is_lifted
+            and waiting(db, variety_id)[..position + 1]
+                .sum(row => share_with(row, number, bed.summer, date))
+              <= max(0, bed.bulbs - bed.keep)
+        }
+      })
+
   variety = db.varieties.get(variety_id) else return false
   rows = waiting(db, variety_id)
   wanted = rows.map(((other, order)) => {
     if other == number { Wish { quantity: order.quantity } } else { order.wish(date) }
   })
 
-  reached = forecast.within_reach(variety.bed.as_of(date), wanted)
+  current = variety.bed.as_of(date)
+  prove forecast.first_shares(current, wanted)
+    == rows.map(row => share_with(row, number, current.summer, date))
+  prove every end in 0..=rows.size {
+    forecast.first_shares(current, wanted)[..end].sum()
+      == rows[..end].sum(row => share_with(row, number, current.summer, date))
+  }
+
+  reached = forecast.within_reach(current, wanted)
   rows[reached..].all(((other, order)) => other != number and not order.offer.as_of(date).stands())
+}
+
+// What an order asks of this summer, once the one with this number is back.
+spec fn share_with(row: (Int, Order), number: Int, summer: Int, date: time.Date) -> Int {
+  if row.0 != number and row.1.offer.as_of(date) == :sat_out(summer) { 0 } else { row.1.quantity }
 }
 
 // If this is false, there's no need to read the line for offers.

@@ -135,6 +135,20 @@ export mutation accept(user: User, edit db: State, edit tx: Tx, seen: Seen<Ticke
       }
   }
 
+  // Nobody comes back from a choice to sit out, and no bulbs move until the grower confirms.
+  claim if (old db).orders.row(seen.value.number) is some(was)
+      and was.offer == :sat_out(day.year)
+      and was.chose_to_sit_out_in == day.year {
+    fails
+  }
+
+  claim identical(db.varieties, (old db).varieties)
+  claim if succeeds {
+    db.orders.row(seen.value.number) is some(saved)
+      and saved.status is :waiting
+      and saved.quantity == seen.value.quantity
+  }
+
   (number, date) = (seen.value.number, today(tx.now))
   var order = access.own_order(db, tx, number)
   check_still_waiting(order, seen)

@@ -32,6 +32,17 @@ pub data Order {
 
 // The years in which its offers have lapsed, each listed once.
 pub fn Order.lapses(self, today: time.Date) -> List<Int> {
+  // The rules call this too, so only these claims would notice a mistake in it.
+  claim every year: Int {
+    result.has(year)
+      == (@lapsed_in.has(year) or (@offer is :open(day) and day < today and day.year == year))
+  }
+
+  claim result == @lapsed_in
+    or (result.last() is some(added)
+      and not @lapsed_in.has(added)
+      and result == @lapsed_in + [added])
+
   if @offer is :open(day) and day < today and not @lapsed_in.has(day.year) {
     @lapsed_in + [Int(day.year)]
   } else {
@@ -42,6 +53,14 @@ pub fn Order.lapses(self, today: time.Date) -> List<Int> {
 // Whether it's sitting this year out because the last day went by, and not by choice. Earlier
 // releases didn't save `chose_to_sit_out_in`, but there a year never had both.
 pub fn Order.has_lapsed(self, today: time.Date) -> Bool {
+  // The rules call this too, so only this claim would notice a mistake in it.
+  claim result
+    == (@chose_to_sit_out_in != today.year and match @offer {
+      :open(day) => day < today and day.year == today.year
+      :sat_out(year) => year == today.year and @lapsed_in.has(year)
+      else => false
+    })
+
   @offer.as_of(today) == :sat_out(today.year)
     and @lapses(today).has(today.year)
     and @chose_to_sit_out_in != today.year

@@ -35,7 +35,14 @@ pub data Choice { ticket: Ticket, last_day: time.Date?, year_if_sitting_out: Int
 
 // Where a waiting order stands. The front of the line is place 1, and `choice` is none unless its
 // bulbs are on offer. `has_lapsed` says that it sits out because the last day went by.
-pub data Standing { place: Int, bulbs_ahead: Int, likely_year: Int?, offer: Offer, has_lapsed: Bool, choice: Choice? }
+pub data Standing {
+  place: Int,
+  bulbs_ahead: Int,
+  likely_year: Int?,
+  offer: Offer,
+  has_lapsed: Bool,
+  choice: Choice?,
+}
 
 // `standing` is none once the order has left the line.
 pub data OwnOrder {
@@ -91,7 +98,9 @@ pub fn describe(db: State, user: User, date: time.Date, number: Int, order: Orde
           last_day: offer.last_day(),
           year_if_sitting_out: forecast.year_if_sitting_out(bed, wanted, position, date.year),
         }
-      } else { none },
+      } else {
+        none
+      },
     }
   })
 

@@ -239,7 +239,8 @@ pub fn choices_are_remembered(before: State, after: State, date: time.Date) -> B
     now = new_order else return true
     was = old_order else return now.chose_to_sit_out_in is none
     is_chosen = was.offer.as_of(date).stands() and now.offer.as_of(date) is :sat_out(_)
-    now.chose_to_sit_out_in == (if is_chosen { some(Int(date.year)) } else { was.chose_to_sit_out_in })
+    now.chose_to_sit_out_in
+      == (if is_chosen { some(Int(date.year)) } else { was.chose_to_sit_out_in })
   })
 }
 
@@ -283,7 +284,9 @@ pub fn offers_can_be_filled(before: State, after: State, date: time.Date) -> Boo
   })
 
   _ = after.orders.all_changes(before.orders, (_, old_order, new_order) => {
-    if new_order is some(now) and now.offer is :open(_) | :accepted_late(_) and now.offer != old_order?.offer {
+    if new_order is some(now)
+        and now.offer is :open(_) | :accepted_late(_)
+        and now.offer != old_order?.offer {
       touched.add(now.variety_id)
     }
 

@@ -96,7 +96,12 @@ view WaitingOrder(order: OwnOrder, standing: Standing, address: Str) {
         <p><strong>"You're sitting out {year}, and keep your place."</strong></p>
       }
       if standing.offer.stands() or standing.has_lapsed {
-        <OfferAnswer ticket={order.ticket} standing={standing} what={describe(order)} address={address}/>
+        <OfferAnswer
+          ticket={order.ticket}
+          standing={standing}
+          what={describe(order)}
+          address={address}
+        />
       }
       <OrderButtons order={order}/>
     </div>
