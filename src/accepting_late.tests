@@ -233,6 +233,20 @@ test "a choice in one year doesn't stop a late acceptance in the next" {
   })
 }
 
+test "if the clock is set back and reopens an offer whose bulbs are taken, none are overdrawn" {
+  play(() => {
+    var shed = after_the_lapse()
+    shed.make_offers()
+    shed.skip_to("2027-08-03T22:01:00Z")
+    shed.accept(ann)
+    shed.skip_to("2027-08-03T21:59:00Z")
+    shed.accept(cy)
+    serve(shed.grower, shed.tickets[..2])
+    expect shed.confirm(cy) fails e and e.message.contains("that you keep")
+    expect shed.make_offers() == 0 and shed.offers() == ["-", "-"] and shed.bulbs() == 13
+  })
+}
+
 test "an offer's mail that was held up isn't sent after a late acceptance" {
   play(() => {
     var shed = Shed()
