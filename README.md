@@ -1,6 +1,6 @@
 # Tulips Worth Waiting For
 
-A hobby grower's waiting list for rare tulips. She lists each variety with the bulbs she has, the number to keep and how much they multiply. Collectors order a few bulbs, and see the summer when they're likely to get them. After digging, she enters the real count, and can offer the bulbs to learn who still wants them. A collector accepts, or sits the summer out and keeps their place. She then confirms what she can send and posts the parcels.
+A hobby grower's waiting list for rare tulips. She lists each variety with the bulbs she has, the number to keep and how much they multiply. Collectors order a few bulbs, and see the summer when they're likely to get them. After digging, she enters the real count, and can offer the bulbs to learn who still wants them. A collector accepts, or sits the summer out and keeps their place. One who missed the last day can accept late, while there are bulbs to spare. She then confirms what she can send and posts the parcels.
 
     ADMIN_EMAIL=you@example.com ADMIN_PASSWORD=… stet run --watch
 
@@ -13,8 +13,10 @@ That adds the grower's account and serves the app at http://127.0.0.1:8081. It n
 - **Ordering and canceling have no quota,** and every order is kept, so one account can keep adding to the server's memory and disk. The remedy is to disable that account under People.
 - **An order that doesn't fit gets no offer,** so it can't sit out, and still holds up the smaller ones behind it.
 - **An offer lapses whether or not its mail arrived.** The mail is retried for as long as the offer stands.
+- **A late acceptance is refused if its bulbs have gone, or are on offer to others.** The refusal doesn't say which or name anyone, but a collector who adds up the line can work out that a later order has an offer.
+- **A late acceptance doesn't save other offers' lapses,** since a collector only ever writes to their own order. If the clock is then set back past one's last day, it reopens, perhaps without bulbs. Confirming still never goes below the number to keep, and Make offers withdraws it.
 - **Only planting asks before it withdraws offers.** Correcting or undoing a count, or keeping more, withdraws them at once.
-- **A release from before offers can't read the orders that this one saves,** so going back takes a backup.
+- **A release from before late acceptance can't read the orders that this one saves,** so going back takes a backup.
 - **Invitations are only withdrawn at the moment that a grower is disabled or demoted.** If one was removed under an earlier release, withdraw the open invitations to be a grower under People.
 
 ## What's proved, and what's only tested
@@ -30,8 +32,9 @@ Each is also checked again before the change is saved.
 - Correcting a count never wipes out a loss or a gain that she entered after replanting. Undoing the count does, and next year's count replaces the number too.
 - A harvest's handovers add up to that year's orders, as they stood when the year ended. A variety has at most one harvest a year, and only this year's can change, unless the variety was never ordered and is removed.
 - No order is confirmed while an earlier one for that variety is waiting, unless that one sits out this year. None is taken back past a later one from this year's harvest that's confirmed, or past a posted one unless its variety is below the number to keep.
-- An order only starts sitting out if it has an offer, and its collector says so or the last day goes by. It then sits out until New Year, unless it's canceled or declined, and can't be offered or confirmed. Nor can one be confirmed while its offer is unanswered.
-- An offer's last day is 14 days after it's made, or 31 December if that's sooner, and never moves. It's only accepted until then, by a collector who has an address. An order that's placed or taken back has no offer, and no change adds or removes a lapse.
+- An order only starts sitting out if it has an offer, and its collector says so or the last day goes by. It then sits out until New Year, unless it's canceled, declined or accepted late, and can't be offered or confirmed. Nor can one be confirmed while its offer is unanswered.
+- An order is only accepted late in the year of its lapse, and never in a year in which its collector chose to sit out. That choice is always saved, and can't pass for a lapse.
+- An offer's last day is 14 days after it's made, or 31 December if that's sooner, and never moves. It's only accepted on time until then. On time or late, its collector has to have an address. An order that's placed or taken back has no offer, and no change adds or removes a year in its record of lapses.
 - A new order comes after every earlier one, and is for a variety that's open. Nobody comes to be waiting for more than ten bulbs of a variety, whether by ordering or by having an order taken back.
 - An order never grows, changes hands or is erased, and one that's posted, canceled or declined stays so.
 - Only its collector places, reduces or cancels an order, answers its offer, or changes their address. Only a grower changes a variety, makes or withdraws an offer, or makes any other decision about an order.
@@ -39,7 +42,7 @@ Each is also checked again before the change is saved.
 These are about changes, and don't mend what the first release saved. That could leave a collector waiting for more than ten, or last year's lifted bed with an edited number.
 
 ### Checked before each change is saved, but not proved
-The lifted spare bulbs can fill every offer, along with each earlier order that isn't sitting out. So the bulbs on offer never exceed the spare ones. A change to a variety, or a new offer, that would end this isn't saved.
+The lifted spare bulbs can fill every offer, along with each earlier order that isn't sitting out. So the bulbs on offer never exceed the spare ones. A change to a variety, a new offer or a late acceptance that would end this isn't saved.
 
 ### Proved of the functions that decide
 - **The forecast** rounds down every year, and multiplies only what was replanted. Each summer fills as many orders as fit, from the front, without going below the number to keep. An order that sits out misses that summer, and is back in its place for the next.
@@ -48,6 +51,7 @@ The lifted spare bulbs can fill every offer, along with each earlier order that 
 - **The server's replies** for the catalog, a variety and a collector's orders work out each year from today's bed and the whole line. So does each plot under Digging, for the date that it's given. What the page itself passes to the forecast, for the chart, the order form and the grower's preview, is only tested.
 - **The server's lists leave nothing out.** The catalog and Digging have every variety, a collector's list has each of their orders, every confirmed order is in its collector's parcel, and every posted one is in the record. That the page draws them all, and that People has everyone, is only tested.
 - **Making offers** succeeds for any variety that's lifted this year, and changes no bed. Each order that the spare bulbs reach then has an offer or sits out, those that had one keep it as it was, and no order beyond that has one. Withdrawing goes by the same reach. That a count, an undo, planting and a higher number to keep each set it off is only tested.
+- **Accepting late** succeeds just when the order's own collector asks from an up-to-date screen and has an address, its offer lapsed this year and they haven't chosen to sit out, the variety is lifted, and the spare bulbs then reach that order and every offer. The order keeps its size and goes on waiting, and no bed changes. Its lapse stays in the record, which never gains a year that it already has.
 - **Fair requests succeed.** From an up-to-date screen, a collector's order for an open variety is saved as asked if it's within the limit, the collector of an offer can accept it if they have an address, and the first order that isn't sitting out is confirmed if its bulbs can be spared and no offer of them is unanswered. An order that was confirmed this year can be declined while its bed is lifted, or taken back if the later orders allow it too and its collector stays within the limit. A waiting order can always be declined, and so can a confirmed one from an earlier year. A variety takes any count that includes the bulbs that have gone, unless it has one for a later year, or it's been replanted this year and its number differs from the count less the handovers.
 - **Confirming, taking back, declining, reducing, canceling or answering** changes no order but the one that was shown, and only if it still has the size and the status that were shown. Confirming may also save other offers' lapses, which have already happened.
 - **Declining an earlier year's order** changes no bed and no harvest.
@@ -57,9 +61,9 @@ The lifted spare bulbs can fill every offer, along with each earlier order that 
 The proofs assume that Stet's store works as documented, and say nothing of a call that panics.
 
 ### Only tested
-Everything else is only tested. That includes all that the page shows, which orders the packing list holds back and what it offers for each, the summer that a new variety is listed for, that only the grower's own edit moves the number to keep, which date it is in the Netherlands, accounts, invitations and their withdrawal, the mail, the year that's shown before sitting out, the number of offers that's shown before planting, that a lapse is added to an order's record when the day passes, that a grower can't order, that a collector can't tell who else is in the line or how they answered, and that the other fair requests succeed.
+Everything else is only tested. That includes all that the page shows, which orders the packing list holds back and what it offers for each, the summer that a new variety is listed for, that only the grower's own edit moves the number to keep, which date it is in the Netherlands, accounts, invitations and their withdrawal, the mail, the year that's shown before sitting out, the number of offers that's shown before planting, that a grower can't order, that a collector can't tell who else is in the line or how they answered, and that the other fair requests succeed.
 
-The scenes cover stale screens, races, lost replies and restarts. src/seasons.tests compares the server with a plain model over generated years, with offers, lapses and each order's likely year. src/calendar.tests checks every Dutch midnight from 2026 to 2060. src/line.tests checks that canceled and declined orders don't slow ordering or the catalog. Two searches in src/access.tests look for a request that makes the server panic, and with `--thorough` they get every route that writes to save a change.
+The scenes cover stale screens, races, lost replies and restarts. src/seasons.tests compares the server with a plain model over generated years, with offers, lapses, late acceptances and each order's likely year. src/calendar.tests checks every Dutch midnight from 2026 to 2060. src/line.tests checks that canceled and declined orders don't slow ordering or the catalog. Two searches in src/access.tests look for a request that makes the server panic, and with `--thorough` they get every route that writes to save a change.
 
 ## The page's parts
 
