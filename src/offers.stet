@@ -80,9 +80,10 @@ fn review(edit db: State, edit tx: Tx, variety_id: Str, fresh: Offer) -> Int {
 }
 
 table reviewed(offer: Offer, is_within_reach: Bool, fresh: Offer) -> Offer {
-  :not_made | true                                      | _ => fresh
-  :open(_) or :accepted(_) or :accepted_late(_) | false | _ => :not_made
-  _         | _                                         | _ => offer
+  :sat_out(_) | _     | _ => offer
+  _           | false | _ => :not_made
+  :not_made   | true  | _ => fresh
+  _           | true  | _ => offer
 }
 
 // Each order in the line has the offer that it should.
