@@ -24,44 +24,88 @@ That adds the grower's account and serves the app at http://127.0.0.1:8081. It n
     stet prove --thorough
     stet test --thorough --scripts
 
+The proofs assume that Stet's store works as documented, and say nothing of a call that panics. They go by the server's clock, so setting it back can reopen an offer that had lapsed.
+
 ### Proved for every change that the server can save
 Each is also checked again before the change is saved.
-- An order is only confirmed from this year's real count, and only if that leaves the number to keep. Its bulbs come off the count, and go back on if it's taken back or declined that year.
-- An order is confirmed with the current year, keeps that year, and is confirmed before it's posted. It can't be marked as posted while its variety is below the number to keep, unless it's from an earlier year whose harvest left that number. Its bulbs can only go back in their own year.
-- A lifted bed has just the bulbs that were counted and haven't gone, and that's what is replanted. So correcting a count never brings back any that were handed over. Once they're in the ground, the grower may edit their number freely.
-- Correcting a count never wipes out a loss or a gain that she entered after replanting. Undoing the count does, and next year's count replaces the number too.
-- A harvest's handovers add up to that year's orders, as they stood when the year ended. A variety has at most one harvest a year, and only this year's can change, unless the variety was never ordered and is removed.
-- No order is confirmed while an earlier one for that variety is waiting, unless that one sits out this year. None is taken back past a later one from this year's harvest that's confirmed, or past a posted one unless its variety is below the number to keep.
-- An order only starts sitting out if it has an offer, and its collector says so or the last day goes by. It then sits out until New Year, unless it's canceled, declined or accepted late, and can't be offered or confirmed. Nor can one be confirmed while its offer is unanswered.
-- An order is only accepted late in the year of its lapse, and never in a year in which its collector chose to sit out. That choice is always saved, and can't pass for a lapse.
-- An offer's last day is 14 days after it's made, or 31 December if that's sooner, and never moves. It's only accepted on time until then. On time or late, its collector has to have an address. An order that's placed or taken back has no offer, and no change adds or removes a year in its record of lapses.
-- A new order comes after every earlier one, and is for a variety that's open. Nobody comes to be waiting for more than ten bulbs of a variety, whether by ordering or by having an order taken back.
-- An order never grows, changes hands or is erased, and one that's posted, canceled or declined stays so.
-- Only its collector places, reduces or cancels an order, answers its offer, or changes their address. Only a grower changes a variety, makes or withdraws an offer, or makes any other decision about an order.
+
+**The bulbs**
+- An order is only confirmed from this year's real count, and only if that leaves the number to keep.
+- Its bulbs come off the count. They go back on if it's taken back or declined that year, and never later.
+- An order is confirmed before it's posted, and keeps the year in which it was confirmed.
+- It can't be marked as posted while its variety is below the number to keep, unless it's from an earlier year whose harvest left that number. An edit or next year's count can release it, and its bulbs don't come off again, even if she had planted them.
+- A lifted bed has just the bulbs that were counted and haven't gone, and those are what's replanted. Once they're in the ground, the grower may edit their number freely.
+- Correcting a count never brings back bulbs that were handed over, or wipes out an edit that she made after replanting. Undoing the count does wipe out that edit, and so does next year's count.
+- A harvest's handovers add up to that year's orders, as they stood when the year ended.
+- A variety has at most one harvest a year. Only this year's can change, unless the variety was never ordered and is removed.
+
+**The line**
+- A new order comes after every earlier one, and is for a variety that's open.
+- Nobody comes to be waiting for more than ten bulbs of a variety, whether by ordering or by having an order taken back.
+- No order is confirmed while an earlier one for that variety is waiting, unless that one sits out this year.
+- An order isn't taken back past a later one from this year's harvest, unless that one has been posted and the variety is below the number to keep.
+- An order never grows, changes hands or is erased. One that's posted, canceled or declined stays so.
+
+**Offers**
+- An order has no offer when it's placed or taken back, and can't be confirmed while its offer is unanswered.
+- An offer's last day is 14 days after it's made, or 31 December if that's sooner, and never moves. After that day it can only be accepted late.
+- An offer is only accepted, on time or late, if its collector has an address.
+- An order only starts sitting out if it has an offer, and its collector says so or the last day goes by. It then can't be offered or confirmed until New Year, unless it's accepted late.
+- An order is only accepted late in the year of its lapse, and never once its collector has chosen to have it sit that year out. That choice doesn't bind their other orders, or a new one.
+- An order's record has just the years in which its offers lapsed.
+
+**Who may do what**
+- Only its collector places, reduces or cancels an order, answers its offer, or changes their address.
+- Only a grower changes a variety, makes or withdraws an offer, or makes any other decision about an order.
 
 These are about changes, and don't mend what the first release saved. That could leave a collector waiting for more than ten, or last year's lifted bed with an edited number.
 
 ### Checked before each change is saved, but not proved
-The lifted spare bulbs can fill every offer, along with each earlier order that isn't sitting out. So the bulbs on offer never exceed the spare ones. A change to a variety, a new offer or a late acceptance that would end this isn't saved.
+The lifted spare bulbs can fill every offer, along with each earlier order that isn't sitting out. A change to a variety, a new offer or a late acceptance that would end this isn't saved. Setting the clock back can still end it (see Limits), and the check then lets that variety's changes through until it holds again.
 
 ### Proved of the functions that decide
-- **The forecast** rounds down every year, and multiplies only what was replanted. Each summer fills as many orders as fit, from the front, without going below the number to keep. An order that sits out misses that summer, and is back in its place for the next.
-- **An order's year** is the first summer of that forecast that fills it, and it only has none if no summer does. Nobody is given an earlier year than someone ahead of them, unless that person sits it out. Only an order that sits out can be delayed by one behind it. The year that's quoted for a new order is the one that it would have at the back of the line.
-- **A bed's summer** only moves once it has gone by, and then just to the next one.
-- **The server's replies** for the catalog, a variety and a collector's orders work out each year from today's bed and the whole line. So does each plot under Digging, for the date that it's given. What the page itself passes to the forecast, for the chart, the order form and the grower's preview, is only tested.
-- **The server's lists leave nothing out.** The catalog and Digging have every variety, a collector's list has each of their orders, every confirmed order is in its collector's parcel, and every posted one is in the record. That the page draws them all, and that People has everyone, is only tested.
-- **Making offers** succeeds for any variety that's lifted this year, and changes no bed. Each order that the spare bulbs reach then has an offer or sits out, those that had one keep it as it was, and no order beyond that has one. Withdrawing goes by the same reach. That a count, an undo, planting and a higher number to keep each set it off is only tested.
-- **Accepting late** succeeds just when the order's own collector asks from an up-to-date screen and has an address, its offer lapsed this year and they haven't chosen to sit out, the variety is lifted, and the spare bulbs then reach that order and every offer. The order keeps its size and goes on waiting, and no bed changes. Its lapse stays in the record, which never gains a year that it already has.
-- **Fair requests succeed.** From an up-to-date screen, a collector's order for an open variety is saved as asked if it's within the limit, the collector of an offer can accept it if they have an address, and the first order that isn't sitting out is confirmed if its bulbs can be spared and no offer of them is unanswered. An order that was confirmed this year can be declined while its bed is lifted, or taken back if the later orders allow it too and its collector stays within the limit. A waiting order can always be declined, and so can a confirmed one from an earlier year. A variety takes any count that includes the bulbs that have gone, unless it has one for a later year, or it's been replanted this year and its number differs from the count less the handovers.
-- **Confirming, taking back, declining, reducing, canceling or answering** changes no order but the one that was shown, and only if it still has the size and the status that were shown. Confirming may also save other offers' lapses, which have already happened.
-- **Declining an earlier year's order** changes no bed and no harvest.
-- **Undoing a count** of a bed that was in the ground, with or without a correction, brings back that bed and its harvests. Undoing after replanting, and undoing the count that a variety was listed with, are only tested. So is that the requests to count and to undo pass on the right number and year.
-- **A saved address** is only read for its owner, or for a grower who has a parcel for them.
+**The years**
+- The forecast rounds down every year, and multiplies only what was replanted.
+- Each summer fills as many orders as fit, from the front, without going below the number to keep. An order that sits out misses that summer, and is back in its place for the next.
+- An order's year is the first summer that fills it. It only has no year if none of the forecast's 30 summers does.
+- Nobody is given an earlier year than someone ahead of them, unless that person sits it out. Only an order that sits out can be delayed by one behind it.
+- The year that's quoted for a new order is the one that it would have at the back of the line.
+- Time alone only moves a bed's summer once that has gone by, and then to the next one that's to come.
+- The server works out the years in the catalog, in a variety's line, under My orders and under Digging from the bed as it stands and the whole line. That Digging goes by today's date is only tested.
 
-The proofs assume that Stet's store works as documented, and say nothing of a call that panics.
+**What's shown**
+- The server's lists leave nothing out. The catalog and Digging have every variety, and a collector's list has each of their orders. Every confirmed order is in its collector's parcel, and every posted one is in the record. That they have nothing extra, such as an order listed twice, is only tested.
+- A saved address is only read for its owner, or for a grower who has a parcel for them. That each parcel carries its own collector's address is only tested.
+
+**Requests that go through**
+
+These are for a screen that's up to date. Two things that they rest on are only tested: that the unproved check above doesn't wrongly stop them, and that a collector's saved address is found when they accept.
+- An order for an open variety is saved as asked, if its collector stays within the ten.
+- Offers can be made for any variety that's lifted this year.
+- A collector who has an address can accept their offer.
+- They can accept late just when the offer lapsed this year, they haven't chosen to sit out, the variety is lifted, and the spare bulbs then reach that order and every offer.
+- The first order that isn't sitting out can be confirmed, if its bulbs can be spared and it has no unanswered offer.
+- An order that was confirmed this year can be declined while its bed is lifted. It can be taken back then too, if the later orders allow it and its collector stays within the ten.
+- A waiting order can always be declined, and so can a confirmed one from an earlier year.
+- A variety takes any count that includes the bulbs that have gone, unless it has one for a later year, or it's been replanted this year and its number differs from the count less the handovers.
+
+**What a request changes**
+- Confirming, taking back, declining, reducing, canceling or answering changes only the order that was shown, and only if it still has the size and the status that were shown. Confirming may also record other offers' lapses, which have already happened.
+- After offers are made, each order that the spare bulbs reach has an offer or sits out, and no order beyond those has one. An offer within reach stays as it was, and no bed changes.
+- Withdrawing offers goes by the same reach. That a count, an undo, planting and a higher number to keep each set it off is only tested.
+- Accepting, on time or late, changes no bed. The order keeps its size, and goes on waiting.
+- Declining an earlier year's order changes no bed and no harvest.
+- Undoing a count of a bed that was in the ground brings back that bed and its harvests, even after a correction. Undoing after replanting, and undoing the count that a variety was listed with, are only tested.
 
 ### Only tested
-Everything else is only tested. That includes all that the page shows, which orders the packing list holds back and what it offers for each, the summer that a new variety is listed for, that only the grower's own edit moves the number to keep, which date it is in the Netherlands, accounts, invitations and their withdrawal, the mail, the year that's shown before sitting out, the number of offers that's shown before planting, that a grower can't order, that a collector can't tell who else is in the line or how they answered, and that the other fair requests succeed.
+Everything else is only tested. That includes:
+- All that the page shows or works out for itself, such as the chart, the order form's year and the grower's preview.
+- The year that's shown before sitting out, the number of offers that's shown before planting, and which orders the packing list holds back and what it offers for each.
+- That the requests to count and to undo pass on the right number and year, the summer that a new variety is listed for, and that only the grower's own edit moves the number to keep.
+- Which date it is in the Netherlands.
+- Accounts, the list of People, invitations and their withdrawal, and the mail.
+- That a grower can't order, and that a collector can't tell who else is in the line or how they answered.
+- That the other fair requests go through.
 
 The scenes cover stale screens, races, lost replies and restarts. src/seasons.tests compares the server with a plain model over generated years, with offers, lapses, late acceptances and each order's likely year. src/calendar.tests checks every Dutch midnight from 2026 to 2060. src/line.tests checks that canceled and declined orders don't slow ordering or the catalog. Two searches in src/access.tests look for a request that makes the server panic, and with `--thorough` they get every route that writes to save a change.
 
