@@ -57,6 +57,11 @@ pub fn set_bulbs(grower: TestClient, variety_id: Str, bulbs: Bulbs) {
   _ = grower.send(Server.varieties.update(variety_id, Edit.of(saved, Details { ..saved, bulbs })))
 }
 
+pub fn set_keep(grower: TestClient, variety_id: Str, keep: Bulbs) {
+  saved = grower.send(Server.varieties.details(variety_id))
+  _ = grower.send(Server.varieties.update(variety_id, Edit.of(saved, Details { ..saved, keep })))
+}
+
 pub fn serve(grower: TestClient, tickets: List<Ticket>) {
   for ticket in tickets { grower.send(Server.handovers.confirm(Seen.of(ticket))) }
 }

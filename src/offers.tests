@@ -1,5 +1,4 @@
 // The ticket's cases, and the rest of what the server does about offers.
-import calls { Edit }
 import tasks
 import server/scenarios { Checkpoint, TestClient, checkpoint, kill, set_peer, start, wait }
 import ./account { joined, signed_in }
@@ -11,7 +10,6 @@ import ./garden {
 import ./main { play }
 import ./order_mail { first_lines }
 import ./parcels
-import ./varieties { Details }
 import ./handovers
 
 with scenarios
@@ -61,10 +59,7 @@ pub fn Shed.sit_out(self, who: Int) {
 
 pub fn Shed.confirm(self, who: Int) { serve(@grower, [@tickets[who]]) }
 
-pub fn Shed.set_keep(self, keep: Int) {
-  saved = @grower.send(Server.varieties.details(@id))
-  _ = @grower.send(Server.varieties.update(@id, Edit.of(saved, Details { ..saved, keep })))
-}
+pub fn Shed.set_keep(self, keep: Int) { garden.set_keep(@grower, @id, keep) }
 
 pub fn Shed.replant(self, seen_offers: Int) {
   @grower.send(Server.digging.replant(Seen.of(tally(@grower, @id)), seen_offers))
