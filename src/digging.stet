@@ -72,6 +72,14 @@ export mutation replant(
   seen: Seen<Tally>,
   seen_offers: Int = 0,
 ) {
+  // A held order's bulbs would go into the ground with the rest, while they're still off the count.
+  claim if succeeds and db.varieties.row(seen.value.variety_id) is some(planted) {
+    planted.bed.bulbs >= planted.bed.keep or every number: Int {
+      db.orders.row(number)?.variety_id != seen.value.variety_id
+        or db.orders.row(number)?.status != :confirmed(today(old tx.now).year)
+    }
+  }
+
   var variety = as_seen(db, grower, tx.now, seen)
   year = today(tx.now).year
   if not variety.is_lifted_in(year) { fail calls.invalid("These bulbs are already in the ground.") }

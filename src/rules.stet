@@ -47,16 +47,16 @@ pub fn confirmed_orders_leave_enough(before: State, after: State, year: Int) -> 
   })
 }
 
-// The bulbs only really leave when they're posted, and the count may be corrected before then.
-// While a variety is short, the only bulbs that leave are those that an earlier year could spare.
+// The bulbs only really leave when they're posted, and the count may be corrected before then. It's
+// their own harvest that has to spare them, since any later number may include those very bulbs.
+// Until their year is over, the bed has to have enough too.
 pub fn parcels_leave_enough(before: State, after: State, year: Int) -> Bool {
   after.orders.all_changes(before.orders, (_, _, new_order) => {
     now = new_order else return true
     :posted(dug_in) = now.status else return true
     Variety { bed, harvests, .. } = after.varieties.get(now.variety_id) else return false
-    bed.bulbs >= bed.keep or harvests.any(harvest => {
-      harvest.year == dug_in and dug_in < year and harvest.counted - harvest.sent >= bed.keep
-    })
+    harvests.any(harvest => harvest.year == dug_in and harvest.counted - harvest.sent >= bed.keep)
+      and (dug_in < year or bed.bulbs >= bed.keep)
   })
 }
 

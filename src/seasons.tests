@@ -160,9 +160,13 @@ fn Model.bulbs(self) -> Int {
   if @is_lifted and @latest() is some(count) { count.counted - @sent_in(@year) } else { @planted }
 }
 
-fn Model.can_post(self, year: Int) -> Bool {
+fn Model.was_short(self, year: Int) -> Bool {
   count = @counts.first_where(it => it.year == year) else panic("an order comes from a count")
-  @bulbs() >= @keep or (year < @year and count.counted - @sent_in(year) >= @keep)
+  count.counted - @sent_in(year) < @keep
+}
+
+fn Model.can_post(self, year: Int) -> Bool {
+  not @was_short(year) and not (year == @year and @bulbs() < @keep)
 }
 
 fn Model.is_overdue(self, at: Int) -> Bool {
@@ -210,6 +214,7 @@ fn Model.apply(edit self, step: Step) -> Bool {
     }
     :replant => {
       if not @is_lifted { return false }
+      if @wishes.any(it => it.status == :confirmed(year)) and not @can_post(year) { return false }
       @put_in_ground(@bulbs())
     }
     :set_bulbs(bulbs) => {
@@ -430,17 +435,33 @@ test "the server agrees about an order that's overtaken, held or left too long" 
   })
 }
 
+test "the server agrees about posting, however the number to keep has been reached" with scenarios {
+  set_time_limit(2m)
+  harvest: List<Step> = each([:count(14)], [:count(15)], [:replant, :set_keep(18)])
+  later: List<Step> = each(
+    [:replant, :set_bulbs(11)],
+    [:replant, :set_bulbs(30)],
+    [:next_year, :set_bulbs(30)],
+    [:next_year, :count(11)],
+    [:next_year, :count(30)],
+  )
+  endings: List<Step> = [:decide(:post, 0), :set_keep(11), :decide(:post, 0)]
+  play(() => { _ = play_years(harvest + later + endings) })
+}
+
 // This begins with a correction, which often leaves the confirmed order without its bulbs.
 test "the packing list offers just the bulbs that may be posted" (corrected: Few, steps: Steps)
     with scenarios, test_tabs {
   play(() => {
     (grower, model) = play_years([Step.count(corrected)] + steps)
     held = model.wishes.count(it => it.status is :confirmed(year) and not model.can_post(year))
+    short = model.wishes.count(it => it.status is :confirmed(year) and model.was_short(year))
     free = model.wishes.filter(it => it.status is :confirmed(year) and model.can_post(year))
     total = free.sum(it => Int(it.quantity)).with_noun("bulb", "bulbs")
 
     tab = grower.open_tab("/parcels")
     expect tab.count(css(".held")) == held
+    expect tab.texts(css(".held")).count(it => it.contains("harvest was short")) == short
     expect tab.is_visible("Mark as posted to ann") == not free.is_empty()
     expect free.is_empty() or tab.is_visible("{total} in all")
   })

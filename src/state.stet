@@ -86,7 +86,6 @@ pub State is saved_state.Stored {
     date = today(tx.now)
     year = date.year
     leaves_enough = rules.handovers_leave_enough(before, after)
-      and rules.parcels_leave_enough(before, after, year)
     kept_bulbs = tx.keeps_rule("no handover goes below the number to keep", leaves_enough)
     proved require kept_bulbs
 
@@ -125,6 +124,10 @@ pub State is saved_state.Stored {
     can_be_spared = rules.confirmed_orders_leave_enough(before, after, year)
     kept_spare = tx.keeps_rule("an order is only confirmed from spare bulbs", can_be_spared)
     proved require kept_spare
+
+    can_leave = rules.parcels_leave_enough(before, after, year)
+    kept_parcels = tx.keeps_rule("a parcel leaves the number to keep", can_leave)
+    proved require kept_parcels
 
     is_permitted = rules.is_permitted(before, after, tx)
     kept_roles = tx.keeps_rule("nobody decides for someone else", is_permitted)

@@ -103,19 +103,19 @@ test "nothing is posted while a corrected count is below the number to keep" {
     .contains("number to keep")
 }
 
-test "in another year, a short variety's order is only posted if its harvest could spare it" {
-  (counted, years_later) = (each(14, 15), each(-1, 1))
+test "an order is only posted if its harvest could spare it, and until New Year, the bed too" {
+  (counted, bulbs, years_later) = (each(14, 15), each(9, 10), each(-1, 0, 1))
   var before = with_two_served()
   edit_variety(edit before, variety => {
     variety.harvests[0].counted = counted
-    variety.bed.bulbs = 9
+    variety.bed.bulbs = bulbs
   })
 
   now = july + 24h * 365 * years_later
   broken =
     broken_by("grower", before: before, now: now, db => set_status(edit db, 1, :posted(2027)))
-  is_fair = counted == 15 and years_later == 1
-  expect broken == (if is_fair { "" } else { "no handover goes below the number to keep" })
+  is_fair = counted == 15 and (bulbs == 10 or years_later == 1)
+  expect broken == (if is_fair { "" } else { "a parcel leaves the number to keep" })
 }
 
 test "a handover comes off this year's count" {
@@ -323,6 +323,8 @@ test "last year's order can be posted, but not taken back" {
   var before = with_two_served()
   expect broken_by("grower", before: before, db => force_return(edit db, 2, :waiting)) == ""
   set_status(edit before, 2, :confirmed(2026))
+  last_years = Harvest { year: 2026, planted: none, counted: 12, sent: 2 }
+  edit_variety(edit before, variety => variety.harvests.insert(0, last_years))
   expect broken_by("grower", before: before, db => force_return(edit db, 2, :waiting))
     == out_of_step
   expect broken_by("grower", before: before, db => set_status(edit db, 2, :posted(2026))) == ""
