@@ -6,7 +6,7 @@
 ## Rules that always hold
 
 ### The bulbs
-1. No handover takes a variety below the number to keep.
+1. No handover takes a variety below the number to keep. An order is never posted unless its own harvest, less the handovers, leaves that number.
 2. Bulbs are only handed over from this year's real count, and never from an estimate.
 3. Every bulb that's handed over is taken off the variety's count, once. Neither correcting the count nor replanting brings it back, and correcting a count never wipes out a loss that the grower entered.
 4. A variety has at most one harvest a year, and no saved data has two. Its handovers are just that year's orders, including any that were declined in a later year. Only this year's harvest can change.
@@ -57,7 +57,9 @@
 - A confirmed order from an earlier year can be declined, held or not, but not taken back. No bulbs go back, and no harvest's figures change. The grower is first told to edit the bed's number if she planted those bulbs.
 - A decision about an order is refused if its size or its status is no longer what the screen showed. So is declining a confirmed order from a screen that was drawn before its year ended.
 - The grower has to give a reason to decline an order, which its collector sees.
-- If a corrected count or a higher number to keep leaves a variety short, its confirmed orders can't be posted until it has the number to keep again, even after New Year. An earlier year's order can still be posted if its own harvest left that number. The packing list marks the orders that are held, and the rest of their parcel can go.
+- A confirmed order is held, and can't be posted, for as long as its own year's count, less that year's handovers, is below the present number to keep. Neither editing the bed's number nor a later year's count releases it. This year's orders are also held while the bed is below the number to keep.
+- The packing list marks the orders that are held, and says so if their harvest was short. The rest of their parcel can go.
+- A variety can't be marked as planted while one of this year's orders for it is held. The grower is told to take it back or decline it first.
 - A collector is mailed when the grower confirms, takes back or declines their order, and when an offer is made or withdrawn. A lapse, the end of the year and a change in the likely year aren't mailed. A mail that's held up says how things stand when it goes, and an offer's mail is retried for as long as the offer stands.
 
 ### Offers

@@ -10,6 +10,7 @@ That adds the grower's account and serves the app at http://127.0.0.1:8081. It n
 
 ## Limits
 - **A count can't be corrected while a replanted bed's number differs,** up or down, from this year's count less its handovers. Edit the number instead, or put it back first. Undoing the count still puts the bed back as it was before digging, without her edit.
+- **The app can't know whether she planted the bulbs of an order that's held only for a loss after planting.** Editing the number back up releases that order, and so does New Year. Its bulbs don't come off again, so if she digs them up to post them, she has to lower the number herself.
 - **Ordering and canceling have no quota,** and every order is kept, so one account can keep adding to the server's memory and disk. The remedy is to disable that account under People.
 - **An order that doesn't fit gets no offer,** so it can't sit out, and still holds up the smaller ones behind it.
 - **An offer lapses whether or not its mail arrived.** The mail is retried for as long as the offer stands.
@@ -33,7 +34,7 @@ Each is also checked again before the change is saved.
 - An order is only confirmed from this year's real count, and only if that leaves the number to keep.
 - Its bulbs come off the count. They go back on if it's taken back or declined that year, and never later.
 - An order is confirmed before it's posted, and keeps the year in which it was confirmed.
-- It can't be marked as posted while its variety is below the number to keep, unless it's from an earlier year whose harvest left that number. An edit or next year's count can release it, and its bulbs don't come off again, even if she had planted them.
+- It's never marked as posted unless its own harvest, less that year's handovers, leaves the present number to keep. Until its year ends, the bed has to have that number too.
 - A lifted bed has just the bulbs that were counted and haven't gone, and those are what's replanted. Once they're in the ground, the grower may edit their number freely.
 - Correcting a count never brings back bulbs that were handed over, or wipes out an edit that she made after replanting. Undoing the count does wipe out that edit, and so does next year's count.
 - A harvest's handovers add up to that year's orders, as they stood when the year ended.
@@ -94,13 +95,14 @@ These are for a screen that's up to date. Two things that they rest on are only 
 - After offers are made, each order that the spare bulbs reach has an offer or sits out, and no order beyond those has one. An offer within reach stays as it was, and no bed changes.
 - Withdrawing offers goes by the same reach. That a count, an undo, planting and a higher number to keep each set it off is only tested.
 - Accepting, on time or late, changes no bed. The order keeps its size, and goes on waiting.
+- A bed that's below the number to keep isn't marked as planted while one of this year's orders for it is still to be posted.
 - Declining an earlier year's order changes no bed and no harvest.
 - Undoing a count of a bed that was in the ground brings back that bed and its harvests, even after a correction. Undoing after replanting, and undoing the count that a variety was listed with, are only tested.
 
 ### Only tested
 Everything else is only tested. That includes:
 - All that the page shows or works out for itself, such as the chart, the order form's year and the grower's preview.
-- The year that's shown before sitting out, the number of offers that's shown before planting, and which orders the packing list holds back and what it offers for each.
+- The year that's shown before sitting out, the number of offers that's shown before planting, and which orders the packing list holds back, why, and what it offers for each.
 - That the requests to count and to undo pass on the right number and year, the summer that a new variety is listed for, and that only the grower's own edit moves the number to keep.
 - Which date it is in the Netherlands.
 - Accounts, the list of People, invitations and their withdrawal, and the mail.

@@ -83,6 +83,12 @@ export mutation replant(
   var variety = as_seen(db, grower, tx.now, seen)
   year = today(tx.now).year
   if not variety.is_lifted_in(year) { fail calls.invalid("These bulbs are already in the ground.") }
+  if not variety.can_post(year, year) and line.has_confirmed(db, seen.value.variety_id, year) {
+    fail calls.invalid(
+      "An order for {variety.profile.name} is held. Take it back or decline it first, under Parcels."
+    )
+  }
+
   if line.offer_count(db, seen.value.variety_id, today(tx.now)) != seen_offers {
     fail calls.invalid("The offers have changed. Check them, and try again.")
   }

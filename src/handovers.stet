@@ -93,7 +93,8 @@ export mutation take_back(grower: Staff, edit db: State, edit tx: Tx, seen: Seen
 
   (number, year) = (seen.value.number, today(tx.now).year)
   order = as_seen(db, grower, seen)
-  is_held = not access.tended_variety(db, grower, order.variety_id).can_post(year, year)
+  bed = access.tended_variety(db, grower, order.variety_id).bed
+  is_held = bed.bulbs < bed.keep  // Only a lifted bed takes bulbs back, and that's its harvest.
   if not line.lets_back_in(db, order.variety_id, number, year, is_held) {
     fail calls.invalid("A later order has been served, so this one can't go back in the line.")
   }

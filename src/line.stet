@@ -173,6 +173,18 @@ pub fn is_held_up(db: State, variety_id: Str, number: Int, date: time.Date) -> B
   )
 }
 
+// Whether any order from this year's harvest is confirmed, and hasn't been posted.
+pub fn has_confirmed(db: State, variety_id: Str, year: Int) -> Bool {
+  claim result == any number: Int {
+    db.orders.row(number) is some(order)
+      and order.variety_id == variety_id
+      and order.status == :confirmed(year)
+  }
+
+  served = db.orders.all_with_key(it => it.served, variety_id).keys()
+  served.any(number => db.orders.get(number)?.status == :confirmed(year))
+}
+
 // Here and below, the orders from a harvest before `year` don't count.
 pub fn has_later_served(db: State, variety_id: Str, number: Int, year: Int) -> Bool {
   claim result == any later: Int {

@@ -15,6 +15,7 @@ pub data Packet {
   variety: Text,
   is_overdue: Bool,
   can_post: Bool,
+  was_harvest_short: Bool,
   can_decline: Bool,
   can_take_back: Bool,
 }
@@ -68,6 +69,7 @@ fn packet(db: State, grower: Staff, year: Int, number: Int, order: Order) -> Pac
     variety: variety.profile.name,
     is_overdue: order.is_overdue(year),
     can_post,
+    was_harvest_short: order.status is :confirmed(dug_in) and not variety.left_enough_in(dug_in),
     can_decline: can_return or order.is_overdue(year),
     can_take_back: can_return
       and line.lets_back_in(db, order.variety_id, number, year, not can_post),
@@ -112,6 +114,12 @@ export mutation mark_posted(grower: Staff, edit db: State, edit tx: Tx, seen: Se
     if order.quantity != ticket.quantity { fail calls.invalid("That parcel has changed.") }
 
     variety = access.tended_variety(db, grower, order.variety_id)
+    if not variety.left_enough_in(year) {
+      fail calls.invalid(
+        "That order's harvest was short, and left {variety.profile.name} below the number to keep."
+      )
+    }
+
     if not variety.can_post(year, this_year) {
       fail calls.invalid("{variety.profile.name} is now below the number to keep.")
     }

@@ -133,7 +133,8 @@ test "the packing list says what to hold back, and the rest of the parcel can go
     dig(grower, absalon, 15)
 
     tab = grower.open_tab("/parcels")
-    expect tab.texts(css(".held")) == ["Don't post these. Absalon is below the number to keep."]
+    expect tab.texts(css(".held"))
+      == ["Don't post these. Their harvest was short, and left Absalon below the number to keep."]
     expect tab.texts(css(".total strong")) == ["2 bulbs in all"]
     tab.click("Mark as posted to ann")
     tab.click("It's posted")
@@ -204,7 +205,7 @@ test "a held order can't go back past one that's confirmed and hasn't been poste
   })
 }
 
-test "a parcel that would leave too few is still held after New Year, until the bed recovers" {
+test "a parcel that would leave too few is still held after New Year, whatever is counted" {
   play(() => {
     id = plant(the_grower(), bulbs: 51, is_lifted: true)
     ticket = ask(joined("ann"), id, 4)
@@ -213,10 +214,8 @@ test "a parcel that would leave too few is still held after New Year, until the 
     skip_to("2028-01-01T12:00:00Z")
     grower = the_grower()
     expect grower.send(posting([ticket])) fails e and e.message.contains("below the number to keep")
-    dig(grower, id, 11)
+    dig(grower, id, each(11, 12, 40))
     expect grower.send(posting([ticket])) fails e and e.message.contains("below the number to keep")
-    dig(grower, id, 12)
-    grower.send(posting([ticket]))
   })
 }
 

@@ -82,9 +82,7 @@ view PacketRow(packet: Packet, collector: Str) {
     <div>
       "{packet.ticket.quantity} × {packet.variety}"
       if not packet.can_post {
-        <small class="held danger">
-          "Don't post these. {packet.variety} is below the number to keep."
-        </small>
+        <small class="held danger">"Don't post these. {why_held(packet)}"</small>
       }
     </div>
     if packet.can_take_back {
@@ -103,6 +101,14 @@ view PacketRow(packet: Packet, collector: Str) {
       <DeclineButton ticket={packet.ticket} what={@what} is_overdue={packet.is_overdue}/>
     }
   </li>
+}
+
+fn why_held(packet: Packet) -> Text {
+  if packet.was_harvest_short {
+    "Their harvest was short, and left {packet.variety} below the number to keep."
+  } else {
+    "{packet.variety} is below the number to keep."
+  }
 }
 
 // If she ever loses a variety, this tells her who may still have it.
