@@ -1,8 +1,13 @@
 // The growth figures under "The real counts".
-import test_tabs { css }
-import server/scenarios
-import ./garden { dig, plant, skip_to, the_grower }
+import calls { Seen }
+import test_tabs { BrowserTab, css }
+import server/scenarios { TestClient }
+import ../share/bed { Whereabouts }
+import ../share/tulip { Profile }
+import ./digging
+import ./garden { dig, plant, set_bulbs, skip_to, tally, the_grower }
 import ./main { play }
+import ./varieties { Details }
 
 with scenarios, test_tabs
 
@@ -16,7 +21,11 @@ fn figures(id: Str) -> List<Text> {
   tab = the_grower().open_tab("/tulips/{id}")
   cells = tab.texts(css(".harvests tbody tr > *"))
   rows = List.filled_by(cells.size / 5, row => cells[row * 5..row * 5 + 5].join("|"))
-  rows.reversed() + tab.texts(css("hgroup p")).filter(it => it.starts_with("So far"))
+  rows.reversed() + overall(tab)
+}
+
+fn overall(tab: BrowserTab) -> List<Text> {
+  tab.texts(css("hgroup p")).filter(it => it.starts_with("So far"))
 }
 
 test "two years' growth isn't shown as one year's" {
@@ -57,5 +66,88 @@ test "a first count that's late in its own year has one" {
     id = plant(the_grower())
     count_on("2027-11-15", id, 13)
     expect figures(id) == ["2027|10|13|×1.30|0", "So far it has multiplied ×1.30 a year."]
+  })
+}
+
+// What the grower does about a bed in one year. The first three leave it with no count.
+type Care = nothing | edit_number | count_and_undo | count | correct | count_afresh | replant
+
+// Returns whether the year has a count.
+fn tend(grower: TestClient, id: Str, care: Care, bulbs: Int) -> Bool {
+  if care is :edit_number { set_bulbs(grower, id, bulbs) }
+  if care is :count_and_undo | :correct | :count_afresh { dig(grower, id, bulbs + 1) }
+  if care is :count_and_undo | :count_afresh {
+    grower.send(Server.digging.undo_count(Seen.of(tally(grower, id))))
+  }
+
+  if care is :nothing | :edit_number | :count_and_undo { return false }
+  dig(grower, id, bulbs)
+  if care is :replant {
+    grower.send(Server.digging.replant(Seen.of(tally(grower, id))))
+  }
+
+  true
+}
+
+// A real bed, whose bulbs double every summer whether or not they're counted. `uncounted` is how
+// many summers they've had since the last count, and `figures` is what its counts should show.
+data Doubling {
+  id: Text,
+  cares: List<Care>,
+  bulbs: Int = 10,
+  uncounted: Int = 0,
+  figures: List<Text>,
+}
+
+// Any figure but ×2.00 would mislead her. There's a bed for each way to spend the first two years.
+test "every figure is one summer's growth, and each count of one summer's growth has its figure" {
+  set_time_limit(2m)
+  (whereabouts, month, first_summer) = each(
+    (Whereabouts.planted, "07", 2027),
+    (Whereabouts.planted, "10", 2028),
+    (Whereabouts.planted_for_next_year, "07", 2028),
+    (Whereabouts.lifted, "07", 2028),
+  )
+
+  play(() => {
+    skip_to("2027-{month}-01T12:00:00Z")
+    (grower, is_lifted) = (the_grower(), whereabouts is :lifted)
+    var beds = List<Doubling>()
+    for first in Care.all {
+      for second in Care.all {
+        profile = Profile { name: "{first.name}, {second.name}" }
+        listed = Details { profile, bulbs: 10, keep: 12, growth: 1.35 }
+        beds.push(Doubling {
+          id: grower.send(Server.varieties.add(listed, whereabouts)),
+          cares: [first, second, :count],
+          figures: if is_lifted { [""] } else { [] },
+        })
+      }
+    }
+
+    for turn in 0..3 {
+      year = if is_lifted { 2028 + turn } else { 2027 + turn }
+      skip_to("{year}-{month}-15T12:00:00Z")
+      tender = the_grower()
+      for edit bed in beds {
+        if year >= first_summer {
+          bed.bulbs *= 2
+          bed.uncounted += 1
+        }
+
+        if tend(tender, bed.id, bed.cares[turn], bed.bulbs) {
+          bed.figures.push(if bed.uncounted == 1 { "×2.00" } else { "" })
+          bed.uncounted = 0
+        }
+      }
+    }
+
+    tab = the_grower().open_tab("/")
+    for bed in beds {
+      tab.visit("/tulips/{bed.id}")
+      expect tab.texts(css(".harvests tbody tr > :nth-child(4)")).reversed() == bed.figures
+      expect overall(tab).join("")
+        == (if bed.figures.has("×2.00") { "So far it has multiplied ×2.00 a year." } else { "" })
+    }
   })
 }
