@@ -38,6 +38,7 @@
 - The year is the one in the Netherlands.
 - Estimates look 30 summers ahead. An order that isn't filled by then has "no year in sight".
 - A bed that hasn't been counted by 1 October is next expected in the following summer. The estimates assume that bulbs don't multiply in a summer when nobody counted them.
+- When a summer in which the bed was due went by with no count, the next count has no growth figure, and is left out of the overall one. A count in any month of a year stands for that summer.
 - Before 1 October, the grower chooses whether a new variety that's in the ground is to be dug this summer, which is the default, or next. From 1 October it's next summer.
 - A variety has up to 100,000 bulbs, which multiply by 0.5 to 5 in a year. While they're in the ground, the grower can edit their number.
 - Two varieties can't have the same name, whatever its capitals.

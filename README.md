@@ -17,7 +17,8 @@ That adds the grower's account and serves the app at http://127.0.0.1:8081. It n
 - **A late acceptance is refused if its bulbs have gone, or are on offer to others.** The refusal doesn't say which or name anyone, but a collector who adds up the line can work out that a later order has an offer.
 - **A late acceptance doesn't save other offers' lapses,** since a collector only ever writes to their own order. If the clock is then set back past one's last day, it reopens, perhaps without bulbs. Confirming still never goes below the number to keep, and Make offers withdraws it.
 - **Only planting asks before it withdraws offers.** Correcting or undoing a count, or keeping more, withdraws them at once.
-- **A release from before late acceptance can't read the orders that this one saves,** so going back takes a backup.
+- **A variety's first count keeps its growth figure if an earlier release saved it,** even if it came a summer late, since no earlier count shows the gap.
+- **Earlier releases can't read the varieties that this one saves,** so going back takes a backup.
 - **Invitations are only withdrawn at the moment that a grower is disabled or demoted.** If one was removed under an earlier release, withdraw the open invitations to be a grower under People.
 
 ## What's proved, and what's only tested
@@ -101,7 +102,7 @@ These are for a screen that's up to date. Two things that they rest on are only 
 
 ### Only tested
 Everything else is only tested. That includes:
-- All that the page shows or works out for itself, such as the chart, the order form's year and the grower's preview.
+- All that the page shows or works out for itself, such as the chart, the growth figures, the order form's year and the grower's preview.
 - The year that's shown before sitting out, the number of offers that's shown before planting, and which orders the packing list holds back, why, and what it offers for each.
 - That the requests to count and to undo pass on the right number and year, the summer that a new variety is listed for, and that only the grower's own edit moves the number to keep.
 - Which date it is in the Netherlands.
@@ -109,7 +110,7 @@ Everything else is only tested. That includes:
 - That a grower can't order, and that a collector can't tell who else is in the line or how they answered.
 - That the other fair requests go through.
 
-The scenes cover stale screens, races, lost replies and restarts. src/seasons.tests compares the server with a plain model over generated years, with offers, lapses, late acceptances and each order's likely year. src/calendar.tests checks every Dutch midnight from 2026 to 2060. src/line.tests checks that canceled and declined orders don't slow ordering or the catalog. Two searches in src/access.tests look for a request that makes the server panic, and with `--thorough` they get every route that writes to save a change.
+The scenes cover stale screens, races, lost replies and restarts. src/seasons.tests compares the server with a plain model over generated years, with offers, lapses, late acceptances and each order's likely year. src/growth.tests compares the growth figures with beds that really double, however they're counted. src/calendar.tests checks every Dutch midnight from 2026 to 2060. src/line.tests checks that canceled and declined orders don't slow ordering or the catalog. Two searches in src/access.tests look for a request that makes the server panic, and with `--thorough` they get every route that writes to save a change.
 
 ## The page's parts
 

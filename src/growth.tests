@@ -8,6 +8,7 @@ import ./digging
 import ./garden { dig, plant, set_bulbs, skip_to, tally, the_grower }
 import ./main { play }
 import ./varieties { Details }
+import ./variety { Harvest }
 
 with scenarios, test_tabs
 
@@ -34,6 +35,9 @@ test "two years' growth isn't shown as one year's" {
     id = plant(the_grower(), bulbs: 100, growth: 1.5, is_lifted: true)
     count_on("2029-07-01", id, 225)
     expect figures(id) == ["2027||100||0", "2029|100|225||0"]
+
+    // This is just what earlier releases saved, so their counts lose the figure too.
+    expect tally(the_grower(), id).harvest == Harvest { year: 2029, planted: 100, counted: 225 }
   })
 }
 

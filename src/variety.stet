@@ -6,7 +6,15 @@ import ../share/forecast { Quantity }
 import ../share/tulip { Profile }
 
 // One summer's real count. `planted` is none if the variety was listed after that summer's digging.
-pub data Harvest { key year: Int, planted: Bulbs?, counted: Bulbs, sent: Bulbs = 0 }
+// `is_late_first` marks a first count whose bed was due in an earlier summer. Any later count's gap
+// shows in the year of the one before it.
+pub data Harvest {
+  key year: Int,
+  planted: Bulbs?,
+  counted: Bulbs,
+  sent: Bulbs = 0,
+  is_late_first: Bool = false,
+}
 
 // The bulbs that were in the ground, and the summer in which they were due.
 pub data Planting { bulbs: Bulbs, summer: Int }
@@ -69,7 +77,8 @@ pub fn Variety.count(edit self, counted: Bulbs, year: Int) {
     }
   } else {
     planted = if @bed.summer <= year { some(@bed.bulbs) } else { none }
-    @harvests.push(Harvest { year, planted, counted })
+    is_late_first = @harvests.is_empty() and @bed.summer < year
+    @harvests.push(Harvest { year, planted, counted, is_late_first })
     @before_count = Planting { bulbs: @bed.bulbs, summer: @bed.summer }
   }
 
