@@ -1,7 +1,7 @@
 import calls { Seen }
-import server/scenarios { Checkpoint, checkpoint, kill, set_peer, start, wait }
+import server/scenarios { Checkpoint, PeerResponse, checkpoint, kill, set_peer, start, wait }
 import ./account { joined }
-import ./garden { ask, packed, plant, serve, the_grower }
+import ./garden { ask, dig, packed, plant, serve, skip_to, the_grower }
 import ./handovers
 import ./main { play }
 
@@ -44,5 +44,30 @@ test "the news outlasts a relay that's down, and a restart" {
     start([])
     wait(15m)
     expect first_lines(since, "ann").size == 1
+  })
+}
+
+test "decisions are mailed once, within a day of a long outage or a full mailbox" {
+  (trouble, days) = each((PeerResponse.down, 24), (PeerResponse.status(552), 2))
+  play(() => {
+    skip_to("2027-07-01T12:00:00Z")
+    grower = the_grower()
+    id = plant(grower)
+    (anns, bos, since) = (ask(joined("ann"), id, 5), ask(joined("bo"), id, 3), checkpoint())
+    dig(grower, id, 21)
+    set_peer("smtp", trouble)
+    serve(grower, [anns])
+    grower.send(Server.handovers.decline(Seen.of(bos), "I can't post to Australia."))
+    wait(1h)
+    kill()
+    start([])
+    wait(24h * days - 1h)
+
+    set_peer("smtp", :ok)
+    wait(24h)
+    expect first_lines(since, "ann")
+      == ["Your order for 5 bulbs of Absalon is ready. Please check your postal address."]
+    expect first_lines(since, "bo")
+      == ["Your order for 3 bulbs of Absalon was declined: I can't post to Australia."]
   })
 }
