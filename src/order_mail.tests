@@ -4,6 +4,8 @@ import ./account { joined }
 import ./garden { ask, dig, packed, plant, serve, skip_to, the_grower }
 import ./handovers
 import ./main { play }
+import ./orders { Ticket }
+import ./offers { Shed, mail_counts }
 
 with scenarios
 
@@ -69,5 +71,64 @@ test "decisions are mailed once, within a day of a long outage or a full mailbox
       == ["Your order for 5 bulbs of Absalon is ready. Please check your postal address."]
     expect first_lines(since, "bo")
       == ["Your order for 3 bulbs of Absalon was declined: I can't post to Australia."]
+  })
+}
+
+// Ann's order is declined and Bo's confirmed. Cy's is confirmed and taken back, and Di's offer is
+// withdrawn. That's every kind of mail but an offer's, which ends with its offer.
+fn decide_during(trouble: PeerResponse) -> Checkpoint {
+  shed = Shed()
+  dig(shed.grower, shed.id, 26)
+  shed.make_offers()
+  for who in [offers.bo, offers.cy] { shed.accept(who) }
+  wait(10s)
+
+  set_peer("smtp", trouble)
+  shed.grower.send(Server.handovers.decline(Seen.of(shed.tickets[offers.ann]), "No."))
+  serve(shed.grower, shed.tickets[offers.bo..=offers.cy])
+  shed.grower.send(Server.handovers.take_back(packed(shed.tickets[offers.cy])))
+  dig(shed.grower, shed.id, 17)
+  checkpoint()
+}
+
+test "every mail about an order outlasts 30 days of any trouble with the relay" {
+  set_time_limit(2m)
+  trouble: PeerResponse =
+    each(:down, :stall, :drop, :status(421), :status(452), :status(550), :status(552), :status(554))
+  play(() => {
+    _ = decide_during(trouble)
+    wait(24h * 30)
+    set_peer("smtp", :ok)
+    since = checkpoint()
+    wait(24h)
+    expect mail_counts(since) == [1, 1, 2, 1]
+  })
+}
+
+test "mail that keeps bouncing doesn't delay anyone else's" {
+  set_time_limit(2m)
+  (code, time_bouncing) = (each(452, 550, 552), each(10s, 3h))
+  play(() => {
+    grower = the_grower()
+    id = plant(grower, bulbs: 100, is_lifted: true)
+    var bouncing = List<Ticket>()
+    for i in 0..20 {
+      collector = joined("gone{i}")
+      bouncing += [ask(collector, id, 1), ask(collector, id, 1)]
+    }
+
+    anns = ask(joined("ann"), id, 1)
+    set_peer("smtp", :status(code))
+    serve(grower, bouncing)
+    wait(time_bouncing)
+
+    // The fake relay treats everyone alike, so Ann's mail has to go while the others are waiting.
+    set_peer("smtp", :ok)
+    since = checkpoint()
+    serve(grower, [anns])
+    wait(1s)
+    expect first_lines(since, "ann").size == 1
+    wait(24h)
+    for i in 0..20 { expect first_lines(since, "gone{i}").size == 2 }
   })
 }
