@@ -61,7 +61,8 @@
 - A confirmed order is held, and can't be posted, for as long as its own year's count, less that year's handovers, is below the present number to keep. Neither editing the bed's number nor a later year's count releases it. This year's orders are also held while the bed is below the number to keep.
 - The packing list marks the orders that are held, and says so if their harvest was short. The rest of their parcel can go.
 - A variety can't be marked as planted while one of this year's orders for it is held. The grower is told to take it back or decline it first.
-- A collector is mailed when the grower confirms, takes back or declines their order, and when an offer is made or withdrawn. A lapse, the end of the year and a change in the likely year aren't mailed. A mail that's held up says how things stand when it goes, and an offer's mail is retried for as long as the offer stands.
+- A collector is mailed when the grower confirms, takes back or declines their order, and when an offer is made or withdrawn. A lapse, the end of the year and a change in the likely year aren't mailed. A mail that's held up says how things stand when it goes.
+- A mail about an order is tried for 31 days, whether the relay is down or refuses it, and goes within a day of the trouble's ending. One that bounces doesn't delay anyone else's. An offer's mail ends with its offer.
 
 ### Offers
 - One button makes offers for a lifted variety. It goes down the line, passing orders that sit out, and stops at the first that the spare bulbs can't fill along with those before it. An order that already has an offer keeps it as it is.

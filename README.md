@@ -13,6 +13,7 @@ That adds the grower's account and serves the app at http://127.0.0.1:8081. It n
 - **The app can't know whether she planted the bulbs of an order that's held only for a loss after planting.** Editing the number back up releases that order, and so does New Year. Its bulbs don't come off again, so if she digs them up to post them, she has to lower the number herself.
 - **Ordering and canceling have no quota,** and every order is kept, so one account can keep adding to the server's memory and disk. The remedy is to disable that account under People.
 - **An order that doesn't fit gets no offer,** so it can't sit out, and still holds up the smaller ones behind it.
+- **A mail about an order is given up if it still fails after 31 days,** and only the log says so. Until then it's tried about every ten minutes, whether the relay is down or refuses it. The app can't see a bounce that comes after the relay has taken the mail, and doesn't go back to mail that an earlier release gave up.
 - **An offer lapses whether or not its mail arrived.** The mail is retried for as long as the offer stands.
 - **A late acceptance is refused if its bulbs have gone, or are on offer to others.** The refusal doesn't say which or name anyone, but a collector who adds up the line can work out that a later order has an offer.
 - **A late acceptance doesn't save other offers' lapses,** since a collector only ever writes to their own order. If the clock is then set back past one's last day, it reopens, perhaps without bulbs. Confirming still never goes below the number to keep, and Make offers withdraws it.

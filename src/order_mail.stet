@@ -45,22 +45,29 @@ pub fn tell_of_withdrawal(edit tx: Tx, number: Int, order: Order) {
   NewsQueue {}.add(edit tx, order.collector_id, News { order_number: number, topic: :withdrawal })
 }
 
+// The library's own limits would give a mail up after three days, or at the first refusal.
+const persistent: jobs.Options = jobs.Options { give_up: :not_ever }
+
+// An address that's gone for good shouldn't be tried for ever.
+const time_to_keep_trying = 24h * 31
+
 // Sends the news until the server stops. account_mail logs what's wrong with the settings.
 pub fn send_news() {
   (mailer, site_url) = (mail_settings.mailer(), mail_settings.site_url()) catch _ { return }
-  NewsQueue {}.run_calls(database, :one_peer, job => send(mailer, site_url, job.value))
+  NewsQueue {}.run_calls(database, :one_peer, options: persistent, job => {
+    send(mailer, site_url, job.value) catch e {
+      if Clock.now() - job.added_at > time_to_keep_trying { fail jobs.give_up(e) }
+      fail e
+    }
+  })
 }
 
 // A collector who misses this mail is passed over, so it's tried for as long as the offer stands.
 pub fn send_offers() {
   (mailer, site_url) = (mail_settings.mailer(), mail_settings.site_url()) catch _ { return }
-  options = jobs.Options { give_up: :not_ever }
-  OfferQueue {}.run_calls(
-    database,
-    :one_peer,
-    job => send(mailer, site_url, job.value),
-    options: options,
-  )
+  OfferQueue {}.run_calls(database, :one_peer, options: persistent, job => {
+    send(mailer, site_url, job.value)
+  })
 }
 
 // This describes the order as it is now, so a mail that's late doesn't bring stale news.

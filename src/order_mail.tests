@@ -76,7 +76,7 @@ test "decisions are mailed once, within a day of a long outage or a full mailbox
 
 // Ann's order is declined and Bo's confirmed. Cy's is confirmed and taken back, and Di's offer is
 // withdrawn. That's every kind of mail but an offer's, which ends with its offer.
-fn decide_during(trouble: PeerResponse) -> Checkpoint {
+fn decide_during(trouble: PeerResponse) {
   shed = Shed()
   dig(shed.grower, shed.id, 26)
   shed.make_offers()
@@ -88,7 +88,6 @@ fn decide_during(trouble: PeerResponse) -> Checkpoint {
   serve(shed.grower, shed.tickets[offers.bo..=offers.cy])
   shed.grower.send(Server.handovers.take_back(packed(shed.tickets[offers.cy])))
   dig(shed.grower, shed.id, 17)
-  checkpoint()
 }
 
 test "every mail about an order outlasts 30 days of any trouble with the relay" {
@@ -96,12 +95,29 @@ test "every mail about an order outlasts 30 days of any trouble with the relay" 
   trouble: PeerResponse =
     each(:down, :stall, :drop, :status(421), :status(452), :status(550), :status(552), :status(554))
   play(() => {
-    _ = decide_during(trouble)
+    decide_during(trouble)
     wait(24h * 30)
     set_peer("smtp", :ok)
     since = checkpoint()
     wait(24h)
     expect mail_counts(since) == [1, 1, 2, 1]
+  })
+}
+
+test "a mail that still fails after 31 days is given up, and the log says so" {
+  trouble: PeerResponse = each(:down, :stall, :status(550))
+  play(() => {
+    since = checkpoint()
+    decide_during(trouble)
+    wait(24h * 31 - 1h)
+    expect not since.was_logged("gave up")
+    wait(24h)
+    expect since.was_logged("gave up")
+
+    set_peer("smtp", :ok)
+    later = checkpoint()
+    wait(24h)
+    expect mail_counts(later) == [0, 0, 0, 0]
   })
 }
 
