@@ -148,3 +148,17 @@ test "mail that keeps bouncing doesn't delay anyone else's" {
     for i in 0..20 { expect first_lines(since, "gone{i}").size == 2 }
   })
 }
+
+test "an offer's mail that's held up doesn't go to a collector who has accepted" {
+  (days, counts) = each((9, [0, 1, 0, 0]), (19, [0, 0, 0, 0]))
+  play(() => {
+    (shed, since) = (Shed(), checkpoint())
+    set_peer("smtp", :down)
+    shed.make_offers()
+    shed.accept(offers.ann)
+    wait(24h * days)
+    set_peer("smtp", :ok)
+    wait(24h)
+    expect mail_counts(since) == counts
+  })
+}
