@@ -92,6 +92,12 @@ fn send(mailer: Mailer, site_url: Href, news: News) {
 }
 
 fn letter(order: Order, variety_name: Str, topic: Topic, date: time.Date) -> (Text, Text)? {
+  // Only an offer that's still unanswered is asked about, and always with its own last day.
+  claim before offer_letter(_, last_day) { order.offer == :open(last_day) and date <= last_day }
+  claim if topic is :offer {
+    (result is not none) == (order.offer is :open(day) and date <= day)
+  }
+
   yours = "Your order for {order.quantity.with_noun("bulb", "bulbs")} of {variety_name}"
   offer = order.offer.as_of(date)
   match topic {

@@ -162,3 +162,59 @@ test "an offer's mail that's held up doesn't go to a collector who has accepted"
     expect mail_counts(since) == counts
   })
 }
+
+type Answer =
+  | silence
+  | accept
+  | sit_out
+  | accept_then_sit_out
+  | accept_late
+  | accept_then_confirm
+  | cancel
+
+test "no mail asks for an answer that has been given, whichever it was" {
+  (answer, trouble) = (each(Answer.all), each(PeerResponse.down, PeerResponse.status(552)))
+  play(() => {
+    var shed = Shed()
+    (ann, since) = (offers.ann, checkpoint())
+    set_peer("smtp", trouble)
+    shed.make_offers()
+    wait(10s)
+    if answer is :accept_late { shed.skip_to("2027-07-16T12:00:00Z") }
+    if answer is :accept | :accept_then_sit_out | :accept_late | :accept_then_confirm {
+      shed.accept(ann)
+    }
+
+    if answer is :sit_out | :accept_then_sit_out { shed.sit_out(ann) }
+    if answer is :accept_then_confirm { shed.confirm(ann) }
+    if answer is :cancel {
+      shed.people[ann].send(Server.orders.cancel(Seen.of(shed.tickets[ann])))
+    }
+
+    set_peer("smtp", :ok)
+    wait(24h)
+    questions = first_lines(since, "ann").count(it => it.contains("Do you still want it?"))
+    expect questions == (if answer is :silence { 1 } else { 0 })
+  })
+}
+
+// Plays the relay for one mail, a reply at a time, and returns all that it was sent.
+fn relay_replies(replies: [Str]) -> Text {
+  replies.flat_map(reply => scenarios.write("relay", "{reply}\r\n", 2s).map(it => it.body)).join("")
+}
+
+test "a mail is dropped if its offer is answered while a slow relay is taking it" {
+  is_accepted = each(false, true)
+  play(() => {
+    shed = Shed()
+    dig(shed.grower, shed.id, 17)
+    set_peer("smtp", :down, optional: true)
+    scenarios.listen_at("relay", scenarios.peer_port(1))
+    expect shed.make_offers() == 1
+    expect relay_replies(["220 relay", "250 relay", "250 ok"]).contains("ann@example.com")
+    if is_accepted { shed.accept(offers.ann) }
+
+    // A relay only keeps a mail that ends with a dot on a line of its own.
+    expect relay_replies(["250 ok", "354 go on"]).ends_with("\r\n.\r\n") == not is_accepted
+  })
+}
