@@ -26,13 +26,14 @@
 14. The bulbs on offer never exceed the spare ones. An offer stands only while the lifted spare bulbs can fill it and every earlier waiting order that isn't sitting out.
 15. A collector who chose to sit out stays out until New Year, whatever happens to the count. So does one whose offer lapsed, unless they accept late. An order that sits out keeps its place, and can't be offered or confirmed.
 16. An order with an unanswered offer can't be confirmed.
+17. No mail asks a collector for an answer that they have given.
 
 ### Who may see and do what
-17. A **visitor** can only join, sign in or reset a password.
-18. A **collector** sees every variety, its forecast, the size and date of each order in its line, and whether it sits out. They never see who else has ordered, or anyone else's address, offer, answer or lapses.
-19. Only a collector themselves can place, reduce or cancel their order, answer its offer, or change their address. They can only accept, on time or late, with a postal address.
-20. Only a **grower** lists varieties, enters counts, makes offers, confirms or declines orders, posts parcels and manages people. She sees who placed each order, and sees an address only while she has a parcel to send there.
-21. Once a grower is disabled or demoted, none of her invitations to be a grower still works.
+18. A **visitor** can only join, sign in or reset a password.
+19. A **collector** sees every variety, its forecast, the size and date of each order in its line, and whether it sits out. They never see who else has ordered, or anyone else's address, offer, answer or lapses.
+20. Only a collector themselves can place, reduce or cancel their order, answer its offer, or change their address. They can only accept, on time or late, with a postal address.
+21. Only a **grower** lists varieties, enters counts, makes offers, confirms or declines orders, posts parcels and manages people. She sees who placed each order, and sees an address only while she has a parcel to send there.
+22. Once a grower is disabled or demoted, none of her invitations to be a grower still works.
 
 ## Other rules
 - The year is the one in the Netherlands.
@@ -62,7 +63,7 @@
 - The packing list marks the orders that are held, and says so if their harvest was short. The rest of their parcel can go.
 - A variety can't be marked as planted while one of this year's orders for it is held. The grower is told to take it back or decline it first.
 - A collector is mailed when the grower confirms, takes back or declines their order, and when an offer is made or withdrawn. A lapse, the end of the year and a change in the likely year aren't mailed. A mail that's held up says how things stand when it goes.
-- A mail about an order is tried for 31 days, whether the relay is down or refuses it, and goes within a day of the trouble's ending. One that bounces doesn't delay anyone else's. An offer's mail ends with its offer.
+- A mail about an order is tried for 31 days, whether the relay is down or refuses it, and goes within a day of the trouble's ending. One that bounces doesn't delay anyone else's. An offer's mail is only sent while that offer is unanswered, and ends with it.
 
 ### Offers
 - One button makes offers for a lifted variety. It goes down the line, passing orders that sit out, and stops at the first that the spare bulbs can't fill along with those before it. An order that already has an offer keeps it as it is.

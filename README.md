@@ -14,7 +14,7 @@ That adds the grower's account and serves the app at http://127.0.0.1:8081. It n
 - **Ordering and canceling have no quota,** and every order is kept, so one account can keep adding to the server's memory and disk. The remedy is to disable that account under People.
 - **An order that doesn't fit gets no offer,** so it can't sit out, and still holds up the smaller ones behind it.
 - **A mail about an order is given up if it still fails after 31 days,** and only the log says so. Until then it's tried about every ten minutes, whether the relay is down or refuses it. The app can't see a bounce that comes after the relay has taken the mail, and doesn't go back to mail that an earlier release gave up.
-- **An offer lapses whether or not its mail arrived.** The mail is retried for as long as the offer stands.
+- **An offer lapses whether or not its mail arrived.** That mail is given up once the offer is answered, lapses or ends. One that the relay has already taken can't be called back.
 - **A late acceptance is refused if its bulbs have gone, or are on offer to others.** The refusal doesn't say which or name anyone, but a collector who adds up the line can work out that a later order has an offer.
 - **A late acceptance doesn't save other offers' lapses,** since a collector only ever writes to their own order. If the clock is then set back past one's last day, it reopens, perhaps without bulbs. Confirming still never goes below the number to keep, and Make offers withdraws it.
 - **Only planting asks before it withdraws offers.** Correcting or undoing a count, or keeping more, withdraws them at once.
@@ -80,6 +80,9 @@ The lifted spare bulbs can fill every offer, along with each earlier order that 
 - The server's lists leave nothing out. The catalog and Digging have every variety, and a collector's list has each of their orders. Every confirmed order is in its collector's parcel, and every posted one is in the record. That they have nothing extra, such as an order listed twice, is only tested.
 - A saved address is only read for its owner, or for a grower who has a parcel for them. That each parcel carries its own collector's address is only tested.
 
+**Mail**
+- An offer's letter is written just when the offer is unanswered and its last day hasn't gone by, and it's given that day. That this is checked again as the relay takes the mail is only tested.
+
 **Requests that go through**
 
 These are for a screen that's up to date. Two things that they rest on are only tested: that the unproved check above doesn't wrongly stop them, and that a collector's saved address is found when they accept.
@@ -107,7 +110,7 @@ Everything else is only tested. That includes:
 - The year that's shown before sitting out, the number of offers that's shown before planting, and which orders the packing list holds back, why, and what it offers for each.
 - That the requests to count and to undo pass on the right number and year, the summer that a new variety is listed for, and that only the grower's own edit moves the number to keep.
 - Which date it is in the Netherlands.
-- Accounts, the list of People, invitations and their withdrawal, and the mail.
+- Accounts, the list of People, invitations and their withdrawal, and the rest of the mail, including how long it's tried.
 - That a grower can't order, and that a collector can't tell who else is in the line or how they answered.
 - That the other fair requests go through.
 

@@ -62,7 +62,8 @@ pub fn send_news() {
   })
 }
 
-// A collector who misses this mail is passed over, so it's tried for as long as the offer stands.
+// A collector who misses this mail is passed over, so it's tried until they answer or it's too
+// late.
 pub fn send_offers() {
   (mailer, site_url) = (mail_settings.mailer(), mail_settings.site_url()) catch _ { return }
   OfferQueue {}.run_calls(database, :one_peer, options: persistent, job => {
@@ -70,13 +71,9 @@ pub fn send_offers() {
   })
 }
 
-// This describes the order as it is now, so a mail that's late doesn't bring stale news.
 fn send(mailer: Mailer, site_url: Href, news: News) {
-  db = database.state()
-  order = db.orders.get(news.order_number) else panic("an order is never erased")
-  variety = db.varieties.get(order.variety_id) else panic("an order's variety is listed")
-  (subject, body) = letter(order, variety.profile.name, news.topic, today(Clock.now())) else return
-  collector = database.members().get(order.collector_id) else return
+  (collector_id, (subject, body)) = current_letter(news) else return
+  collector = database.members().get(collector_id) else return
   address = smtp.Address.parse_international(collector.name)
     else fail jobs.give_up(error.other("bad address"))
 
@@ -88,7 +85,19 @@ fn send(mailer: Mailer, site_url: Href, news: News) {
     text: "{body}\n\n{link}\n",
   }
 
-  with mail.Transport = mailer.relay { jobs.require_sent(mail.try_send("", message)) }
+  // The collector may answer while a slow relay is still taking the mail.
+  jobs.require_sent(
+    mail.try_send_smtp_if(mailer.relay, "", message, () => current_letter(news) is not none)
+  )
+}
+
+// Returns the collector's id and their letter. That describes the order as it is now, so a mail
+// that's late doesn't bring stale news.
+fn current_letter(news: News) -> (Text, (Text, Text))? {
+  db = database.state()
+  order = db.orders.get(news.order_number) else panic("an order is never erased")
+  variety = db.varieties.get(order.variety_id) else panic("an order's variety is listed")
+  (order.collector_id, try letter(order, variety.profile.name, news.topic, today(Clock.now())))
 }
 
 fn letter(order: Order, variety_name: Str, topic: Topic, date: time.Date) -> (Text, Text)? {
@@ -101,7 +110,8 @@ fn letter(order: Order, variety_name: Str, topic: Topic, date: time.Date) -> (Te
   yours = "Your order for {order.quantity.with_noun("bulb", "bulbs")} of {variety_name}"
   offer = order.offer.as_of(date)
   match topic {
-    :offer => offer_letter(yours, try offer.last_day())
+    :offer if offer is :open(last_day) => offer_letter(yours, last_day)
+    :offer => none
     _ if offer.stands() => none
     :decision => decision_letter(yours, order.status)
     :withdrawal if order.status is not :waiting => none
