@@ -46,7 +46,7 @@
 - An order is sent whole, and until it fits it holds up the orders behind it, even smaller ones. Its collector can take fewer, or the grower can decline it. It can't sit out, since it gets no offer.
 - Ordering and canceling have no quota.
 - A collector who takes fewer keeps their place. One who cancels and orders again starts from the back.
-- A grower can't order. A collector who is made a grower keeps their orders, and may confirm them in their turn. While one is waiting, they still have My orders and a postal address, so that they can answer an offer.
+- A grower can't order. A collector who is made a grower keeps their orders, and may confirm them in their turn. While one is waiting or confirmed, they still have My orders and the field for a postal address. They also have the field while an address is saved, so that they can erase it.
 - Disabling or demoting a grower withdraws every other unaccepted invitation to be a grower, whoever sent it, and People says so. That goes for a grower who is herself only invited, and for invitations that have expired. Invitations to be a collector stay. Withdrawing an invitation, or sending it again with another role, affects no other.
 - A disabled collector's orders stay in the line until the grower declines them. They get offers like any other, which lapse.
 - A variety that's closed to new orders keeps its line. One that has ever been ordered can't be removed.

@@ -53,8 +53,8 @@ pub fn own_orders(db: State, user: User) -> List<(Int, Order)> {
   db.orders.all_with_key(it => it.collector, user.id).to_list()
 }
 
-pub fn is_waiting(db: State, user: User) -> Bool {
-  db.orders.count_by(it => it.awaited, user.id) > 0
+pub fn is_expecting(db: State, user: User) -> Bool {
+  db.orders.count_by(it => it.awaited, user.id) > 0 or has_parcel(db, user.id)
 }
 
 // Someone else's order is refused just as one that doesn't exist is.

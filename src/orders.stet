@@ -73,8 +73,8 @@ export query mine(user: User, db: State, now: Now) -> List<OwnOrder> {
   access.own_orders(db, user).map(((number, order)) => describe(db, user, date, number, order))
 }
 
-// A collector who has been made a grower may still have an offer to answer.
-export query is_waiting(user: User, db: State) -> Bool { access.is_waiting(db, user) }
+// A collector who has been made a grower may still have an offer to answer, or a parcel coming.
+export query is_expecting(user: User, db: State) -> Bool { access.is_expecting(db, user) }
 
 pub fn describe(db: State, user: User, date: time.Date, number: Int, order: Order) -> OwnOrder {
   proved require db.orders.row(number) == order

@@ -8,20 +8,23 @@ import ./layout { Field, Shell }
 view AccountScreen() at "/account" in Shell {
   live contact = await Server.account.contact()
   live is_grower = await Server.account.is_grower()
-  live is_waiting = await Server.orders.is_waiting()
+  live is_expecting = await Server.orders.is_expecting()
+
+  // An address that's no longer needed can still be erased.
+  live shows_address = not @is_grower or @is_expecting or not @contact.address.is_empty()
 
   <title>"Your account"</title>
   <h1>"Your account"</h1>
   <div class="columns">
     <section>
       <h2>"Your details"</h2>
-      <ContactForm contact={@contact} needs_address={@is_waiting or not @is_grower}/>
+      <ContactForm contact={@contact} shows_address={@shows_address}/>
     </section>
     <section><h2>"Your password"</h2><PasswordForm/></section>
   </div>
 }
 
-view ContactForm(contact: Contact, needs_address: Bool) {
+view ContactForm(contact: Contact, shows_address: Bool) {
   var draft = Draft.of(contact)
 
   <form
@@ -33,7 +36,7 @@ view ContactForm(contact: Contact, needs_address: Bool) {
     }
   >
     <Field label="Name" value={edit @draft.name} required autocomplete="name"/>
-    if needs_address {
+    if shows_address {
       <div>
         <label>"Postal address" <textarea rows="4" value={edit @draft.address}></textarea></label>
       </div>

@@ -67,9 +67,9 @@ view Sections(is_grower: Bool) {
 }
 
 view GrowersOwnOrders(section: Str) {
-  live is_waiting = Server.orders.is_waiting()
+  live is_expecting = Server.orders.is_expecting()
 
-  if @is_waiting == true { <OwnOrders section={section}/> }
+  if @is_expecting == true { <OwnOrders section={section}/> }
 }
 
 view OwnOrders(section: Str) {
