@@ -1,7 +1,7 @@
 # Notes
 
 ## Open questions
-- **Should a late acceptance take bulbs back from later collectors?** The ticket says that it works while the variety is lifted. But by then the bulbs may have been handed over, lost in a correction or offered to others, and rule 14 has to hold. So for now it's refused unless the spare bulbs can fill it and every offer that stands. The other way is to withdraw the later offers, even accepted ones, and mail their collectors.
+There are none.
 
 ## Rules that always hold
 
@@ -24,7 +24,7 @@
 ### Offers
 13. Nobody is passed over unless they were offered their bulbs that year, and chose to sit out or let the last day go by.
 14. The bulbs on offer never exceed the spare ones. An offer stands only while the lifted spare bulbs can fill it and every earlier waiting order that isn't sitting out.
-15. A collector who chose to sit out stays out until New Year, whatever happens to the count. So does one whose offer lapsed, unless they accept late. An order that sits out keeps its place, and can't be offered or confirmed.
+15. An order whose collector chose to sit out stays out until New Year, whatever happens to the count. So does one whose offer lapsed, unless it's accepted late. An order that sits out keeps its place, and can't be offered or confirmed. That binds the order, and not its collector's other orders.
 16. An order with an unanswered offer can't be confirmed.
 17. No mail asks a collector for an answer that they have given.
 
@@ -81,7 +81,7 @@
 ### Accepting late
 - Under My orders, an order that sits out because its offer lapsed says that the last day went by, and has an "Accept late" button. That includes lapses from before there was such a button. Pressing Accept on a screen that was drawn before the lapse counts as accepting late.
 - It works in the year of the lapse, while the variety is lifted. The button stays while the bulbs are in the ground or too few, and a refusal says which.
-- It's refused unless the spare bulbs can fill the order and every earlier one that isn't sitting out, and can then still fill every later offer (rule 14). Its collector goes on sitting out, and may take fewer or try again. Later orders that have no offer don't stop it, and may be delayed.
+- It never takes bulbs back from later collectors. So it's refused unless the spare bulbs can fill the order and every earlier one that isn't sitting out, and can then still fill every later offer (rule 14). Its collector goes on sitting out, and may take fewer or try again. Later orders that have no offer don't stop it, and may be delayed.
 - The order then has an accepted offer for its present size, in its old place, even if later orders have been confirmed. Nobody is mailed, and nothing comes off the count.
-- From then on it's like any accepted offer. If it's withdrawn, the order doesn't sit out again, and needs a new offer. If its collector chooses to sit out, they can't come back that year.
+- From then on it's like any accepted offer. If it's withdrawn, the order doesn't sit out again, and needs a new offer. If its collector chooses to sit out, it can't come back that year.
 - The grower sees "Accepted late", with no last day, and the lapse stays in the order's record. Other collectors see only that the order no longer sits out.
