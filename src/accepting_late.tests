@@ -2,8 +2,7 @@
 import calls { Seen }
 import tasks
 import server/scenarios { checkpoint, kill, set_peer, start, wait }
-import ./digging
-import ./garden { dig, give_address, outlook, packed, serve, tally }
+import ./garden { dig, give_address, outlook, packed, serve, undo_dig }
 import ./handovers
 import ./main { play }
 import ./offers { Shed, ann, bo, cy, di, held_up, mail_counts, too_few }
@@ -193,7 +192,7 @@ test "an offer that was accepted late can be accepted again, shrunk and withdraw
       1 => dig(shed.grower, shed.id, 15)
       2 => shed.set_keep(18)
       3 => shed.replant(1)
-      else => shed.grower.send(Server.digging.undo_count(Seen.of(tally(shed.grower, shed.id))))
+      else => undo_dig(shed.grower, shed.id)
     }
 
     expect mail_counts(since) == [1, 0, 0, 0]

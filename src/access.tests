@@ -5,12 +5,10 @@ import server/request_search
 import server/scenarios { TestClient, anonymous, checkpoint }
 import server/two_worlds
 import ./account { Contact, joined, mailed_code, signed_in }
-import ./digging
-import ./garden { ask, dig, give_address, packed, plant, serve, tally }
+import ./garden { ask, dig, give_address, packed, plant, plant_again, post, serve, undo_dig }
 import ./main { play }
 import ./offers
 import ./orders { Choice, Ticket }
-import ./parcels
 import ./people { id_of, invited }
 import ./handovers
 import ./varieties { Details }
@@ -193,15 +191,15 @@ fn set_up_users(name: Str) -> Customer {
 // one has accepted its offer, one sits out and one hasn't answered.
 fn play_a_summer(grower: TestClient, collector: TestClient, variety_name: Str) {
   id = plant(grower, variety_name, bulbs: 20, is_lifted: true)
-  grower.send(Server.digging.replant(Seen.of(tally(grower, id))))
-  grower.send(Server.digging.undo_count(Seen.of(tally(grower, id))))
+  plant_again(grower, id)
+  undo_dig(grower, id)
   dig(grower, id, 18)
 
   tickets = List.filled_by(6, _ => ask(collector, id, 1))
   collector.send(Server.orders.cancel(Seen.of(tickets[0])))
   grower.send(Server.handovers.decline(Seen.of(tickets[1]), "Sorry."))
   serve(grower, tickets[2..5])
-  grower.send(Server.parcels.mark_posted(Seen<List<Ticket>>.of([tickets[2]])))
+  post(grower, [tickets[2]])
   grower.send(Server.handovers.take_back(packed(tickets[4])))
   collector.send(Server.orders.take_fewer(Seen.of(ask(collector, id, 2)), 1))
 
@@ -228,11 +226,9 @@ fn set_up_one_bed(name: Str) -> Customer {
   _ = grower.send(Server.varieties.update(id, Edit.of(Details { ..details, bulbs: 11 }, details)))
   for is_replanted in [true, false] {
     dig(grower, id, 13)
-    if is_replanted {
-      grower.send(Server.digging.replant(Seen.of(tally(grower, id))))
-    }
+    if is_replanted { plant_again(grower, id) }
 
-    grower.send(Server.digging.undo_count(Seen.of(tally(grower, id))))
+    undo_dig(grower, id)
   }
 
   inviting = Server.people.invite(name, "{name}@example.com", :collector)

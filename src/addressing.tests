@@ -3,11 +3,10 @@ import calls { Seen }
 import test_tabs { css }
 import server/scenarios
 import ./account { joined, signed_in }
-import ./garden { ask, dig, give_address, plant, serve, skip_to, the_grower }
+import ./garden { ask, dig, give_address, plant, post, serve, skip_to, the_grower }
 import ./handovers
 import ./main { play }
 import ./orders { Ticket }
-import ./parcels
 import ./people { id_of }
 
 with scenarios, test_tabs
@@ -32,7 +31,7 @@ test "a collector who was made a grower can give her address for a parcel, and e
     growers = grower.open_tab("/parcels")
     expect growers.texts(css("address")) == ["Kanaalstraat 22"]
 
-    grower.send(Server.parcels.mark_posted(Seen<List<Ticket>>.of([ticket])))
+    post(grower, [ticket])
     tab.reload()
     expect tab.value("Postal address") == "Kanaalstraat 22" and not tab.is_visible("My orders")
     tab.type("Postal address", "")
@@ -60,7 +59,7 @@ test "whoever may yet be sent bulbs can follow them and give an address, and any
       ticket = ask(ann, id, 5)
       if progress is :confirmed | :overdue | :posted { serve(grower, [ticket]) }
       match progress {
-        :posted => grower.send(Server.parcels.mark_posted(Seen<List<Ticket>>.of([ticket])))
+        :posted => post(grower, [ticket])
         :canceled => ann.send(Server.orders.cancel(Seen.of(ticket)))
         :declined => grower.send(Server.handovers.decline(Seen.of(ticket), "No."))
         else => {}

@@ -2,8 +2,10 @@ import calls { Seen }
 import server/scenarios
 import ./account { joined }
 import ./catalog
-import ./digging
-import ./garden { ask, dig, outlook, packed, plant, serve, set_bulbs, skip_to, tally, the_grower }
+import ./garden {
+  ask, dig, outlook, packed, plant, plant_again, post, serve, set_bulbs, skip_to, tally, the_grower,
+  undo_dig,
+}
 import ./handovers
 import ./main { play }
 import ./orders { Ticket }
@@ -62,16 +64,15 @@ test "the grower's year ends at Dutch midnight, for everything that she does" wi
     expect grower.send(Server.parcels.list())[0].packets.all(packet => packet.is_overdue)
     expect grower.send(Server.handovers.take_back(packed(second))) fails e and e.kind is :invalid
     expect serve(grower, [third]) fails e and e.message.contains("enter the count first")
-    expect grower.send(Server.digging.replant(Seen.of(tally(grower, id)))) fails e
-      and e.kind is :invalid
+    expect plant_again(grower, id) fails e and e.kind is :invalid
     grower.send(Server.handovers.decline(packed(second), "No."))
     expect tally(grower, id).bed.bulbs == 27
 
     set_bulbs(grower, id, 5)
-    grower.send(Server.parcels.mark_posted(Seen<List<Ticket>>.of([first])))
+    post(grower, [first])
     dig(grower, id, 6)
     expect tally(grower, id).harvest?.year == 2028
-    grower.send(Server.digging.undo_count(Seen.of(tally(grower, id))))
+    undo_dig(grower, id)
     expect tally(grower, id).bed.bulbs == 5
     expect tally(grower, plant(grower, "Viceroy", is_lifted: true)).harvest?.year == 2028
   })

@@ -1,6 +1,8 @@
-import server/scenarios { TestClient }
+import server/scenarios
 import ./account { joined, signed_in }
-import ./garden { ask, dig, outlook, plant, serve, set_bulbs, skip_to, tally, the_grower }
+import ./garden {
+  ask, dig, outlook, plant, plant_again, serve, set_bulbs, skip_to, tally, the_grower, undo_dig,
+}
 import ./main { play }
 
 with scenarios
@@ -27,7 +29,7 @@ test "a count can't be corrected while the replanted bed's number has been edite
     id = plant(grower)
     _ = ask(ann, id, 5)
     dig(grower, id, 20)
-    grower.send(Server.digging.replant(Seen.of(tally(grower, id))))
+    plant_again(grower, id)
 
     for (bulbs, year) in [(12, 2029), (25, 2028)] {
       set_bulbs(grower, id, bulbs)
@@ -54,11 +56,11 @@ test "an edited number doesn't stop a count from being undone, or next year's co
     before = tally(grower, undone)
     for id in [copy undone, copy kept] {
       dig(grower, id, 20)
-      grower.send(Server.digging.replant(Seen.of(tally(grower, id))))
+      plant_again(grower, id)
       set_bulbs(grower, id, 12)
     }
 
-    undo(grower, undone)
+    undo_dig(grower, undone)
     expect tally(grower, undone) == before
     skip_to("2028-07-01T12:00:00Z")
     dig(the_grower(), kept, 16)
@@ -72,17 +74,13 @@ test "undoing a count puts the bed back as it was" {
     id = plant(grower)
     before = tally(grower, id)
     dig(grower, id, 40)
-    grower.send(Server.digging.undo_count(Seen.of(tally(grower, id))))
+    undo_dig(grower, id)
     expect tally(grower, id) == before
     expect grower.send(Server.digging.undo_count(Seen.of(before))) fails e
       and e.message == "There's no count for this year."
     expect grower.send(Server.digging.replant(Seen.of(before))) fails e
       and e.message == "These bulbs are already in the ground."
   })
-}
-
-fn undo(grower: TestClient, id: Str) {
-  grower.send(Server.digging.undo_count(Seen.of(tally(grower, id))))
 }
 
 test "undoing a count of a variety that was planted in the autumn brings back its own number" {
@@ -92,7 +90,7 @@ test "undoing a count of a variety that was planted in the autumn brings back it
     id = plant(grower)
     before = tally(grower, id)
     dig(grower, id, 40)
-    undo(grower, id)
+    undo_dig(grower, id)
     expect tally(grower, id) == before
 
     // It still wasn't in the ground this summer, so a count says nothing of how it multiplies.
@@ -107,7 +105,7 @@ test "undoing the count that a variety was listed with is like listing it in the
     grower = the_grower()
     (lifted, planted) = (plant(grower, is_lifted: true), plant(grower, "Insulinde"))
     if each(false, true) { dig(grower, lifted, 40) }
-    undo(grower, lifted)
+    undo_dig(grower, lifted)
     expect tally(grower, lifted) == Tally { ..tally(grower, planted), variety_id: lifted }
   })
 }
@@ -121,8 +119,8 @@ test "a later year's count is undone too, even once it's been corrected and plan
     before = grower.send(Server.catalog.overview(id))
     dig(grower, id, 40)
     dig(grower, id, 41)
-    grower.send(Server.digging.replant(Seen.of(tally(grower, id))))
-    undo(grower, id)
+    plant_again(grower, id)
+    undo_dig(grower, id)
     expect grower.send(Server.catalog.overview(id)) == before
   })
 }
@@ -144,7 +142,7 @@ test "an order that wasn't sent moves to next summer once the bed is planted aga
     id = plant(grower, bulbs: 15, is_lifted: true)
     _ = ask(ann, id, 3)
     expect outlook(ann) == ["3 at 1 in 2027"]
-    grower.send(Server.digging.replant(Seen.of(tally(grower, id))))
+    plant_again(grower, id)
     expect outlook(ann) == ["3 at 1 in 2028"]
   })
 }

@@ -9,6 +9,7 @@ import ./account { Contact, signed_in }
 import ./digging { Tally }
 import ./handovers
 import ./orders { Ticket }
+import ./parcels
 import ./varieties { Details }
 
 pub fn the_grower() -> TestClient { signed_in("grower") }
@@ -52,6 +53,15 @@ pub fn dig(grower: TestClient, variety_id: Str, counted: Bulbs) {
   grower.send(Server.digging.count(Seen.of(tally(grower, variety_id)), counted))
 }
 
+pub fn undo_dig(grower: TestClient, variety_id: Str) {
+  grower.send(Server.digging.undo_count(Seen.of(tally(grower, variety_id))))
+}
+
+// `seen_offers` is how many offers she was told would go.
+pub fn plant_again(grower: TestClient, variety_id: Str, seen_offers: Int = 0) {
+  grower.send(Server.digging.replant(Seen.of(tally(grower, variety_id)), seen_offers))
+}
+
 pub fn set_bulbs(grower: TestClient, variety_id: Str, bulbs: Bulbs) {
   saved = grower.send(Server.varieties.details(variety_id))
   _ = grower.send(Server.varieties.update(variety_id, Edit.of(saved, Details { ..saved, bulbs })))
@@ -64,6 +74,10 @@ pub fn set_keep(grower: TestClient, variety_id: Str, keep: Bulbs) {
 
 pub fn serve(grower: TestClient, tickets: List<Ticket>) {
   for ticket in tickets { grower.send(Server.handovers.confirm(Seen.of(ticket))) }
+}
+
+pub fn post(grower: TestClient, tickets: List<Ticket>) {
+  grower.send(Server.parcels.mark_posted(Seen.of(tickets)))
 }
 
 // An order as the packing list shows it, once it has been confirmed.

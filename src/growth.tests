@@ -4,8 +4,7 @@ import test_tabs { BrowserTab, css }
 import server/scenarios { TestClient }
 import ../share/bed { Whereabouts }
 import ../share/tulip { Profile }
-import ./digging
-import ./garden { dig, plant, set_bulbs, skip_to, tally, the_grower }
+import ./garden { dig, plant, plant_again, set_bulbs, skip_to, tally, the_grower, undo_dig }
 import ./main { play }
 import ./varieties { Details }
 import ./variety { Harvest }
@@ -80,15 +79,11 @@ type Care = nothing | edit_number | count_and_undo | count | correct | count_afr
 fn tend(grower: TestClient, id: Str, care: Care, bulbs: Int) -> Bool {
   if care is :edit_number { set_bulbs(grower, id, bulbs) }
   if care is :count_and_undo | :correct | :count_afresh { dig(grower, id, bulbs + 1) }
-  if care is :count_and_undo | :count_afresh {
-    grower.send(Server.digging.undo_count(Seen.of(tally(grower, id))))
-  }
+  if care is :count_and_undo | :count_afresh { undo_dig(grower, id) }
 
   if care is :nothing | :edit_number | :count_and_undo { return false }
   dig(grower, id, bulbs)
-  if care is :replant {
-    grower.send(Server.digging.replant(Seen.of(tally(grower, id))))
-  }
+  if care is :replant { plant_again(grower, id) }
 
   true
 }

@@ -1,8 +1,9 @@
 import tasks
 import server/scenarios
 import ./account { joined }
-import ./digging
-import ./garden { ask, dig, outlook, packed, plant, serve, skip_to, tally, the_grower }
+import ./garden {
+  ask, dig, outlook, packed, plant, plant_again, serve, skip_to, tally, the_grower, undo_dig,
+}
 import ./main { play }
 import ./people { id_of }
 
@@ -44,11 +45,7 @@ test "nothing is sent from an estimate, from a planted bed or from last year's c
     expect serve(grower, [ticket]) fails e and e.message.contains("enter the count first")
 
     dig(grower, id, 60)
-    if each(true, false) {
-      grower.send(Server.digging.replant(Seen.of(tally(grower, id))))
-    } else {
-      skip_to("2028-01-02T12:00:00Z")
-    }
+    if each(true, false) { plant_again(grower, id) } else { skip_to("2028-01-02T12:00:00Z") }
 
     expect serve(the_grower(), [ticket]) fails e and e.message.contains("enter the count first")
   })
@@ -78,7 +75,7 @@ test "a corrected count doesn't bring back the bulbs that have gone" {
     dig(grower, id, 16)
     expect tally(grower, id).bed.bulbs == 13
     expect dig(grower, id, 2) fails e and e.message == "Include the 3 that you've handed over."
-    expect grower.send(Server.digging.undo_count(Seen.of(tally(grower, id)))) fails e
+    expect undo_dig(grower, id) fails e
       and e.message == "Bulbs have been handed over from this count."
   })
 }

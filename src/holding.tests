@@ -3,14 +3,13 @@ import calls { Seen }
 import test_tabs { css }
 import server/scenarios
 import ./account { joined, signed_in }
-import ./digging
 import ./garden {
-  ask, dig, outlook, packed, plant, serve, set_bulbs, set_keep, skip_to, tally, the_grower,
+  ask, dig, outlook, packed, plant, plant_again, post, serve, set_bulbs, set_keep, skip_to, tally,
+  the_grower,
 }
 import ./handovers
 import ./main { play }
 import ./orders { Ticket }
-import ./parcels
 
 with scenarios, test_tabs
 
@@ -35,19 +34,10 @@ fn held_order() -> (Text, Ticket) {
   (id, ticket)
 }
 
-fn replant(id: Str) {
-  grower = the_grower()
-  grower.send(Server.digging.replant(Seen.of(tally(grower, id))))
-}
-
-fn post(ticket: Ticket) {
-  the_grower().send(Server.parcels.mark_posted(Seen<List<Ticket>>.of([ticket])))
-}
-
 fn bulbs(id: Str) -> Int { tally(the_grower(), id).bed.bulbs }
 
 fn check_is_held(ticket: Ticket, reason: Str) {
-  expect post(ticket) fails e and e.message.contains("below the number to keep")
+  expect post(the_grower(), [ticket]) fails e and e.message.contains("below the number to keep")
   tab = the_grower().open_tab("/parcels")
   expect tab.texts(css(".held")) == ["Don't post these. {reason}"]
   expect not tab.is_visible("Mark as posted to ann")
@@ -71,7 +61,7 @@ test "a variety isn't marked as planted until its held order is taken back or de
     }
 
     expect bulbs(id) == 14
-    replant(id)
+    plant_again(the_grower(), id)
     expect outlook(signed_in("ann"))
       == [if is_taken_back { "5 at 1 in 2028" } else { "5 declined" }]
   })
@@ -81,8 +71,8 @@ test "a count that's corrected again releases the order, and lets the rest be pl
   play(() => {
     (id, ticket) = held_order()
     dig(the_grower(), id, 17)
-    replant(id)
-    post(ticket)
+    plant_again(the_grower(), id)
+    post(the_grower(), [ticket])
     expect bulbs(id) == 12
   })
 }
@@ -100,9 +90,9 @@ test "neither an edit nor next year's count releases an order whose harvest was 
 
     bos = ask(joined("bo"), id, 6)
     serve(the_grower(), [bos])
-    post(bos)
+    post(the_grower(), [bos])
     expect bulbs(id) == 12
-    replant(id)
+    plant_again(the_grower(), id)
     the_grower().send(Server.handovers.decline(packed(anns), "I counted too many."))
     expect bulbs(id) == 12
   })
@@ -111,25 +101,25 @@ test "neither an edit nor next year's count releases an order whose harvest was 
 test "keeping more holds a planted bed's order, and only keeping fewer releases it" {
   play(() => {
     (id, ticket) = confirmed_from(21)
-    replant(id)
+    plant_again(the_grower(), id)
     set_keep(the_grower(), id, 17)
     check_is_held(ticket, short_harvest)
     set_bulbs(the_grower(), id, 21)
     check_is_held(ticket, short_harvest)
     set_keep(the_grower(), id, 16)
-    post(ticket)
+    post(the_grower(), [ticket])
   })
 }
 
 test "a loss after planting only holds an order in its own year" {
   play(() => {
     (id, ticket) = confirmed_from(21)
-    replant(id)
+    plant_again(the_grower(), id)
     set_bulbs(the_grower(), id, 11)
     check_is_held(ticket, short_bed)
     skip_to("2028-07-01T12:00:00Z")
     dig(the_grower(), id, 5)
-    post(ticket)
+    post(the_grower(), [ticket])
   })
 }
 
@@ -140,8 +130,8 @@ test "a short bed can be planted if none of this year's orders for it is held" {
     other = plant(grower, "Insulinde", bulbs: 20, is_lifted: true)
     serve(grower, [ask(signed_in("ann"), other, 5)])
     dig(grower, other, 14)
-    if each(true, false) { post(ticket) } else { skip_to("2028-07-01T12:00:00Z") }
+    if each(true, false) { post(the_grower(), [ticket]) } else { skip_to("2028-07-01T12:00:00Z") }
     dig(the_grower(), id, 11)
-    replant(id)
+    plant_again(the_grower(), id)
   })
 }

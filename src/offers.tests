@@ -5,7 +5,8 @@ import ./account { joined, signed_in }
 import ./catalog
 import ./digging
 import ./garden {
-  ask, dig, give_address, outlook, packed, plant, serve, skip_to, tally, the_grower,
+  ask, dig, give_address, outlook, packed, plant, plant_again, post, serve, skip_to, tally,
+  the_grower, undo_dig,
 }
 import ./main { play }
 import ./order_mail { first_lines }
@@ -61,9 +62,7 @@ pub fn Shed.confirm(self, who: Int) { serve(@grower, [@tickets[who]]) }
 
 pub fn Shed.set_keep(self, keep: Int) { garden.set_keep(@grower, @id, keep) }
 
-pub fn Shed.replant(self, seen_offers: Int) {
-  @grower.send(Server.digging.replant(Seen.of(tally(@grower, @id)), seen_offers))
-}
+pub fn Shed.replant(self, seen_offers: Int) { plant_again(@grower, @id, seen_offers: seen_offers) }
 
 pub fn Shed.years(self) -> List<Int> {
   @grower.send(Server.catalog.overview(@id)).line.map(place => place.likely_year else 0)
@@ -188,7 +187,7 @@ fn pass_ann_over(edit shed: Shed) {
   expect shed.confirm(ann) fails e and e.message == orders.sitting_out
   for who in [bo, cy, di] { shed.accept(who) }
   serve(shed.grower, shed.tickets[1..])
-  shed.grower.send(Server.parcels.mark_posted(Seen<List<Ticket>>.of(shed.tickets[1..])))
+  post(shed.grower, shed.tickets[1..])
   expect shed.bulbs() == 12
 }
 
@@ -419,7 +418,7 @@ test "planting or undoing the count withdraws the offers, and whoever sits out s
       expect shed.years() == [2028, 2028, 2028, 2028]
     } else {
       // The ten that were planted become 13 and then 17, which Ann is first in line for.
-      shed.grower.send(Server.digging.undo_count(Seen.of(tally(shed.grower, shed.id))))
+      undo_dig(shed.grower, shed.id)
       expect shed.years() == [2028, 2029, 2030, 2031]
     }
 

@@ -2,7 +2,7 @@ import test_tabs { css }
 import server/scenarios { becomes_true, checkpoint, wait }
 import ./account { joined, signed_in }
 import ./garden {
-  ask, dig, give_address, outlook, packed, plant, serve, skip_to, tally, the_grower,
+  ask, dig, give_address, outlook, packed, plant, post, serve, skip_to, tally, the_grower,
 }
 import ./handovers
 import ./main { play }
@@ -11,10 +11,6 @@ import ./variety { Harvest }
 import ./catalog
 
 with scenarios
-
-fn posting(tickets: List<Ticket>) -> calls.ExportCall<()> {
-  Server.parcels.mark_posted(Seen.of(tickets))
-}
 
 test "each collector's confirmed orders make one parcel, which goes once it's posted"
     with test_tabs {
@@ -104,7 +100,7 @@ test "a collector sees that their bulbs are ready, and is asked for an address" 
     expect tab.is_visible("Add your postal address")
 
     give_address(ann, "Heereweg 1, Lisse")
-    grower.send(posting([ticket]))
+    post(grower, [ticket])
     tab.reload()
     expect tab.texts(css(".past .badge")) == ["Posted in 2027"]
     expect tab.count(css(".ready")) == 0 and not tab.is_visible("Add your postal address")
@@ -118,9 +114,9 @@ test "a parcel isn't posted if a corrected count leaves too few to keep" {
     ticket = ask(joined("ann"), id, 4)
     serve(grower, [ticket])
     dig(grower, id, 15)
-    expect grower.send(posting([ticket])) fails e and e.message.contains("below the number to keep")
+    expect post(grower, [ticket]) fails e and e.message.contains("below the number to keep")
     dig(grower, id, 16)
-    grower.send(posting([ticket]))
+    post(grower, [ticket])
   })
 }
 
@@ -170,7 +166,7 @@ test "a held order goes back to its place, even though a later one has been post
     (anns, bos) = (ask(ann, id, 5), ask(bo, id, 3))
     dig(grower, id, 20)
     serve(grower, [anns, bos])
-    grower.send(posting([bos]))
+    post(grower, [bos])
     tab = grower.open_tab("/parcels")
     expect not tab.is_visible("Take back ann's 5 Absalon")
     expect grower.send(Server.handovers.take_back(packed(anns))) fails e
@@ -213,9 +209,9 @@ test "a parcel that would leave too few is still held after New Year, whatever i
     dig(the_grower(), id, 15)
     skip_to("2028-01-01T12:00:00Z")
     grower = the_grower()
-    expect grower.send(posting([ticket])) fails e and e.message.contains("below the number to keep")
+    expect post(grower, [ticket]) fails e and e.message.contains("below the number to keep")
     dig(grower, id, each(11, 12, 40))
-    expect grower.send(posting([ticket])) fails e and e.message.contains("below the number to keep")
+    expect post(grower, [ticket]) fails e and e.message.contains("below the number to keep")
   })
 }
 
@@ -228,7 +224,7 @@ test "nor does setting the clock back into last year let such a parcel go" {
     serve(grower, [ticket])
     dig(grower, id, 15)
     skip_to("2027-12-31T22:59:00Z")
-    expect grower.send(posting([ticket])) fails e and e.message.contains("below the number to keep")
+    expect post(grower, [ticket]) fails e and e.message.contains("below the number to keep")
   })
 }
 
@@ -244,7 +240,7 @@ test "last summer's held order can be declined, and none of its bulbs go back" w
 
     skip_to("2028-01-02T12:00:00Z")
     (grower, ann, since) = (the_grower(), signed_in("ann"), checkpoint())
-    expect grower.send(posting([ticket])) fails e and e.message.contains("below the number to keep")
+    expect post(grower, [ticket]) fails e and e.message.contains("below the number to keep")
     expect grower.send(Server.handovers.take_back(packed(ticket))) fails e
       and e.message.contains("can't go back")
     tab = grower.open_tab("/parcels")
@@ -295,7 +291,7 @@ test "a poor summer doesn't stop last year's parcel from being ticked off" {
     dig(grower, id, 5)
     shown = grower.send(Server.parcels.list())[0].packets[0]
     expect shown.can_post and shown.can_decline and not shown.can_take_back
-    grower.send(posting([ticket]))
+    post(grower, [ticket])
   })
 }
 
@@ -303,19 +299,16 @@ test "only a grower posts an order, only once it's confirmed, and that's final" 
   play(() => {
     (grower, ann) = (the_grower(), joined("ann"))
     ticket = ask(ann, plant(grower, bulbs: 30, is_lifted: true), 3)
-    expect grower.send(posting([ticket])) fails e and e.message.contains("is waiting")
+    expect post(grower, [ticket]) fails e and e.message.contains("is waiting")
     serve(grower, [ticket])
     expect ann.send(Server.parcels.list()) fails e and e.kind is :forbidden
-    expect ann.send(posting([ticket])) fails e and e.kind is :forbidden
+    expect post(ann, [ticket]) fails e and e.kind is :forbidden
 
-    grower.send(posting([ticket]))
-    seen = Seen.of(ticket)
-    for call in [
-      posting([ticket]),
-      Server.handovers.take_back(seen),
-      Server.handovers.decline(seen, "No."),
-    ] {
-      expect grower.send(call) fails e and e.message == "That order has been posted."
+    post(grower, [ticket])
+    (seen, is_final) = (Seen.of(ticket), "That order has been posted.")
+    expect post(grower, [ticket]) fails e and e.message == is_final
+    for call in [Server.handovers.take_back(seen), Server.handovers.decline(seen, "No.")] {
+      expect grower.send(call) fails e and e.message == is_final
     }
   })
 }

@@ -8,8 +8,9 @@ import ../share/forecast { Quantity }
 import ../share/offer { Offer }
 import ./account { joined, signed_in }
 import ./catalog
-import ./digging
-import ./garden { ask, dig, give_address, plant, skip_to, tally, the_grower }
+import ./garden {
+  ask, dig, give_address, plant, plant_again, post, skip_to, tally, the_grower, undo_dig,
+}
 import ./handovers
 import ./main { play }
 import ./offers
@@ -280,7 +281,6 @@ data Garden { id: Text, grower: TestClient, ann: TestClient }
 
 // Fails if the server refuses the step.
 fn Garden.apply(edit self, step: Step, model: Model) {
-  seen = tally(@grower, @id)
   saved = @grower.send(Server.varieties.details(@id))
   match step {
     :order(quantity) => _ = ask(@ann, @id, quantity)
@@ -289,16 +289,13 @@ fn Garden.apply(edit self, step: Step, model: Model) {
       @decide(decision, own[pick % own.size], model.date())
     }
     :count(counted) => dig(@grower, @id, counted)
-    :undo_count => @grower.send(Server.digging.undo_count(Seen.of(seen)))
-    :replant => {
-      offered = model.wishes.count(it => it.has_offer())
-      @grower.send(Server.digging.replant(Seen.of(seen), offered))
-    }
+    :undo_count => undo_dig(@grower, @id)
+    :replant => plant_again(@grower, @id, seen_offers: model.wishes.count(it => it.has_offer()))
     :set_bulbs(bulbs) => @update(saved, Details { ..saved, bulbs })
     :set_keep(keep) => @update(saved, Details { ..saved, keep })
     :make_offers => _ = @grower.send(Server.offers.make(@id))
     :next_week => @skip_to("{model.date(days_later: 7)}")
-    :next_year => @skip_to("{seen.year + 1}-03-01")
+    :next_year => @skip_to("{tally(@grower, @id).year + 1}-03-01")
   }
 }
 
@@ -327,7 +324,7 @@ fn Garden.decide(self, decision: Decision, own: OwnOrder, today: time.Date) {
     :confirm => @grower.send(Server.handovers.confirm(seen))
     :take_back => @grower.send(Server.handovers.take_back(seen))
     :decline => @grower.send(Server.handovers.decline(seen, "No."))
-    :post => @grower.send(Server.parcels.mark_posted(Seen<List<Ticket>>.of([ticket])))
+    :post => post(@grower, [ticket])
   }
 }
 
