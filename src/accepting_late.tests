@@ -2,22 +2,16 @@
 import calls { Seen }
 import tasks
 import server/scenarios { checkpoint, kill, set_peer, start, wait }
-import ./garden { dig, give_address, outlook, packed, serve, undo_dig }
+import ./garden {
+  Shed, after_the_lapse, ann, bo, cy, di, dig, give_address, mail_counts, no_longer_spare,
+  not_its_turn, outlook, packed, serve, undo_dig,
+}
 import ./handovers
 import ./main { play }
-import ./offers { Shed, ann, bo, cy, di, held_up, mail_counts, too_few }
+import ./offers
 import ./orders { sitting_out }
 
 with scenarios
-
-// Ann and Bo were offered their bulbs on 1 July. It's now the 20th, and Ann has said nothing.
-pub fn after_the_lapse(has_bo_accepted: Bool = true) -> Shed {
-  var shed = Shed()
-  shed.make_offers()
-  if has_bo_accepted { shed.accept(bo) }
-  shed.skip_to("2027-07-20T12:00:00Z")
-  shed
-}
 
 fn take_fewer(edit shed: Shed, who: Int, quantity: Int) {
   shed.people[who].send(Server.orders.take_fewer(Seen.of(shed.tickets[who]), quantity))
@@ -44,7 +38,7 @@ test "a late acceptance puts the order back in its place, with no mail and no ha
     expect shed.bulbs() == 21 and shed.years() == [2027, 2027, 2028, 2029]
     expect shed.offers() == [late, on_time, "-", "-"]
     expect shed.offers_seen_by(shed.people[bo]) == ["-", "-", "-", "-"]
-    expect shed.confirm(bo) fails e and e.message == held_up
+    expect shed.confirm(bo) fails e and e.message == not_its_turn
     serve(shed.grower, shed.tickets[..2])
     expect shed.bulbs() == 13
   })
@@ -144,12 +138,12 @@ test "a late acceptance can't have bulbs that are on offer to others" {
     shed.accept(cy)
     wait(10s)
     (offers, since) = (shed.offers(), checkpoint())
-    expect shed.accept(ann) fails e and e.message == too_few
+    expect shed.accept(ann) fails e and e.message == no_longer_spare
     expect shed.offers() == offers and mail_counts(since) == [0, 0, 0, 0]
 
     // That frees four of the nine.
     shed.sit_out(di)
-    expect shed.accept(ann) fails e and e.message == too_few
+    expect shed.accept(ann) fails e and e.message == no_longer_spare
     take_fewer(edit shed, ann, 4)
     shed.accept(ann)
     expect shed.offers() == [late, on_time, "accepted 2027-08-03", "sits out 2027"]
@@ -160,7 +154,7 @@ test "a late acceptance can follow later handovers, but only if they have left e
   play(() => {
     shed = after_the_lapse()
     serve(shed.grower, shed.tickets[bo..di])
-    expect shed.accept(ann) fails e and e.message == too_few
+    expect shed.accept(ann) fails e and e.message == no_longer_spare
     shed.grower.send(Server.handovers.take_back(packed(shed.tickets[cy])))
     shed.accept(ann)
     shed.confirm(ann)
@@ -173,7 +167,7 @@ test "an earlier order comes first, so a late acceptance needs the bulbs for bot
     shed = after_the_lapse(has_bo_accepted: false)
     shed.accept(ann)
     dig(shed.grower, shed.id, 19)
-    expect shed.accept(bo) fails e and e.message == too_few
+    expect shed.accept(bo) fails e and e.message == no_longer_spare
     dig(shed.grower, shed.id, 20)
     shed.accept(bo)
     expect shed.offers() == [late, late, "-", "-"]

@@ -1,10 +1,8 @@
 // Offers, through the collector's screens.
 import test_tabs { css }
 import server/scenarios { wait }
-import ./accepting_late { after_the_lapse }
-import ./garden { dig, give_address, skip_to }
+import ./garden { Shed, after_the_lapse, ann, bo, cy, dig, give_address, no_longer_spare, skip_to }
 import ./main { play }
-import ./offers { Shed, ann, bo, cy, too_few }
 import ./people { id_of }
 
 with scenarios, test_tabs
@@ -109,7 +107,7 @@ test "a collector who can't accept late is told why, and goes on sitting out" {
     tab.click("Accept late 5 bulbs of Absalon")
     shed.make_offers()
     tab.click("Accept the offer")
-    expect tab.has_text(css("dialog"), too_few)
+    expect tab.has_text(css("dialog"), no_longer_spare)
     tab.click("Back")
     give_address(shed.people[ann], "")
     tab.reload()

@@ -9,7 +9,7 @@ import ./people { id_of }
 
 with scenarios
 
-const too_few = "That would take Absalon below the 12 bulbs that you keep."
+const below_the_number_to_keep = "That would take Absalon below the 12 bulbs that you keep."
 
 test "the grower can send down to the number to keep, and not one bulb more" {
   play(() => {
@@ -17,7 +17,7 @@ test "the grower can send down to the number to keep, and not one bulb more" {
     id = plant(grower, bulbs: 17, is_lifted: true)
     (first, second, third) = (ask(ann, id, 3), ask(ann, id, 2), ask(ann, id, 1))
     serve(grower, [first, second])
-    expect serve(grower, [third]) fails e and e.message == too_few
+    expect serve(grower, [third]) fails e and e.message == below_the_number_to_keep
     expect tally(grower, id).bed.bulbs == 12
     expect outlook(ann) == ["3 confirmed", "2 confirmed", "1 at 1 in 2028"]
   })

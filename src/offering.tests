@@ -1,9 +1,8 @@
 // Offers, through the grower's screens.
 import test_tabs { BrowserTab, css }
 import server/scenarios { wait }
-import ./accepting_late { after_the_lapse }
+import ./garden { Shed, after_the_lapse, ann, bo, cy }
 import ./main { play }
-import ./offers { Shed, ann, bo, cy }
 
 with scenarios, test_tabs
 

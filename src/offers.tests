@@ -1,99 +1,19 @@
 // The ticket's cases, and the rest of what the server does about offers.
 import tasks
-import server/scenarios { Checkpoint, TestClient, checkpoint, kill, set_peer, start, wait }
-import ./account { joined, signed_in }
+import server/scenarios { checkpoint, kill, set_peer, start, wait }
 import ./catalog
 import ./digging
 import ./garden {
-  ask, dig, give_address, outlook, packed, plant, plant_again, post, serve, skip_to, tally,
-  the_grower, undo_dig,
+  Shed, ann, ask, bo, cy, di, dig, first_lines, give_address, mail_counts, no_longer_spare,
+  not_its_turn, outlook, packed, post, serve, tally, undo_dig,
 }
 import ./main { play }
-import ./order_mail { first_lines }
 import ./parcels
 import ./handovers
 
 with scenarios
 
-const names: List<Text> = ["ann", "bo", "cy", "di"]
-
-// Absalon has 12 to keep and a count of 21. Ann, Bo, Cy and Di have ordered 5, 3, 2 and 4.
-pub data Shed { id: Text, grower: TestClient, people: List<TestClient>, tickets: List<Ticket> }
-
-pub fn Shed.new(day: Str = "2027-07-01") -> Shed {
-  skip_to("{day}T12:00:00Z")
-  (grower, people) = (the_grower(), names.map(name => joined(name)))
-  (id, sizes) = (plant(grower), [5, 3, 2, 4])
-  for i, collector in people { give_address(collector, "Heereweg {i + 1}, Lisse") }
-  tickets = List.filled_by(4, i => ask(people[i], id, sizes[i]))
-  dig(grower, id, 21)
-  Shed { id, grower, people, tickets }
-}
-
-pub const ann = 0
-pub const bo = 1
-pub const cy = 2
-pub const di = 3
-
-pub fn Shed.skip_to(edit self, moment: Str) {
-  wait(10s)
-  skip_to(moment)
-  @grower = the_grower()
-  @people = names.map(name => signed_in(name))
-}
-
-pub fn Shed.make_offers(self) -> ignorable Int { @grower.send(Server.offers.make(@id)) }
-
-pub fn Shed.bulbs(self) -> Int { tally(@grower, @id).bed.bulbs }
-
-pub fn Shed.accept(self, who: Int) {
-  @people[who].send(Server.offers.accept(Seen.of(@tickets[who])))
-}
-
-pub fn Shed.choice(self, who: Int) -> Choice {
-  @people[who].send(Server.orders.mine())[0].standing?.choice else panic("there's no offer")
-}
-
-pub fn Shed.sit_out(self, who: Int) {
-  @people[who].send(Server.offers.sit_out(Seen.of(@choice(who))))
-}
-
-pub fn Shed.confirm(self, who: Int) { serve(@grower, [@tickets[who]]) }
-
-pub fn Shed.set_keep(self, keep: Int) { garden.set_keep(@grower, @id, keep) }
-
-pub fn Shed.replant(self, seen_offers: Int) { plant_again(@grower, @id, seen_offers: seen_offers) }
-
-pub fn Shed.years(self) -> List<Int> {
-  @grower.send(Server.catalog.overview(@id)).line.map(place => place.likely_year else 0)
-}
-
-// The offers in the line as this person sees them, such as "open 2027-07-15" or "-".
-pub fn Shed.offers_seen_by(self, viewer: TestClient) -> List<Text> {
-  viewer.send(Server.catalog.overview(@id)).line.map(place => {
-    offer = match place.offer {
-      :not_made => Text("-")
-      :open(day) => "open {day}"
-      :accepted(day) => "accepted {day}"
-      :accepted_late(_) => "accepted late"
-      :sat_out(year) => "sits out {year}"
-    }
-
-    ([offer] + place.lapsed_in.map(year => Text("lapsed {year}"))).join(", ")
-  })
-}
-
-pub fn Shed.offers(self) -> List<Text> { @offers_seen_by(@grower) }
-
-// How many mails each of them has had.
-pub fn mail_counts(since: Checkpoint) -> List<Int> {
-  wait(10s)
-  names.map(name => Int(first_lines(since, name).size))
-}
-
 const unanswered = "Its collector hasn't answered your offer yet."
-pub const held_up = "An earlier order is still waiting, and has to be served first."
-pub const too_few = "There are no longer enough bulbs to spare. Your order keeps its place."
 
 test "offers go as far as the spare bulbs, take none off the count, and are mailed once" {
   play(() => {
@@ -163,9 +83,9 @@ test "an unanswered offer holds up the line, and accepted ones are confirmed in 
     shed.make_offers()
     shed.accept(bo)
     expect shed.confirm(ann) fails e and e.message == unanswered
-    expect shed.confirm(bo) fails e and e.message == held_up
+    expect shed.confirm(bo) fails e and e.message == not_its_turn
     shed.accept(ann)
-    expect shed.confirm(bo) fails e and e.message == held_up
+    expect shed.confirm(bo) fails e and e.message == not_its_turn
     serve(shed.grower, shed.tickets[..2])
     expect shed.bulbs() == 13
   })
@@ -225,7 +145,7 @@ test "an unanswered offer lapses at Dutch midnight, without mail, and an accepte
     shed.skip_to("2027-07-15T21:59:00Z")
     since = checkpoint()
     expect shed.offers()[ann] == "open 2027-07-15"
-    expect shed.confirm(bo) fails e and e.message == held_up
+    expect shed.confirm(bo) fails e and e.message == not_its_turn
 
     shed.skip_to("2027-07-15T22:01:00Z")
     if each(false, true) {
@@ -264,7 +184,7 @@ test "setting the clock back doesn't reopen an offer that has been passed over" 
       shed.accept(ann)
       expect shed.offers()[ann] == "accepted late, lapsed 2027"
     } else {
-      expect shed.accept(ann) fails e and e.message == too_few
+      expect shed.accept(ann) fails e and e.message == no_longer_spare
     }
   })
 }

@@ -1,17 +1,14 @@
 import calls { Seen }
-import server/scenarios { Checkpoint, PeerResponse, checkpoint, kill, set_peer, start, wait }
+import server/scenarios { PeerResponse, checkpoint, kill, set_peer, start, wait }
 import ./account { joined }
-import ./garden { ask, dig, packed, plant, serve, skip_to, the_grower }
+import ./garden {
+  Shed, ask, dig, first_lines, mail_counts, packed, plant, serve, skip_to, the_grower,
+}
 import ./handovers
 import ./main { play }
 import ./orders { Ticket }
-import ./offers { Shed, mail_counts }
 
 with scenarios
-
-pub fn first_lines(since: Checkpoint, name: Str) -> List<Text> {
-  since.outgoing_calls("MAIL {name}@example.com").map(sent => Text(sent.body.lines()[0]))
-}
 
 test "a collector is mailed each decision about their order, and nobody else is" {
   play(() => {
@@ -80,13 +77,13 @@ fn decide_during(trouble: PeerResponse) {
   shed = Shed()
   dig(shed.grower, shed.id, 26)
   shed.make_offers()
-  for who in [offers.bo, offers.cy] { shed.accept(who) }
+  for who in [garden.bo, garden.cy] { shed.accept(who) }
   wait(10s)
 
   set_peer("smtp", trouble)
-  shed.grower.send(Server.handovers.decline(Seen.of(shed.tickets[offers.ann]), "No."))
-  serve(shed.grower, shed.tickets[offers.bo..=offers.cy])
-  shed.grower.send(Server.handovers.take_back(packed(shed.tickets[offers.cy])))
+  shed.grower.send(Server.handovers.decline(Seen.of(shed.tickets[garden.ann]), "No."))
+  serve(shed.grower, shed.tickets[garden.bo..=garden.cy])
+  shed.grower.send(Server.handovers.take_back(packed(shed.tickets[garden.cy])))
   dig(shed.grower, shed.id, 17)
 }
 
@@ -155,7 +152,7 @@ test "an offer's mail that's held up doesn't go to a collector who has accepted"
     (shed, since) = (Shed(), checkpoint())
     set_peer("smtp", :down)
     shed.make_offers()
-    shed.accept(offers.ann)
+    shed.accept(garden.ann)
     wait(24h * days)
     set_peer("smtp", :ok)
     wait(24h)
@@ -176,7 +173,7 @@ test "no mail asks for an answer that has been given, whichever it was" {
   (answer, trouble) = (each(Answer.all), each(PeerResponse.down, PeerResponse.status(552)))
   play(() => {
     var shed = Shed()
-    (ann, since) = (offers.ann, checkpoint())
+    (ann, since) = (garden.ann, checkpoint())
     set_peer("smtp", trouble)
     shed.make_offers()
     wait(10s)
@@ -212,7 +209,7 @@ test "a mail is dropped if its offer is answered while a slow relay is taking it
     scenarios.listen_at("relay", scenarios.peer_port(1))
     expect shed.make_offers() == 1
     expect relay_replies(["220 relay", "250 relay", "250 ok"]).contains("ann@example.com")
-    if is_accepted { shed.accept(offers.ann) }
+    if is_accepted { shed.accept(garden.ann) }
 
     // A relay only keeps a mail that ends with a dot on a line of its own.
     expect relay_replies(["250 ok", "354 go on"]).ends_with("\r\n.\r\n") == not is_accepted

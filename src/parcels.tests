@@ -2,11 +2,11 @@ import test_tabs { css }
 import server/scenarios { becomes_true, checkpoint, wait }
 import ./account { joined, signed_in }
 import ./garden {
-  ask, dig, give_address, outlook, packed, plant, post, serve, skip_to, tally, the_grower,
+  ask, dig, first_lines, give_address, outlook, packed, plant, post, serve, skip_to, tally,
+  the_grower,
 }
 import ./handovers
 import ./main { play }
-import ./order_mail { first_lines }
 import ./variety { Harvest }
 import ./catalog
 
