@@ -1,14 +1,10 @@
+// The packing list, and posting its parcels. Orders that are held are in holds.tests.
 import test_tabs { css }
-import server/scenarios { becomes_true, checkpoint, wait }
+import server/scenarios { becomes_true }
 import ./account { joined, signed_in }
-import ./garden {
-  ask, dig, first_lines, give_address, outlook, packed, plant, post, serve, skip_to, tally,
-  the_grower,
-}
+import ./garden { ask, dig, give_address, outlook, plant, post, serve, skip_to, tally, the_grower }
 import ./handovers
 import ./main { play }
-import ./variety { Harvest }
-import ./catalog
 
 with scenarios
 
@@ -107,160 +103,6 @@ test "a collector sees that their bulbs are ready, and is asked for an address" 
   })
 }
 
-test "a parcel isn't posted if a corrected count leaves too few to keep" {
-  play(() => {
-    grower = the_grower()
-    id = plant(grower, bulbs: 51, is_lifted: true)
-    ticket = ask(joined("ann"), id, 4)
-    serve(grower, [ticket])
-    dig(grower, id, 15)
-    expect post(grower, [ticket]) fails e and e.message.contains("below the number to keep")
-    dig(grower, id, 16)
-    post(grower, [ticket])
-  })
-}
-
-test "the packing list says what to hold back, and the rest of the parcel can go" with test_tabs {
-  play(() => {
-    (grower, ann) = (the_grower(), joined("ann"))
-    absalon = plant(grower, bulbs: 51, is_lifted: true)
-    insulinde = plant(grower, "Insulinde", bulbs: 30, is_lifted: true)
-    serve(grower, [ask(ann, absalon, 4), ask(ann, insulinde, 2)])
-    dig(grower, absalon, 15)
-
-    tab = grower.open_tab("/parcels")
-    expect tab.texts(css(".held"))
-      == ["Don't post these. Their harvest was short, and left Absalon below the number to keep."]
-    expect tab.texts(css(".total strong")) == ["2 bulbs in all"]
-    tab.click("Mark as posted to ann")
-    tab.click("It's posted")
-    expect outlook(ann) == ["4 confirmed", "2 posted"]
-    expect not tab.is_visible("Mark as posted to ann")
-
-    dig(grower, absalon, 16)
-    tab.reload()
-    expect tab.count(css(".held")) == 0 and tab.is_visible("Mark as posted to ann")
-  })
-}
-
-test "the whole warning about a held order shows, however long the name is" with test_tabs {
-  set_time_limit(2m)
-  play(() => {
-    grower = the_grower()
-    id = plant(grower, "Second Duke of {"Lisse".repeat(9)}", bulbs: 51, is_lifted: true)
-    serve(grower, [ask(joined("ann"), id, 4)])
-    dig(grower, id, 15)
-    tab = grower.open_tab("/parcels")
-    for width in [1280, 390] {
-      tab.resize(width, 800)
-      expect not tab.overflows_horizontally(css(".held, .parcels .card, html"))
-    }
-  })
-}
-
-test "a held order goes back to its place, even though a later one has been posted" with test_tabs {
-  play(() => {
-    skip_to("2027-07-15T12:00:00Z")
-    (grower, ann, bo) = (the_grower(), joined("ann"), joined("bo"))
-    id = plant(grower)
-    (anns, bos) = (ask(ann, id, 5), ask(bo, id, 3))
-    dig(grower, id, 20)
-    serve(grower, [anns, bos])
-    post(grower, [bos])
-    tab = grower.open_tab("/parcels")
-    expect not tab.is_visible("Take back ann's 5 Absalon")
-    expect grower.send(Server.handovers.take_back(packed(anns))) fails e
-      and e.message.contains("A later order has been served")
-
-    dig(grower, id, 17)
-    expect tally(grower, id).bed.bulbs == 9
-    wait(10s)
-    since = checkpoint()
-    tab.reload()
-    tab.click("Take back ann's 5 Absalon")
-    expect tab.is_visible("There's nothing to post.")
-    expect tally(grower, id).bed.bulbs == 14
-    expect tally(grower, id).harvest == Harvest { year: 2027, planted: 10, counted: 17, sent: 3 }
-    expect outlook(ann) == ["5 at 1 in 2028"] and outlook(bo) == ["3 posted"]
-    wait(10s)
-    expect first_lines(since, "ann")
-      == ["Your order for 5 bulbs of Absalon can't be sent yet. It has kept its place."]
-  })
-}
-
-test "a held order can't go back past one that's confirmed and hasn't been posted" {
-  play(() => {
-    grower = the_grower()
-    id = plant(grower)
-    (anns, bos) = (ask(joined("ann"), id, 5), ask(joined("bo"), id, 3))
-    dig(grower, id, 20)
-    serve(grower, [anns, bos])
-    dig(grower, id, 17)
-    expect grower.send(Server.handovers.take_back(packed(anns))) fails e
-      and e.message.contains("A later order has been served")
-  })
-}
-
-test "a parcel that would leave too few is still held after New Year, whatever is counted" {
-  play(() => {
-    id = plant(the_grower(), bulbs: 51, is_lifted: true)
-    ticket = ask(joined("ann"), id, 4)
-    serve(the_grower(), [ticket])
-    dig(the_grower(), id, 15)
-    skip_to("2028-01-01T12:00:00Z")
-    grower = the_grower()
-    expect post(grower, [ticket]) fails e and e.message.contains("below the number to keep")
-    dig(grower, id, each(11, 12, 40))
-    expect post(grower, [ticket]) fails e and e.message.contains("below the number to keep")
-  })
-}
-
-test "nor does setting the clock back into last year let such a parcel go" {
-  play(() => {
-    skip_to("2027-12-31T23:01:00Z")
-    grower = the_grower()
-    id = plant(grower, bulbs: 51, is_lifted: true)
-    ticket = ask(joined("ann"), id, 4)
-    serve(grower, [ticket])
-    dig(grower, id, 15)
-    skip_to("2027-12-31T22:59:00Z")
-    expect post(grower, [ticket]) fails e and e.message.contains("below the number to keep")
-  })
-}
-
-test "last summer's held order can be declined, and none of its bulbs go back" with test_tabs {
-  play(() => {
-    skip_to("2027-07-15T12:00:00Z")
-    id = plant(the_grower())
-    ticket = ask(joined("ann"), id, 5)
-    dig(the_grower(), id, 20)
-    serve(the_grower(), [ticket])
-    dig(the_grower(), id, 14)
-    wait(10s)
-
-    skip_to("2028-01-02T12:00:00Z")
-    (grower, ann, since) = (the_grower(), signed_in("ann"), checkpoint())
-    expect post(grower, [ticket]) fails e and e.message.contains("below the number to keep")
-    expect grower.send(Server.handovers.take_back(packed(ticket))) fails e
-      and e.message.contains("can't go back")
-    tab = grower.open_tab("/parcels")
-    expect not tab.is_visible("Take back ann's 5 Absalon")
-    tab.click("Decline ann's 5 Absalon")
-    expect tab.has_text(css(".declining"), "If you planted them, edit the bed's number.")
-    tab.type("Reason", "I counted too many.")
-    tab.click("Decline order")
-
-    expect tab.is_visible("There's nothing to post.")
-    expect ann.open_tab("/orders").is_visible("The grower says: “I counted too many.”")
-    shown = ann.send(Server.catalog.overview(id))
-    expect shown.bed.bulbs == 9
-    expect shown.harvests == [Harvest { year: 2027, planted: 10, counted: 14, sent: 5 }]
-    wait(10s)
-    expect first_lines(since, "ann")
-      == ["Your order for 5 bulbs of Absalon was declined: I counted too many."]
-  })
-}
-
 test "a screen from before New Year doesn't write bulbs off without the warning" with test_tabs {
   play(() => {
     skip_to("2027-12-31T22:58:00Z")
@@ -278,20 +120,6 @@ test "a screen from before New Year doesn't write bulbs off without the warning"
     expect tab.has_text(css(".declining"), "edit the bed's number")
     tab.click("Decline order")
     expect outlook(ann) == ["3 declined"]
-  })
-}
-
-test "a poor summer doesn't stop last year's parcel from being ticked off" {
-  play(() => {
-    id = plant(the_grower(), bulbs: 30, is_lifted: true)
-    ticket = ask(joined("ann"), id, 4)
-    serve(the_grower(), [ticket])
-    skip_to("2028-07-01T12:00:00Z")
-    grower = the_grower()
-    dig(grower, id, 5)
-    shown = grower.send(Server.parcels.list())[0].packets[0]
-    expect shown.can_post and shown.can_decline and not shown.can_take_back
-    post(grower, [ticket])
   })
 }
 
