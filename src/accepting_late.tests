@@ -1,7 +1,7 @@
 // Accepting an offer after it has lapsed. The first seven tests are the ticket's cases.
 import calls { Seen }
 import tasks
-import server/scenarios { checkpoint, kill, set_peer, start, wait }
+import server/scenarios { checkpoint, kill, start, wait }
 import ./garden {
   Shed, after_the_lapse, ann, bo, cy, di, dig, give_address, mail_counts, no_longer_spare,
   not_its_turn, outlook, packed, serve, undo_dig,
@@ -237,20 +237,6 @@ test "if the clock is set back and reopens an offer whose bulbs are taken, none 
     serve(shed.grower, shed.tickets[..2])
     expect shed.confirm(cy) fails e and e.message.contains("that you keep")
     expect shed.make_offers() == 0 and shed.offers() == ["-", "-"] and shed.bulbs() == 13
-  })
-}
-
-test "an offer's mail that was held up isn't sent after a late acceptance" {
-  play(() => {
-    var shed = Shed()
-    set_peer("smtp", :down)
-    shed.make_offers()
-    shed.skip_to("2027-07-20T12:00:00Z")
-    shed.accept(ann)
-    since = checkpoint()
-    set_peer("smtp", :ok)
-    wait(1h)
-    expect mail_counts(since) == [0, 0, 0, 0]
   })
 }
 

@@ -1,6 +1,6 @@
 // The ticket's cases, and the rest of what the server does about offers.
 import tasks
-import server/scenarios { checkpoint, kill, set_peer, start, wait }
+import server/scenarios { checkpoint, kill, start, wait }
 import ./catalog
 import ./digging
 import ./garden {
@@ -59,21 +59,6 @@ test "canceling or declining an order ends its offer, and frees the bulbs for th
     shed.people[ann].send(Server.orders.cancel(Seen.of(shed.tickets[ann])))
     shed.grower.send(Server.handovers.decline(Seen.of(shed.tickets[bo]), "No."))
     expect shed.offers() == ["-", "-"] and shed.make_offers() == 2
-  })
-}
-
-test "an offer's mail outlasts a long outage, and isn't sent once the offer has lapsed" {
-  (day, counts) = each(("07-10", [1, 1, 0, 0]), ("07-16", [0, 0, 0, 0]))
-  play(() => {
-    var shed = Shed()
-    set_peer("smtp", :down)
-    shed.make_offers()
-    shed.skip_to("2027-{day}T12:00:00Z")
-    wait(30m)
-    since = checkpoint()
-    set_peer("smtp", :ok)
-    wait(30m)
-    expect mail_counts(since) == counts
   })
 }
 

@@ -1,3 +1,4 @@
+// The mail about an order, and what becomes of any that's delayed, including an offer's.
 import calls { Seen }
 import server/scenarios { PeerResponse, checkpoint, kill, set_peer, start, wait }
 import ./account { joined }
@@ -29,6 +30,8 @@ test "a collector is mailed each decision about their order, and nobody else is"
     expect first_lines(since, "bo").is_empty()
   })
 }
+
+// ## Trouble with the relay
 
 test "the news outlasts a relay that's down, and a restart" {
   play(() => {
@@ -146,7 +149,38 @@ test "mail that keeps bouncing doesn't delay anyone else's" {
   })
 }
 
-test "an offer's mail that's held up doesn't go to a collector who has accepted" {
+// ## An offer's mail that's delayed
+
+test "an offer's mail outlasts a long outage, and isn't sent once the offer has lapsed" {
+  (day, counts) = each(("07-10", [1, 1, 0, 0]), ("07-16", [0, 0, 0, 0]))
+  play(() => {
+    var shed = Shed()
+    set_peer("smtp", :down)
+    shed.make_offers()
+    shed.skip_to("2027-{day}T12:00:00Z")
+    wait(30m)
+    since = checkpoint()
+    set_peer("smtp", :ok)
+    wait(30m)
+    expect mail_counts(since) == counts
+  })
+}
+
+test "an offer's mail that was delayed isn't sent after a late acceptance" {
+  play(() => {
+    var shed = Shed()
+    set_peer("smtp", :down)
+    shed.make_offers()
+    shed.skip_to("2027-07-20T12:00:00Z")
+    shed.accept(garden.ann)
+    since = checkpoint()
+    set_peer("smtp", :ok)
+    wait(1h)
+    expect mail_counts(since) == [0, 0, 0, 0]
+  })
+}
+
+test "an offer's mail that's delayed doesn't go to a collector who has accepted" {
   (days, counts) = each((9, [0, 1, 0, 0]), (19, [0, 0, 0, 0]))
   play(() => {
     (shed, since) = (Shed(), checkpoint())
