@@ -114,7 +114,7 @@ Everything else is only tested. That includes:
 - That a grower can't order, and that a collector can't tell who else is in the line or how they answered.
 - That the other fair requests go through.
 
-The scenes cover stale screens, races, lost replies and restarts. src/seasons.tests compares the server with a plain model over generated years, with offers, lapses, late acceptances and each order's likely year. src/growth.tests compares the growth figures with beds that really double, however they're counted. src/calendar.tests checks every Dutch midnight from 2026 to 2060. src/line.tests checks that canceled and declined orders don't slow ordering or the catalog. Two searches in src/access.tests look for a request that makes the server panic, and with `--thorough` they get every route that writes to save a change.
+The scenes cover stale screens, races, lost replies and restarts. src/plain_model.tests compares the server with a plain model over generated years, with offers, lapses, late acceptances and each order's likely year. src/growth.tests compares the growth figures with beds that really double, however they're counted. src/calendar.tests checks every Dutch midnight from 2026 to 2060. src/line.tests checks that canceled and declined orders don't slow ordering or the catalog. Two searches in src/access.tests look for a request that makes the server panic, and with `--thorough` they get every route that writes to save a change.
 
 ## The page's parts
 

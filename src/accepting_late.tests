@@ -1,4 +1,4 @@
-// Accepting an offer after it has lapsed. The first seven tests are the ticket's cases.
+// Accepting an offer after it has lapsed.
 import calls { Seen }
 import tasks
 import server/scenarios { checkpoint, kill, start, wait }

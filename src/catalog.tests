@@ -1,10 +1,43 @@
+// The catalog, and each variety's own screen.
 import test_tabs { css }
-import server/scenarios
+import server/scenarios { anonymous }
 import ./account { joined }
-import ./garden { ask, dig, plant, serve, skip_to, the_grower }
+import ./garden { ask, plant, skip_to, the_grower }
 import ./main { play }
 
 with scenarios
+
+test "a collector sees the varieties by name, and a visitor doesn't see them" {
+  play(() => {
+    grower = the_grower()
+    for name in ["Zomerschoon", "absalon", "Insulinde"] { _ = plant(grower, name) }
+    listings = joined("ann").send(Server.catalog.list())
+    expect listings.map(it => Text(it.profile.name)) == ["absalon", "Insulinde", "Zomerschoon"]
+    expect anonymous().send(Server.catalog.list()) fails e and e.kind is :signed_out
+  })
+}
+
+test "a collector searches the varieties, and isn't offered the grower's tools" with test_tabs {
+  play(() => {
+    grower = the_grower()
+    _ = (plant(grower), plant(grower, "Insulinde", bulbs: 2, keep: 2))
+    tab = joined("ann").open_tab("/")
+    expect tab.texts(css(".outlook")) == ["Order now for 2027", "No year in sight"]
+    expect not tab.is_visible("List a variety") and not tab.is_visible("People")
+    tab.type("Search", "insu")
+    expect tab.texts(css(".catalog h2")) == ["Insulinde"]
+  })
+}
+
+test "thirty varieties are all in the catalog, and all under Digging" with test_tabs {
+  play(() => {
+    skip_to("2027-07-15T12:00:00Z")
+    (grower, names) = (the_grower(), List.filled_by(30, i => Text("Tulip {i.zero_pad(2)}")))
+    for name in names { _ = plant(grower, name) }
+    expect joined("ann").open_tab("/").texts(css(".catalog h2")) == names
+    expect grower.open_tab("/digging").texts(css(".plots h2")) == names
+  })
+}
 
 test "a variety's screen has its figures, and a bar for each summer" with test_tabs {
   play(() => {
@@ -52,24 +85,6 @@ test "a variety with no bulbs and no line still has a screen" with test_tabs {
     expect tab.has_text(css(".alert"), "doesn't gain a whole bulb in a year")
     tab.visit("/tulips/unknown")
     expect tab.is_visible("That variety isn't listed.")
-  })
-}
-
-test "the real counts show how much a variety has multiplied" with test_tabs {
-  play(() => {
-    id = plant(the_grower(), bulbs: 15, is_lifted: true)
-    serve(the_grower(), [ask(joined("ann"), id, 3)])
-    for (year, counted) in [(2028, 20), (2029, 21)] {
-      skip_to("{year}-07-01T12:00:00Z")
-      dig(the_grower(), id, counted)
-    }
-
-    tab = the_grower().open_tab("/tulips/{id}")
-    expect tab.texts(css(".harvests tbody tr > *")).join("|")
-      == "2029|20|21|×1.05|0|2028|12|20|×1.66|0|2027||15||3"
-
-    // That's 41 bulbs from 32. The first count had no planting to compare with.
-    expect tab.is_visible("So far it has multiplied ×1.28 a year.")
   })
 }
 

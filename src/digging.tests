@@ -1,3 +1,4 @@
+// What the server does as the grower counts a bed, undoes a count and plants the bed again.
 import server/scenarios
 import ./account { joined, signed_in }
 import ./garden {

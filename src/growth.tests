@@ -4,7 +4,10 @@ import test_tabs { BrowserTab, css }
 import server/scenarios { TestClient }
 import ../share/bed { Whereabouts }
 import ../share/tulip { Profile }
-import ./garden { dig, plant, plant_again, set_bulbs, skip_to, tally, the_grower, undo_dig }
+import ./account { joined }
+import ./garden {
+  ask, dig, plant, plant_again, serve, set_bulbs, skip_to, tally, the_grower, undo_dig,
+}
 import ./main { play }
 import ./varieties { Details }
 import ./variety { Harvest }
@@ -26,6 +29,24 @@ fn figures(id: Str) -> List<Text> {
 
 fn overall(tab: BrowserTab) -> List<Text> {
   tab.texts(css("hgroup p")).filter(it => it.starts_with("So far"))
+}
+
+test "the real counts show how much a variety has multiplied" {
+  play(() => {
+    id = plant(the_grower(), bulbs: 15, is_lifted: true)
+    serve(the_grower(), [ask(joined("ann"), id, 3)])
+    for (year, counted) in [(2028, 20), (2029, 21)] {
+      skip_to("{year}-07-01T12:00:00Z")
+      dig(the_grower(), id, counted)
+    }
+
+    tab = the_grower().open_tab("/tulips/{id}")
+    expect tab.texts(css(".harvests tbody tr > *")).join("|")
+      == "2029|20|21|×1.05|0|2028|12|20|×1.66|0|2027||15||3"
+
+    // That's 41 bulbs from 32. The first count had no planting to compare with.
+    expect tab.is_visible("So far it has multiplied ×1.28 a year.")
+  })
 }
 
 test "two years' growth isn't shown as one year's" {

@@ -1,5 +1,7 @@
+// Confirming, taking back and declining orders. Those that are held are in holds.tests.
 import tasks
-import server/scenarios
+import test_tabs { css }
+import server/scenarios { wait }
 import ./account { joined }
 import ./garden {
   ask, dig, outlook, packed, plant, plant_again, serve, skip_to, tally, the_grower, undo_dig,
@@ -166,5 +168,38 @@ test "a collector can't confirm, take back or decline an order, even their own" 
     expect ann.send(Server.handovers.take_back(Seen.of(ticket))) fails e and e.kind is :forbidden
     expect ann.send(Server.handovers.decline(Seen.of(ticket), "No.")) fails e
       and e.kind is :forbidden
+  })
+}
+
+// ## Declining, through the page
+
+test "a collector sees why their order was declined, and can't decline one" with test_tabs {
+  play(() => {
+    (id, ann) = (plant(the_grower()), joined("ann"))
+    _ = ask(ann, id, 9)
+    expect ann.open_tab("/tulips/{id}").count(css(".line button")) == 0
+    tab = the_grower().open_tab("/tulips/{id}")
+    tab.click("Decline ann's order for 9 bulbs")
+    tab.type("Reason", "I can't post to Australia.")
+    tab.click("Decline order")
+    expect tab.is_visible("Nobody is waiting.")
+    expect ann.open_tab("/orders").is_visible("The grower says: “I can't post to Australia.”")
+  })
+}
+
+test "an order that's confirmed while its refusal is on the way stays confirmed" with test_tabs {
+  play(() => {
+    (grower, ann) = (the_grower(), joined("ann"))
+    id = plant(grower, bulbs: 30, is_lifted: true)
+    ticket = ask(ann, id, 9)
+    tab = grower.open_tab("/tulips/{id}")
+    tab.click("Decline ann's order for 9 bulbs")
+    tab.type("Reason", "I'll never have that many.")
+    tab.set_network(:late_request(2s))
+    tab.click("Decline order")
+    serve(grower, [ticket])
+    wait(5s)
+    expect outlook(ann) == ["9 confirmed"] and tally(grower, id).bed.bulbs == 21
+    expect tab.has_text(css("body"), "That order has been confirmed, and its bulbs are set aside.")
   })
 }

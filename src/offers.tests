@@ -1,4 +1,5 @@
-// The ticket's cases, and the rest of what the server does about offers.
+// What the server does about offers: making, answering and withdrawing them, and their lapses.
+// Accepting one that has lapsed is in accepting_late.tests, and delayed mail in order_mail.tests.
 import tasks
 import server/scenarios { checkpoint, kill, start, wait }
 import ./catalog
@@ -14,6 +15,8 @@ import ./handovers
 with scenarios
 
 const unanswered = "Its collector hasn't answered your offer yet."
+
+// ## Making offers
 
 test "offers go as far as the spare bulbs, take none off the count, and are mailed once" {
   play(() => {
@@ -62,6 +65,8 @@ test "canceling or declining an order ends its offer, and frees the bulbs for th
   })
 }
 
+// ## Answers and lapses
+
 test "an unanswered offer holds up the line, and accepted ones are confirmed in sequence" {
   play(() => {
     shed = Shed()
@@ -105,7 +110,7 @@ test "an order that sits out keeps its place, and the later ones go first" {
   })
 }
 
-test "next summer that order is served, and can be taken back past last year's" {
+test "an order that sat out is served next summer, and can be taken back past last year's" {
   play(() => {
     var shed = Shed()
     pass_ann_over(edit shed)
@@ -283,6 +288,8 @@ test "sitting out races with a confirmation, and just one of them wins" {
       or (outcome == "5 at 1 in 2029" and bulbs == 21)
   })
 }
+
+// ## Withdrawing offers
 
 test "an offer is withdrawn when its bulbs are no longer spare, and doesn't come back with them" {
   play(() => {

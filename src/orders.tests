@@ -1,3 +1,4 @@
+// What the server does as a collector places, reduces and cancels orders.
 import calls { Edit }
 import tasks
 import server/scenarios { anonymous, kill, start }

@@ -1,21 +1,12 @@
+// Listing, editing and removing a variety.
 import test_tabs { BrowserTab, css }
-import server/scenarios { anonymous }
+import server/scenarios
 import ./account { joined, signed_in }
 import ./catalog
 import ./garden { ask, dig, outlook, plant, skip_to, tally, the_grower }
 import ./main { play }
 
 with scenarios
-
-test "a collector sees the varieties by name, and a visitor doesn't see them" {
-  play(() => {
-    grower = the_grower()
-    for name in ["Zomerschoon", "absalon", "Insulinde"] { _ = plant(grower, name) }
-    listings = joined("ann").send(Server.catalog.list())
-    expect listings.map(it => Text(it.profile.name)) == ["absalon", "Insulinde", "Zomerschoon"]
-    expect anonymous().send(Server.catalog.list()) fails e and e.kind is :signed_out
-  })
-}
 
 test "two varieties can't share a name" {
   play(() => {
@@ -174,28 +165,6 @@ test "the grower closes a variety, and then removes it" with test_tabs {
     tab.click("Remove")
     tab.click("Remove it")
     expect tab.is_visible("No varieties have been listed yet.")
-  })
-}
-
-test "a collector searches the varieties, and isn't offered the grower's tools" with test_tabs {
-  play(() => {
-    grower = the_grower()
-    _ = (plant(grower), plant(grower, "Insulinde", bulbs: 2, keep: 2))
-    tab = joined("ann").open_tab("/")
-    expect tab.texts(css(".outlook")) == ["Order now for 2027", "No year in sight"]
-    expect not tab.is_visible("List a variety") and not tab.is_visible("People")
-    tab.type("Search", "insu")
-    expect tab.texts(css(".catalog h2")) == ["Insulinde"]
-  })
-}
-
-test "thirty varieties are all in the catalog, and all under Digging" with test_tabs {
-  play(() => {
-    skip_to("2027-07-15T12:00:00Z")
-    (grower, names) = (the_grower(), List.filled_by(30, i => Text("Tulip {i.zero_pad(2)}")))
-    for name in names { _ = plant(grower, name) }
-    expect joined("ann").open_tab("/").texts(css(".catalog h2")) == names
-    expect grower.open_tab("/digging").texts(css(".plots h2")) == names
   })
 }
 

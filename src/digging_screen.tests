@@ -1,9 +1,9 @@
-// The grower's summer, through her screens.
+// Counting, confirming and planting, through the grower's Digging screen.
 import calls { Seen }
 import test_tabs { BrowserTab, css }
-import server/scenarios { becomes_true, wait }
+import server/scenarios { becomes_true }
 import ./account { joined, signed_in }
-import ./garden { ask, outlook, plant, serve, skip_to, tally, the_grower }
+import ./garden { ask, outlook, plant, skip_to, tally, the_grower }
 import ./main { play }
 import ./orders
 
@@ -90,36 +90,5 @@ test "the grower is told if an order was canceled as she confirmed it" {
     tab.click("Set them aside")
     ann.send(Server.orders.cancel(Seen.of(ticket)))
     expect becomes_true(10s, () => tab.has_text(css("body"), "That order has been canceled."))
-  })
-}
-
-test "a collector sees why their order was declined, and can't decline one" {
-  play(() => {
-    (id, ann) = (plant(the_grower()), joined("ann"))
-    _ = ask(ann, id, 9)
-    expect ann.open_tab("/tulips/{id}").count(css(".line button")) == 0
-    tab = the_grower().open_tab("/tulips/{id}")
-    tab.click("Decline ann's order for 9 bulbs")
-    tab.type("Reason", "I can't post to Australia.")
-    tab.click("Decline order")
-    expect tab.is_visible("Nobody is waiting.")
-    expect ann.open_tab("/orders").is_visible("The grower says: “I can't post to Australia.”")
-  })
-}
-
-test "an order that's confirmed while its refusal is on the way stays confirmed" {
-  play(() => {
-    (grower, ann) = (the_grower(), joined("ann"))
-    id = plant(grower, bulbs: 30, is_lifted: true)
-    ticket = ask(ann, id, 9)
-    tab = grower.open_tab("/tulips/{id}")
-    tab.click("Decline ann's order for 9 bulbs")
-    tab.type("Reason", "I'll never have that many.")
-    tab.set_network(:late_request(2s))
-    tab.click("Decline order")
-    serve(grower, [ticket])
-    wait(5s)
-    expect outlook(ann) == ["9 confirmed"] and tally(grower, id).bed.bulbs == 21
-    expect tab.has_text(css("body"), "That order has been confirmed, and its bulbs are set aside.")
   })
 }

@@ -1,4 +1,4 @@
-// A collector's screens.
+// Placing, following, reducing and canceling an order, through a collector's screens.
 import calls { Edit, Seen }
 import test_tabs { css, open_tab }
 import server/scenarios { becomes_true, wait }

@@ -1,4 +1,4 @@
-// Runs one variety through generated years, on the server and on a plain model of NOTES.md. They
+// Runs one variety through generated years, on the server and on a plain model of its rules. They
 // have to accept the same steps, and show the same bed, harvests and orders after each.
 import calls { Edit, Seen }
 import test_tabs { css }
