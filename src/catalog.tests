@@ -4,6 +4,7 @@ import server/scenarios { anonymous }
 import ./account { joined }
 import ./garden { ask, plant, skip_to, the_grower }
 import ./main { play }
+import ./varieties { Details }
 
 with scenarios
 
@@ -26,6 +27,32 @@ test "a collector searches the varieties, and isn't offered the grower's tools" 
     expect not tab.is_visible("List a variety") and not tab.is_visible("People")
     tab.type("Search", "insu")
     expect tab.texts(css(".catalog h2")) == ["Insulinde"]
+  })
+}
+
+test "a search also finds a variety by its group, or the color of its petals or flame"
+    with test_tabs {
+  play(() => {
+    skip_to("2027-07-01T12:00:00Z")
+    for profile in [
+      Profile { name: "Absalon", group: :broken, petal: :yellow, flame: :mahogany },
+      Profile { name: "Amazone", group: :parrot, petal: :yellow, flame: none },
+    ] {
+      listed = Details { profile, bulbs: 10, keep: 12, growth: 1.35 }
+      _ = the_grower().send(Server.varieties.add(listed, :planted))
+    }
+
+    tab = joined("ann").open_tab("/")
+    for (search, found) in [
+      ("yellow", "Absalon, Amazone"),
+      ("MAHOGANY", "Absalon"),
+      ("parrot", "Amazone"),
+      ("green", ""),
+    ] {
+      tab.type("Search", search)
+      expect tab.texts(css(".catalog h2")).join(", ") == found
+      expect tab.is_visible("No variety matches that.") == found.is_empty()
+    }
   })
 }
 

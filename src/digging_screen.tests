@@ -3,7 +3,7 @@ import calls { Seen }
 import test_tabs { BrowserTab, css }
 import server/scenarios { becomes_true }
 import ./account { joined, signed_in }
-import ./garden { ask, outlook, plant, skip_to, tally, the_grower }
+import ./garden { ask, outlook, plant, plant_again, skip_to, tally, the_grower }
 import ./main { play }
 import ./orders
 
@@ -42,6 +42,33 @@ test "if the counts are as expected, each order is sent in the year that it was 
     expect tab.texts(css(".sharing p"))
       == ["No bulbs to spare", "Has to wait: ann, 4 bulbs. Likely in 2029."]
     expect outlook(signed_in("ann")) == ["3 confirmed", "4 at 1 in 2029"]
+  })
+}
+
+test "a count is early until June, and its bulbs are in the shed until they're planted" {
+  play(() => {
+    early = "It's early for digging. A count that you enter now stands for this summer's."
+    skip_to("2027-05-31T12:00:00Z")
+    grower = the_grower()
+    id = plant(grower)
+    tab = grower.open_tab("/digging")
+    expect tab.is_visible(early)
+    skip_to("2027-06-01T12:00:00Z")
+    tab.reload()
+    expect not tab.is_visible(early)
+
+    enter_count(tab, "21")
+    tab.visit("/tulips/{id}/edit")
+    tab.type("Bulbs you have", "20")
+    tab.type("Number to keep", "13")
+    tab.click("Save")
+    expect tab.is_visible("These bulbs have been counted. Correct the count under Digging.")
+    tab.visit("/tulips/{id}")
+    expect tab.texts(css(".stats dt, .stats dd"))[..4] == ["In the shed", "21", "To keep", "12"]
+
+    plant_again(grower, id)
+    tab.reload()
+    expect tab.texts(css(".stats dt, .stats dd"))[..2] == ["In the ground", "21"]
   })
 }
 

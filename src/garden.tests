@@ -96,6 +96,14 @@ pub fn skip_to(moment: Str) {
   move_clock((time.parse(moment) else panic("that isn't a time")) - Clock.now())
 }
 
+// Ann and then Bo join, give their addresses, and order 5 and 3 of this variety.
+pub fn two_orders_for(variety_id: Str) -> (Ticket, Ticket) {
+  (first, second) = (joined("ann"), joined("bo"))
+  give_address(first, "Heereweg 1, Lisse")
+  give_address(second, "Heereweg 2, Lisse")
+  (ask(first, variety_id, 5), ask(second, variety_id, 3))
+}
+
 // ## The shed, where most scenes about offers begin
 
 const names: List<Text> = ["ann", "bo", "cy", "di"]

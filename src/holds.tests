@@ -4,8 +4,8 @@ import server/scenarios { checkpoint, wait }
 import ./account { joined, signed_in }
 import ./catalog
 import ./garden {
-  ask, dig, first_lines, outlook, packed, plant, plant_again, post, serve, set_bulbs, set_keep,
-  skip_to, tally, the_grower,
+  ask, dig, first_lines, give_address, outlook, packed, plant, plant_again, post, serve, set_bulbs,
+  set_keep, skip_to, tally, the_grower, two_orders_for,
 }
 import ./handovers
 import ./main { play }
@@ -148,6 +148,28 @@ test "a poor summer doesn't stop last year's parcel from being ticked off" {
   })
 }
 
+test "a parcel with a held order is refused whole, until the planted bed has enough again" {
+  play(() => {
+    skip_to("2027-07-01T12:00:00Z")
+    (grower, ann) = (the_grower(), joined("ann"))
+    give_address(ann, "Heereweg 1, Lisse")
+    (absalon, mabel) = (plant(grower), plant(grower, "Mabel"))
+    both: List<Ticket> = [ask(ann, absalon, 5), ask(ann, mabel, 2)]
+    dig(grower, absalon, 21)
+    dig(grower, mabel, 20)
+    serve(grower, both)
+    plant_again(grower, mabel)
+    set_bulbs(grower, mabel, 11)
+
+    expect post(grower, both) fails e and e.message == "Mabel is now below the number to keep."
+    expect outlook(ann) == ["5 confirmed", "2 confirmed"]
+    expect grower.open_tab("/parcels").texts(css(".total strong")) == ["5 bulbs in all"]
+    set_bulbs(grower, mabel, 12)
+    post(grower, both)
+    expect outlook(ann) == ["5 posted", "2 posted"]
+  })
+}
+
 // ## The packing list
 
 test "the packing list says what to hold back, and the rest of the parcel can go" {
@@ -265,6 +287,52 @@ test "a held order goes back to its place, even though a later one has been post
     wait(10s)
     expect first_lines(since, "ann")
       == ["Your order for 5 bulbs of Absalon can't be sent yet. It has kept its place."]
+  })
+}
+
+test "keeping more holds an order for posting, planting and taking back alike" {
+  play(() => {
+    skip_to("2027-07-01T12:00:00Z")
+    grower = the_grower()
+    id = plant(grower)
+    (anns, bos) = two_orders_for(id)
+    dig(grower, id, 21)
+    serve(grower, [anns, bos])
+    post(grower, [bos])
+    tab = grower.open_tab("/parcels")
+    expect not tab.is_visible("Take back ann's 5 Absalon")
+
+    set_keep(grower, id, 14)
+    tab.reload()
+    expect tab.is_visible("Take back ann's 5 Absalon")
+    expect post(grower, [anns]) fails e
+      and e.message == "That order's harvest was short, and left Absalon below the number to keep."
+    expect plant_again(grower, id) fails e and e.message == still_held
+    tab.click("Take back ann's 5 Absalon")
+    expect bulbs(id) == 18 and outlook(signed_in("ann")) == ["5 at 1 in 2028"]
+  })
+}
+
+// Its harvest left 13, so the order is held in each of these cases but the last.
+test "a planted bed takes no order back, and the bed's own number decides which reason is given" {
+  (keep, edited, reason) = each(
+    (14, 13, "Absalon has been planted again"),
+    (14, 14, "A later order has been served"),
+    (12, 11, "Absalon has been planted again"),
+    (12, 13, "A later order has been served"),
+  )
+
+  play(() => {
+    grower = the_grower()
+    id = plant(grower, bulbs: 21, is_lifted: true)
+    (anns, bos) = two_orders_for(id)
+    serve(grower, [anns, bos])
+    post(grower, [bos])
+    plant_again(grower, id)
+    set_keep(grower, id, keep)
+    set_bulbs(grower, id, edited)
+    expect grower.send(Server.handovers.take_back(packed(anns))) fails e
+      and e.message.starts_with(reason)
   })
 }
 

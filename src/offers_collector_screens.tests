@@ -1,9 +1,14 @@
 // Offers, through the collector's screens.
 import test_tabs { css }
 import server/scenarios { wait }
-import ./garden { Shed, after_the_lapse, ann, bo, cy, dig, give_address, no_longer_spare, skip_to }
+import ./account { signed_in }
+import ./garden {
+  Shed, after_the_lapse, ann, bo, cy, dig, give_address, no_longer_spare, plant, skip_to,
+  the_grower, two_orders_for,
+}
 import ./main { play }
 import ./people { id_of }
+import ./offers
 
 with scenarios, test_tabs
 
@@ -50,6 +55,26 @@ test "a collector sees the year that sitting out would give them, and then has i
       "2028: 16 dug, 0 sent, 16 replanted",
       "2029: 21 dug, 5 sent, 16 replanted",
     ]
+  })
+}
+
+test "a collector is told if sitting out would leave them with no year in sight" {
+  play(() => {
+    skip_to("2027-07-01T12:00:00Z")
+    grower = the_grower()
+    id = plant(grower, "Mabel", bulbs: 17, growth: 1.0, is_lifted: true)
+    _ = two_orders_for(id)
+    expect grower.send(Server.offers.make(id)) == 1
+    expect grower.open_tab("/digging").is_visible("Has to wait: bo, 3 bulbs. No year is in sight.")
+
+    tab = signed_in("ann").open_tab("/orders")
+    tab.click("Sit this summer out for 5 bulbs of Mabel")
+    expect tab.has_text(css("dialog"), "You would have no year in sight.")
+    tab.click("Sit out")
+    expect tab.texts(css(".estimate > *"))
+      == ["No year in sight", "It would take over 30 summers at this pace", "2027 when you ordered"]
+    expect signed_in("bo").open_tab("/orders").texts(css(".estimate > *"))
+      == ["Likely in summer", "2027"]
   })
 }
 

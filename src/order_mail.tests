@@ -1,13 +1,15 @@
 // The mail about an order, and what becomes of any that's delayed, including an offer's.
 import calls { Seen }
 import server/scenarios { PeerResponse, checkpoint, kill, set_peer, start, wait }
-import ./account { joined }
+import ./account { joined, signed_in }
 import ./garden {
-  Shed, ask, dig, first_lines, mail_counts, packed, plant, serve, skip_to, the_grower,
+  Shed, ask, dig, first_lines, mail_counts, packed, plant, post, serve, skip_to, the_grower,
+  two_orders_for,
 }
 import ./handovers
 import ./main { play }
 import ./orders { Ticket }
+import ./offers
 
 with scenarios
 
@@ -149,7 +151,70 @@ test "mail that keeps bouncing doesn't delay anyone else's" {
   })
 }
 
+test "a decision's mail that's delayed says what has become of the order, unless it was canceled" {
+  play(() => {
+    skip_to("2027-07-01T12:00:00Z")
+    grower = the_grower()
+    id = plant(grower)
+    ((anns, bos), since) = (two_orders_for(id), checkpoint())
+    dig(grower, id, 21)
+    set_peer("smtp", :down)
+    serve(grower, [anns, bos])
+    post(grower, [anns])
+    grower.send(Server.handovers.take_back(packed(bos)))
+    signed_in("bo").send(Server.orders.cancel(Seen.of(bos)))
+    wait(24h)
+
+    set_peer("smtp", :ok)
+    wait(24h)
+    expect first_lines(since, "ann") == ["Your order for 5 bulbs of Absalon has been posted."]
+    expect first_lines(since, "bo").is_empty()
+  })
+}
+
 // ## An offer's mail that's delayed
+
+test "a new offer's mail replaces that of a withdrawal, if that's still to go" {
+  play(() => {
+    skip_to("2027-07-01T12:00:00Z")
+    grower = the_grower()
+    id = plant(grower)
+    (_, at_first) = (two_orders_for(id), checkpoint())
+    dig(grower, id, 21)
+    expect grower.send(Server.offers.make(id)) == 2
+    expect mail_counts(at_first) == [1, 1, 0, 0]
+
+    since = checkpoint()
+    set_peer("smtp", :down)
+    dig(grower, id, 16)
+    wait(24h)
+    dig(grower, id, 17)
+    expect grower.send(Server.offers.make(id)) == 1
+    wait(24h)
+
+    set_peer("smtp", :ok)
+    wait(24h)
+    expect first_lines(since, "ann") == [
+      "Your order for 5 bulbs of Absalon can be filled this summer. Do you still want it? The last day to answer is 16 July 2027, until midnight in the Netherlands.",
+    ]
+    expect first_lines(since, "bo") == [
+      "Your order for 3 bulbs of Absalon can't be filled just now, so its offer has been withdrawn. It has kept its place.",
+    ]
+  })
+}
+
+test "a new offer's mail replaces that of a decision too" {
+  play(() => {
+    (shed, since) = (Shed(), checkpoint())
+    set_peer("smtp", :down)
+    shed.confirm(garden.ann)
+    shed.grower.send(Server.handovers.take_back(packed(shed.tickets[garden.ann])))
+    shed.make_offers()
+    set_peer("smtp", :ok)
+    wait(24h)
+    expect first_lines(since, "ann").map(it => it.contains("Do you still want it?")) == [true]
+  })
+}
 
 test "an offer's mail outlasts a long outage, and isn't sent once the offer has lapsed" {
   (day, counts) = each(("07-10", [1, 1, 0, 0]), ("07-16", [0, 0, 0, 0]))
