@@ -9,6 +9,7 @@ import ./calendar { today }
 import ./catalog { Place }
 import ./line
 import ./offers { withdraw_unfillable }
+import ./served
 import ./state { State }
 import ./variety { Harvest, Variety }
 
@@ -83,7 +84,7 @@ export mutation replant(
   var variety = as_seen(db, grower, tx.now, seen)
   year = today(tx.now).year
   if not variety.is_lifted_in(year) { fail calls.invalid("These bulbs are already in the ground.") }
-  if not variety.can_post(year, year) and line.has_confirmed(db, seen.value.variety_id, year) {
+  if not variety.can_post(year, year) and served.has_confirmed(db, seen.value.variety_id, year) {
     fail calls.invalid(
       "An order for {variety.profile.name} is held. Take it back or decline it first, under Parcels."
     )

@@ -2,6 +2,7 @@
 import time
 import ../share/forecast { Quantity, Wish }
 import ./order { Order }
+import ./served
 import ./state { State }
 
 // The waiting orders and their numbers, from the front of the line to the back.
@@ -173,54 +174,12 @@ pub fn is_held_up(db: State, variety_id: Str, number: Int, date: time.Date) -> B
   )
 }
 
-// Whether any order from this year's harvest is confirmed, and hasn't been posted.
-pub fn has_confirmed(db: State, variety_id: Str, year: Int) -> Bool {
-  claim result == any number: Int {
-    db.orders.row(number) is some(order)
-      and order.variety_id == variety_id
-      and order.status == :confirmed(year)
-  }
-
-  served = db.orders.all_with_key(it => it.served, variety_id).keys()
-  served.any(number => db.orders.get(number)?.status == :confirmed(year))
-}
-
-// Here and below, the orders from a harvest before `year` don't count.
-pub fn has_later_served(db: State, variety_id: Str, number: Int, year: Int) -> Bool {
-  claim result == any later: Int {
-    later > number
-      and db.orders.row(later) is some(order)
-      and order.variety_id == variety_id
-      and order.status is :confirmed(dug_in) | :posted(dug_in)
-      and dug_in >= year
-  }
-
-  served = db.orders.all_with_key(it => it.served, variety_id).keys()
-  served.any(other => {
-    other > number
-      and db.orders.get(other)?.status is some(:confirmed(dug_in) | :posted(dug_in))
-      and dug_in >= year
-  })
-}
-
-pub fn has_later_confirmed(db: State, variety_id: Str, number: Int, year: Int) -> Bool {
-  claim result == any later: Int {
-    later > number
-      and db.orders.row(later) is some(order)
-      and order.variety_id == variety_id
-      and order.status is :confirmed(dug_in)
-      and dug_in >= year
-  }
-
-  served = db.orders.all_with_key(it => it.served, variety_id).keys()
-  served.any(other => {
-    other > number and db.orders.get(other)?.status is some(:confirmed(dug_in)) and dug_in >= year
-  })
-}
-
 // Whether the later orders let one that was confirmed in `year` go back to its place. One that's
 // held can't be posted, so it may go back past those that have been.
 pub fn lets_back_in(db: State, variety_id: Str, number: Int, year: Int, is_held: Bool) -> Bool {
-  if is_held { return not has_later_confirmed(db, variety_id, number, year) }
-  not has_later_served(db, variety_id, number, year)
+  if is_held {
+    return not served.has_later_confirmed(db, variety_id, number, year)
+  }
+
+  not served.has_later_served(db, variety_id, number, year)
 }

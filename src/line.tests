@@ -11,6 +11,7 @@ import ./catalog
 import ./offers
 import ./order { Status }
 import ./orders
+import ./served { has_later_confirmed, has_later_served }
 import ./variety { Harvest, Variety }
 
 const july = time.parse("2027-07-01T12:00:00Z") else panic("that's a time")

@@ -8,6 +8,7 @@ import ./calendar { today }
 import ./line
 import ./order { Order }
 import ./roles { Role }
+import ./served
 import ./state { State }
 import ./variety { Harvest, Variety }
 
@@ -161,8 +162,8 @@ pub fn orders_are_served_in_sequence(before: State, after: State, date: time.Dat
     if not is_taken_back { return true }
 
     is_held = before.varieties.get(now.variety_id) is some(it) and it.bed.bulbs < it.bed.keep
-    not line.has_later_confirmed(after, now.variety_id, number, date.year)
-      and (is_held or not line.has_later_served(after, now.variety_id, number, date.year))
+    not served.has_later_confirmed(after, now.variety_id, number, date.year)
+      and (is_held or not served.has_later_served(after, now.variety_id, number, date.year))
   })
 }
 
