@@ -7,9 +7,9 @@ import ../share/tulip { Profile }
 import ./access
 import ./calendar { today }
 import ./catalog { Place }
+import ./holds
 import ./line
 import ./offers { withdraw_unfillable }
-import ./served
 import ./state { State }
 import ./variety { Harvest, Variety }
 
@@ -84,7 +84,7 @@ export mutation replant(
   var variety = as_seen(db, grower, tx.now, seen)
   year = today(tx.now).year
   if not variety.is_lifted_in(year) { fail calls.invalid("These bulbs are already in the ground.") }
-  if not variety.can_post(year, year) and served.has_confirmed(db, seen.value.variety_id, year) {
+  if holds.has_held_order(db, seen.value.variety_id, variety, year) {
     fail calls.invalid(
       "An order for {variety.profile.name} is held. Take it back or decline it first, under Parcels."
     )

@@ -6,6 +6,7 @@ import server/backend { Staff, Tx }
 import ../share/forecast { max_quantity }
 import ./access
 import ./calendar { today }
+import ./holds
 import ./line
 import ./order { Order, Reason }
 import ./order_mail { tell_collector }
@@ -32,7 +33,7 @@ export mutation confirm(grower: Staff, edit db: State, edit tx: Tx, seen: Seen<T
     :not_made | :accepted(_) | :accepted_late(_) => {}
   }
 
-  if line.is_held_up(db, order.variety_id, number, date) {
+  if line.is_behind_another(db, order.variety_id, number, date) {
     fail calls.invalid("An earlier order is still waiting, and has to be served first.")
   }
 
@@ -78,7 +79,7 @@ spec fn can_be_served(db: State, ticket: Ticket, date: time.Date) -> Bool {
   order.status is :waiting
     and is_up_to_date(ticket, db)
     and order.offer.as_of(date) is :not_made | :accepted(_) | :accepted_late(_)
-    and not line.is_held_up(db, order.variety_id, ticket.number, date)
+    and not line.is_behind_another(db, order.variety_id, ticket.number, date)
     and variety.is_lifted_in(date.year)
     and variety.bed.bulbs - order.quantity >= variety.bed.keep
 }
@@ -93,9 +94,8 @@ export mutation take_back(grower: Staff, edit db: State, edit tx: Tx, seen: Seen
 
   (number, year) = (seen.value.number, today(tx.now).year)
   order = as_seen(db, grower, seen)
-  bed = access.tended_variety(db, grower, order.variety_id).bed
-  is_held = bed.bulbs < bed.keep  // Only a lifted bed takes bulbs back, and that's its harvest.
-  if not line.lets_back_in(db, order.variety_id, number, year, is_held) {
+  variety = access.tended_variety(db, grower, order.variety_id)
+  if not holds.lets_back_in(db, order.variety_id, variety, number, year) {
     fail calls.invalid("A later order has been served, so this one can't go back in the line.")
   }
 
@@ -132,8 +132,8 @@ spec fn can_be_taken_back(db: State, ticket: Ticket, year: Int) -> Bool {
 }
 
 // This is the only way past an order that isn't sitting out, and its collector is told why.
-// `expects_bulbs_back` keeps a
-// screen that was drawn before New Year from writing bulbs off without a warning.
+// `expects_bulbs_back` keeps a screen that was drawn before New Year from writing bulbs off without
+// a warning.
 export mutation decline(
   grower: Staff,
   edit db: State,

@@ -143,7 +143,7 @@ test "a poor summer doesn't stop last year's parcel from being ticked off" {
     grower = the_grower()
     dig(grower, id, 5)
     shown = grower.send(Server.parcels.list())[0].packets[0]
-    expect shown.can_post and shown.can_decline and not shown.can_take_back
+    expect shown.hold is none and shown.can_decline and not shown.can_take_back
     post(grower, [ticket])
   })
 }

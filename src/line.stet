@@ -2,7 +2,6 @@
 import time
 import ../share/forecast { Quantity, Wish }
 import ./order { Order }
-import ./served
 import ./state { State }
 
 // The waiting orders and their numbers, from the front of the line to the back.
@@ -159,7 +158,7 @@ proof fn other_orders_add_nothing(
 }
 
 // Whether an earlier order is waiting, and isn't sitting out this year.
-pub fn is_held_up(db: State, variety_id: Str, number: Int, date: time.Date) -> Bool {
+pub fn is_behind_another(db: State, variety_id: Str, number: Int, date: time.Date) -> Bool {
   claim result == any earlier: Int {
     earlier < number
       and db.orders.row(earlier) is some(order)
@@ -172,14 +171,4 @@ pub fn is_held_up(db: State, variety_id: Str, number: Int, date: time.Date) -> B
   numbers.any(
     other => other < number and db.orders.get(other)?.offer.as_of(date) != :sat_out(date.year)
   )
-}
-
-// Whether the later orders let one that was confirmed in `year` go back to its place. One that's
-// held can't be posted, so it may go back past those that have been.
-pub fn lets_back_in(db: State, variety_id: Str, number: Int, year: Int, is_held: Bool) -> Bool {
-  if is_held {
-    return not served.has_later_confirmed(db, variety_id, number, year)
-  }
-
-  not served.has_later_served(db, variety_id, number, year)
 }

@@ -62,7 +62,7 @@ test "no question about a line reads the orders that left it without bulbs" {
   expect not tasks.isolated(limits: little_work, () => has_later_confirmed(db, "absalon", 0, 2027))
   expect not tasks.isolated(
     limits: little_work,
-    () => is_held_up(db, "absalon", 10_001, time.date(july)),
+    () => is_behind_another(db, "absalon", 10_001, time.date(july)),
   )
   expect tasks.isolated(limits: little_work, () => catalog.list(mal, db, july)).size == 1
   shown = tasks.isolated(limits: little_work, () => catalog.overview(mal, db, july, "absalon"))

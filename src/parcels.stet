@@ -5,17 +5,17 @@ import server/backend { Now, Staff, Tx, User }
 import ./access
 import ./account
 import ./calendar { today }
-import ./line
+import ./holds { Hold }
 import ./order { Order }
 import ./orders { Ticket, what_became_of }
 import ./state { State }
 
+// One order in a parcel. It may be posted unless it has a `hold`.
 pub data Packet {
   ticket: Ticket,
   variety: Text,
   is_overdue: Bool,
-  can_post: Bool,
-  was_harvest_short: Bool,
+  hold: Hold?,
   can_decline: Bool,
   can_take_back: Bool,
 }
@@ -46,8 +46,9 @@ export query list(grower: Staff, db: State, now: Now) -> List<Parcel> {
       }
     }
 
-    if order.status is not :confirmed(_) { continue }
-    packets.get_or_insert(order.collector_id, []).push(packet(db, grower, year, number, order))
+    :confirmed(dug_in) = order.status else continue
+    packets.get_or_insert(order.collector_id, [])
+      .push(packet(db, grower, year, number, order, dug_in))
   }
 
   packets.map((collector_id, theirs) => Parcel {
@@ -58,21 +59,18 @@ export query list(grower: Staff, db: State, now: Now) -> List<Parcel> {
   })
 }
 
-fn packet(db: State, grower: Staff, year: Int, number: Int, order: Order) -> Packet {
+fn packet(db: State, grower: Staff, year: Int, number: Int, order: Order, dug_in: Int) -> Packet {
   claim if succeeds { result.ticket == Ticket(number, order) }
 
   variety = access.tended_variety(db, grower, order.variety_id)
-  can_return = order.status == :confirmed(year) and variety.is_lifted_in(year)
-  can_post = order.status is :confirmed(dug_in) and variety.can_post(dug_in, year)
+  can_return = dug_in == year and variety.is_lifted_in(year)
   Packet {
     ticket: Ticket(number, order),
     variety: variety.profile.name,
     is_overdue: order.is_overdue(year),
-    can_post,
-    was_harvest_short: order.status is :confirmed(dug_in) and not variety.left_enough_in(dug_in),
+    hold: holds.reason(variety, dug_in, year),
     can_decline: can_return or order.is_overdue(year),
-    can_take_back: can_return
-      and line.lets_back_in(db, order.variety_id, number, year, not can_post),
+    can_take_back: can_return and holds.lets_back_in(db, order.variety_id, variety, number, year),
   }
 }
 
@@ -114,17 +112,18 @@ export mutation mark_posted(grower: Staff, edit db: State, edit tx: Tx, seen: Se
     if order.quantity != ticket.quantity { fail calls.invalid("That parcel has changed.") }
 
     variety = access.tended_variety(db, grower, order.variety_id)
-    if not variety.left_enough_in(year) {
-      fail calls.invalid(
-        "That order's harvest was short, and left {variety.profile.name} below the number to keep."
-      )
-    }
-
-    if not variety.can_post(year, this_year) {
-      fail calls.invalid("{variety.profile.name} is now below the number to keep.")
+    if holds.reason(variety, year, this_year) is some(hold) {
+      fail calls.invalid(refusal(hold, variety.profile.name))
     }
 
     db.orders.put(ticket.number, Order { ..order, status: :posted(year) })
+  }
+}
+
+fn refusal(hold: Hold, variety: Str) -> Text {
+  match hold {
+    :short_harvest => "That order's harvest was short, and left {variety} below the number to keep."
+    :short_bed => "{variety} is now below the number to keep."
   }
 }
 

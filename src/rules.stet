@@ -155,7 +155,7 @@ pub fn orders_are_served_in_sequence(before: State, after: State, date: time.Dat
     now = new_order else return true
     was_served = old_order?.is_served() == true
     if now.is_served() and not was_served {
-      return not line.is_held_up(after, now.variety_id, number, date)
+      return not line.is_behind_another(after, now.variety_id, number, date)
     }
 
     is_taken_back = was_served and now.status is :waiting

@@ -150,18 +150,6 @@ pub fn Variety.take_out(edit self, quantity: Quantity, year: Int) {
   @total_sent += quantity
 }
 
-// Whether that year's count, less its handovers, leaves the number to keep. Since they were
-// confirmed, the count may have been corrected or the number to keep raised.
-pub fn Variety.left_enough_in(self, dug_in: Int) -> Bool {
-  @harvests.any(it => it.year == dug_in and it.counted - it.sent >= @bed.keep)
-}
-
-// Whether the orders that were confirmed in `dug_in` may leave. A loss after planting only holds
-// them up until their year ends.
-pub fn Variety.can_post(self, dug_in: Int, year: Int) -> Bool {
-  @left_enough_in(dug_in) and (dug_in < year or @bed.bulbs >= @bed.keep)
-}
-
 pub fn Variety.put_back(edit self, quantity: Quantity) {
   claim @bed.bulbs == old @bed.bulbs + quantity
   claim (old @harvests).last() is some(was)

@@ -5,6 +5,7 @@ import extra/data_table { DataTable }
 import widgets/dialog
 import widgets/toasts
 import ../../src/handovers
+import ../../src/holds { Hold }
 import ../../src/parcels { Packet, Parcel, Posted }
 import ./decline_button { DeclineButton }
 import ./layout { Shell }
@@ -32,7 +33,7 @@ view ParcelsScreen() at "/parcels" in Shell {
 }
 
 view ParcelCard(parcel: Parcel) {
-  live going = parcel.packets.filter(packet => packet.can_post).map(packet => packet.ticket)
+  live going = parcel.packets.filter(packet => packet.hold is none).map(packet => packet.ticket)
   live decision = calls.deciding_on(@going)
   live total = @going.sum(ticket => Int(ticket.quantity))
 
@@ -81,8 +82,8 @@ view PacketRow(packet: Packet, collector: Str) {
   <li>
     <div>
       "{packet.ticket.quantity} × {packet.variety}"
-      if not packet.can_post {
-        <small class="held danger">"Don't post these. {why_held(packet)}"</small>
+      if packet.hold is some(hold) {
+        <small class="held danger">"Don't post these. {why_held(hold, packet.variety)}"</small>
       }
     </div>
     if packet.can_take_back {
@@ -103,11 +104,10 @@ view PacketRow(packet: Packet, collector: Str) {
   </li>
 }
 
-fn why_held(packet: Packet) -> Text {
-  if packet.was_harvest_short {
-    "Their harvest was short, and left {packet.variety} below the number to keep."
-  } else {
-    "{packet.variety} is below the number to keep."
+fn why_held(hold: Hold, variety: Str) -> Text {
+  match hold {
+    :short_harvest => "Their harvest was short, and left {variety} below the number to keep."
+    :short_bed => "{variety} is below the number to keep."
   }
 }
 
