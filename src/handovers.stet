@@ -9,7 +9,7 @@ import ./calendar { today }
 import ./holds
 import ./line
 import ./order { Order, Reason }
-import ./order_mail { tell_collector }
+import ./order_mail { tell_of_decision }
 import ./orders { Ticket, decides_as_seen, is_up_to_date, what_became_of }
 import ./state { State }
 
@@ -42,7 +42,7 @@ export mutation confirm(grower: Staff, edit db: State, edit tx: Tx, seen: Seen<T
   save_lapses(edit db, order.variety_id, number, date)
   db.varieties.put(order.variety_id, variety)
   db.orders.put(number, order.with_status(:confirmed(date.year), date))
-  tell_collector(edit tx, number, order)
+  tell_of_decision(edit tx, number, order)
 }
 
 // The orders that are passed over stay so, even if the clock is set back.
@@ -107,7 +107,7 @@ export mutation take_back(grower: Staff, edit db: State, edit tx: Tx, seen: Seen
   }
 
   db.orders.put(number, order.with_status(:waiting, today(tx.now)))
-  tell_collector(edit tx, number, order)
+  tell_of_decision(edit tx, number, order)
 }
 
 spec fn can_be_taken_back(db: State, ticket: Ticket, year: Int) -> Bool {
@@ -172,7 +172,7 @@ export mutation decline(
   }
 
   db.orders.put(seen.value.number, order.with_status(:declined(reason), today(tx.now)))
-  tell_collector(edit tx, seen.value.number, order)
+  tell_of_decision(edit tx, seen.value.number, order)
 }
 
 spec fn can_be_declined(db: State, ticket: Ticket, year: Int, expects_bulbs_back: Bool) -> Bool {

@@ -10,13 +10,18 @@ import server/mail
 import ./calendar { today }
 import ./mail_settings { Mailer }
 import ./order { Order, Status }
-import ./state { database }
+import ./state { State, database }
 
 type Topic = decision | offer | withdrawal
 
+// The first release only mailed decisions, and saved no topic.
 data News { order_number: Int, topic: Topic = :decision }
 
 News is Json { is_saved = true }
+
+fn News.order(self, db: State) -> Order {
+  db.orders.get(@order_number) else panic("an order is never erased")
+}
 
 data NewsQueue {}
 
@@ -32,9 +37,9 @@ OfferQueue is jobs.Queue {
   Value = News
 }
 
-// The mail is only sent if the change is saved.
-pub fn tell_collector(edit tx: Tx, number: Int, order: Order) {
-  NewsQueue {}.add(edit tx, order.collector_id, News { order_number: number })
+// Each of these mails is only sent if the change is saved.
+pub fn tell_of_decision(edit tx: Tx, number: Int, order: Order) {
+  NewsQueue {}.add(edit tx, order.collector_id, News { order_number: number, topic: :decision })
 }
 
 pub fn tell_of_offer(edit tx: Tx, number: Int, order: Order) {
@@ -48,32 +53,30 @@ pub fn tell_of_withdrawal(edit tx: Tx, number: Int, order: Order) {
 // The library's own limits would give a mail up after three days, or at the first refusal.
 const persistent: jobs.Options = jobs.Options { give_up: :not_ever }
 
-// An address that's gone for good shouldn't be tried for ever.
-const time_to_keep_trying = 24h * 31
+// Sends the decisions and withdrawals. An address that's gone for good shouldn't be tried for ever.
+pub fn send_news() { send_queued(NewsQueue {}, time_to_keep_trying: 24h * 31) }
 
-// Sends the news until the server stops. account_mail logs what's wrong with the settings.
-pub fn send_news() {
+// A collector who misses this mail is passed over, so it's tried until they answer or it's too
+// late.
+pub fn send_offers() { send_queued(OfferQueue {}, time_to_keep_trying: none) }
+
+// Runs until the server stops. account_mail logs what's wrong with the settings.
+fn send_queued<Q: jobs.Queue of News>(queue: Q, time_to_keep_trying: Duration?) {
   (mailer, site_url) = (mail_settings.mailer(), mail_settings.site_url()) catch _ { return }
-  NewsQueue {}.run_calls(database, :one_peer, options: persistent, job => {
+  queue.run_calls(database, :one_peer, options: persistent, job => {
     send(mailer, site_url, job.value) catch e {
-      if Clock.now() - job.added_at > time_to_keep_trying { fail jobs.give_up(e) }
+      if time_to_keep_trying is some(limit) and Clock.now() - job.added_at > limit {
+        fail jobs.give_up(e)
+      }
+
       fail e
     }
   })
 }
 
-// A collector who misses this mail is passed over, so it's tried until they answer or it's too
-// late.
-pub fn send_offers() {
-  (mailer, site_url) = (mail_settings.mailer(), mail_settings.site_url()) catch _ { return }
-  OfferQueue {}.run_calls(database, :one_peer, options: persistent, job => {
-    send(mailer, site_url, job.value)
-  })
-}
-
 fn send(mailer: Mailer, site_url: Href, news: News) {
-  (collector_id, (subject, body)) = current_letter(news) else return
-  collector = database.members().get(collector_id) else return
+  Letter { subject, body } = current_letter(news) else return
+  collector = database.members().get(news.order(database.state()).collector_id) else return
   address = smtp.Address.parse_international(collector.name)
     else fail jobs.give_up(error.other("bad address"))
 
@@ -91,16 +94,18 @@ fn send(mailer: Mailer, site_url: Href, news: News) {
   )
 }
 
-// Returns the collector's id and their letter. That describes the order as it is now, so a mail
-// that's late doesn't bring stale news.
-fn current_letter(news: News) -> (Text, (Text, Text))? {
+data Letter { subject: Text, body: Text }
+
+// This describes the order as it is now, so a mail that's late doesn't bring stale news.
+fn current_letter(news: News) -> Letter? {
   db = database.state()
-  order = db.orders.get(news.order_number) else panic("an order is never erased")
+  order = news.order(db)
   variety = db.varieties.get(order.variety_id) else panic("an order's variety is listed")
-  (order.collector_id, try letter(order, variety.profile.name, news.topic, today(Clock.now())))
+  letter(order, variety.profile.name, news.topic, today(Clock.now()))
 }
 
-fn letter(order: Order, variety_name: Str, topic: Topic, date: time.Date) -> (Text, Text)? {
+// Returns none if there's no longer anything to tell.
+fn letter(order: Order, variety_name: Str, topic: Topic, date: time.Date) -> Letter? {
   // Only an offer that's still unanswered is asked about, and always with its own last day.
   claim before offer_letter(_, last_day) { order.offer == :open(last_day) and date <= last_day }
   claim if topic is :offer {
@@ -109,35 +114,55 @@ fn letter(order: Order, variety_name: Str, topic: Topic, date: time.Date) -> (Te
 
   yours = "Your order for {order.quantity.with_noun("bulb", "bulbs")} of {variety_name}"
   offer = order.offer.as_of(date)
+
+  // A decision or a withdrawal leaves an order with no offer, so one that stands was made since.
+  // That has a mail of its own, which the older news would contradict.
+  has_newer_offer = offer.stands()
   match topic {
-    :offer if offer is :open(last_day) => offer_letter(yours, last_day)
-    :offer => none
-    _ if offer.stands() => none
-    :decision => decision_letter(yours, order.status)
-    :withdrawal if order.status is not :waiting => none
-    :withdrawal => (
-      "Your offer was withdrawn",
-      "{yours} can't be filled just now, so its offer has been withdrawn. It has kept its place.",
-    )
+    :offer => if offer is :open(last_day) { offer_letter(yours, last_day) } else { none }
+    :decision => if has_newer_offer { none } else { decision_letter(yours, order.status) }
+    :withdrawal => if has_newer_offer { none } else { withdrawal_letter(yours, order.status) }
   }
 }
 
-fn offer_letter(yours: Str, last_day: time.Date) -> (Text, Text) {
+fn offer_letter(yours: Str, last_day: time.Date) -> Letter {
   day = zone.format("%-d %B %Y", last_day.start_of_day())
   paragraphs: List<Text> = [
     "{yours} can be filled this summer. Do you still want it? The last day to answer is {day}, until midnight in the Netherlands.",
     "Accept it under My orders, or sit this summer out. If you don't answer, your order sits out. It then keeps its place, but later orders may go first.",
   ]
 
-  ("Do you still want your bulbs?", paragraphs.join("\n\n"))
+  Letter { subject: "Do you still want your bulbs?", body: paragraphs.join("\n\n") }
 }
 
-fn decision_letter(yours: Str, status: Status) -> (Text, Text)? {
+// A collector who has canceled since doesn't need telling.
+fn decision_letter(yours: Str, status: Status) -> Letter? {
   match status {
-    :confirmed(_) => ("Your bulbs are ready", "{yours} is ready. Please check your postal address.")
-    :posted(_) => ("Your bulbs are on their way", "{yours} has been posted.")
-    :waiting => ("Your order is waiting again", "{yours} can't be sent yet. It has kept its place.")
-    :declined(reason) => ("Your order was declined", "{yours} was declined: {reason}")
+    :confirmed(_) => Letter {
+      subject: "Your bulbs are ready",
+      body: "{yours} is ready. Please check your postal address.",
+    }
+    :posted(_) => Letter {
+      subject: "Your bulbs are on their way",
+      body: "{yours} has been posted.",
+    }
+    :waiting => Letter {
+      subject: "Your order is waiting again",
+      body: "{yours} can't be sent yet. It has kept its place.",
+    }
+    :declined(reason) => Letter {
+      subject: "Your order was declined",
+      body: "{yours} was declined: {reason}",
+    }
     :canceled => none
+  }
+}
+
+// An order that has left the line since has no place to keep.
+fn withdrawal_letter(yours: Str, status: Status) -> Letter? {
+  if status is not :waiting { return none }
+  Letter {
+    subject: "Your offer was withdrawn",
+    body: "{yours} can't be filled just now, so its offer has been withdrawn. It has kept its place.",
   }
 }
