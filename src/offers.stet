@@ -16,8 +16,20 @@ export mutation make(grower: Staff, edit db: State, edit tx: Tx, variety_id: Tex
   spec day = today(old tx.now)
   claim succeeds == ((old db).varieties.row(variety_id)?.is_lifted_in(day.year) == true)
   claim if succeeds {
-    is_reviewed(old db, db, variety_id, :open(last_day_to_answer(day)), day)
+    every position, (number, _) in line.waiting(old db, variety_id) {
+      kept = offer_kept(old db, variety_id, position, day)
+      is_due_one = position < line.reach(old db, variety_id, day) and kept is :not_made
+      db.orders.row(number)?.offer
+        == (if is_due_one { Offer.open(last_day_to_answer(day)) } else { kept })
+    }
   }
+
+  claim every other: Int {
+    (was, now) = ((old db).orders.row(other), db.orders.row(other))
+    is_at_most_withdrawn(was, now, day) or is_newly_offered(was, now, day)
+  }
+
+  claim identical(db, State { ..old db, orders: db.orders })
 
   // An offer takes nothing off the count.
   claim identical(db.varieties, (old db).varieties)
@@ -28,94 +40,162 @@ export mutation make(grower: Staff, edit db: State, edit tx: Tx, variety_id: Tex
     fail calls.invalid("{variety.profile.name} is in the ground. Dig it and enter the count first.")
   }
 
-  review(edit db, edit tx, variety_id, :open(last_day_to_answer(date)))
+  (waiting, reach) = (line.waiting(db, variety_id), line.reach(db, variety_id, date))
+  save_lapses(edit db, waiting, date)
+
+  // Setting the clock back can reopen an offer that's out of reach.
+  withdraw_from(edit db, edit tx, waiting[reach..], date)
+  offer_to(edit db, edit tx, waiting[..reach], date)
 }
 
 // Call this after any change to a bed that can leave fewer lifted bulbs to spare.
 pub fn withdraw_unfillable(edit db: State, edit tx: Tx, variety_id: Str) {
-  if line.may_have_offers(db, variety_id) { _ = review(edit db, edit tx, variety_id, :not_made) }
-}
-
-// Gives `fresh` to each order within reach that has no offer, and returns how many got one. It
-// withdraws the offers that are out of reach. It also saves each lapse, so that setting the clock
-// back doesn't reopen an offer whose bulbs have gone to others.
-fn review(edit db: State, edit tx: Tx, variety_id: Str, fresh: Offer) -> Int {
-  claim is_reviewed(old db, db, variety_id, fresh, today(old tx.now))
-  claim identical(db, State { ..old db, orders: db.orders })
-  claim every other: Int {
-    is_at_most_reviewed((old db).orders.row(other), db.orders.row(other), fresh, today(old tx.now))
+  spec day = today(old tx.now)
+  claim if line.may_have_offers(old db, variety_id) {
+    every position, (number, _) in line.waiting(old db, variety_id) {
+      db.orders.row(number)?.offer == offer_kept(old db, variety_id, position, day)
+    }
   }
 
+  claim identical(db, State { ..old db, orders: db.orders })
+  claim every other: Int {
+    is_at_most_withdrawn((old db).orders.row(other), db.orders.row(other), day)
+  }
+
+  if not line.may_have_offers(db, variety_id) { return }
   date = today(tx.now)
   (waiting, reach) = (line.waiting(db, variety_id), line.reach(db, variety_id, date))
-  var made = 0
-  for position, (number, order) in waiting {
-    invariant identical(db, State { ..old db, orders: db.orders })
-    invariant tx.now == old tx.now and tx.role == old tx.role and tx.user_id == old tx.user_id
-    invariant every i in 0..position {
-      db.orders.row(waiting[i].0)?.offer
-        == reviewed(waiting[i].1.offer.as_of(date), i < reach, fresh)
-    }
+  save_lapses(edit db, waiting, date)
+  withdraw_from(edit db, edit tx, waiting[reach..], date)
+}
 
-    invariant every i in position..waiting.size { db.orders.row(waiting[i].0) == waiting[i].1 }
-    invariant every other: Int {
-      is_at_most_reviewed((old db).orders.row(other), db.orders.row(other), fresh, date)
-    }
+// An offer lapses, or ends with its year, without anything being saved. This saves that before its
+// bulbs go to others, so that setting the clock back doesn't reopen it.
+pub fn save_lapses(edit db: State, rows: [(Int, Order)], date: time.Date) {
+  proved require every (number, order) in rows { db.orders.row(number) == order }
+  claim has_saved_lapses(old db, db, rows, date)
 
-    had = order.offer.as_of(date)
-    offer = reviewed(had, position < reach, fresh)
+  for done, (number, order) in rows {
+    invariant has_saved_lapses(old db, db, rows[..done], date)
+
+    offer = order.offer.as_of(date)
     if offer != order.offer {
       _ = db.orders.update(number, saved => saved.set_offer(offer, date))
     }
+  }
+}
 
-    if offer.stands() and not had.stands() {
-      tell_of_offer(edit tx, number, order)
-      made += 1
-    } else if had.stands() and not offer.stands() {
-      tell_of_withdrawal(edit tx, number, order)
+// Makes an offer to each of these orders that has none and isn't sitting out, and counts them.
+fn offer_to(edit db: State, edit tx: Tx, rows: [(Int, Order)], date: time.Date) -> Int {
+  claim identical(db, State { ..old db, orders: db.orders })
+  claim every number: Int {
+    (was, now) = ((old db).orders.row(number), db.orders.row(number))
+    if rows.any(row => row.0 == number and row.1.offer.as_of(date) is :not_made) {
+      is_given(was, now, :open(last_day_to_answer(date)), date)
+    } else {
+      now == was
     }
   }
 
-  made
+  due = rows.filter(((_, order)) => order.offer.as_of(date) is :not_made)
+  set_offers(edit db, due, :open(last_day_to_answer(date)), date)
+  for (number, order) in due {
+    invariant tx.now == old tx.now and tx.role == old tx.role and tx.user_id == old tx.user_id
+
+    tell_of_offer(edit tx, number, order)
+  }
+
+  due.size
 }
 
-table reviewed(offer: Offer, is_within_reach: Bool, fresh: Offer) -> Offer {
-  :sat_out(_) | _     | _ => offer
-  _           | false | _ => :not_made
-  :not_made   | true  | _ => fresh
-  _           | true  | _ => offer
+// Withdraws each offer that stands among these orders.
+fn withdraw_from(edit db: State, edit tx: Tx, rows: [(Int, Order)], date: time.Date) {
+  claim identical(db, State { ..old db, orders: db.orders })
+  claim every number: Int {
+    (was, now) = ((old db).orders.row(number), db.orders.row(number))
+    if rows.any(row => row.0 == number and row.1.offer.as_of(date).stands()) {
+      is_given(was, now, :not_made, date)
+    } else {
+      now == was
+    }
+  }
+
+  offered = rows.filter(((_, order)) => order.offer.as_of(date).stands())
+  set_offers(edit db, offered, :not_made, date)
+  for (number, order) in offered {
+    invariant tx.now == old tx.now and tx.role == old tx.role and tx.user_id == old tx.user_id
+
+    tell_of_withdrawal(edit tx, number, order)
+  }
 }
 
-// Each order in the line has the offer that it should.
-spec fn is_reviewed(
+fn set_offers(edit db: State, rows: [(Int, Order)], offer: Offer, date: time.Date) {
+  proved require offer.as_of(date) == offer
+  claim has_set_offers(old db, db, rows, offer, date)
+
+  for done, (number, _) in rows {
+    invariant has_set_offers(old db, db, rows[..done], offer, date)
+
+    _ = db.orders.update(number, saved => saved.set_offer(offer, date))
+  }
+}
+
+// The offer that's left to the order at this position, once those out of reach have been withdrawn.
+spec fn offer_kept(db: State, variety_id: Str, position: Int, date: time.Date) -> Offer {
+  had = line.waiting(db, variety_id).get(position)?.1.offer.as_of(date) else return :not_made
+  if had is :sat_out(_) or position < line.reach(db, variety_id, date) { had } else { :not_made }
+}
+
+spec fn has_saved_lapses(
   before: State,
   after: State,
-  variety_id: Str,
-  fresh: Offer,
+  rows: [(Int, Order)],
   date: time.Date,
 ) -> Bool {
-  waiting = line.waiting(before, variety_id)
-  every position in 0..waiting.size {
-    had = waiting[position].1.offer.as_of(date)
-    has = after.orders.row(waiting[position].0)?.offer
-    if had is :sat_out(_) {
-      has == had
-    } else if position >= line.reach(before, variety_id, date) {
-      has == :not_made
+  identical(after, State { ..before, orders: after.orders }) and every number: Int {
+    (was, now) = (before.orders.row(number), after.orders.row(number))
+    if was is some(order) and rows.any(row => row.0 == number) {
+      is_given(was, now, order.offer.as_of(date), date)
     } else {
-      has == (if had is :not_made { fresh } else { had })
+      now == was
     }
   }
 }
 
-spec fn is_at_most_reviewed(before: Order?, after: Order?, fresh: Offer, date: time.Date) -> Bool {
+spec fn has_set_offers(
+  before: State,
+  after: State,
+  rows: [(Int, Order)],
+  offer: Offer,
+  date: time.Date,
+) -> Bool {
+  identical(after, State { ..before, orders: after.orders }) and every number: Int {
+    (was, now) = (before.orders.row(number), after.orders.row(number))
+    if rows.any(row => row.0 == number) { is_given(was, now, offer, date) } else { now == was }
+  }
+}
+
+// The order now has this offer and the record of any lapse, and is otherwise the same.
+spec fn is_given(before: Order?, after: Order?, offer: Offer, date: time.Date) -> Bool {
+  (some(was), some(now)) = (before, after) else return after == before
+  now == Order { ..was, offer, lapsed_in: now.lapsed_in } and now.lapsed_in == was.lapses(date)
+}
+
+// The order is the same, except that a lapse may have been saved in it, or its offer withdrawn.
+spec fn is_at_most_withdrawn(before: Order?, after: Order?, date: time.Date) -> Bool {
   if after == before { return true }
-  (some(was), some(now)) = (before, after) else return false
+  was = before else return false
   had = was.offer.as_of(date)
   was.status is :waiting
-    and now == Order { ..was, offer: now.offer, lapsed_in: now.lapsed_in }
-    and (now.offer == reviewed(had, true, fresh) or now.offer == reviewed(had, false, fresh))
-    and now.lapsed_in == was.lapses(date)
+    and (is_given(was, after, had, date)
+      or (had.stands() and is_given(was, after, :not_made, date)))
+}
+
+spec fn is_newly_offered(before: Order?, after: Order?, date: time.Date) -> Bool {
+  was = before else return false
+  was.status is :waiting
+    and was.offer.as_of(date) is :not_made
+    and is_given(was, after, :open(last_day_to_answer(date)), date)
 }
 
 // If the offer has lapsed, this accepts it late, whichever button the screen showed.
@@ -158,7 +238,7 @@ export mutation accept(user: User, edit db: State, edit tx: Tx, seen: Seen<Ticke
     order.set_offer(:accepted_late(date.year), date)
   } else {
     check_on_offer(order, date)
-    if order.offer is :open(last_day) { order.offer = :accepted(last_day) }
+    if order.offer is :open(last_day) { order.set_offer(:accepted(last_day), date) }
   }
 
   if not access.has_address(db, tx.user_id) { fail calls.invalid("Add your postal address first.") }
@@ -186,7 +266,7 @@ export mutation sit_out(user: User, edit db: State, edit tx: Tx, seen: Seen<Choi
   }
 
   (ticket, date) = (seen.value.ticket, today(tx.now))
-  order = access.own_order(db, tx, ticket.number)
+  var order = access.own_order(db, tx, ticket.number)
   check_still_waiting(order, Seen.of(ticket))
   check_on_offer(order, date)
   current = orders.describe(db, user, date, ticket.number, order).standing?.choice
@@ -195,11 +275,9 @@ export mutation sit_out(user: User, edit db: State, edit tx: Tx, seen: Seen<Choi
     current,
     message: "Your offer or your year has changed. Check it, and try again.",
   )
-  db.orders.put(ticket.number, Order {
-    ..order,
-    offer: :sat_out(date.year),
-    chose_to_sit_out_in: date.year,
-  })
+  order.set_offer(:sat_out(date.year), date)
+  order.chose_to_sit_out_in = date.year
+  db.orders.put(ticket.number, order)
 }
 
 fn check_on_offer(order: Order, date: time.Date) {

@@ -66,7 +66,7 @@ pub fn Order.has_lapsed(self, today: time.Date) -> Bool {
     and @chose_to_sit_out_in != today.year
 }
 
-// Replacing an offer keeps the record of its lapse.
+// Change an offer only through this or `with_status`, which keep the record of its lapse.
 pub fn Order.set_offer(edit self, offer: Offer, today: time.Date) {
   @lapsed_in = @lapses(today)
   @offer = offer
