@@ -234,17 +234,6 @@ pub fn orders_have_varieties(before: State, after: State) -> Bool {
 
 // ## Offers
 
-// A choice to sit out is saved as one, and stays so. Otherwise it could pass for a lapse.
-pub fn choices_are_remembered(before: State, after: State, date: time.Date) -> Bool {
-  after.orders.all_changes(before.orders, (_, old_order, new_order) => {
-    now = new_order else return true
-    was = old_order else return now.chose_to_sit_out_in is none
-    is_chosen = was.offer.as_of(date).stands() and now.offer.as_of(date) is :sat_out(_)
-    now.chose_to_sit_out_in
-      == (if is_chosen { some(Int(date.year)) } else { was.chose_to_sit_out_in })
-  })
-}
-
 // An offer is made with its last day, and its order can't be confirmed while it's open or sits out.
 // Only time makes it lapse. Only New Year ends the sitting out, or after a lapse, accepting late.
 pub fn offers_go_step_by_step(before: State, after: State, date: time.Date) -> Bool {
@@ -274,13 +263,32 @@ fn is_next_step(order: Order, now: Offer, date: time.Date, has_address: Bool) ->
   }
 }
 
-// The spare bulbs can fill each offer along with every earlier order that isn't sitting out. Given
-// the other rules, only a new offer, a late acceptance or a change to the variety can end that. A
-// line that's already short, as it may be once the clock has been set back, can still be changed.
+// A choice to sit out is saved as one, and stays so. Otherwise it could pass for a lapse.
+pub fn choices_are_remembered(before: State, after: State, date: time.Date) -> Bool {
+  after.orders.all_changes(before.orders, (_, old_order, new_order) => {
+    now = new_order else return true
+    was = old_order else return now.chose_to_sit_out_in is none
+    is_chosen = was.offer.as_of(date).stands() and now.offer.as_of(date) is :sat_out(_)
+    now.chose_to_sit_out_in
+      == (if is_chosen { some(Int(date.year)) } else { was.chose_to_sit_out_in })
+  })
+}
+
+// The spare bulbs can fill each offer along with every earlier order that isn't sitting out. A line
+// that's already short, as it may be once the clock has been set back, can still be changed.
 pub fn offers_can_be_filled(before: State, after: State, date: time.Date) -> Bool {
-  var touched = Set<Text>()
+  varieties_at_risk(before, after).all(id => {
+    can_fill_offers(after, id, date) or not can_fill_offers(before, id, date)
+  })
+}
+
+// Given the other rules, only a change to the variety, a new offer or a late acceptance can leave
+// an offer without its bulbs. The store has no loop over the rows that changed, so `all_changes`
+// serves as one here, and each `true` just tells it to go on.
+fn varieties_at_risk(before: State, after: State) -> Set<Text> {
+  var ids = Set<Text>()
   _ = after.varieties.all_changes(before.varieties, (id, _, _) => {
-    touched.add(id)
+    ids.add(id)
     true
   })
 
@@ -288,13 +296,13 @@ pub fn offers_can_be_filled(before: State, after: State, date: time.Date) -> Boo
     if new_order is some(now)
         and now.offer is :open(_) | :accepted_late(_)
         and now.offer != old_order?.offer {
-      touched.add(now.variety_id)
+      ids.add(now.variety_id)
     }
 
     true
   })
 
-  touched.all(id => can_fill_offers(after, id, date) or not can_fill_offers(before, id, date))
+  ids
 }
 
 // This adds the bulbs up by itself, so that it doesn't share a mistake with the forecast.

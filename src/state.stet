@@ -78,95 +78,136 @@ pub State is saved_state.Stored {
   keeps_jobs = true
   staff_role = Role.grower.rank()  // The lowest rank for an export that takes `Staff`.
 
-  // This runs after every change. If a rule is broken, nothing is saved.
+  // This runs after every change. If a rule is broken, nothing is saved. They're grouped as in
+  // rules.stet. Their order only decides which one is named, in the log and in state.tests, when a
+  // change breaks several. The line is first, since an order that's out of step also upsets the
+  // sums of the bulbs.
   fn rules(before: State, after: State, edit tx: saved_state.Tx) {
     // A new table won't compile until it's listed here, which is a reminder to give it a rule.
     State { names: _, addresses: _, varieties: _, orders: _, last_order_number: _ } = after
 
     date = today(tx.now)
     year = date.year
-    leaves_enough = rules.handovers_leave_enough(before, after)
-    kept_bulbs = tx.keeps_rule("no handover goes below the number to keep", leaves_enough)
-    proved require kept_bulbs
 
-    is_counted = rules.handovers_come_from_the_count(before, after, year)
-    kept_count = tx.keeps_rule("a handover comes off this year's count", is_counted)
-    proved require kept_count
+    // ## The line
 
-    in_sequence = rules.orders_are_served_in_sequence(before, after, date)
-    kept_sequence = tx.keeps_rule("orders are served in sequence", in_sequence)
-    proved require kept_sequence
+    orders_are_served_in_sequence = tx.keeps_rule(
+      "orders are served in sequence",
+      rules.orders_are_served_in_sequence(before, after, date),
+    )
+    proved require orders_are_served_in_sequence
 
-    joins_the_back = rules.new_orders_join_the_back(before, after)
-    kept_joining = tx.keeps_rule("a new order joins the back of the line", joins_the_back)
-    proved require kept_joining
+    new_orders_join_the_back = tx.keeps_rule(
+      "a new order joins the back of the line",
+      rules.new_orders_join_the_back(before, after),
+    )
+    proved require new_orders_join_the_back
 
-    is_open = rules.closed_varieties_take_no_orders(before, after)
-    kept_open = tx.keeps_rule("a closed variety takes no new order", is_open)
-    proved require kept_open
+    closed_varieties_take_no_orders = tx.keeps_rule(
+      "a closed variety takes no new order",
+      rules.closed_varieties_take_no_orders(before, after),
+    )
+    proved require closed_varieties_take_no_orders
 
-    within_limit = rules.nobody_waits_for_too_many(before, after)
-    kept_limit = tx.keeps_rule("nobody waits for more than ten of a variety", within_limit)
-    proved require kept_limit
+    nobody_waits_for_too_many = tx.keeps_rule(
+      "nobody waits for more than ten of a variety",
+      rules.nobody_waits_for_too_many(before, after),
+    )
+    proved require nobody_waits_for_too_many
 
-    never_grows = rules.orders_never_grow(before, after)
-    kept_sizes = tx.keeps_rule("an order never grows or changes hands", never_grows)
-    proved require kept_sizes
+    orders_never_grow =
+      tx.keeps_rule("an order never grows or changes hands", rules.orders_never_grow(before, after))
+    proved require orders_never_grow
 
-    stays_closed = rules.closed_orders_stay_closed(before, after)
-    kept_closed = tx.keeps_rule("a closed order stays closed", stays_closed)
-    proved require kept_closed
+    closed_orders_stay_closed =
+      tx.keeps_rule("a closed order stays closed", rules.closed_orders_stay_closed(before, after))
+    proved require closed_orders_stay_closed
 
-    step_by_step = rules.orders_go_step_by_step(before, after, year)
-    kept_steps = tx.keeps_rule("an order goes step by step, and keeps its year", step_by_step)
-    proved require kept_steps
+    orders_go_step_by_step = tx.keeps_rule(
+      "an order goes step by step, and keeps its year",
+      rules.orders_go_step_by_step(before, after, year),
+    )
+    proved require orders_go_step_by_step
 
-    can_be_spared = rules.confirmed_orders_leave_enough(before, after, year)
-    kept_spare = tx.keeps_rule("an order is only confirmed from spare bulbs", can_be_spared)
-    proved require kept_spare
+    // ## The bulbs
 
-    can_leave = rules.parcels_leave_enough(before, after, year)
-    kept_parcels = tx.keeps_rule("a parcel leaves the number to keep", can_leave)
-    proved require kept_parcels
+    handovers_leave_enough = tx.keeps_rule(
+      "no handover goes below the number to keep",
+      rules.handovers_leave_enough(before, after),
+    )
+    proved require handovers_leave_enough
 
-    is_permitted = rules.is_permitted(before, after, tx)
-    kept_roles = tx.keeps_rule("nobody decides for someone else", is_permitted)
-    proved require kept_roles
+    handovers_come_from_the_count = tx.keeps_rule(
+      "a handover comes off this year's count",
+      rules.handovers_come_from_the_count(before, after, year),
+    )
+    proved require handovers_come_from_the_count
 
-    beds_match = rules.beds_match_their_counts(before, after, year)
-    kept_beds = tx.keeps_rule("a bed has what was counted and hasn't gone", beds_match)
-    proved require kept_beds
+    confirmed_orders_leave_enough = tx.keeps_rule(
+      "an order is only confirmed from spare bulbs",
+      rules.confirmed_orders_leave_enough(before, after, year),
+    )
+    proved require confirmed_orders_leave_enough
 
-    keeps_edits = rules.corrections_keep_edits(before, after, year)
-    kept_edits = tx.keeps_rule("a correction never wipes out a loss or a gain", keeps_edits)
-    proved require kept_edits
+    parcels_leave_enough = tx.keeps_rule(
+      "a parcel leaves the number to keep",
+      rules.parcels_leave_enough(before, after, year),
+    )
+    proved require parcels_leave_enough
 
-    past_is_fixed = rules.past_harvests_are_fixed(before, after, year)
-    kept_past = tx.keeps_rule("only this year's harvest changes", past_is_fixed)
-    proved require kept_past
+    beds_match_their_counts = tx.keeps_rule(
+      "a bed has what was counted and hasn't gone",
+      rules.beds_match_their_counts(before, after, year),
+    )
+    proved require beds_match_their_counts
 
-    in_order = rules.harvests_stay_in_order(before, after)
-    kept_order = tx.keeps_rule("each harvest is later than the last", in_order)
-    proved require kept_order
+    corrections_keep_edits = tx.keeps_rule(
+      "a correction never wipes out a loss or a gain",
+      rules.corrections_keep_edits(before, after, year),
+    )
+    proved require corrections_keep_edits
 
-    harvests_match = rules.harvests_match_their_orders(before, after, year)
-    kept_harvests =
-      tx.keeps_rule("a harvest's handovers match the orders of its year", harvests_match)
-    proved require kept_harvests
+    past_harvests_are_fixed = tx.keeps_rule(
+      "only this year's harvest changes",
+      rules.past_harvests_are_fixed(before, after, year),
+    )
+    proved require past_harvests_are_fixed
 
-    offers_in_step = rules.offers_go_step_by_step(before, after, date)
-    kept_offers = tx.keeps_rule("an offer goes step by step", offers_in_step)
-    proved require kept_offers
+    harvests_stay_in_order = tx.keeps_rule(
+      "each harvest is later than the last",
+      rules.harvests_stay_in_order(before, after),
+    )
+    proved require harvests_stay_in_order
 
-    are_remembered = rules.choices_are_remembered(before, after, date)
-    kept_choices = tx.keeps_rule("a choice to sit out is remembered", are_remembered)
-    proved require kept_choices
+    harvests_match_their_orders = tx.keeps_rule(
+      "a harvest's handovers match the orders of its year",
+      rules.harvests_match_their_orders(before, after, year),
+    )
+    proved require harvests_match_their_orders
+
+    // ## Offers
+
+    offers_go_step_by_step =
+      tx.keeps_rule("an offer goes step by step", rules.offers_go_step_by_step(before, after, date))
+    proved require offers_go_step_by_step
+
+    choices_are_remembered = tx.keeps_rule(
+      "a choice to sit out is remembered",
+      rules.choices_are_remembered(before, after, date),
+    )
+    proved require choices_are_remembered
 
     // This is the only rule that's checked without being proved.
     tx.guard_rule(
       "the spare bulbs can fill every offer",
       rules.offers_can_be_filled(before, after, date),
     )
+
+    // ## Who may do what
+
+    is_permitted =
+      tx.keeps_rule("nobody decides for someone else", rules.is_permitted(before, after, tx))
+    proved require is_permitted
   }
 
   fn invariants(before: State, after: State, edit checks: saved_state.Checks) {
@@ -179,11 +220,12 @@ pub State is saved_state.Stored {
       totals_before: before.varieties,
       total: variety => variety.total_sent,
     )
-    kept_totals = checks.keeps_rule("the bulbs that were sent match the orders", adds_up)
-    proved require kept_totals
+    totals_match_their_orders =
+      checks.keeps_rule("the bulbs that were sent match the orders", adds_up)
+    proved require totals_match_their_orders
 
-    has_variety = rules.orders_have_varieties(before, after)
-    kept_varieties = checks.keeps_rule("an order's variety is listed", has_variety)
-    proved require kept_varieties
+    orders_have_varieties =
+      checks.keeps_rule("an order's variety is listed", rules.orders_have_varieties(before, after))
+    proved require orders_have_varieties
   }
 }

@@ -119,8 +119,12 @@ test "an order is only posted if its harvest could spare it, and until New Year,
 }
 
 test "a handover comes off this year's count" {
-  expect broken_by("grower", now: july + 24h * 365, db => force_handover(edit db, 1))
-    .contains("this year's count")
+  from_last_years = broken_by("grower", now: july + 24h * 365, db => {
+    force_handover(edit db, 1)
+    set_status(edit db, 1, :confirmed(2028))
+  })
+
+  expect from_last_years.contains("this year's count")
 
   var planted = sample_state()
   edit_variety(edit planted, variety => { variety.bed.is_lifted = false })
