@@ -40,12 +40,27 @@ export mutation confirm(grower: Staff, edit db: State, edit tx: Tx, seen: Seen<T
 
   var variety = access.tended_variety(db, grower, order.variety_id)
   variety.take_out(order.quantity, date.year)
-
-  // The orders that are passed over stay so, even if the clock is set back.
-  offers.save_lapses(edit db, line.ahead_of(db, order.variety_id, number), date)
+  pass_over(edit db, order.variety_id, number, date)
   db.varieties.put(order.variety_id, variety)
   db.orders.put(number, order.with_status(:confirmed(date.year), date))
   tell_of_decision(edit tx, number, order)
+}
+
+// The orders ahead are all sitting out, and have to stay so even if the clock is set back.
+fn pass_over(edit db: State, variety_id: Str, ahead_of: Int, date: time.Date) {
+  proved require not line.is_behind_another(db, variety_id, ahead_of, date)
+
+  for number in db.orders.all_with_key(it => it.line, variety_id).keys() {
+    invariant identical(db, State { ..old db, orders: db.orders })
+    invariant db.orders.row(ahead_of) == (old db).orders.row(ahead_of)
+    invariant every other: Int {
+      is_at_most_lapsed((old db).orders.row(other), db.orders.row(other), date)
+    }
+
+    if number >= ahead_of { break }
+    order = db.orders.get(number) else panic("it's in the line")
+    offers.save_lapse(edit db, number, order, date)
+  }
 }
 
 // The order is the same, except that a lapse may now be saved in it.

@@ -25,21 +25,6 @@ pub fn waiting(db: State, variety_id: Str) -> List<(Int, Order)> {
   db.orders.all_with_key(it => it.line, variety_id).to_list()
 }
 
-// The part of the line that's in front of the order with this number.
-pub fn ahead_of(db: State, variety_id: Str, number: Int) -> List<(Int, Order)> {
-  claim every (earlier, order) in result {
-    earlier < number
-      and db.orders.row(earlier) == order
-      and order.variety_id == variety_id
-      and order.status is :waiting
-  }
-
-  numbers = db.orders.all_with_key(it => it.line, variety_id).keys()
-  numbers.filter(earlier => earlier < number).map(earlier => {
-    (earlier, db.orders.get(earlier) else panic("it's in the line"))
-  })
-}
-
 pub fn wishes(db: State, variety_id: Str, date: time.Date) -> List<Wish> {
   claim result == waiting(db, variety_id).map(row => row.1.wish(date))
 

@@ -15,21 +15,7 @@ import ./state { State }
 export mutation make(grower: Staff, edit db: State, edit tx: Tx, variety_id: Text) -> Int {
   spec day = today(old tx.now)
   claim succeeds == ((old db).varieties.row(variety_id)?.is_lifted_in(day.year) == true)
-  claim if succeeds {
-    every position, (number, _) in line.waiting(old db, variety_id) {
-      kept = offer_kept(old db, variety_id, position, day)
-      is_due_one = position < line.reach(old db, variety_id, day) and kept is :not_made
-      db.orders.row(number)?.offer
-        == (if is_due_one { Offer.open(last_day_to_answer(day)) } else { kept })
-    }
-  }
-
-  claim every other: Int {
-    (was, now) = ((old db).orders.row(other), db.orders.row(other))
-    is_at_most_withdrawn(was, now, day) or is_newly_offered(was, now, day)
-  }
-
-  claim identical(db, State { ..old db, orders: db.orders })
+  claim if succeeds { has_offered_within_reach(old db, db, variety_id, day) }
 
   // An offer takes nothing off the count.
   claim identical(db.varieties, (old db).varieties)
@@ -40,162 +26,163 @@ export mutation make(grower: Staff, edit db: State, edit tx: Tx, variety_id: Tex
     fail calls.invalid("{variety.profile.name} is in the ground. Dig it and enter the count first.")
   }
 
-  (waiting, reach) = (line.waiting(db, variety_id), line.reach(db, variety_id, date))
-  save_lapses(edit db, waiting, date)
-
-  // Setting the clock back can reopen an offer that's out of reach.
-  withdraw_from(edit db, edit tx, waiting[reach..], date)
-  offer_to(edit db, edit tx, waiting[..reach], date)
+  offer_within_reach(edit db, edit tx, variety_id)
 }
 
 // Call this after any change to a bed that can leave fewer lifted bulbs to spare.
 pub fn withdraw_unfillable(edit db: State, edit tx: Tx, variety_id: Str) {
-  spec day = today(old tx.now)
-  claim if line.may_have_offers(old db, variety_id) {
-    every position, (number, _) in line.waiting(old db, variety_id) {
-      db.orders.row(number)?.offer == offer_kept(old db, variety_id, position, day)
+  if line.may_have_offers(db, variety_id) { withdraw_beyond_reach(edit db, edit tx, variety_id) }
+}
+
+// Gives an offer to each order that the spare bulbs reach, unless it has one or sits out, and
+// returns how many it made.
+fn offer_within_reach(edit db: State, edit tx: Tx, variety_id: Str) -> Int {
+  claim has_offered_within_reach(old db, db, variety_id, today(old tx.now))
+  claim identical(db, State { ..old db, orders: db.orders })
+  claim db.orders.has_same_origin((old db).orders)  // The rules about totals need this.
+  claim every other: Int {
+    is_at_most_offered((old db).orders.row(other), db.orders.row(other), today(old tx.now))
+  }
+
+  date = today(tx.now)
+  (waiting, reach) = (line.waiting(db, variety_id), line.reach(db, variety_id, date))
+  var made = 0
+  for position, (number, order) in waiting {
+    invariant identical(db, State { ..old db, orders: db.orders })
+    invariant db.orders.has_same_origin((old db).orders)
+    invariant tx.now == old tx.now and tx.role == old tx.role and tx.user_id == old tx.user_id
+    invariant every i in 0..position {
+      db.orders.row(waiting[i].0)?.offer == offer_after_making(waiting[i].1, i < reach, date)
+    }
+
+    invariant every i in position..waiting.size { db.orders.row(waiting[i].0) == waiting[i].1 }
+    invariant every other: Int {
+      is_at_most_offered((old db).orders.row(other), db.orders.row(other), date)
+    }
+
+    had = order.offer.as_of(date)
+    if position < reach and had is :not_made {
+      make_offer(edit db, edit tx, number, order, date)
+      made += 1
+    } else if position >= reach and had.stands() {
+      // Setting the clock back can reopen an offer whose bulbs have gone to others.
+      withdraw_offer(edit db, edit tx, number, order, date)
+    } else {
+      save_lapse(edit db, number, order, date)
     }
   }
 
+  made
+}
+
+// Withdraws the offers that the spare bulbs no longer reach.
+fn withdraw_beyond_reach(edit db: State, edit tx: Tx, variety_id: Str) {
+  claim has_withdrawn_beyond_reach(old db, db, variety_id, today(old tx.now))
   claim identical(db, State { ..old db, orders: db.orders })
+  claim db.orders.has_same_origin((old db).orders)  // The rules about totals need this.
   claim every other: Int {
-    is_at_most_withdrawn((old db).orders.row(other), db.orders.row(other), day)
+    is_at_most_withdrawn((old db).orders.row(other), db.orders.row(other), today(old tx.now))
   }
 
-  if not line.may_have_offers(db, variety_id) { return }
   date = today(tx.now)
   (waiting, reach) = (line.waiting(db, variety_id), line.reach(db, variety_id, date))
-  save_lapses(edit db, waiting, date)
-  withdraw_from(edit db, edit tx, waiting[reach..], date)
+  for position, (number, order) in waiting {
+    invariant identical(db, State { ..old db, orders: db.orders })
+    invariant db.orders.has_same_origin((old db).orders)
+    invariant tx.now == old tx.now and tx.role == old tx.role and tx.user_id == old tx.user_id
+    invariant every i in 0..position {
+      db.orders.row(waiting[i].0)?.offer == offer_after_withdrawing(waiting[i].1, i < reach, date)
+    }
+
+    invariant every i in position..waiting.size { db.orders.row(waiting[i].0) == waiting[i].1 }
+    invariant every other: Int {
+      is_at_most_withdrawn((old db).orders.row(other), db.orders.row(other), date)
+    }
+
+    if position >= reach and order.offer.as_of(date).stands() {
+      withdraw_offer(edit db, edit tx, number, order, date)
+    } else {
+      save_lapse(edit db, number, order, date)
+    }
+  }
+}
+
+fn make_offer(edit db: State, edit tx: Tx, number: Int, order: Order, date: time.Date) {
+  offer = Offer.open(last_day_to_answer(date))
+  _ = db.orders.update(number, saved => saved.set_offer(offer, date))
+  tell_of_offer(edit tx, number, order)
+}
+
+fn withdraw_offer(edit db: State, edit tx: Tx, number: Int, order: Order, date: time.Date) {
+  _ = db.orders.update(number, saved => saved.set_offer(:not_made, date))
+  tell_of_withdrawal(edit tx, number, order)
 }
 
 // An offer lapses, or ends with its year, without anything being saved. This saves that before its
-// bulbs go to others, so that setting the clock back doesn't reopen it.
-pub fn save_lapses(edit db: State, rows: [(Int, Order)], date: time.Date) {
-  proved require every (number, order) in rows { db.orders.row(number) == order }
-  claim has_saved_lapses(old db, db, rows, date)
-
-  for done, (number, order) in rows {
-    invariant has_saved_lapses(old db, db, rows[..done], date)
-
-    offer = order.offer.as_of(date)
-    if offer != order.offer {
-      _ = db.orders.update(number, saved => saved.set_offer(offer, date))
-    }
-  }
-}
-
-// Makes an offer to each of these orders that has none and isn't sitting out, and counts them.
-fn offer_to(edit db: State, edit tx: Tx, rows: [(Int, Order)], date: time.Date) -> Int {
-  claim identical(db, State { ..old db, orders: db.orders })
-  claim every number: Int {
-    (was, now) = ((old db).orders.row(number), db.orders.row(number))
-    if rows.any(row => row.0 == number and row.1.offer.as_of(date) is :not_made) {
-      is_given(was, now, :open(last_day_to_answer(date)), date)
-    } else {
-      now == was
-    }
-  }
-
-  due = rows.filter(((_, order)) => order.offer.as_of(date) is :not_made)
-  set_offers(edit db, due, :open(last_day_to_answer(date)), date)
-  for (number, order) in due {
-    invariant tx.now == old tx.now and tx.role == old tx.role and tx.user_id == old tx.user_id
-
-    tell_of_offer(edit tx, number, order)
-  }
-
-  due.size
-}
-
-// Withdraws each offer that stands among these orders.
-fn withdraw_from(edit db: State, edit tx: Tx, rows: [(Int, Order)], date: time.Date) {
-  claim identical(db, State { ..old db, orders: db.orders })
-  claim every number: Int {
-    (was, now) = ((old db).orders.row(number), db.orders.row(number))
-    if rows.any(row => row.0 == number and row.1.offer.as_of(date).stands()) {
-      is_given(was, now, :not_made, date)
-    } else {
-      now == was
-    }
-  }
-
-  offered = rows.filter(((_, order)) => order.offer.as_of(date).stands())
-  set_offers(edit db, offered, :not_made, date)
-  for (number, order) in offered {
-    invariant tx.now == old tx.now and tx.role == old tx.role and tx.user_id == old tx.user_id
-
-    tell_of_withdrawal(edit tx, number, order)
-  }
-}
-
-fn set_offers(edit db: State, rows: [(Int, Order)], offer: Offer, date: time.Date) {
-  proved require offer.as_of(date) == offer
-  claim has_set_offers(old db, db, rows, offer, date)
-
-  for done, (number, _) in rows {
-    invariant has_set_offers(old db, db, rows[..done], offer, date)
-
+// bulbs can go to others, so that setting the clock back doesn't reopen it.
+pub fn save_lapse(edit db: State, number: Int, order: Order, date: time.Date) {
+  offer = order.offer.as_of(date)
+  if offer != order.offer {
     _ = db.orders.update(number, saved => saved.set_offer(offer, date))
   }
 }
 
-// The offer that's left to the order at this position, once those out of reach have been withdrawn.
-spec fn offer_kept(db: State, variety_id: Str, position: Int, date: time.Date) -> Offer {
-  had = line.waiting(db, variety_id).get(position)?.1.offer.as_of(date) else return :not_made
-  if had is :sat_out(_) or position < line.reach(db, variety_id, date) { had } else { :not_made }
-}
-
-spec fn has_saved_lapses(
+spec fn has_offered_within_reach(
   before: State,
   after: State,
-  rows: [(Int, Order)],
+  variety_id: Str,
   date: time.Date,
 ) -> Bool {
-  identical(after, State { ..before, orders: after.orders }) and every number: Int {
-    (was, now) = (before.orders.row(number), after.orders.row(number))
-    if was is some(order) and rows.any(row => row.0 == number) {
-      is_given(was, now, order.offer.as_of(date), date)
-    } else {
-      now == was
-    }
+  reach = line.reach(before, variety_id, date)
+  every position, (number, order) in line.waiting(before, variety_id) {
+    after.orders.row(number)?.offer == offer_after_making(order, position < reach, date)
   }
 }
 
-spec fn has_set_offers(
+spec fn has_withdrawn_beyond_reach(
   before: State,
   after: State,
-  rows: [(Int, Order)],
-  offer: Offer,
+  variety_id: Str,
   date: time.Date,
 ) -> Bool {
-  identical(after, State { ..before, orders: after.orders }) and every number: Int {
-    (was, now) = (before.orders.row(number), after.orders.row(number))
-    if rows.any(row => row.0 == number) { is_given(was, now, offer, date) } else { now == was }
+  reach = line.reach(before, variety_id, date)
+  every position, (number, order) in line.waiting(before, variety_id) {
+    after.orders.row(number)?.offer == offer_after_withdrawing(order, position < reach, date)
   }
 }
 
-// The order now has this offer and the record of any lapse, and is otherwise the same.
-spec fn is_given(before: Order?, after: Order?, offer: Offer, date: time.Date) -> Bool {
-  (some(was), some(now)) = (before, after) else return after == before
-  now == Order { ..was, offer, lapsed_in: now.lapsed_in } and now.lapsed_in == was.lapses(date)
+spec fn offer_after_withdrawing(order: Order, is_within_reach: Bool, date: time.Date) -> Offer {
+  had = order.offer.as_of(date)
+  if is_within_reach or had is :sat_out(_) { had } else { :not_made }
+}
+
+spec fn offer_after_making(order: Order, is_within_reach: Bool, date: time.Date) -> Offer {
+  kept = offer_after_withdrawing(order, is_within_reach, date)
+  if is_within_reach and kept is :not_made { :open(last_day_to_answer(date)) } else { kept }
 }
 
 // The order is the same, except that a lapse may have been saved in it, or its offer withdrawn.
 spec fn is_at_most_withdrawn(before: Order?, after: Order?, date: time.Date) -> Bool {
   if after == before { return true }
-  was = before else return false
-  had = was.offer.as_of(date)
-  was.status is :waiting
-    and (is_given(was, after, had, date)
-      or (had.stands() and is_given(was, after, :not_made, date)))
+  (some(was), some(now)) = (before, after) else return false
+  differs_only_in_offer(was, now, date)
+    and (now.offer == offer_after_withdrawing(was, true, date)
+      or now.offer == offer_after_withdrawing(was, false, date))
 }
 
-spec fn is_newly_offered(before: Order?, after: Order?, date: time.Date) -> Bool {
-  was = before else return false
+// The same, except that it may have been given an offer instead.
+spec fn is_at_most_offered(before: Order?, after: Order?, date: time.Date) -> Bool {
+  if after == before { return true }
+  (some(was), some(now)) = (before, after) else return false
+  differs_only_in_offer(was, now, date)
+    and (now.offer == offer_after_making(was, true, date)
+      or now.offer == offer_after_making(was, false, date))
+}
+
+spec fn differs_only_in_offer(was: Order, now: Order, date: time.Date) -> Bool {
   was.status is :waiting
-    and was.offer.as_of(date) is :not_made
-    and is_given(was, after, :open(last_day_to_answer(date)), date)
+    and now == Order { ..was, offer: now.offer, lapsed_in: now.lapsed_in }
+    and now.lapsed_in == was.lapses(date)
 }
 
 // If the offer has lapsed, this accepts it late, whichever button the screen showed.

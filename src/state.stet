@@ -78,10 +78,10 @@ pub State is saved_state.Stored {
   keeps_jobs = true
   staff_role = Role.grower.rank()  // The lowest rank for an export that takes `Staff`.
 
-  // This runs after every change. If a rule is broken, nothing is saved. They're grouped as in
-  // rules.stet. Their order only decides which one is named, in the log and in state.tests, when a
-  // change breaks several. The line is first, since an order that's out of step also upsets the
-  // sums of the bulbs.
+  // This runs after every change, and if a rule is broken, nothing is saved. The groups are those
+  // of rules.stet. When a change breaks several rules, the log and state.tests see only the first.
+  // So the line comes before the bulbs, whose sums are also upset by an order that's out of step.
+  // The order can sway the search for a proof too, so run `stet prove --thorough` if you change it.
   fn rules(before: State, after: State, edit tx: saved_state.Tx) {
     // A new table won't compile until it's listed here, which is a reminder to give it a rule.
     State { names: _, addresses: _, varieties: _, orders: _, last_order_number: _ } = after
