@@ -39,7 +39,7 @@ There are none.
 - A variety has up to 100,000 bulbs, which multiply by 0.5 to 5 in a year. The grower can edit their number while they're in the ground. Two varieties can't have the same name, whatever its capitals.
 - A variety that's closed to new orders keeps its line. One that has ever been ordered can't be removed.
 - Before 1 October, she chooses whether a new variety that's in the ground is to be dug this summer, which is the default, or next. From 1 October it's next summer.
-- Estimates look 30 summers ahead, and an order that isn't filled by then has "no year in sight". A bed that hasn't been counted by 1 October is next expected in the following summer, and is assumed not to have multiplied meanwhile.
+- Estimates look 30 summers ahead, and an order that isn't filled by then has "no year in sight". A bed that hasn't been counted by 1 October is next expected in the following summer. Bulbs are assumed not to multiply in a summer when nobody counted them.
 - A count can be entered in any month, and stands for the current year's summer. It may be below the number to keep. It's refused if the clock has been set back to before the year of the latest count.
 - Counting again in that year corrects the count, and includes the bulbs that have gone since. Counted bulbs can be handed over until they're marked as planted, or the year ends.
 - A count can be undone until bulbs are handed over from it, which puts the bed back as it was before that year's first count. If the variety was listed with that count, it's left as if it had been listed in the ground, for the default summer.
@@ -74,5 +74,5 @@ There are none.
 
 ### People
 - A grower can't order. A collector who is made a grower keeps their orders, and may confirm them in their turn. While one is waiting or confirmed, they still have My orders and the field for a postal address. They also have the field while an address is saved, so that they can erase it.
-- Disabling or demoting a grower, even one who is only invited, withdraws every other unaccepted invitation to be a grower, whoever sent it and even if it has expired. People says so. Nothing else withdraws an invitation by itself.
+- Disabling or demoting a grower, even one who is only invited, withdraws every other unaccepted invitation to be a grower, whoever sent it and even if it has expired. People says so. Invitations to be a collector stay.
 - A disabled collector's orders get offers like any other, which lapse.

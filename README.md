@@ -67,7 +67,7 @@ The proofs assume that Stet's store works as documented, and say nothing of a ca
 - A saved address is only read for its owner, or for a grower who has a parcel for them.
 - An offer's letter is written just when the offer is unanswered and its last day hasn't gone by.
 - A bed that's below the number to keep isn't marked as planted while one of this year's orders for it is still to be posted.
-- From a screen that's up to date, a request to order, make offers, accept, confirm, take back or decline goes through when NOTES.md allows it. That rests on two things that are only tested: that the next check doesn't wrongly stop it, and that a collector's saved address is found.
+- From a screen that's up to date, an order within the ten for an open variety is saved, and a collector who has an address can accept their offer. The first order that isn't sitting out can be confirmed, if its bulbs can be spared and it has no unanswered offer. These rest on two things that are only tested: that the next check doesn't wrongly stop them, and that a collector's saved address is found.
 
 **One rule is checked before each change is saved, but isn't proved.** The lifted spare bulbs can fill every offer, along with each earlier order that isn't sitting out. If setting the clock back has already ended that, the variety's changes are let through until it holds again.
 
