@@ -6,8 +6,8 @@ import ./account { joined, signed_in }
 import ./garden { ask, dig, give_address, plant, post, serve, skip_to, the_grower }
 import ./handovers
 import ./main { play }
-import ./orders { Ticket }
 import ./people { id_of }
+import ./orders
 
 with scenarios, test_tabs
 

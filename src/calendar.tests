@@ -8,9 +8,9 @@ import ./garden {
 }
 import ./handovers
 import ./main { play }
-import ./orders { Ticket }
 import ./parcels
 import ./varieties
+import ./orders
 
 fn day(year: Int, month: Int, number: Int) -> time.Date {
   time.Date.of(year, month, number) else panic("that's a date")

@@ -1,5 +1,4 @@
 // The growth figures under "The real counts".
-import calls { Seen }
 import test_tabs { BrowserTab, css }
 import server/scenarios { TestClient }
 import ../share/bed { Whereabouts }

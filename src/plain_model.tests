@@ -15,7 +15,7 @@ import ./handovers
 import ./main { play }
 import ./offers
 import ./order { Status }
-import ./orders { Choice, OwnOrder, Ticket }
+import ./orders { Choice, OwnOrder }
 import ./parcels
 import ./varieties { Details }
 
